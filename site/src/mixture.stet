@@ -1,0 +1,104 @@
+// What a wine is made of, in exact fractions.
+//
+// With floats or whole milliliters, every transfer would nudge the mixture, and a wine that's
+// blended to exactly 85% could reach the bottle at 84.9999%. So nothing here is ever rounded.
+import big { Nat }
+import ./estate { Lot, Origin }
+
+// A lot's share of the mixture is its part divided by the whole.
+pub type Mixture { pub readonly parts: Map<Lot, Nat>, pub readonly whole: Nat }
+  claim @whole.value() > 0
+  claim @whole.value() == total(@parts)
+
+pub spec fn total(parts: Map<Lot, Nat>) -> Int { parts.values().sum(part => part.value()) }
+
+pub spec fn part_of(parts: Map<Lot, Nat>, lot: Lot) -> Int {
+  if parts.get(lot) is some(part) { part.value() } else { 0 }
+}
+
+pub fn Mixture.of(lot: Lot) -> Mixture {
+  claim part_of(result.parts, lot) == result.whole.value()
+
+  var parts = Map<Lot, Nat>()
+  parts[lot] = Nat.from_u64(1)
+  Mixture { parts, whole: Nat.from_u64(1) }
+}
+
+// Whether each lot's volume in `mixed` is its volume in `a` plus its volume in `b`. That's
+// volume × part / whole for each of the three, multiplied through so that nothing is divided.
+pub spec fn is_blend(mixed: Mixture, a: Mixture, a_volume: Int, b: Mixture, b_volume: Int) -> Bool {
+  every lot: Lot {
+    (a_volume + b_volume) * part_of(mixed.parts, lot) * a.whole.value() * b.whole.value()
+      == (
+        a_volume * part_of(a.parts, lot) * b.whole.value()
+          + b_volume * part_of(b.parts, lot) * a.whole.value()
+      ) * mixed.whole.value()
+  }
+}
+
+pub fn blend(a: Mixture, a_volume: Int, b: Mixture, b_volume: Int) -> Mixture {
+  require a_volume > 0 and b_volume > 0
+  claim is_blend(result, a, a_volume, b, b_volume)
+
+  (a_scale, b_scale) = to_common_multiple(a.whole, b.whole)
+  a_factor = a_scale.mul(Nat.from_u64(u64(a_volume)))
+  b_factor = b_scale.mul(Nat.from_u64(u64(b_volume)))
+  var parts = Map<Lot, Nat>()
+  add_parts(edit parts, a.parts, a_factor)
+  add_parts(edit parts, b.parts, b_factor)
+  Mixture { parts, whole: a.whole.mul(a_factor).add(b.whole.mul(b_factor)) }
+}
+
+// Returns what to multiply each number by to make the two equal. Using the least such factors
+// stops the fractions from doubling in length whenever two related wines meet.
+fn to_common_multiple(a: Nat, b: Nat) -> (Nat, Nat) {
+  proved require a.value() > 0 and b.value() > 0
+  claim result.0.value() * a.value() == result.1.value() * b.value()
+  claim result.0.value() > 0 and result.1.value() > 0
+
+  // The library's gcd isn't proved, so it's only used once it's seen to divide both.
+  divisor = a.gcd(b)
+  (some(a_split), some(b_split)) = (a.div_rem(divisor), b.div_rem(divisor)) else return (b, a)
+  if not a_split.remainder.is_zero() or not b_split.remainder.is_zero() { return (b, a) }
+  (b_split.quotient, a_split.quotient)
+}
+
+fn add_parts(edit parts: Map<Lot, Nat>, added: Map<Lot, Nat>, factor: Nat) {
+  claim every lot: Lot {
+    part_of(parts, lot) == part_of(old parts, lot) + part_of(added, lot) * factor.value()
+  }
+
+  claim total(parts) == total(old parts) + total(added) * factor.value()
+
+  for lot, part in added {
+    before = parts.get(lot) else Nat.zero()
+    parts[lot] = before.add(part.mul(factor))
+  }
+}
+
+pub spec fn part_from(mixture: Mixture, origin: Origin) -> Int {
+  mixture.parts.entry_list().sum(it => if origin.covers(it.key) { it.value.value() } else { 0 })
+}
+
+// Returns how much of the whole comes from a plot, a grape or a year.
+pub fn Mixture.part(self, origin: Origin) -> Nat {
+  claim result.value() == part_from(self, origin)
+
+  var sum = Nat.zero()
+  for lot, part in @parts {
+    if origin.covers(lot) { sum = sum.add(part) }
+  }
+
+  sum
+}
+
+// Returns each lot's share as a float, for the charts. No rule is judged by these.
+pub fn Mixture.shares(self) -> Map<Lot, F64> {
+  whole = @whole.to_integer()
+  var shares = Map<Lot, F64>()
+  for lot, part in @parts {
+    shares[lot] = part.to_integer().divide_to_float(whole) else panic("a share is from 0 to 1")
+  }
+
+  shares
+}
