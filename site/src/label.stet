@@ -1,0 +1,63 @@
+// The family's labeling rules: how much of a wine has to come from whatever its label names.
+import big { Nat }
+import json { Json }
+import ./estate { Origin }
+import ./mixture { Mixture, part_from }
+
+pub type Percent = Int where 0 <= it <= 100
+
+pub data Thresholds { plot: Percent = 95, grape: Percent = 85, year: Percent = 90 }
+pub Thresholds is Json
+
+pub fn Thresholds.to_name(self, origin: Origin) -> Percent {
+  match origin {
+    :plot(_) => @plot
+    :grape(_) => @grape
+    :year(_) => @year
+  }
+}
+
+// The verdict on one thing that a label names. `hundredths` is its share, in hundredths of a
+// percent, and is only for showing.
+pub data Check { origin: Origin, threshold: Percent, hundredths: Int, is_met: Bool }
+
+pub fn check(mixture: Mixture, origin: Origin, thresholds: Thresholds) -> Check {
+  claim result.origin == origin
+  claim result.threshold == match origin {
+    :plot(_) => thresholds.plot
+    :grape(_) => thresholds.grape
+    :year(_) => thresholds.year
+  }
+
+  claim result.is_met
+    == (part_from(mixture, origin) * 100 >= result.threshold * mixture.whole.value())
+
+  // Nobody is shown a share that's higher than the truth, or one that contradicts the verdict.
+  claim result.hundredths == part_from(mixture, origin) * 10_000 / mixture.whole.value()
+  claim result.is_met == (result.hundredths >= result.threshold * 100)
+
+  threshold = thresholds.to_name(origin)
+  part = mixture.part(origin)
+  needed = mixture.whole.mul(Nat.from_u64(u64(threshold)))
+  is_met = part.mul(Nat.from_u64(100)).compare(needed) >= 0
+  Check { origin, threshold, hundredths: hundredths_of(part, mixture.whole), is_met }
+}
+
+// This rounds down, so that a near miss never reads as the threshold itself.
+fn hundredths_of(part: Nat, whole: Nat) -> Int {
+  division = part.mul(Nat.from_u64(10_000)).div_rem(whole) else panic("a whole is never zero")
+  Int(division.quotient.to_u64() else panic("a part is at most the whole"))
+}
+
+pub fn check_all(mixture: Mixture, named: [Origin], thresholds: Thresholds) -> List<Check> {
+  named.map(origin => check(mixture, origin, thresholds))
+}
+
+// Whether a wine with this label has to stand out.
+pub fn misses_any(mixture: Mixture, named: [Origin], thresholds: Thresholds) -> Bool {
+  claim result == any origin in named {
+    part_from(mixture, origin) * 100 < thresholds.to_name(origin) * mixture.whole.value()
+  }
+
+  named.any(origin => not check(mixture, origin, thresholds).is_met)
+}

@@ -1,0 +1,32 @@
+import ./estate { Lot }
+import ./mixture { blend }
+
+fn syrah_with_mourvedre(syrah: Int, mourvedre: Int) -> Mixture {
+  chapel = Mixture.of(Lot { plot: :chapel_hill, year: 2022 })
+  windmill = Mixture.of(Lot { plot: :windmill, year: 2021 })
+  blend(chapel, syrah, windmill, mourvedre)
+}
+
+test "a share that's exactly at the threshold meets it" {
+  verdict = check(syrah_with_mourvedre(850, 150), :grape(:syrah), Thresholds {})
+  expect verdict == Check { origin: :grape(:syrah), threshold: 85, hundredths: 8500, is_met: true }
+}
+
+test "a share that would round up to the threshold misses it, and doesn't read as 85%" {
+  verdict = check(syrah_with_mourvedre(6_799_999, 1_200_001), :grape(:syrah), Thresholds {})
+  expect not verdict.is_met and verdict.hundredths == 8499
+}
+
+test "each thing that a label names has a threshold of its own" {
+  wine = syrah_with_mourvedre(92, 8)
+  named: List<Origin> = [:plot(:chapel_hill), :grape(:syrah), :year(2022)]
+  expect check_all(wine, named, Thresholds {}).map(it => it.is_met) == [false, true, true]
+  expect misses_any(wine, named, Thresholds {})
+  expect not misses_any(wine, named, Thresholds { plot: 92 })
+}
+
+test "a label that names nothing can't miss, and one that names what isn't there does" {
+  wine = syrah_with_mourvedre(1, 1)
+  expect not misses_any(wine, [], Thresholds { plot: 100, grape: 100, year: 100 })
+  expect misses_any(wine, [:year(9999)], Thresholds { year: 1 })
+}
