@@ -1,0 +1,136 @@
+// The cellar at one moment, and the one operation that changes it.
+import ./estate { Lot, Origin, Vessel }
+import ./mixture { Mixture, blend, is_blend }
+
+pub type Euros = Decimal(2)
+
+// The volume is in milliliters. The mixture is shared, since drawing wine never changes it.
+pub data Wine { volume: Int, mixture: Frozen<Mixture> } where volume > 0
+
+// `price` is what the family keeps from each bottle, and `named` is what the label says is in it.
+pub data Label { name: Text, price: Euros, named: List<Origin> }
+
+pub table Loss | label: Str {
+  evaporation  | "Evaporation"
+  lees         | "Lees"
+  spillage     | "Spillage"
+}
+
+pub type Source = press(lot: Lot, cost: Euros) | vessel(Vessel)
+pub type Destination = vessel(Vessel) | bottles(Label) | lost(Loss)
+
+pub type Refusal = too_little(vessel: Vessel, held: Int) | too_full(vessel: Vessel, room: Int)
+
+pub type Cellar {
+  pub readonly wines: Map<Vessel, Wine> = Map(),
+  pub readonly pressed: Int = 0,
+  pub readonly bottled: Int = 0,
+  pub readonly lost: Int = 0,
+}
+  // Liters pressed always equal liters bottled, lost and still in the cellar.
+  claim @pressed == @bottled + @lost + @wines.values().sum(wine => wine.volume)
+  claim @bottled >= 0 and @lost >= 0
+  claim every vessel, wine in @wines { wine.volume <= vessel.capacity() }
+
+pub fn Cellar.new() -> Cellar { Cellar {} }
+
+pub fn Cellar.held(self, vessel: Vessel) -> Int { @wines.get(vessel)?.volume else 0 }
+
+pub fn Cellar.room(self, vessel: Vessel) -> Int { vessel.capacity() - @held(vessel) }
+
+pub fn Cellar.in_vessels(self) -> Int {
+  claim @pressed == @bottled + @lost + result
+
+  @wines.values().sum(wine => wine.volume)
+}
+
+// Takes wine from one place to another, and returns the wine that was taken.
+pub fn Cellar.transfer(edit self, from: Source, to: Destination, volume: Int) -> Wine {
+  require volume > 0
+  require not (from is :vessel(a) and to is :vessel(b) and a == b)
+
+  // It's refused just when it's impossible, and then nothing changes.
+  spec is_there = if from is :vessel(vessel) { volume <= old @held(vessel) } else { true }
+  spec fits = if to is :vessel(vessel) { volume <= old @room(vessel) } else { true }
+  claim succeeds == (is_there and fits)
+  claim if fails { identical(self, old self) }
+
+  // Wine drawn from a vessel has that vessel's mixture at that moment, and so does what's left.
+  claim if succeeds { result.volume == volume }
+  claim if succeeds and from is :vessel(vessel) {
+    (old @wines).get(vessel) is some(before)
+      and identical(result.mixture, before.mixture)
+      and @held(vessel) == before.volume - volume
+      and if @wines.get(vessel) is some(left) { identical(left.mixture, before.mixture) }
+  }
+
+  claim if succeeds and from is :press(lot, _) {
+    mixture.part_of(result.mixture.parts, lot) == result.mixture.whole.value()
+  }
+
+  // The vessel that receives it gains just that wine, lot by lot, and no other vessel changes.
+  claim if succeeds and to is :vessel(vessel) {
+    @wines.get(vessel) is some(after) and is_sum(after, (old @wines).get(vessel), result)
+  }
+
+  claim every vessel: Vessel {
+    from == :vessel(vessel)
+      or to == :vessel(vessel)
+      or identical(@wines.get(vessel), (old @wines).get(vessel))
+  }
+
+  // Each total grows only by what it's meant to count.
+  claim @pressed == old @pressed + if succeeds and from is :press(_, _) { volume } else { 0 }
+  claim @bottled == old @bottled + if succeeds and to is :bottles(_) { volume } else { 0 }
+  claim @lost == old @lost + if succeeds and to is :lost(_) { volume } else { 0 }
+
+  if from is :vessel(vessel) and volume > @held(vessel) {
+    fail Refusal.too_little(vessel, @held(vessel))
+  }
+
+  if to is :vessel(vessel) and volume > @room(vessel) {
+    fail Refusal.too_full(vessel, @room(vessel))
+  }
+
+  wine = match from {
+    :vessel(vessel) => draw(edit @wines, vessel, volume)
+    :press(lot, _) => {
+      @pressed += volume
+      Wine { volume, mixture: Frozen.of(Mixture.of(lot)) }
+    }
+  }
+
+  match to {
+    :vessel(vessel) => pour(edit @wines, vessel, wine)
+    :bottles(_) => @bottled += volume
+    :lost(_) => @lost += volume
+  }
+
+  wine
+}
+
+spec fn is_sum(after: Wine, before: Wine?, added: Wine) -> Bool {
+  held = before else return identical(after, added)
+  after.volume == held.volume + added.volume
+    and is_blend(
+      after.mixture.value, held.mixture.value, held.volume, added.mixture.value, added.volume,
+    )
+}
+
+fn draw(edit wines: Map<Vessel, Wine>, vessel: Vessel, volume: Int) -> Wine {
+  held = wines.swap_remove(vessel) else panic("the vessel was seen to hold wine")
+  if volume < held.volume {
+    wines[vessel] = Wine { ..held, volume: held.volume - volume }
+  }
+
+  Wine { ..held, volume }
+}
+
+fn pour(edit wines: Map<Vessel, Wine>, vessel: Vessel, wine: Wine) {
+  wines[vessel] = if wines.get(vessel) is some(held) {
+    mixed = blend(held.mixture.value, held.volume, wine.mixture.value, wine.volume)
+    Wine { volume: held.volume + wine.volume, mixture: Frozen.of(mixed) }
+  } else {
+    wine
+  }
+}
