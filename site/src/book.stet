@@ -1,0 +1,194 @@
+// Reads a cellar book, which has a dated sentence on each line.
+import text_search { fold }
+import time { Date }
+import ./cellar { Destination, Euros, Label, Loss, Source }
+import ./estate { Grape, Lot, Origin, Plot, Vessel }
+
+type Liters = Decimal(3)
+type Percentage = Decimal(2)
+
+// This keeps every sum of money far from overflowing.
+const most_euros: Euros = 1_000_000.00
+
+// How much an entry moves. All but the first depend on what the vessels hold at the time.
+pub type Amount = milliliters(Int) | hundredths_of_percent(Int) | all | enough_to_fill
+
+pub data Entry { line: Int, date: Date, amount: Amount, from: Source, to: Destination, note: Text }
+
+pub data Problem { line: Int, reason: Text }
+
+pub table Verb | word: Str | example: Str {
+  press        | "press"   | "press 1400 L from Windmill into Tank 6 costing €9000"
+  move         | "move"    | "move 250 L from Tank 6 into Keg"
+  top_up       | "top up"  | "top up Barrel 1, Barrel 2 from Keg"
+  lose         | "lose"    | "lose 1.5% from Barrel 1, Barrel 2 to evaporation"
+  bottle       | "bottle"  | `bottle all from Tank 3 as "White" at €14 naming Viognier, 2026`
+}
+
+type Unreadable { reason: Text }
+type Instruction { amount: Amount, from: Source, to: Destination }
+
+pub fn read(book: Str) -> List<Entry> {
+  var entries = List<Entry>()
+  for index, text in book.lines() {
+    (sentence, note) = text.cut('#')
+    if sentence.is_blank() { continue }
+    line = index + 1
+    (date, instructions) = read_sentence(sentence) catch e {
+      fail Problem { line, reason: e.reason }
+    }
+
+    if entries.last() is some(last) and date < last.date {
+      fail Problem { line, reason: "This is dated before the entry above it." }
+    }
+
+    for it in instructions {
+      entries.push(Entry {
+        line,
+        date,
+        amount: it.amount,
+        from: it.from,
+        to: it.to,
+        note: (note else "").trim(),
+      })
+    }
+  }
+
+  entries
+}
+
+fn read_sentence(sentence: Str) -> (Date, List<Instruction>) {
+  spaced = sentence.words().list().join(" ")
+  (first, rest) = spaced.cut(' ')
+  date = Date.parse(first) else fail Unreadable { reason: "Begin with a date, such as 2026-09-14." }
+  for verb in Verb.all {
+    if rest?.strip_prefix(verb.word) is some(details) {
+      return (date, read_details(verb, details, date.year))
+    }
+  }
+
+  fail Unreadable { reason: "After the date, write press, move, top up, lose or bottle." }
+}
+
+fn read_details(verb: Verb, details: Str, year: Int) -> List<Instruction> {
+  match verb {
+    :press => read_pressing(details, year)
+    :move => {
+      parts = split(details, [" from ", " into "], verb)
+      (amount, to) = (read_amount(parts[0]), read_vessel(parts[2]))
+      read_vessels(parts[1]).map(from => between(from, to, amount))
+    }
+    :top_up => {
+      parts = split(details, [" from "], verb)
+      from = read_vessel(parts[1])
+      read_vessels(parts[0]).map(to => between(from, to, :enough_to_fill))
+    }
+    :lose => {
+      parts = split(details, [" from ", " to "], verb)
+      (amount, loss) = (read_amount(parts[0]), read_loss(parts[2]))
+      read_vessels(parts[1])
+        .map(from => Instruction { amount, from: :vessel(from), to: :lost(loss) })
+    }
+    :bottle => read_bottling(details)
+  }
+}
+
+fn between(from: Vessel, to: Vessel, amount: Amount) -> Instruction {
+  if from == to {
+    fail Unreadable { reason: "{from.label} can't be poured into itself." }
+  }
+
+  Instruction { amount, from: :vessel(from), to: :vessel(to) }
+}
+
+fn read_pressing(details: Str, year: Int) -> List<Instruction> {
+  parts = split(details, [" from ", " into ", " costing "], :press)
+  amount = read_amount(parts[0])
+  if amount is not :milliliters(_) { fail Unreadable { reason: "Give a pressing in liters." } }
+  plot = find_plot(parts[1]) else fail Unreadable { reason: "There's no plot called “{parts[1]}”." }
+  to = read_vessel(parts[2])
+  [Instruction { amount, from: :press(Lot { plot, year }, read_euros(parts[3])), to: :vessel(to) }]
+}
+
+// When a whole vessel is bottled, whatever doesn't fill a last bottle is lost with the lees.
+fn read_bottling(details: Str) -> List<Instruction> {
+  parts = split(details, [" from ", ` as "`, `" at `], :bottle)
+  (amount, from) = (read_amount(parts[0]), Source.vessel(read_vessel(parts[1])))
+  if parts[2].is_empty() { fail Unreadable { reason: "Give the wine a name." } }
+  (price, names) = parts[3].cut_text(" naming ")
+  named: List<Origin> = if names is some(list) {
+    list.split(',').list().map(read_origin)
+  } else {
+    []
+  }
+
+  label = Label { name: parts[2], price: read_euros(price), named }
+  bottling = Instruction { amount, from, to: :bottles(label) }
+  if amount is :all {
+    [bottling, Instruction { amount, from, to: :lost(:lees) }]
+  } else {
+    [bottling]
+  }
+}
+
+// Returns what's before, between and after the keywords, which have to come in order.
+fn split(details: Str, keywords: [Str], verb: Verb) -> List<Text> {
+  var parts = List<Text>(), rest = details
+  for keyword in keywords {
+    (part, some(after)) = rest.cut_text(keyword)
+      else fail Unreadable { reason: "Write it like this: {verb.example}" }
+    parts.push(part.trim())
+    rest = after
+  }
+
+  parts.push(rest.trim())
+  parts
+}
+
+fn read_amount(text: Str) -> Amount {
+  if text == "all" { return :all }
+  if text.strip_suffix("L") is some(number) and Liters.read(number.trim()) is some(liters) {
+    if liters.units > 0 { return :milliliters(liters.units) }
+  }
+
+  if text.strip_suffix("%") is some(number) and Percentage.read(number.trim()) is some(share) {
+    if 0 < share.units <= 10_000 { return :hundredths_of_percent(share.units) }
+  }
+
+  fail Unreadable { reason: "“{text}” isn't an amount such as 12.5 L, 2% or all." }
+}
+
+fn read_euros(text: Str) -> Euros {
+  if Euros.read(text.strip_prefix("€") else text) is some(euros) and 0.00 <= euros <= most_euros {
+    return euros
+  }
+
+  fail Unreadable { reason: "“{text}” isn't a sum from €0 to €1000000, such as €12.50." }
+}
+
+fn read_vessels(list: Str) -> List<Vessel> {
+  list.split(',').list().map(it => read_vessel(it.trim()))
+}
+
+fn read_vessel(name: Str) -> Vessel {
+  Vessel.all.first_where(it => fold(it.label) == fold(name))
+    else fail Unreadable { reason: "There's no vessel called “{name}”." }
+}
+
+fn read_loss(name: Str) -> Loss {
+  Loss.from_name(fold(name))
+    else fail Unreadable { reason: "Wine is lost to evaporation, lees or spillage." }
+}
+
+fn find_plot(name: Str) -> Plot? { Plot.all.first_where(it => fold(it.label) == fold(name)) }
+
+fn read_origin(text: Str) -> Origin {
+  name = text.trim()
+  if find_plot(name) is some(plot) { return :plot(plot) }
+  if Grape.all.first_where(it => fold(it.label) == fold(name)) is some(grape) {
+    return :grape(grape)
+  }
+
+  if name.size == 4 and name.parse_digits(10) is some(year) { return :year(year) }
+  fail Unreadable { reason: "“{name}” isn't a plot, a grape or a year." }
+}

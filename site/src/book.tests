@@ -1,0 +1,79 @@
+fn only_entry(sentence: Str) -> Entry {
+  [entry] = read("2024-09-30 {sentence}") else panic("expected one entry")
+  entry
+}
+
+fn reason_for(book: Str) -> Text {
+  _ = read(book) catch problem { return "{problem.line}: {problem.reason}" }
+  "It was read."
+}
+
+test "a pressing is a lot of its date's year" {
+  entry = only_entry("press 1400.5 L from Windmill into Tank 6 costing €9000.50  # A dry year.")
+  expect entry.amount == :milliliters(1_400_500) and entry.to == :vessel(:tank_6)
+  expect entry.from == :press(Lot { plot: :windmill, year: 2024 }, 9000.50)
+  expect entry.note == "A dry year."
+}
+
+test "a list of vessels gives an entry for each, on the same line" {
+  entries = read("# Spring\n\n2024-03-01  top up Barrel 1, barrel 2 from  Keg\r\n")
+  expect entries.map(it => it.to) == [:vessel(:barrel_1), :vessel(:barrel_2)]
+  expect entries.all(
+    it => it.line == 3 and it.from == :vessel(:keg) and it.amount == :enough_to_fill
+  )
+}
+
+test "losses and moves take liters, a percentage or everything" {
+  expect only_entry("lose 1.25% from Keg to evaporation").amount == :hundredths_of_percent(125)
+  expect only_entry("lose 3L from Keg to spillage").to == :lost(:spillage)
+  expect only_entry("move all from Keg into Old Cask").amount == :all
+}
+
+test "a label names plots, grapes and years, with or without their accents" {
+  entry =
+    only_entry(`bottle 75 L from Keg as "Up at Dawn" at 12.5 naming Windmill, mourvedre, 2023`)
+  named: List<Origin> = [:plot(:windmill), :grape(:mourvedre), :year(2023)]
+  expect entry.to == :bottles(Label { name: "Up at Dawn", price: 12.50, named })
+}
+
+test "bottling a whole vessel also loses its dregs" {
+  entries = read(`2024-03-01 bottle all from Keg as "Red" at €9`)
+  expect entries.map(it => it.to)
+    == [:bottles(Label { name: "Red", price: 9.00, named: [] }), :lost(:lees)]
+}
+
+test "each example in the help can be read" {
+  for verb in Verb.all { expect not read("2027-01-01 {verb.example}").is_empty() }
+}
+
+const mistakes: List<(Text, Text)> = [
+  ("", "After the date, write press, move, top up, lose or bottle."),
+  ("move 5 L to Keg", "Write it like this: move 250 L from Tank 6 into Keg"),
+  ("move 5 L from Vat into Keg", "There's no vessel called “Vat”."),
+  ("move 5 L from Keg into Keg", "Keg can't be poured into itself."),
+  ("move -5 L from Keg into Tank 1", "“-5 L” isn't an amount such as 12.5 L, 2% or all."),
+  ("move 0.0001 L from Keg into Tank 1", "“0.0001 L” isn't an amount such as 12.5 L, 2% or all."),
+  ("lose 101% from Keg to lees", "“101%” isn't an amount such as 12.5 L, 2% or all."),
+  ("lose 1% from Keg to thieves", "Wine is lost to evaporation, lees or spillage."),
+  ("press all from Windmill into Keg costing 1", "Give a pressing in liters."),
+  ("press 1 L from Moon into Keg costing 1", "There's no plot called “Moon”."),
+  (`bottle all from Keg as "" at 1`, "Give the wine a name."),
+  (`bottle all from Keg as "A" at -1`, "“-1” isn't a sum from €0 to €1000000, such as €12.50."),
+  (`bottle all from Keg as "A" at 1 naming Merlot`, "“Merlot” isn't a plot, a grape or a year."),
+]
+
+test "a mistake is explained, with its line" {
+  for (sentence, reason) in mistakes {
+    expect reason_for("\n2024-01-01 {sentence}") == "2: {reason}"
+  }
+
+  expect reason_for("2024-02-30 lose 1% from Keg to lees")
+    == "1: Begin with a date, such as 2026-09-14."
+  expect reason_for("2024-02-02 top up Keg from Tank 1\n2024-02-01 top up Keg from Tank 1")
+    == "2: This is dated before the entry above it."
+}
+
+test "no text makes the reader panic" (verb: Verb, at: u8, typed: Text) {
+  start = verb.example.first_bytes(at)
+  _ = reason_for("2024-01-01 {start}{typed}{verb.example.strip_prefix(start) else ""}")
+}
