@@ -2,7 +2,7 @@ const chapel = Lot { plot: :chapel_hill, year: 2021 }
 const windmill = Lot { plot: :windmill, year: 2021 }
 const plain_label = Label { name: "Red", price: 10.00, named: [] }
 
-fn chapel_share(wine: Wine) -> F64 { wine.mixture.value.shares().get(chapel) else 0.0 }
+fn chapel_share(wine: Wine) -> F64 { wine.mixture.value.shares.get(chapel) else 0.0 }
 
 test "wine keeps the mixture that its vessel had when it was drawn" {
   var cellar = Cellar()

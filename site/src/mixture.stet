@@ -5,8 +5,13 @@
 import big { Nat }
 import ./estate { Lot, Origin }
 
-// A lot's share of the mixture is its part divided by the whole.
-pub type Mixture { pub readonly parts: Map<Lot, Nat>, pub readonly whole: Nat }
+// A lot's share of the mixture is its part divided by the whole. `shares` has those quotients as
+// floats, for the charts. No blend or label is ever worked out from them.
+pub type Mixture {
+  pub readonly parts: Map<Lot, Nat>,
+  pub readonly whole: Nat,
+  pub readonly shares: Map<Lot, F64>,
+}
   claim @whole.value() > 0
   claim @whole.value() == total(@parts)
 
@@ -21,7 +26,8 @@ pub fn Mixture.of(lot: Lot) -> Mixture {
 
   var parts = Map<Lot, Nat>()
   parts[lot] = Nat.from_u64(1)
-  Mixture { parts, whole: Nat.from_u64(1) }
+  whole = Nat.from_u64(1)
+  Mixture { parts, whole, shares: to_floats(parts, whole) }
 }
 
 // Whether each lot's volume in `mixed` is its volume in `a` plus its volume in `b`. That's
@@ -46,7 +52,8 @@ pub fn blend(a: Mixture, a_volume: Int, b: Mixture, b_volume: Int) -> Mixture {
   var parts = Map<Lot, Nat>()
   add_parts(edit parts, a.parts, a_factor)
   add_parts(edit parts, b.parts, b_factor)
-  Mixture { parts, whole: a.whole.mul(a_factor).add(b.whole.mul(b_factor)) }
+  whole = a.whole.mul(a_factor).add(b.whole.mul(b_factor))
+  Mixture { parts, whole, shares: to_floats(parts, whole) }
 }
 
 // Returns what to multiply each number by to make the two equal. Using the least such factors
@@ -92,12 +99,11 @@ pub fn Mixture.part(self, origin: Origin) -> Nat {
   sum
 }
 
-// Returns each lot's share as a float, for the charts. No rule is judged by these.
-pub fn Mixture.shares(self) -> Map<Lot, F64> {
-  whole = @whole.to_integer()
+fn to_floats(parts: Map<Lot, Nat>, whole: Nat) -> Map<Lot, F64> {
+  divisor = whole.to_integer()
   var shares = Map<Lot, F64>()
-  for lot, part in @parts {
-    shares[lot] = part.to_integer().divide_to_float(whole) else panic("a share is from 0 to 1")
+  for lot, part in parts {
+    shares[lot] = part.to_integer().divide_to_float(divisor) else panic("a share is from 0 to 1")
   }
 
   shares

@@ -14,7 +14,7 @@ test "a blend is weighted by volume, and can be read by plot, grape or year" {
   expect is_exactly(mixed, :plot(:old_vines), 0, 1)
   expect is_exactly(mixed, :grape(:syrah), 2, 3)
   expect is_exactly(mixed, :year(2022), 1, 2)
-  expect mixed.shares().values() == [0.5, 1.0 / 6.0, 1.0 / 3.0]
+  expect mixed.shares.values() == [0.5, 1.0 / 6.0, 1.0 / 3.0]
 }
 
 test "blending related wines again and again stays exact, and the fractions stay short" {

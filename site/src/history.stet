@@ -1,0 +1,65 @@
+// Replays a cellar book, and keeps the cellar as it was after each entry.
+import ./book { Amount, Entry, Problem }
+import ./cellar { Cellar, Refusal, Wine }
+import ./estate { bottle_size }
+import ./figures
+
+pub const verdier_book: Str = embed "verdier.txt"
+
+// Exact fractions grow with every blend, so a much longer book would freeze the page.
+pub const most_entries = 1000
+
+// `wine` is what the entry moved.
+pub data Step { entry: Entry, wine: Wine, after: Cellar }
+
+pub fn replay(text: Str) -> List<Step> {
+  entries = book.read(text)
+  if entries.get(most_entries) is some(extra) {
+    fail Problem { line: extra.line, reason: "A book can have at most {most_entries} entries." }
+  }
+
+  var cellar = Cellar(), steps = List<Step>()
+  for entry in entries {
+    volume = measure(entry, cellar)
+    if volume > 0 {
+      wine = cellar.transfer(entry.from, entry.to, volume) catch refusal {
+        fail Problem { line: entry.line, reason: explain(refusal) }
+      }
+
+      steps.push(Step { entry, wine, after: cellar })
+    } else if not may_be_idle(entry) {
+      fail Problem { line: entry.line, reason: "There's too little wine there to do this." }
+    }
+  }
+
+  if steps.is_empty() {
+    fail Problem { line: 1, reason: "A book needs at least one pressing." }
+  }
+
+  steps
+}
+
+// Returns how many milliliters an entry moves. Only whole bottles are filled.
+fn measure(entry: Entry, cellar: Cellar) -> Int {
+  claim if entry.to is :bottles(_) { result % bottle_size == 0 }
+
+  held = if entry.from is :vessel(vessel) { cellar.held(vessel) } else { 0 }
+  volume = match entry.amount {
+    :milliliters(milliliters) => milliliters
+    :hundredths_of_percent(share) => held * share / 10_000
+    :all => held
+    :enough_to_fill => if entry.to is :vessel(vessel) { cellar.room(vessel) } else { 0 }
+  }
+
+  if entry.to is :bottles(_) { volume / bottle_size * bottle_size } else { volume }
+}
+
+// A full barrel needs no topping up and an empty one loses nothing, and neither is a mistake.
+fn may_be_idle(entry: Entry) -> Bool { entry.amount is :enough_to_fill or entry.to is :lost(_) }
+
+fn explain(refusal: Refusal) -> Text {
+  match refusal {
+    :too_little(vessel, held) => "{vessel.label} only holds {figures.exact_liters(held)} by then."
+    :too_full(vessel, room) => "{vessel.label} only has room for {figures.exact_liters(room)}."
+  }
+}

@@ -1,0 +1,69 @@
+import big { Nat }
+import ./estate { Lot, Plot, Vessel }
+
+fn problem_with(text: Str) -> Text {
+  _ = replay(text) catch problem { return "{problem.line}: {problem.reason}" }
+  "It was replayed."
+}
+
+const pressing = "2024-09-01 press 200 L from Windmill into Tank 1 costing €1\n"
+
+test "amounts are measured against the cellar as it is at the time" {
+  steps = replay("""
+    {pressing}
+    2024-09-02 press 400 L from Old Vines into Tank 1 costing €1
+    2024-10-01 lose 2.5% from Tank 1, Tank 2 to lees
+    2024-10-02 move 100 L from Tank 1 into Keg
+    2024-10-03 top up Keg, Keg from Tank 1
+    2024-10-04 lose 0.4 L from Keg to evaporation
+    2024-10-05 bottle all from Keg as "Red" at €10
+    """)
+  expect steps.map(it => it.wine.volume)
+    == [200_000, 400_000, 15_000, 100_000, 200_000, 400, 299_250, 350]
+}
+
+test "an entry that couldn't have happened is refused" {
+  expect problem_with("{pressing}2024-09-02 move 200.001 L from Tank 1 into Keg")
+    == "2: Tank 1 only holds 200 L by then."
+  expect problem_with("2024-09-02 press 301 L from Windmill into Keg costing 1")
+    == "1: Keg only has room for 300 L."
+  expect problem_with("{pressing}2024-09-02 move all from Tank 2 into Keg")
+    == "2: There's too little wine there to do this."
+  expect problem_with("# Nothing yet") == "1: A book needs at least one pressing."
+}
+
+test "a book may be just as long as the limit" {
+  drop = "2024-09-01 press 1 L from Windmill into Tank 1 costing €1\n"
+  expect replay(drop.repeat(1000)).size == 1000
+  expect problem_with(drop.repeat(1001)) == "1001: A book can have at most 1000 entries."
+}
+
+// These figures come from a separate replay of the book, with Python's exact fractions.
+test "the family's book ends with the right totals" {
+  steps = replay(verdier_book)
+  last = steps[steps.size - 1].after
+  expect steps.size == 312
+  expect (last.pressed, last.bottled, last.lost) == (83_820_000, 64_589_250, 4_959_074)
+  expect last.in_vessels() == 14_271_676
+}
+
+// Adds volume × part / whole to a fraction.
+fn plus(sum: (Nat, Nat), wine: Wine, lot: Lot) -> (Nat, Nat) {
+  part = wine.mixture.parts.get(lot) else return sum
+  added = part.mul(Nat.from_u64(u64(wine.volume)))
+  (sum.0.mul(wine.mixture.whole).add(added.mul(sum.1)), sum.1.mul(wine.mixture.whole))
+}
+
+test "every lot that the family pressed is exactly accounted for" {
+  steps = replay(verdier_book)
+  for pressed in steps {
+    :press(lot, _) = pressed.entry.from else continue
+    var sum = (Nat.zero(), Nat.from_u64(1))
+    for step in steps {
+      if step.entry.to is not :vessel(_) { sum = plus(sum, step.wine, lot) }
+    }
+
+    for _, wine in steps[steps.size - 1].after.wines { sum = plus(sum, wine, lot) }
+    expect sum.0 == sum.1.mul(Nat.from_u64(u64(pressed.wine.volume)))
+  }
+}
