@@ -1,0 +1,78 @@
+// Where the juice of a plot, a grape, a year or the whole estate has gone, and what it has earned.
+import ./bottling { Bottling }
+import ./cellar { Euros, Loss }
+import ./estate { Lot, Origin }
+import ./history { Step }
+import ./tally { Tally, is_within }
+
+// The part of one bottling that came from the account's origin.
+pub data Sale { key step: Int, name: Text, title: Text, liters: F64, earned: Euros }
+
+// `cost` is only that of the juice that's been bottled or lost. What's still in the cellar has had
+// no chance to earn yet, and counting it would make every plot look worse just after a harvest.
+pub data Account {
+  pressed: Tally,
+  sales: List<Sale>,
+  losses: Map<Loss, Tally>,
+  in_cellar: Tally,
+  cost: Euros,
+}
+
+// `steps` is the history up to the moment that's asked about.
+pub fn Account.of(origin: Origin?, steps: [Step], bottlings: [Bottling]) -> Account {
+  var pressed = Tally(), in_cellar = Tally()
+  var losses = Map<Loss, Tally>(), costs = Map<Lot, Euros>()
+  for step in steps {
+    if step.entry.from is :press(lot, cost) and is_within(lot, origin) {
+      pressed.add(step.wine)
+      costs.get_or_insert(lot, 0.00) += cost
+    }
+
+    if step.entry.to is :lost(loss) {
+      losses.get_or_insert(loss, Tally()).add(step.wine, only: origin)
+    }
+  }
+
+  if steps.last() is some(last) {
+    for _, wine in last.after.wines { in_cellar.add(wine, only: origin) }
+  }
+
+  sales = bottlings.filter_map(it => if it.step < steps.size { sale_of(it, origin) } else { none })
+  Account { pressed, sales, losses, in_cellar, cost: cost_so_far(costs, pressed, in_cellar) }
+}
+
+fn sale_of(bottling: Bottling, origin: Origin?) -> Sale? {
+  liters = Tally.of(bottling.wine).liters_from(origin)
+  if liters == 0.0 { return none }
+  Sale {
+    step: bottling.step,
+    name: bottling.label.name,
+    title: bottling.title(),
+    liters,
+    earned: bottling.earned_by(origin),
+  }
+}
+
+// A harvest's cost is spread evenly over its liters.
+fn cost_so_far(costs: Map<Lot, Euros>, pressed: Tally, in_cellar: Tally) -> Euros {
+  var cents = 0.0
+  for lot, cost in costs {
+    left = (in_cellar.by_lot.get(lot) else 0.0) / pressed.by_lot[lot]
+    cents += F64(cost.units) * (1.0 - left)
+  }
+
+  Euros.units(cents.round().to_int() else panic("a book's costs are limited"))
+}
+
+pub fn Account.bottled(self) -> F64 { liters_of(@sales) }
+
+pub fn Account.lost(self) -> F64 { @losses.values().sum(it => it.total()) }
+
+pub fn Account.earned(self) -> Euros { earned_by(@sales) }
+
+pub fn liters_of(sales: [Sale]) -> F64 { sales.sum(it => it.liters) }
+
+pub fn earned_by(sales: [Sale]) -> Euros { Euros.units(sales.sum(it => it.earned.units)) }
+
+// The page shows whole euros, and this is the difference of the two figures that it shows.
+pub fn Account.profit(self) -> Int { @earned().to_int(:half_up) - @cost.to_int(:half_up) }

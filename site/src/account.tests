@@ -1,0 +1,51 @@
+import ./estate { Plot }
+import ./label { Thresholds }
+import ./samples { is_near, small_book }
+
+fn account_of(origin: Origin?, book: Str, entries: Int? = none) -> Account {
+  steps = history.replay(book)
+  Account.of(origin, steps[..entries else steps.size], bottling.find_all(steps))
+}
+
+test "a plot earns its share of each wine, and pays for the juice that has left the cellar" {
+  chapel = account_of(:plot(:chapel_hill), small_book)
+  expect chapel.sales.map(it => (it.title, it.earned))
+    == [("Red 2023", 3200.00), ("Reserve, bottled 2025", 1600.00)]
+  expect is_near(chapel.bottled(), 300.0) and is_near(chapel.in_cellar.total(), 408.0)
+  expect is_near(chapel.losses[:lees].total(), 80.0) and is_near(chapel.lost(), 92.0)
+  expect chapel.cost == 784.00 and chapel.profit() == 4016
+  expect account_of(:plot(:windmill), small_book).profit() == 1200 - 1470
+}
+
+test "a grape or a year has an account too" {
+  expect account_of(:grape(:syrah), small_book).earned() == 6800.00
+  expect account_of(:year(2024), small_book).sales.map(it => it.earned) == [2000.00]
+}
+
+test "an account leaves out what hasn't happened yet" {
+  expect account_of(none, small_book, entries: 3).earned() == 0.00
+  expect account_of(none, small_book, entries: 4).earned() == 4000.00
+  expect account_of(:plot(:stone_terrace), small_book, entries: 4).pressed.total() == 0.0
+}
+
+test "after every entry of the family's book, each plot balances, and together they have all the sales" {
+  steps = history.replay(history.verdier_book)
+  bottlings = bottling.find_all(steps)
+  for count in 1..=steps.size {
+    accounts = Plot.all.map(plot => Account.of(:plot(plot), steps[..count], bottlings))
+    for it in accounts {
+      expect is_near(it.pressed.total(), it.bottled() + it.lost() + it.in_cellar.total())
+    }
+
+    sales =
+      bottlings.sum(it => if it.step < count { it.label.price.units * it.bottles() } else { 0 })
+    expect accounts.sum(it => it.earned().units) == sales
+  }
+}
+
+// Viognier 2023 is 84.96% Viognier, and Viognier 2024 is exactly 85%.
+test "five of the family's wines miss a threshold" {
+  bottlings = bottling.find_all(history.replay(history.verdier_book))
+  expect bottlings.filter(it => it.misses(Thresholds {})).map(it => it.title())
+    == ["Chapel Hill 2022", "Viognier 2023", "Old Vines 2023", "Rosé 2024", "Family Red 2024"]
+}

@@ -1,0 +1,18 @@
+// A book that's small enough to work through by hand.
+//
+// After its lees, Tank 1 has 720 L of Chapel Hill 2023 and 180 L of Windmill 2023. A third of that
+// becomes 400 bottles of Red. Then 600 L of Stone Terrace 2024 join the rest, which makes 40%
+// Chapel Hill, 10% Windmill and 50% Stone Terrace. From there, 300 L go to the keg, which loses 30
+// L and gives 200 bottles of Reserve.
+pub const small_book = """
+  2023-09-01 press 800 L from Chapel Hill into Tank 1 costing €1600
+  2023-09-02 press 200 L from Windmill into Tank 1 costing €3000  # A steep bill.
+  2023-10-01 lose 10% from Tank 1 to lees
+  2024-03-01 bottle 300 L from Tank 1 as "Red" at €10 naming Syrah, 2023
+  2024-09-01 press 600 L from Stone Terrace into Tank 1 costing €1200
+  2024-10-01 top up Keg from Tank 1
+  2025-01-01 lose 30 L from Keg to evaporation
+  2025-03-01 bottle 150 L from Keg as "Reserve" at €20 naming Syrah
+  """
+
+pub fn is_near(a: F64, b: F64) -> Bool { (a - b).abs() < 1e-6 }

@@ -1,0 +1,42 @@
+// Liters of wine by lot, as floats, for the charts and the figures beside them.
+import ./cellar { Wine }
+import ./estate { Lot, Origin, liter }
+
+pub type Tally { pub readonly by_lot: Map<Lot, F64> = Map() }
+
+pub fn Tally.new() -> Tally { Tally {} }
+
+pub fn Tally.of(wine: Wine) -> Tally {
+  var tally = Tally()
+  tally.add(wine)
+  tally
+}
+
+// With `only`, this counts just the part of the wine that comes from there.
+pub fn Tally.add(edit self, wine: Wine, only: Origin? = none) {
+  for lot, share in wine.mixture.shares {
+    if is_within(lot, only) { @by_lot.get_or_insert(lot, 0.0) += share * liters_in(wine) }
+  }
+}
+
+pub fn Tally.total(self) -> F64 { @liters_from(none) }
+
+pub fn Tally.liters_from(self, origin: Origin?) -> F64 {
+  var sum = 0.0
+  for lot, liters in @by_lot {
+    if is_within(lot, origin) { sum += liters }
+  }
+
+  sum
+}
+
+// Returns a number from 0 to 1, which is 0 if there's no wine at all.
+pub fn Tally.share(self, origin: Origin) -> F64 {
+  total = @total()
+  if total > 0.0 { @liters_from(origin) / total } else { 0.0 }
+}
+
+// No origin stands for the whole estate.
+pub fn is_within(lot: Lot, origin: Origin?) -> Bool { origin?.covers(lot) else true }
+
+pub fn liters_in(wine: Wine) -> F64 { F64(wine.volume) / F64(liter) }
