@@ -63,3 +63,15 @@ fn explain(refusal: Refusal) -> Text {
     :too_full(vessel, room) => "{vessel.label} only has room for {figures.exact_liters(room)}."
   }
 }
+
+pub data YearStart { key year: Int, step: Int }
+
+pub fn year_starts(steps: [Step]) -> List<YearStart> {
+  var starts = List<YearStart>()
+  for index, step in steps {
+    year = step.entry.date.year
+    if starts.last()?.year != year { starts.push(YearStart { year, step: index }) }
+  }
+
+  starts
+}

@@ -1,0 +1,40 @@
+// The book that's open, and how far through it the page is.
+import ./history
+
+const time_per_entry = 320ms
+
+pub live steps = history.replay(history.verdier_book) catch _ {
+  panic("the family's book is tested")
+}
+
+pub live last = @steps.size - 1
+
+// This is none at the end of the book, wherever that is.
+var chosen: Int? = none
+
+// The index of the latest entry that has happened.
+pub live position = min(@chosen else @last, @last)
+pub live now = @steps[@position]
+
+pub var is_playing = false
+
+pub fn go_to(step: Int) {
+  @is_playing = false
+  @chosen = step.clamp(0, @last)
+}
+
+pub fn toggle_playing() {
+  if @position == @last { @chosen = 0 }
+  @is_playing = not @is_playing
+}
+
+task play {
+  run while @is_playing
+
+  while @position < @last {
+    await sleep(time_per_entry)
+    @chosen = @position + 1
+  }
+
+  @is_playing = false
+}
