@@ -27,10 +27,18 @@ body { background: var(--paper); }
 .masthead hgroup { margin-right: auto; }
 .masthead h1 { font-size: 1.75rem; line-height: 1.15; color: var(--primary-text); }
 .masthead p { margin: 0; font-size: .9rem; }
-.dashboard { flex: 1; padding-bottom: 1rem; }
+.dashboard { flex: 1; display: grid; grid-template-columns: minmax(0, 1fr) clamp(21rem, 28vw, 27rem); gap: .8rem; align-items: start; padding-bottom: 1rem; }
+.dashboard > * { grid-column: 1; }
+
+/* The details stay in sight beside whatever is clicked, however far down the page that is. */
+#inspector { grid-area: 1 / 2 / span 6; position: sticky; top: .8rem; max-height: calc(100dvh - var(--timeline-height) - 1.6rem); overflow-y: auto; }
+
+.sheet { min-width: 0; padding: .8rem 1rem; border: 1px solid var(--rule); border-radius: 12px; background: var(--sheet); }
 
 @media (max-width: 62rem) {
   :root { --timeline-height: 7rem; }
+  .dashboard { grid-template-columns: minmax(0, 1fr); }
+  #inspector { grid-area: auto; position: static; max-height: none; }
 }
 @media (max-width: 36rem) {
   #estate-balance { font-size: .8rem; }

@@ -2,13 +2,15 @@
 import site
 import ./balance { Balance }
 import ./replay
+import ./selection
 import ./views/balance_line { BalanceLine }
+import ./views/inspector { Inspector }
 import ./views/timeline { Timeline }
 
 const config = site.Config { base: "./" }
 
 view Page() {
-  <div class="page">
+  <div class="page" on.keydown.escape={selection.clear()}>
     <header class="masthead">
       <hgroup>
         <h1>"From Vineyard to Bottle"</h1>
@@ -16,7 +18,9 @@ view Page() {
       </hgroup>
       <BalanceLine id="estate-balance" balance={Balance.of(replay.now.after)}/>
     </header>
-    <main class="dashboard"></main>
+    <main class="dashboard">
+      <Inspector/>
+    </main>
     <Timeline/>
   </div>
 }

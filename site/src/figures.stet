@@ -17,3 +17,22 @@ pub fn bottles(count: Int) -> Text {
 }
 
 pub fn date(day: Date) -> Text { "{months[day.month - 1]} {day.day}, {day.year}" }
+
+// A trace of wine is never written as none at all.
+pub fn liters(amount: F64) -> Text {
+  if 0.0 < amount < 0.5 { "<1 L" } else { "{whole(amount).with_commas()} L" }
+}
+
+// Takes a share from 0 to 1. This only writes 100% for a wine that has nothing else in it.
+pub fn percent(share: F64) -> Text {
+  if share == 0.0 { return "–" }
+  if share < 0.0005 { return "<0.1%" }
+  if share == 1.0 { return "100%" }
+  if share >= 0.9995 { return ">99.9%" }
+  "{(share * 100.0).to_fixed(1)}%"
+}
+
+expect [0.0, 0.0001, 0.1236, 0.9999, 1.0].map(percent) == ["–", "<0.1%", "12.4%", ">99.9%", "100%"]
+expect [0.0, 0.2, 1234.5].map(liters) == ["0 L", "<1 L", "1,235 L"]
+
+pub fn whole(number: F64) -> Int { number.round().to_int() else panic("every figure is finite") }

@@ -75,3 +75,12 @@ pub fn year_starts(steps: [Step]) -> List<YearStart> {
 
   starts
 }
+
+pub fn harvest_years(steps: [Step]) -> List<Int> {
+  var years = List<Int>()
+  for step in steps {
+    if step.entry.from is :press(lot, _) and not years.has(lot.year) { years.push(lot.year) }
+  }
+
+  years
+}

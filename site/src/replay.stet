@@ -8,6 +8,7 @@ pub live steps = history.replay(history.verdier_book) catch _ {
 }
 
 pub live last = @steps.size - 1
+pub live harvest_years = history.harvest_years(@steps)
 
 // This is none at the end of the book, wherever that is.
 var chosen: Int? = none

@@ -1,0 +1,14 @@
+// What the person has clicked.
+import ./focus { Focus }
+import ./replay
+
+pub var chosen = Focus.estate
+
+pub live contents = @chosen.contents(replay.steps, replay.position)
+
+// A second click on the same thing goes back to the whole estate.
+pub fn toggle(clicked: Focus) {
+  @chosen = if @chosen == clicked { :estate } else { clicked }
+}
+
+pub fn clear() { @chosen = :estate }
