@@ -20,6 +20,7 @@
 }
 
 body { background: var(--paper); }
+h2 { font-family: var(--font-heading); }
 .page { display: flex; flex-direction: column; min-height: 100dvh; }
 
 .masthead, .dashboard { width: 100%; max-width: 104rem; margin-inline: auto; padding-inline: var(--gutter); }
@@ -34,6 +35,9 @@ body { background: var(--paper); }
 #inspector { grid-area: 1 / 2 / span 6; position: sticky; top: .8rem; max-height: calc(100dvh - var(--timeline-height) - 1.6rem); overflow-y: auto; }
 
 .sheet { min-width: 0; padding: .8rem 1rem; border: 1px solid var(--rule); border-radius: 12px; background: var(--sheet); }
+section.sheet > header { display: flex; flex-wrap: wrap; align-items: baseline; justify-content: space-between; gap: 0 1rem; margin-bottom: .4rem; }
+section.sheet h2 { font-size: 1.25rem; }
+:where(section.sheet > header p) { margin: 0; font-size: .8rem; color: var(--muted-foreground); }
 
 @media (max-width: 62rem) {
   :root { --timeline-height: 7rem; }

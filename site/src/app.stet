@@ -1,10 +1,12 @@
 // A winery's dashboard, which follows each plot's grapes through the cellar and into bottles.
 import site
+import widgets/tooltips { Tooltips }
 import ./balance { Balance }
 import ./replay
 import ./selection
 import ./views/balance_line { BalanceLine }
 import ./views/inspector { Inspector }
+import ./views/rack { Rack }
 import ./views/timeline { Timeline }
 
 const config = site.Config { base: "./" }
@@ -19,8 +21,10 @@ view Page() {
       <BalanceLine id="estate-balance" balance={Balance.of(replay.now.after)}/>
     </header>
     <main class="dashboard">
+      <Rack/>
       <Inspector/>
     </main>
     <Timeline/>
+    <Tooltips/>
   </div>
 }

@@ -1,5 +1,6 @@
 // How the page writes its numbers.
 import time { Date }
+import ./cellar { Euros }
 
 const months = ["Jan", "Feb", "Mar", "Apr", "May", "Jun", "Jul", "Aug", "Sep", "Oct", "Nov", "Dec"]
 
@@ -36,3 +37,21 @@ expect [0.0, 0.0001, 0.1236, 0.9999, 1.0].map(percent) == ["–", "<0.1%", "12.4
 expect [0.0, 0.2, 1234.5].map(liters) == ["0 L", "<1 L", "1,235 L"]
 
 pub fn whole(number: F64) -> Int { number.round().to_int() else panic("every figure is finite") }
+
+// Writes hundredths of a percent, as a label's check gives them.
+pub fn exact_percent(hundredths: Int) -> Text {
+  "{hundredths / 100}.{(hundredths % 100).zero_pad(2)}%"
+}
+
+pub fn euros(amount: Euros) -> Text { whole_euros(amount.to_int(:half_up)) }
+
+pub fn whole_euros(amount: Int) -> Text {
+  "{if amount < 0 { "−" } else { "" }}€{amount.abs().with_commas()}"
+}
+
+// A profit or a loss, which always has its sign.
+pub fn profit(amount: Int) -> Text {
+  if amount > 0 { "+{whole_euros(amount)}" } else { whole_euros(amount) }
+}
+
+expect [-1200, 0, 35].map(profit) == ["−€1,200", "€0", "+€35"]

@@ -1,4 +1,5 @@
 // The book that's open, and how far through it the page is.
+import ./bottling
 import ./history
 
 const time_per_entry = 320ms
@@ -8,6 +9,7 @@ pub live steps = history.replay(history.verdier_book) catch _ {
 }
 
 pub live last = @steps.size - 1
+pub live bottlings = bottling.find_all(@steps)
 pub live harvest_years = history.harvest_years(@steps)
 
 // This is none at the end of the book, wherever that is.

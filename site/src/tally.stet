@@ -1,6 +1,6 @@
 // Liters of wine by lot, as floats, for the charts and the figures beside them.
 import ./cellar { Wine }
-import ./estate { Lot, Origin, liter }
+import ./estate { Lot, Origin, Plot, liter }
 
 pub type Tally { pub readonly by_lot: Map<Lot, F64> = Map() }
 
@@ -40,3 +40,27 @@ pub fn Tally.share(self, origin: Origin) -> F64 {
 pub fn is_within(lot: Lot, origin: Origin?) -> Bool { origin?.covers(lot) else true }
 
 pub fn liters_in(wine: Wine) -> F64 { F64(wine.volume) / F64(liter) }
+
+// A band of one plot's wine in a picture. `start` and `size` are shares of all the wine there.
+pub data Layer { plot: Plot, is_lit: Bool, start: F64, size: F64 }
+
+// Stacks the wine by plot. Each plot has a lit layer for what comes from `lit`, and a dim one for
+// the rest. Empty layers are kept, so that a picture can grow them smoothly.
+pub fn Tally.layers(self, lit: Origin?) -> List<Layer> {
+  total = @total()
+  var sizes = Map<(Plot, Bool), F64>()
+  for lot, liters in @by_lot {
+    sizes.get_or_insert((lot.plot, is_within(lot, lit)), 0.0) += liters / total
+  }
+
+  var layers = List<Layer>(), start = 0.0
+  for plot in Plot.all {
+    for is_lit in [true, false] {
+      size = sizes.get((plot, is_lit)) else 0.0
+      layers.push(Layer { plot, is_lit, start, size })
+      start += size
+    }
+  }
+
+  layers
+}
