@@ -21,6 +21,8 @@
 
 body { background: var(--paper); }
 h2 { font-family: var(--font-heading); }
+figure { margin: 0; min-width: 0; }
+figcaption { margin: 0 0 .2rem; font-size: .7rem; font-weight: 700; letter-spacing: .07em; text-transform: uppercase; color: var(--muted-foreground); }
 .page { display: flex; flex-direction: column; min-height: 100dvh; }
 
 .masthead, .dashboard { width: 100%; max-width: 104rem; margin-inline: auto; padding-inline: var(--gutter); }
@@ -30,6 +32,9 @@ h2 { font-family: var(--font-heading); }
 .masthead p { margin: 0; font-size: .9rem; }
 .dashboard { flex: 1; display: grid; grid-template-columns: minmax(0, 1fr) clamp(21rem, 28vw, 27rem); gap: .8rem; align-items: start; padding-bottom: 1rem; }
 .dashboard > * { grid-column: 1; }
+.grounds { display: grid; grid-template-columns: repeat(auto-fit, minmax(min(19rem, 100%), 1fr)); gap: .8rem; }
+.hotspot { cursor: pointer; outline: none; }
+.hotspot:focus-visible { outline: 2px solid var(--ring); }
 
 /* The details stay in sight beside whatever is clicked, however far down the page that is. */
 #inspector { grid-area: 1 / 2 / span 6; position: sticky; top: .8rem; max-height: calc(100dvh - var(--timeline-height) - 1.6rem); overflow-y: auto; }

@@ -1,7 +1,9 @@
 // Where the juice of a plot, a grape, a year or the whole estate has gone, and what it has earned.
+import ./balance { Balance }
 import ./bottling { Bottling }
 import ./cellar { Euros, Loss }
-import ./estate { Lot, Origin }
+import ./estate { Lot, Origin, liter }
+import ./figures
 import ./history { Step }
 import ./tally { Tally, is_within }
 
@@ -76,3 +78,26 @@ pub fn earned_by(sales: [Sale]) -> Euros { Euros.units(sales.sum(it => it.earned
 
 // The page shows whole euros, and this is the difference of the two figures that it shows.
 pub fn Account.profit(self) -> Int { @earned().to_int(:half_up) - @cost.to_int(:half_up) }
+
+pub fn Account.balance(self) -> Balance {
+  Balance.rounded(
+    milliliters(@pressed.total()),
+    milliliters(@bottled()),
+    milliliters(@lost()),
+    milliliters(@in_cellar.total()),
+  )
+}
+
+fn milliliters(liters: F64) -> Int { figures.whole(liters * F64(liter)) }
+
+// The sales of all the vintages of one wine.
+pub data Outlet { key name: Text, sales: List<Sale> }
+
+// The wine that took the most liters comes first.
+pub fn Account.outlets(self) -> List<Outlet> {
+  var groups = Map<Text, List<Sale>>()
+  for sale in @sales { groups.get_or_insert(sale.name, []).push(sale) }
+  groups.keys()
+    .map(name => Outlet { name, sales: groups[name] })
+    .sorted_by(it => -milliliters(liters_of(it.sales)))
+}

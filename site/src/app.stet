@@ -8,6 +8,7 @@ import ./views/balance_line { BalanceLine }
 import ./views/inspector { Inspector }
 import ./views/rack { Rack }
 import ./views/timeline { Timeline }
+import ./views/vineyard { Vineyard }
 
 const config = site.Config { base: "./" }
 
@@ -21,6 +22,7 @@ view Page() {
       <BalanceLine id="estate-balance" balance={Balance.of(replay.now.after)}/>
     </header>
     <main class="dashboard">
+      <div class="grounds"><Vineyard/></div>
       <Rack/>
       <Inspector/>
     </main>

@@ -1,5 +1,7 @@
 // The book that's open, and how far through it the page is.
+import ./account { Account }
 import ./bottling
+import ./estate { Origin, Plot }
 import ./history
 
 const time_per_entry = 320ms
@@ -18,6 +20,12 @@ var chosen: Int? = none
 // The index of the latest entry that has happened.
 pub live position = min(@chosen else @last, @last)
 pub live now = @steps[@position]
+
+pub live plot_accounts = Map.of(Plot.all, plot => (plot, account_of(:plot(plot))))
+
+pub fn account_of(origin: Origin?) -> Account {
+  Account.of(origin, @steps[..@position + 1], @bottlings)
+}
 
 pub var is_playing = false
 

@@ -1,6 +1,4 @@
 .charts { display: grid; grid-template-columns: repeat(auto-fit, minmax(min(17rem, 100%), 1fr)); gap: .7rem 2rem; }
-figure { margin: 0; min-width: 0; }
-figcaption { margin: 0 0 .2rem; font-size: .7rem; font-weight: 700; letter-spacing: .07em; text-transform: uppercase; color: var(--muted-foreground); }
 
 .mark { min-height: 0; padding: 0 .3rem; border-radius: 4px; font-size: .8rem; line-height: 1.3rem; white-space: nowrap; }
 .mark:hover, .mark[aria-pressed=true] { background: var(--wash); }

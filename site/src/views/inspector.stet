@@ -1,24 +1,62 @@
 // The panel that says all about whatever is in focus.
 import icons { Icon }
+import locale
 import ../bottling { Bottling }
+import ../estate { Origin, Plot }
 import ../figures
 import ../house_rules
 import ../replay
 import ../selection
 import ./charts { Charts }
+import ./earnings { Destinations, Earnings }
 import ./label_checks { LabelChecks }
 
 pub view Inspector() {
-  live date = figures.date(replay.now.entry.date)
-
   <aside id="inspector" class="sheet inspector" aria-label="Details">
     match selection.chosen {
-      :origin(origin) => <Heading title={origin.label()} detail="All that was pressed by {@date}"/>
+      :origin(origin) => <OriginDetails origin={origin}/>
       :wine(_) => if selection.wine is some(wine) { <WineDetails wine={wine}/> }
-      else => <Heading title="The whole estate" detail="All that was pressed by {@date}"/>
+      else => <EstateDetails/>
     }
     <Charts contents={selection.contents} years={replay.harvest_years}/>
   </aside>
+}
+
+live today = figures.date(replay.now.entry.date)
+
+view EstateDetails() {
+  live losing = Plot.all.filter(plot => replay.plot_accounts[plot].profit() < 0)
+
+  <Heading title="The whole estate" detail="All that the Verdiers had pressed by {@today}"/>
+  <Earnings account={replay.account_of(none)}/>
+  <p id="finding">
+    if not replay.bottlings.any(it => it.step <= replay.position) {
+      "No wine has been bottled yet, so nothing has been earned."
+    } else if @losing.is_empty() {
+      "So far, no plot has cost more than it earned."
+    } else {
+      "So far, "
+      <strong>{locale.list(@losing.map(plot => plot.label))}</strong>
+      if @losing.size == 1 { " doesn't pay its way." } else { " don't pay their way." }
+    }
+  </p>
+}
+
+view OriginDetails(origin: Origin) {
+  live account = replay.account_of(origin)
+  live kind = match origin {
+    :plot(plot) => "{plot.hectares.to_fixed(1)} ha of {plot.grape.label}"
+    :grape(_) => "Every plot of this grape"
+    :year(_) => "That year's harvest"
+  }
+
+  <Heading title={origin.label()} detail="{@kind}, as of {@today}"/>
+  if @account.pressed.total() == 0.0 {
+    <p>"None of it has been pressed yet."</p>
+  } else {
+    <Earnings account={@account}/>
+    <Destinations account={@account}/>
+  }
 }
 
 view WineDetails(wine: Bottling) {

@@ -1,0 +1,75 @@
+// An account's money, and where its juice went.
+import ../account { Account, Outlet, earned_by, liters_of }
+import ../cellar { Loss }
+import ../figures
+import ../selection
+import ./balance_line { BalanceLine }
+
+pub view Earnings(account: Account) {
+  <dl id="earnings">
+    <div><dt>"Earned"</dt><dd>{figures.euros(account.earned())}</dd></div>
+    <div data-tip="The cost of growing the juice that has been bottled or lost">
+      <dt>"Cost to grow"</dt>
+      <dd>{figures.euros(account.cost)}</dd>
+    </div>
+    <div class={if account.profit() < 0 { "loss" } else { "gain" }}>
+      <dt>
+        if account.profit() < 0 { "Loss" } else { "Profit" }
+      </dt>
+      <dd>{figures.profit(account.profit())}</dd>
+    </div>
+  </dl>
+}
+
+pub view Destinations(account: Account) {
+  live pressed = account.pressed.total()
+  live balance = account.balance()
+
+  <figure id="destinations">
+    <figcaption>"Where its juice went"</figcaption>
+    <BalanceLine id="origin-balance" balance={@balance}/>
+    for outlet in account.outlets() { <Wine outlet={outlet} pressed={@pressed}/> }
+    <details class="lost">
+      <summary class="line">
+        <Line name="Lost" liters={F64(@balance.lost)} pressed={@pressed}/>
+      </summary>
+      for loss in Loss.all {
+        liters = account.losses.get(loss)?.total() else 0.0
+        <div class="line part"><Line name={loss.label} liters={liters} pressed={@pressed}/></div>
+      }
+    </details>
+    <div class="line in-cellar">
+      <Line name="In the cellar" liters={F64(@balance.in_cellar)} pressed={@pressed}/>
+    </div>
+  </figure>
+}
+
+view Wine(outlet: Outlet, pressed: F64) {
+  <details>
+    <summary class="line">
+      <Line
+        name={outlet.name}
+        liters={liters_of(outlet.sales)}
+        pressed={pressed}
+        earned={figures.euros(earned_by(outlet.sales))}
+      />
+    </summary>
+    for sale in outlet.sales {
+      <button class="plain line part" on.click={selection.toggle(:wine(sale.step))}>
+        <Line
+          name={sale.title}
+          liters={sale.liters}
+          pressed={pressed}
+          earned={figures.euros(sale.earned)}
+        />
+      </button>
+    }
+  </details>
+}
+
+view Line(name: Str, liters: F64, pressed: F64, earned: Str = "") {
+  <span class="name">{name}</span>
+  <span class="rail"><i style.width="{(100.0 * liters / pressed).round_to(1)}%"></i></span>
+  <small>{figures.liters(liters)}</small>
+  <b>{earned}</b>
+}
