@@ -8,6 +8,7 @@ import ./views/balance_line { BalanceLine }
 import ./views/inspector { Inspector }
 import ./views/rack { Rack }
 import ./views/timeline { Timeline }
+import ./views/vessels { Vessels }
 import ./views/vineyard { Vineyard }
 
 const config = site.Config { base: "./" }
@@ -22,7 +23,7 @@ view Page() {
       <BalanceLine id="estate-balance" balance={Balance.of(replay.now.after)}/>
     </header>
     <main class="dashboard">
-      <div class="grounds"><Vineyard/></div>
+      <div class="grounds"><Vineyard/><Vessels/></div>
       <Rack/>
       <Inspector/>
     </main>

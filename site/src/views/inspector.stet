@@ -2,7 +2,7 @@
 import icons { Icon }
 import locale
 import ../bottling { Bottling }
-import ../estate { Origin, Plot }
+import ../estate { Origin, Plot, Vessel }
 import ../figures
 import ../house_rules
 import ../replay
@@ -16,7 +16,8 @@ pub view Inspector() {
     match selection.chosen {
       :origin(origin) => <OriginDetails origin={origin}/>
       :wine(_) => if selection.wine is some(wine) { <WineDetails wine={wine}/> }
-      else => <EstateDetails/>
+      :vessel(vessel) => <VesselDetails vessel={vessel}/>
+      :estate => <EstateDetails/>
     }
     <Charts contents={selection.contents} years={replay.harvest_years}/>
   </aside>
@@ -72,6 +73,16 @@ view WineDetails(wine: Bottling) {
     <Heading title={wine.title()} detail="To be bottled on {@date} · {@batch}"/>
   }
   <LabelChecks checks={wine.checks(house_rules.thresholds)}/>
+}
+
+view VesselDetails(vessel: Vessel) {
+  live held = replay.now.after.held(vessel)
+  live amount = "{figures.exact_liters(@held)} of {figures.exact_liters(vessel.capacity())}"
+
+  <Heading title={vessel.label} detail="{@amount} on {@today}"/>
+  if @held == 0 {
+    <p>"It's empty. Move through the book to see what it held at other times."</p>
+  }
 }
 
 view Heading(title: Str, detail: Str) {

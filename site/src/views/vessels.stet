@@ -1,0 +1,148 @@
+// The tanks and barrels as they are at this point in the book, with a hose for the latest entry.
+import ../estate { Plot, Vessel }
+import ../figures
+import ../focus { Focus }
+import ../history { Step }
+import ../replay
+import ../selection
+import ../tally { Tally }
+import ./hotspot { Hotspot }
+import ./layers { Layers }
+
+// `x` is a vessel's middle, and `y` is its bottom.
+data Place { x: F64, y: F64, width: F64, height: F64, is_wooden: Bool }
+
+fn tank(x: F64, width: F64, height: F64) -> Place {
+  Place { x, y: 172.0, width, height, is_wooden: false }
+}
+
+fn barrel(x: F64, width: F64, height: F64) -> Place {
+  Place { x, y: 294.0, width, height, is_wooden: true }
+}
+
+fn place_of(vessel: Vessel) -> Place {
+  match vessel {
+    :tank_1 => tank(54.0, 84.0, 140.0)
+    :tank_2 => tank(135.0, 58.0, 114.0)
+    :tank_3 => tank(196.0, 44.0, 84.0)
+    :tank_4 => tank(249.0, 40.0, 74.0)
+    :tank_5 => tank(301.0, 40.0, 74.0)
+    :tank_6 => tank(353.0, 38.0, 58.0)
+    :tank_7 => tank(405.0, 38.0, 58.0)
+    :barrel_1 => barrel(44.0, 50.0, 52.0)
+    :barrel_2 => barrel(106.0, 50.0, 52.0)
+    :barrel_3 => barrel(168.0, 50.0, 52.0)
+    :barrel_4 => barrel(230.0, 50.0, 52.0)
+    :old_cask => barrel(316.0, 78.0, 72.0)
+    :keg => barrel(398.0, 38.0, 40.0)
+  }
+}
+
+pub view Vessels() {
+  live subject = if selection.lit is some(origin) {
+    "Juice of {origin.label()}"
+  } else {
+    "Each vessel's mixture"
+  }
+
+  <section class="sheet" aria-labelledby="cellar-title">
+    <header>
+      <h2 id="cellar-title">"The cellar"</h2>
+      <p>"{@subject} on {figures.date(replay.now.entry.date)}"</p>
+    </header>
+    <svg id="cellar" viewBox="0 0 440 330" role="group" aria-label="Tanks and barrels">
+      <rect class="wall" width="440" height="330"/>
+      <path class="vault" d="M0 110Q0 8 110 8t110 102Q220 8 330 8t110 102V330H0z"/>
+      <path class="floor" d="M0 172h440v36H0zM0 294h440v36H0z"/>
+      for vessel in Vessel.all { <Container vessel={vessel}/> }
+      <path
+        class="hose"
+        class.flowing={replay.is_playing}
+        d={hose(replay.now)}
+        stroke={main_plot(Tally.of(replay.now.wine)).color}
+      />
+    </svg>
+  </section>
+}
+
+view Container(vessel: Vessel) {
+  live place = place_of(vessel)
+  live contents = Focus.vessel(vessel).contents(replay.steps, replay.position)
+  live fullness = @contents.total() / F64(vessel.liters)
+  live liters = @contents.liters_from(selection.lit)
+  live caption = if @contents.total() == 0.0 {
+    "empty"
+  } else if @liters == 0.0 {
+    "–"
+  } else {
+    figures.liters(@liters)
+  }
+
+  <Hotspot
+    target={:vessel(vessel)}
+    class="vessel"
+    aria-label={vessel.label}
+    aria-description={@caption}
+    transform="translate({@place.x} {@place.y})"
+  >
+    <clipPath id="shape-{Int(vessel)}"><path d={outline(@place)}/></clipPath>
+    <path class="inside" d={outline(@place)}/>
+    <g clip-path="url(#shape-{Int(vessel)})">
+      <Layers contents={@contents} width={@place.width} height={@place.height * @fullness}/>
+      <path class="fittings" class.wooden={@place.is_wooden} d={fittings(@place)}/>
+    </g>
+    <path class="shell" class.wooden={@place.is_wooden} d={outline(@place)}/>
+    <text class="name" y="15">{vessel.label}</text>
+    <text class="amount" y="29">{@caption}</text>
+  </Hotspot>
+}
+
+// A barrel bulges at its sides, and a tank has a hatch on top.
+fn outline(place: Place) -> Text {
+  (half, height) = (place.width / 2.0, place.height)
+  if place.is_wooden {
+    (end, bulge) = (half * 0.75, half * 1.25)
+    "M{-end} 0Q{-bulge} {-height / 2.0} {-end} {-height}H{end}Q{bulge} {-height / 2.0} {end} 0Z"
+  } else {
+    "M{-half} 0V{-height}L-7 {-height - 6.0}v-4h14v4L{half} {-height}V0Z"
+  }
+}
+
+// A barrel has hoops, and a tank has a gleam of steel.
+fn fittings(place: Place) -> Text {
+  (half, height) = (place.width / 2.0, place.height)
+  if place.is_wooden {
+    "M{-half} {-height * 0.2}H{half}M{-half} {-height * 0.8}H{half}"
+  } else {
+    "M{7.0 - half} -7V{7.0 - height}"
+  }
+}
+
+// Grapes come in from the vineyard on the left, and bottles go down to the rack.
+fn hose(step: Step) -> Text {
+  (x, y) = if step.entry.from is :vessel(vessel) { mouth(vessel) } else { (-4.0, 22.0) }
+  match step.entry.to {
+    :vessel(vessel) => {
+      (end_x, end_y) = mouth(vessel)
+      top = max(min(y, end_y) - 36.0, 2.0)
+      "M{x} {y}C{x} {top} {end_x} {top} {end_x} {end_y}"
+    }
+    :lost(:evaporation) => "M{x - 6.0} {y}q-5-5 0-10t0-10M{x + 6.0} {y}q-5-5 0-10t0-10"
+    :lost(_) => "M{x} {y}q26-24 30 14"
+    :bottles(_) => "M{x} {y}C{x} {max(y - 50.0, 0.0)} 267 100 267 230V334"
+  }
+}
+
+fn mouth(vessel: Vessel) -> (F64, F64) {
+  place = place_of(vessel)
+  (place.x, place.y - place.height - if place.is_wooden { 2.0 } else { 11.0 })
+}
+
+fn main_plot(contents: Tally) -> Plot {
+  var main = Plot.chapel_hill
+  for plot in Plot.all {
+    if contents.share(:plot(plot)) > contents.share(:plot(main)) { main = plot }
+  }
+
+  main
+}
