@@ -30,14 +30,14 @@ figcaption { margin: 0 0 .2rem; font-size: .7rem; font-weight: 700; letter-spaci
 .masthead hgroup { margin-right: auto; }
 .masthead h1 { font-size: 1.75rem; line-height: 1.15; color: var(--primary-text); }
 .masthead p { margin: 0; font-size: .9rem; }
-.dashboard { flex: 1; display: grid; grid-template-columns: minmax(0, 1fr) clamp(21rem, 28vw, 27rem); gap: .8rem; align-items: start; padding-bottom: 1rem; }
+.dashboard { flex: 1; display: grid; grid-template-columns: minmax(0, 1fr) clamp(21rem, 28vw, 27rem); gap: .8rem; align-items: start; align-content: start; padding-bottom: 1rem; }
 .dashboard > * { grid-column: 1; }
 .grounds { display: grid; grid-template-columns: repeat(auto-fit, minmax(min(19rem, 100%), 1fr)); gap: .8rem; }
 .hotspot { cursor: pointer; outline: none; }
 .hotspot:focus-visible { outline: 2px solid var(--ring); }
 
 /* The details stay in sight beside whatever is clicked, however far down the page that is. */
-#inspector { grid-area: 1 / 2 / span 6; position: sticky; top: .8rem; max-height: calc(100dvh - var(--timeline-height) - 1.6rem); overflow-y: auto; }
+#inspector { grid-area: 1 / 2 / span 5; position: sticky; top: .8rem; max-height: calc(100dvh - var(--timeline-height) - 1.6rem); overflow-y: auto; }
 
 .sheet { min-width: 0; padding: .8rem 1rem; border: 1px solid var(--rule); border-radius: 12px; background: var(--sheet); }
 section.sheet > header { display: flex; flex-wrap: wrap; align-items: baseline; justify-content: space-between; gap: 0 1rem; margin-bottom: .4rem; }

@@ -6,6 +6,7 @@ import ./replay
 import ./selection
 import ./views/balance_line { BalanceLine }
 import ./views/inspector { Inspector }
+import ./views/journey { Journey }
 import ./views/rack { Rack }
 import ./views/timeline { Timeline }
 import ./views/vessels { Vessels }
@@ -26,6 +27,7 @@ view Page() {
       <div class="grounds"><Vineyard/><Vessels/></div>
       <Rack/>
       <Inspector/>
+      <Journey/>
     </main>
     <Timeline/>
     <Tooltips/>

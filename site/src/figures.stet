@@ -19,6 +19,8 @@ pub fn bottles(count: Int) -> Text {
 
 pub fn date(day: Date) -> Text { "{months[day.month - 1]} {day.day}, {day.year}" }
 
+pub fn month(day: Date) -> Text { "{months[day.month - 1]} {day.year}" }
+
 // A trace of wine is never written as none at all.
 pub fn liters(amount: F64) -> Text {
   if 0.0 < amount < 0.5 { "<1 L" } else { "{whole(amount).with_commas()} L" }

@@ -1,6 +1,7 @@
 // What the person has clicked.
 import ./focus { Focus }
 import ./replay
+import ./trail
 
 pub var chosen = Focus.estate
 
@@ -10,6 +11,17 @@ pub live contents = @chosen.contents(replay.steps, replay.position)
 pub live lit = @chosen.as_origin()
 
 pub live wine = replay.bottlings.first_where(it => @chosen == :wine(it.step))
+
+// Only a vessel's trail depends on the moment, so the others aren't worked out again in a replay.
+live trail_end = if @chosen is :vessel(_) { replay.position } else { replay.last }
+pub live legs = trail.follow(@chosen, replay.steps, @trail_end)
+
+pub live title: Text = match @chosen {
+  :estate => "the whole estate"
+  :origin(origin) => origin.label()
+  :vessel(vessel) => "the wine in {vessel.label}"
+  :wine(_) => @wine?.title() else ""
+}
 
 // A second click on the same thing goes back to the whole estate.
 pub fn toggle(clicked: Focus) {

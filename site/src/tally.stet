@@ -64,3 +64,15 @@ pub fn Tally.layers(self, lit: Origin?) -> List<Layer> {
 
   layers
 }
+
+pub fn Tally.by_plot(self) -> List<F64> { Plot.all.map(plot => @liters_from(:plot(plot))) }
+
+// Takes liters in the order of `Plot.all`, and returns the plot that has the most.
+pub fn main_plot(by_plot: [F64]) -> Plot {
+  var main = 0
+  for index, liters in by_plot {
+    if liters > by_plot[main] { main = index }
+  }
+
+  Plot.all[main]
+}

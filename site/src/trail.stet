@@ -56,7 +56,7 @@ fn follow_back(vessel: Vessel, liters: F64, steps: [Step]) -> List<Leg> {
 }
 
 fn leg(step: Int, wine: Tally, fraction: F64) -> Leg {
-  Leg { step, by_plot: Plot.all.map(plot => wine.liters_from(:plot(plot)) * fraction) }
+  Leg { step, by_plot: wine.by_plot().map(liters => liters * fraction) }
 }
 
 // What a vessel held of the trail's wine, from the leg at `start` until its next stay.

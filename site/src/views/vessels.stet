@@ -1,11 +1,11 @@
 // The tanks and barrels as they are at this point in the book, with a hose for the latest entry.
-import ../estate { Plot, Vessel }
+import ../estate { Vessel }
 import ../figures
 import ../focus { Focus }
 import ../history { Step }
 import ../replay
 import ../selection
-import ../tally { Tally }
+import ../tally { Tally, main_plot }
 import ./hotspot { Hotspot }
 import ./layers { Layers }
 
@@ -59,7 +59,7 @@ pub view Vessels() {
         class="hose"
         class.flowing={replay.is_playing}
         d={hose(replay.now)}
-        stroke={main_plot(Tally.of(replay.now.wine)).color}
+        stroke={main_plot(Tally.of(replay.now.wine).by_plot()).color}
       />
     </svg>
   </section>
@@ -136,13 +136,4 @@ fn hose(step: Step) -> Text {
 fn mouth(vessel: Vessel) -> (F64, F64) {
   place = place_of(vessel)
   (place.x, place.y - place.height - if place.is_wooden { 2.0 } else { 11.0 })
-}
-
-fn main_plot(contents: Tally) -> Plot {
-  var main = Plot.chapel_hill
-  for plot in Plot.all {
-    if contents.share(:plot(plot)) > contents.share(:plot(main)) { main = plot }
-  }
-
-  main
 }

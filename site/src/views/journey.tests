@@ -1,0 +1,30 @@
+import test_tabs { css, open_tab }
+
+with test_tabs
+
+test "a wine's journey has just the vessels and the entries that made it" {
+  tab = open_tab("/")
+  tab.click("Viognier 2024")
+  expect tab.texts(css("#journey-title")) == ["The journey of Viognier 2024"]
+  expect tab.texts(css("#journey .lane")) == ["Tank 3", "Tank 7"]
+  expect tab.texts(css("#journey .tick")) == ["Sep 2024", "Jan 2025", "Mar 2025"]
+  expect [".pressing", ".transfer", ".loss", ".bottling"].map(
+    kind => tab.count(css(".chart {kind}"))
+  ) == [2, 1, 0, 1]
+
+  // The thickest band is 46 high, and 85% of it is Viognier.
+  expect tab.attribute(css(".stripes[fill='#e6b735']"), "d")?.contains("v-39.10") == true
+}
+
+test "clicking an entry of the journey goes to that day" {
+  tab = open_tab("/")
+  tab.click("Viognier 2024")
+  tab.click(css(".event:has(.transfer)"))
+  expect tab.texts(css(".entry .sentence")) == ["Moved 240 L from Tank 7 into Tank 3"]
+}
+
+test "an empty vessel has no journey" {
+  tab = open_tab("/")
+  tab.click(css(".vessel[aria-label='Tank 4']"))
+  expect tab.is_visible("There's no wine to follow here.")
+}
