@@ -5,8 +5,10 @@ import ./balance { Balance }
 import ./replay
 import ./selection
 import ./views/balance_line { BalanceLine }
+import ./views/entries { Entries }
 import ./views/inspector { Inspector }
 import ./views/journey { Journey }
+import ./views/league { League }
 import ./views/rack { Rack }
 import ./views/timeline { Timeline }
 import ./views/vessels { Vessels }
@@ -28,6 +30,8 @@ view Page() {
       <Rack/>
       <Inspector/>
       <Journey/>
+      <League/>
+      <Entries/>
     </main>
     <Timeline/>
     <Tooltips/>

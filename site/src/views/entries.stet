@@ -1,0 +1,73 @@
+// The entries of the cellar book that the wine in focus passed through.
+import fields { Fields }
+import time { Date }
+import extra/data_table { Query, column }
+import ../figures
+import ../narration
+import ../replay
+import ../selection
+import ../trail { Leg }
+
+data Row { step: Int, date: Date, sentence: Text, note: Text, liters: F64 }
+Row is Fields
+
+fn row_for(leg: Leg) -> Row {
+  step = replay.steps[leg.step]
+  Row {
+    step: leg.step,
+    date: step.entry.date,
+    sentence: narration.describe(step),
+    note: step.entry.note,
+    liters: leg.liters(),
+  }
+}
+
+pub view Entries() {
+  var query = Query { page_size: 10 }
+
+  live rows = selection.legs.map(row_for)
+  live columns = [
+    column("date", "Date"),
+    column("sentence", "Entry", sortable: false, cell_class: "wrap", also_shows: ["note"]),
+    column("liters", "Liters of it", searchable: false),
+  ]
+  live table =
+    data_table.table(@rows, row => "{row.step}", @columns, @query, on.query: @query = value)
+
+  task back_to_first_page {
+    restart on selection.chosen
+
+    @query = @query.with_page(1)
+  }
+
+  <section id="entries" class="sheet" aria-labelledby="entries-title">
+    <header>
+      <hgroup>
+        <h2 id="entries-title">"The cellar book"</h2>
+        <p>"Every entry that carried some of {selection.title}"</p>
+      </hgroup>
+      <data_table.Search table={@table} label="Search the book"/>
+    </header>
+    <data_table.Table table={@table} label="Entries" empty="No entry has carried any of it.">
+      view cell(row, field) { <Cell row={row} field={field}/> }
+    </data_table.Table>
+    <data_table.Footer table={@table}/>
+  </section>
+}
+
+view Cell(row: Row, field: Str) {
+  match field {
+    "date" => <button
+      class="plain row-link"
+      aria-current={row.step == replay.position}
+      on.click={replay.go_to(row.step)}
+    >
+      {figures.date(row.date)}
+    </button>
+    "sentence" => <span class.muted={row.step > replay.position}>
+      <span class="sentence">{row.sentence}</span>
+      if not row.note.is_empty() { <em>{row.note}</em> }
+    </span>
+    else => "{figures.liters(row.liters)}"
+  }
+}

@@ -1,0 +1,29 @@
+import test_tabs { css, open_tab, wait }
+
+with test_tabs
+
+const sentences = css("#entries .sentence")
+
+// The tank had 1,600 L, and 1,599.75 L of that was bottled.
+test "the book narrows to a wine's own entries, with the liters that reached its bottles" {
+  tab = open_tab("/")
+  tab.click("Viognier 2024")
+  expect tab.texts(sentences) == [
+    "Pressed 1,420 L from North Slope into Tank 3",
+    "Pressed 610 L from Almond Grove into Tank 7",
+    "Moved 240 L from Tank 7 into Tank 3",
+    "Filled 2,133 bottles of Viognier from Tank 3",
+  ]
+  expect tab.texts(css("#entries tbody td:last-child")) == ["1,360 L", "240 L", "240 L", "1,600 L"]
+}
+
+test "a search finds the family's notes, and an entry leads to its day" {
+  tab = open_tab("/")
+  tab.type("Search the book", "hoop")
+  wait(1s)
+  expect tab.texts(sentences) == ["Lost 130 L from Barrel 3 to spillage"]
+  tab.click("Apr 9, 2024")
+  expect tab.texts(css(".vessel[aria-label='Barrel 3'] .amount")) == ["470 L"]
+  tab.click("Next entry")
+  expect tab.texts(css(".entry .sentence")) == ["Filled up Barrel 3 with 130 L from Old Cask"]
+}
