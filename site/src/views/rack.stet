@@ -7,6 +7,7 @@ import ../replay
 import ../selection
 import ../tally { Tally }
 import ./layers { Layers }
+import ./threshold_sliders { ThresholdSliders }
 
 const outline = "M-4-88h8v24q9 2 9 11v50q0 3-3 3h-20q-3 0-3-3v-50q0-9 9-11z"
 
@@ -36,12 +37,13 @@ pub view Rack() {
         </div>
       }
     </div>
+    <ThresholdSliders/>
   </section>
 }
 
 fn summary(missing: Int, bottled: Int) -> Text {
   if bottled == 0 { return "Nothing has been bottled yet" }
-  if missing == 0 { return "Every wine meets the family's labeling thresholds" }
+  if missing == 0 { return "Every wine meets the labeling thresholds" }
   "{missing} of {bottled} {if missing == 1 { "misses" } else { "miss" }} a labeling threshold"
 }
 

@@ -1,0 +1,31 @@
+import test_tabs { css, open_tab }
+
+with test_tabs
+
+const summary = css("#rack-summary")
+
+test "each slider judges the wines again, and a reset brings back the family's thresholds" {
+  tab = open_tab("/")
+
+  // This lets in Chapel Hill 2022, at 94.76%, but not Old Vines 2023.
+  tab.type("Threshold for a plot", "94")
+  expect tab.texts(summary) == ["4 of 29 miss a labeling threshold"]
+  tab.type("Threshold for a plot", "88")
+  tab.type("Threshold for a grape", "69")
+  expect tab.texts(summary) == ["1 of 29 misses a labeling threshold"]
+  tab.type("Threshold for a year", "79")
+  expect tab.texts(summary) == ["Every wine meets the labeling thresholds"]
+  tab.click("Reset the thresholds")
+  expect tab.texts(css(".thresholds b")) == ["95%", "85%", "90%"]
+  expect tab.count(css(".bottle.misses")) == 5
+}
+
+test "two tabs share the thresholds, which outlast a reload" {
+  (first, second) = (open_tab("/"), open_tab("/"))
+  first.type("Threshold for a grape", "86")
+  second.type("Threshold for a year", "100")
+  first.reload()
+  first.click("Viognier 2024")
+  expect first.texts(css("#checks .verdict"))
+    == ["Viognier 85.00% misses 86%", "2024 100.00% meets 100%"]
+}
