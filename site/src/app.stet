@@ -2,9 +2,11 @@
 import site
 import widgets/tooltips { Tooltips }
 import ./balance { Balance }
+import ./open_book
 import ./replay
 import ./selection
 import ./views/balance_line { BalanceLine }
+import ./views/book_editor { BookEditor }
 import ./views/entries { Entries }
 import ./views/inspector { Inspector }
 import ./views/journey { Journey }
@@ -24,6 +26,12 @@ view Page() {
         <p>"Click a wine to see its sources, or a plot to see what it earned."</p>
       </hgroup>
       <BalanceLine id="estate-balance" balance={Balance.of(replay.now.after)}/>
+      <BookEditor/>
+      if open_book.is_broken {
+        <p class="alert warning" role="alert">
+          "Your saved book can't be replayed, so this is the family's."
+        </p>
+      }
     </header>
     <main class="dashboard">
       <div class="grounds"><Vineyard/><Vessels/></div>

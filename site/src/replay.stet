@@ -1,15 +1,13 @@
-// The book that's open, and how far through it the page is.
+// How far through the book the page is, and the accounts as they stood then.
 import ./account { Account }
 import ./bottling
 import ./estate { Origin, Plot }
 import ./history
+import ./open_book
 
 const time_per_entry = 320ms
 
-pub live steps = history.replay(history.verdier_book) catch _ {
-  panic("the family's book is tested")
-}
-
+pub live steps = open_book.steps
 pub live last = @steps.size - 1
 pub live bottlings = bottling.find_all(@steps)
 pub live harvest_years = history.harvest_years(@steps)
@@ -33,6 +31,8 @@ pub fn go_to(step: Int) {
   @is_playing = false
   @chosen = step.clamp(0, @last)
 }
+
+pub fn go_to_end() { (@is_playing, @chosen) = (false, none) }
 
 pub fn toggle_playing() {
   if @position == @last { @chosen = 0 }

@@ -3,14 +3,17 @@ import ./focus { Focus }
 import ./replay
 import ./trail
 
-pub var chosen = Focus.estate
+var clicked = Focus.estate
+
+pub live wine = replay.bottlings.first_where(it => @clicked == :wine(it.step))
+
+// Another tab may save a book that no longer has the wine that was clicked.
+pub live chosen: Focus = if @clicked is :wine(_) and @wine is none { :estate } else { @clicked }
 
 pub live contents = @chosen.contents(replay.steps, replay.position)
 
 // The pictures dim all wine that doesn't come from here.
 pub live lit = @chosen.as_origin()
-
-pub live wine = replay.bottlings.first_where(it => @chosen == :wine(it.step))
 
 // Only a vessel's trail depends on the moment, so the others aren't worked out again in a replay.
 live trail_end = if @chosen is :vessel(_) { replay.position } else { replay.last }
@@ -24,8 +27,8 @@ pub live title: Text = match @chosen {
 }
 
 // A second click on the same thing goes back to the whole estate.
-pub fn toggle(clicked: Focus) {
-  @chosen = if @chosen == clicked { :estate } else { clicked }
+pub fn toggle(target: Focus) {
+  @clicked = if @chosen == target { :estate } else { target }
 }
 
-pub fn clear() { @chosen = :estate }
+pub fn clear() { @clicked = :estate }

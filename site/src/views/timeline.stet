@@ -61,7 +61,7 @@ view Controls() {
       class="ghost icon"
       aria-label="Last entry"
       disabled={@is_at_end}
-      on.click={replay.go_to(replay.last)}
+      on.click={replay.go_to_end()}
     >
       <Icon name={icons.chevron_last}/>
     </button>

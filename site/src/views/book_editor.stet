@@ -1,0 +1,99 @@
+// A dialog in which to rewrite the cellar book, and so ask "what if?".
+import icons { Icon }
+import extra/code_view { CodeField, Mark }
+import widgets/dialog { AlertDialog }
+import ../book { Problem, Verb }
+import ../history { verdier_book }
+import ../open_book
+import ../replay
+import ../selection
+
+var is_open = false
+var draft = ""
+var problem: Problem? = none
+
+// This is what the draft began as. Escape keeps a changed draft, and only Cancel throws it away.
+var original = ""
+
+fn open() {
+  if @draft == @original {
+    (@draft, @original, @problem) = (open_book.text, open_book.text, none)
+  }
+
+  @is_open = true
+}
+
+fn close() { (@is_open, @draft, @original) = (false, "", "") }
+
+fn submit() {
+  open_book.save(@draft) catch found {
+    Window.place_caret("draft", through_line(@draft, found.line))
+    @problem = found
+    return
+  }
+
+  selection.clear()
+  replay.go_to_end()
+  close()
+}
+
+pub view BookEditor() {
+  <button on.click={open()}>
+    <Icon name={icons.notebook_pen}/>
+    if open_book.is_edited { "Edit your book" } else { "Edit the book" }
+  </button>
+  if @is_open {
+    <AlertDialog class="editor" aria-labelledby="editor-title" on.close={@is_open = false}>
+      <h2 id="editor-title">"Rewrite the cellar book"</h2>
+      <p>
+        "Change a blend or a price, or write the next year at the end, and the whole page follows. "
+        "What if Viognier 2023 had been given 230 L from Tank 7, and not 231?"
+      </p>
+      <CodeField
+        id="draft"
+        aria-label="Cellar book"
+        value={edit @draft}
+        marks={marks()}
+        on.input={@problem = none}
+      />
+      if @problem is some(found) {
+        <p class="alert danger" role="alert">"Line {found.line}: {found.reason}"</p>
+      }
+      <Help/>
+      <footer>
+        <button
+          class="ghost"
+          disabled={@draft == verdier_book}
+          on.click={(@draft, @problem) = (verdier_book, none)}
+        >
+          "Start from the family's book"
+        </button>
+        <button on.click={close()}>"Cancel"</button>
+        <button class="primary" on.click={submit()}>"Use this book"</button>
+      </footer>
+    </AlertDialog>
+  }
+}
+
+fn marks() -> List<Mark> {
+  found = @problem else return []
+  [Mark { line: found.line, start: 0, end: @draft.lines().get(found.line - 1)?.size else 0 }]
+}
+
+view Help() {
+  <details>
+    <summary>"How to write an entry"</summary>
+    <ul>
+      for verb in Verb.all { <li><code>"2027-09-14 {verb.example}"</code></li> }
+    </ul>
+    <p>
+      "Entries go in order of date. An amount is in liters, a percentage of the vessel's wine, or “all”. "
+      "Wine is lost to evaporation, lees or spillage. A price is for one 0.75 L bottle. A note begins with #."
+    </p>
+  </details>
+}
+
+fn through_line(text: Str, line: Int) -> Text {
+  lines = text.lines()
+  lines[..min(line, lines.size)].join("\n")
+}

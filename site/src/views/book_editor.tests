@@ -1,0 +1,86 @@
+import test_tabs { BrowserTab, css, open_tab, role }
+import ../samples { small_book }
+
+with test_tabs
+
+const totals = css("#estate-balance dd")
+const small_totals: List<Text> = ["1,600 L", "450 L", "130 L", "1,020 L"]
+
+fn use_book(tab: BrowserTab, text: Str) {
+  tab.click(css(".masthead > button"))
+  tab.type("Cellar book", "")
+  tab.paste("Cellar book", text)
+  tab.click("Use this book")
+}
+
+test "a book of one's own drives the whole page, and outlasts a reload" {
+  set_time_limit(120s)
+  tab = open_tab("/")
+  tab.click("Perpetual, bottled 2026")
+  tab.click("Replay")
+  use_book(tab, small_book)
+  expect tab.texts(totals) == small_totals
+  tab.reload()
+  expect tab.texts(css("#finding")) == ["So far, Windmill doesn't pay its way."]
+  tab.click("Reserve, bottled 2025")
+  expect tab.texts(css("#by-plot b"))[..5] == ["40.0%", "50.0%", "–", "–", "10.0%"]
+  expect tab.texts(css("#by-year b")) == ["50.0%", "50.0%"]
+  expect tab.texts(css("#checks .verdict")) == ["Syrah 90.00% meets 85%"]
+
+  tab.click("Edit your book")
+  tab.click("Start from the family's book")
+  tab.click("Use this book")
+  expect tab.texts(totals)[0] == "83,820 L" and tab.is_visible("Edit the book")
+}
+
+test "the dialog's own suggestion saves Viognier 2023" {
+  set_time_limit(120s)
+  tab = open_tab("/")
+  use_book(tab, verdier_book.replace("move 231 L", "move 230 L"))
+  tab.click("Viognier 2023")
+  expect tab.texts(css("#checks .verdict"))[0] == "Viognier 85.01% meets 85%"
+}
+
+test "a mistake is pointed out and changes nothing, and Escape keeps the draft but Cancel doesn't" {
+  set_time_limit(120s)
+  tab = open_tab("/")
+  wrong = small_book.replace("lose 30 L", "lose 301 L")
+  use_book(tab, wrong)
+  expect tab.texts(role(:alert)) == ["Line 7: Keg only holds 300 L by then."]
+  tab.press_in("Use this book", "escape")
+  expect tab.texts(totals)[0] == "83,820 L"
+  tab.click("Edit the book")
+  expect tab.value("Cellar book") == wrong
+  tab.click("Cancel")
+  tab.click("Edit the book")
+  expect tab.value("Cellar book") == verdier_book and tab.count(css("dialog .alert")) == 0
+}
+
+test "an empty book is refused, and a book of one entry works" {
+  tab = open_tab("/")
+  use_book(tab, "")
+  expect tab.texts(role(:alert)) == ["Line 1: A book needs at least one pressing."]
+  tab.type("Cellar book", "2030-09-01 press 5 L from Windmill into Keg costing 0")
+  tab.click("Use this book")
+  expect tab.texts(totals) == ["5 L", "0 L", "0 L", "5 L"] and tab.is_disabled("Replay")
+}
+
+test "a tab follows a shorter book that another tab saves" {
+  set_time_limit(120s)
+  (first, second) = (open_tab("/"), open_tab("/"))
+  first.click("Old Vines 2025")
+  first.click("Previous entry")
+  use_book(second, small_book)
+  expect first.texts(totals) == small_totals
+  expect first.texts(css("#inspector h2")) == ["The whole estate"]
+}
+
+test "a saved book that has been damaged gives way to the family's, and can be mended" {
+  tab = open_tab("/")
+  tab.store(:local, "book", `{"own_book": "nonsense"}`)
+  tab.reload()
+  expect tab.is_visible("Your saved book can't be replayed, so this is the family's.")
+  expect tab.texts(totals)[0] == "83,820 L"
+  tab.click("Edit your book")
+  expect tab.value("Cellar book") == "nonsense"
+}
