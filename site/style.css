@@ -30,6 +30,7 @@ figcaption { margin: 0 0 .2rem; font-size: .7rem; font-weight: 700; letter-spaci
 .masthead hgroup { margin-right: auto; }
 .masthead h1 { font-size: 1.75rem; line-height: 1.15; color: var(--primary-text); }
 .masthead p { margin: 0; font-size: .9rem; }
+.masthead > button { border: 1px solid var(--rule); background: var(--sheet); }
 .masthead .alert { width: 100%; }
 .dashboard { flex: 1; display: grid; grid-template-columns: minmax(0, 1fr) clamp(21rem, 28vw, 27rem); gap: .8rem; align-items: start; align-content: start; padding-bottom: 1rem; }
 .dashboard > * { grid-column: 1; }
@@ -52,6 +53,7 @@ section.sheet h2 { font-size: 1.25rem; }
 }
 @media (max-width: 36rem) {
   #estate-balance { font-size: .8rem; }
+  .sheet { padding-inline: .7rem; }
 }
 @media (prefers-reduced-motion: reduce) {
   *, ::before { transition: none !important; animation: none !important; }

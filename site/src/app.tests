@@ -46,3 +46,19 @@ test "a replay stops by itself at the end" {
   wait(5s)
   expect tab.is_visible("Replay") and tab.value("Entry in the book") == "311"
 }
+
+test "the page fits a phone, where a tap brings the details into sight" {
+  set_time_limit(120s)
+  tab = open_tab("/")
+  tab.resize(360, 740)
+  expect not tab.overflows_horizontally(css("html"))
+  tab.click(css(".field[aria-label='Windmill']"))
+  wait(1s)
+  expect 0.0 <= tab.bounding_box(css("#inspector h2")).y < 100.0
+  expect not tab.overflows_horizontally(css("html"))
+}
+
+test "no run of clicks, keys and reloads breaks the page" {
+  set_time_limit(5m)
+  open_tab("/").run_random_steps(60)
+}

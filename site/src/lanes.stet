@@ -11,7 +11,7 @@ const thickest_band = 46.0
 const thinnest_band = 1.0
 const least_lane_height = 16.0
 const lane_gap = 7.0
-const least_tick_gap = 62.0
+const letter_width = 7.5
 
 // `y` is the lane's middle, and `peak` is the most liters that it ever has.
 pub data Lane { key vessel: Vessel, y: F64, peak: F64, stays: List<Stay> }
@@ -81,7 +81,7 @@ pub fn Layout.ticks(self, legs: [Leg], steps: [Step]) -> List<Tick> {
     label: Text = if legs.size > 60 { "{date.year}" } else { figures.month(date) }
     if label != previous and free_from <= @edge(column) <= width - 48.0 {
       ticks.push(Tick { column, label })
-      free_from = @edge(column) + least_tick_gap
+      free_from = @edge(column) + letter_width * F64(label.size)
     }
 
     previous = label

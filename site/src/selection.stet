@@ -29,6 +29,11 @@ pub live title: Text = match @chosen {
 // A second click on the same thing goes back to the whole estate.
 pub fn toggle(target: Focus) {
   @clicked = if @chosen == target { :estate } else { target }
+
+  // On a narrow screen, the details are further down the page and not beside it.
+  if @clicked != :estate and Window.matches_media("(max-width: 62rem)") {
+    Window.scroll_to("inspector")
+  }
 }
 
 pub fn clear() { @clicked = :estate }

@@ -28,4 +28,10 @@ text { font-size: 10.5px; font-weight: 700; text-anchor: middle; fill: currentCo
 .column i { flex: none; border-radius: 3px 3px 0 0; background: var(--bottled); }
 .column:not(.absent) i { min-height: 1px; }
 
+@media (max-height: 50rem) {
+  .charts { row-gap: .4rem; }
+  .mark { line-height: 1.1rem; }
+  .ring { grid-template-columns: 6.4rem 1fr; }
+  .column { height: 5.3rem; }
+}
 @media (pointer: coarse) { .bar, .key { line-height: 1.75rem; } }

@@ -8,9 +8,12 @@ import ../tally { Tally }
 pub view Charts(contents: Tally, years: [Int]) {
   <div class="charts">
     <figure id="by-plot"><figcaption>"By plot"</figcaption><PlotBars contents={contents}/></figure>
-    <figure id="by-grape">
-      <figcaption>"By grape"</figcaption><GrapeRing contents={contents}/>
-    </figure>
+    // A plot has only one grape, and its details need the room.
+    if selection.chosen is not :origin(:plot(_)) {
+      <figure id="by-grape">
+        <figcaption>"By grape"</figcaption><GrapeRing contents={contents}/>
+      </figure>
+    }
     <figure id="by-year">
       <figcaption>"By harvest year"</figcaption>
       <YearColumns contents={contents} years={years}/>

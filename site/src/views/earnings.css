@@ -6,7 +6,7 @@ dd { margin: 0; font-size: 1.05rem; font-weight: 700; font-variant-numeric: tabu
 #earnings > .loss { color: var(--alarm); background: var(--alarm-wash); }
 
 figure { --bar: var(--bottled); }
-#origin-balance { margin-bottom: .4rem; font-size: .8rem; }
+figure > .sum { margin-bottom: .5rem; font-size: .8rem; }
 details { margin: 0; padding: 0; border: 0; background: none; }
 .lost { --bar: var(--lost); }
 .in-cellar { --bar: var(--in-cellar); }

@@ -27,7 +27,7 @@ pub view Destinations(account: Account) {
 
   <figure id="destinations">
     <figcaption>"Where its juice went"</figcaption>
-    <BalanceLine id="origin-balance" balance={@balance}/>
+    <BalanceLine id="origin-balance" class="sum" balance={@balance}/>
     for outlet in account.outlets() { <Wine outlet={outlet} pressed={@pressed}/> }
     <details class="lost">
       <summary class="line">

@@ -29,7 +29,7 @@ pub view Entries() {
   live columns = [
     column("date", "Date"),
     column("sentence", "Entry", sortable: false, cell_class: "wrap", also_shows: ["note"]),
-    column("liters", "Liters of it", searchable: false),
+    column("liters", "Carried", searchable: false),
   ]
   live table =
     data_table.table(@rows, row => "{row.step}", @columns, @query, on.query: @query = value)
@@ -44,7 +44,13 @@ pub view Entries() {
     <header>
       <hgroup>
         <h2 id="entries-title">"The cellar book"</h2>
-        <p>"Every entry that carried some of {selection.title}"</p>
+        <p>
+          if selection.chosen == :estate {
+            "Click an entry to go to that day"
+          } else {
+            "Every entry that carried some of {selection.title}"
+          }
+        </p>
       </hgroup>
       <data_table.Search table={@table} label="Search the book"/>
     </header>

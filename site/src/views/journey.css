@@ -8,11 +8,11 @@
 text { font-size: 11.5px; fill: var(--muted-foreground); }
 .lane { fill: var(--foreground); }
 .guide { stroke: var(--rule); }
-.transfer { fill: none; opacity: .65; }
+.transfer { fill: none; stroke-opacity: .65; }
 .pressing { fill: var(--sheet); stroke: var(--foreground); stroke-width: 1.3; }
 .loss { fill: var(--lost); stroke: var(--sheet); stroke-width: .8; }
 .bottling { fill: var(--foreground); stroke: var(--sheet); stroke-width: 1; }
 .event { cursor: pointer; }
-.event rect { fill: var(--foreground); opacity: 0; }
-.event:hover rect { opacity: .1; }
-.future { fill: var(--sheet); opacity: .75; pointer-events: none; }
+.event rect { fill: transparent; }
+.event:hover rect { fill: #8883; }
+.future { fill: var(--sheet); fill-opacity: .75; pointer-events: none; }

@@ -27,7 +27,7 @@ view Verdict(check: Check) {
       <u style.left="{check.threshold}%"></u>
     </span>
     if not check.is_met and check.hundredths + 50 >= check.threshold * 100 {
-      <small>"It would round to {check.threshold}%, but it's judged before rounding."</small>
+      <small>"That rounds to {check.threshold}%, but rounding doesn't count."</small>
     }
   </li>
 }

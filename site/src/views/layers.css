@@ -1,2 +1,2 @@
 .layer { transition: y .3s, height .3s; shape-rendering: crispEdges; }
-.dim { opacity: .16; }
+.dim { fill-opacity: .16; }

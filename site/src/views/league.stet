@@ -58,7 +58,7 @@ pub view League() {
       <h2 id="league-title">"Which plots pay their way?"</h2>
       <p>"Sales are shared by volume. Juice in the cellar isn't counted as a cost yet."</p>
     </header>
-    <data_table.Table table={@table} label="Plots">
+    <data_table.Table table={@table} label="Plots" class="pin-first" cards={false}>
       view cell(row, field) { <Cell row={row} field={field} widest={@widest}/> }
     </data_table.Table>
   </section>

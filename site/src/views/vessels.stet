@@ -54,13 +54,13 @@ pub view Vessels() {
       <rect class="wall" width="440" height="330"/>
       <path class="vault" d="M0 110Q0 8 110 8t110 102Q220 8 330 8t110 102V330H0z"/>
       <path class="floor" d="M0 172h440v36H0zM0 294h440v36H0z"/>
-      for vessel in Vessel.all { <Container vessel={vessel}/> }
       <path
         class="hose"
         class.flowing={replay.is_playing}
         d={hose(replay.now)}
         stroke={main_plot(Tally.of(replay.now.wine).by_plot()).color}
       />
+      for vessel in Vessel.all { <Container vessel={vessel}/> }
     </svg>
   </section>
 }
