@@ -6,8 +6,10 @@ import ./figures
 
 pub const verdier_book: Str = embed "verdier.txt"
 
-// Exact fractions grow with every blend, so a much longer book would freeze the page.
-pub const most_entries = 1000
+// Without these limits, a book could freeze the page. Exact fractions grow with every blend, so the
+// second limit is on the bits in all the mixtures that a book makes.
+const most_entries = 1000
+const most_bits = 50_000_000
 
 // `wine` is what the entry moved.
 pub data Step { entry: Entry, wine: Wine, after: Cellar }
@@ -18,7 +20,7 @@ pub fn replay(text: Str) -> List<Step> {
     fail Problem { line: extra.line, reason: "A book can have at most {most_entries} entries." }
   }
 
-  var cellar = Cellar(), steps = List<Step>()
+  var cellar = Cellar(), steps = List<Step>(), bits = 0
   for entry in entries {
     volume = measure(entry, cellar)
     if volume > 0 {
@@ -27,6 +29,13 @@ pub fn replay(text: Str) -> List<Step> {
       }
 
       steps.push(Step { entry, wine, after: cellar })
+      bits += bits_made_by(entry, cellar)
+      if bits > most_bits {
+        fail Problem {
+          line: entry.line,
+          reason: "By here, the blends are too tangled to follow exactly.",
+        }
+      }
     } else if not may_be_idle(entry) {
       fail Problem { line: entry.line, reason: "There's too little wine there to do this." }
     }
@@ -52,6 +61,13 @@ fn measure(entry: Entry, cellar: Cellar) -> Int {
   }
 
   if entry.to is :bottles(_) { volume / bottle_size * bottle_size } else { volume }
+}
+
+// Even a lot with a short fraction takes about as long as another thousand bits would.
+fn bits_made_by(entry: Entry, after: Cellar) -> Int {
+  :vessel(vessel) = entry.to else return 0
+  mixture = after.wines[vessel].mixture
+  mixture.parts.size * (mixture.whole.bit_length() + 1000)
 }
 
 // A full barrel needs no topping up and an empty one loses nothing, and neither is a mistake.

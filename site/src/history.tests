@@ -38,6 +38,15 @@ test "a book may be just as long as the limit" {
   expect problem_with(drop.repeat(1001)) == "1001: A book can have at most 1000 entries."
 }
 
+test "a book whose fractions would grow without end is refused" {
+  var text = ""
+  for year in 2000..2400 {
+    text += "{year}-09-01 press 7.{year % 997} L from Windmill into Tank 1 costing 5\n"
+  }
+
+  expect problem_with(text).ends_with("By here, the blends are too tangled to follow exactly.")
+}
+
 // These figures come from a separate replay of the book, with Python's exact fractions.
 test "the family's book ends with the right totals" {
   steps = replay(verdier_book)
