@@ -1,3 +1,5 @@
+import ./estate { Plot }
+
 const chapel = Lot { plot: :chapel_hill, year: 2021 }
 const windmill = Lot { plot: :windmill, year: 2021 }
 const plain_label = Label { name: "Red", price: 10.00, named: [] }
@@ -36,4 +38,50 @@ test "an emptied vessel leaves no trace in the next wine" {
   _ = cellar.transfer(:vessel(:keg), :lost(:spillage), 1000)
   _ = cellar.transfer(:press(windmill, 0.00), :vessel(:keg), 1000)
   expect chapel_share(cellar.transfer(:vessel(:keg), :bottles(plain_label), 750)) == 0.0
+}
+
+type Pick = Int where 0 <= it <= 2
+type Volume = Int where 1 <= it <= 150_000
+type Move = press(Pick, Pick, Volume) | pour(Pick, Pick, Volume) | spill(Pick, Volume)
+
+// The plain model is a table of milliliters, with a row for each vessel and a column for each plot.
+test "any run of moves gives the mixtures that a plain model does" (moves: List<Move>) {
+  vessels: List<Vessel> = [:keg, :barrel_1, :barrel_2]
+  var cellar = Cellar(), model = List.filled(3, List.filled(3, 0.0))
+  for move in moves {
+    match move {
+      :press(plot, to, volume) => {
+        lot = Lot { plot: Plot.all[plot], year: 2021 }
+        _ = cellar.transfer(:press(lot, 0.00), :vessel(vessels[to]), volume) catch _ { continue }
+        model[to][plot] += F64(volume)
+      }
+      :pour(from, to, volume) => {
+        if from == to { continue }
+        _ = cellar.transfer(:vessel(vessels[from]), :vessel(vessels[to]), volume) catch _ {
+          continue
+        }
+
+        for plot, drawn in draw_from(edit model[from], volume) { model[to][plot] += drawn }
+      }
+      :spill(from, volume) => {
+        _ = cellar.transfer(:vessel(vessels[from]), :lost(:spillage), volume) catch _ { continue }
+        _ = draw_from(edit model[from], volume)
+      }
+    }
+  }
+
+  for row, vessel in vessels {
+    for plot, expected in model[row] {
+      share = cellar.wines.get(vessel)?.mixture.shares.get(Lot { plot: Plot.all[plot], year: 2021 })
+        else 0.0
+      expect (share * F64(cellar.held(vessel)) - expected).abs() < 0.001
+    }
+  }
+}
+
+fn draw_from(edit row: List<F64>, volume: Int) -> List<F64> {
+  total = row.sum()
+  drawn = row.map(held => held * F64(volume) / total)
+  for plot, amount in drawn { row[plot] -= amount }
+  drawn
 }
