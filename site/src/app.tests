@@ -1,5 +1,7 @@
 // The figures here come from a separate replay of the family's book, with Python's exact fractions.
-import test_tabs { css, open_tab, wait }
+import json
+import test_tabs { BrowserTab, css, open_tab, wait }
+import ./samples { small_book }
 
 with test_tabs
 
@@ -61,4 +63,49 @@ test "the page fits a phone, where a tap brings the details into sight" {
 test "no run of clicks, keys and reloads breaks the page" {
   set_time_limit(5m)
   open_tab("/").run_random_steps(60)
+}
+
+fn open_small_book() -> BrowserTab {
+  tab = open_tab("/")
+  tab.store(:local, "book", "\{\"own_book\": {json.encode(Text(small_book))}}")
+  tab
+}
+
+fn attribute_of(tab: BrowserTab, selector: Str, name: Str) -> Text {
+  tab.attribute(css(selector), name) else "It has no {name}."
+}
+
+test "the timeline, the hose and the journey are drawn from the entry that's shown" {
+  tab = open_small_book()
+
+  // After the fourth of eight entries, 400 of the book's 1,600 L have been bottled or lost.
+  expect attribute_of(tab, ".track .lost", "d").contains("H42.86V75.0")
+  expect attribute_of(tab, ".track .in-cellar", "d").contains("H42.86V37.5H57.14V0.0")
+  expect attribute_of(tab, ".track .bottled", "d").contains("H100.00V71.9")
+
+  // This entry goes from the top of Tank 1 to the top of the keg, and is mostly Stone Terrace.
+  tab.type("Entry in the book", "5")
+  hose = attribute_of(tab, ".hose", "d").replace(".0", "")
+  expect hose.starts_with("M54 21C") and hose.ends_with(" 398 252")
+  expect attribute_of(tab, ".hose", "stroke") == "#ae8fd6"
+  expect attribute_of(tab, "#journey .future", "x") == "690.5"
+}
+
+test "each bar is as long as its figure says" {
+  set_time_limit(120s)
+  tab = open_small_book()
+  expect attribute_of(tab, ".column:last-child i", "style") == "height: 1.8rem;"
+
+  // Stone Terrace makes €4,550 a hectare, and half of the axis is Chapel Hill's €8,032.
+  expect attribute_of(tab, "#league tr:nth-child(2) .axis i", "style") == "width: 28%;"
+
+  tab.click("Chapel Hill: 50.0%")
+  expect tab.texts(css("#destinations summary b"))[..2] == ["€3,200", "€1,600"]
+  expect attribute_of(tab, "#destinations .in-cellar i", "style") == "width: 51%;"
+  tab.click(css("summary .name", text: "Lost"))
+  expect tab.texts(css("details.lost .part small")) == ["12 L", "80 L", "0 L"]
+
+  tab.click("Red 2023")
+  expect attribute_of(tab, "#checks .missed i", "style") == "width: 80%;"
+  expect attribute_of(tab, "#checks .missed u", "style") == "left: 85%;"
 }
