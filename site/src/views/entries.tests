@@ -27,3 +27,11 @@ test "a search finds the family's notes, and an entry leads to its day" {
   tab.click("Next entry")
   expect tab.texts(css(".entry .sentence")) == ["Filled up Barrel 3 with 130 L from Old Cask"]
 }
+
+test "a new focus starts at the first page of its entries" {
+  tab = open_tab("/")
+  tab.click(css("#entries nav button", text: "2"))
+  expect tab.texts(sentences)[0] == "Lost 28.8 L from Tank 7 to lees"
+  tab.click(css(".field[aria-label='Windmill']"))
+  expect tab.texts(sentences)[0] == "Pressed 1,040 L from Windmill into Tank 6"
+}

@@ -14,6 +14,10 @@ test "a wine's journey has just the vessels and the entries that made it" {
 
   // The thickest band is 46 high, and 85% of it is Viognier.
   expect tab.attribute(css(".stripes[fill='#e6b735']"), "d")?.contains("v-39.10") == true
+
+  // The transfer goes from the middle of Tank 7's lane to the middle of Tank 3's.
+  pipe_path = tab.attribute(css(".chart .transfer"), "d") else ""
+  expect pipe_path.contains(" 68C") and pipe_path.ends_with(" 30")
 }
 
 test "clicking an entry of the journey goes to that day" {

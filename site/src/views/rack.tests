@@ -53,3 +53,14 @@ test "a bottle's stripes are its plots' shares" {
   expect (tab.attribute(stripe, "y"), tab.attribute(stripe, "height"))
     == (some("-60.00"), some("9.00"))
 }
+
+test "a wine counts from the very entry that bottles it" {
+  tab = open_tab("/")
+  tab.click("Viognier 2023")
+  tab.click("Mar 25, 2024")
+  expect tab.texts(css("#rack-summary")) == ["2 of 13 miss a labeling threshold"]
+  expect tab.count(css(".bottle.misses")) == 2
+  tab.click("Previous entry")
+  expect tab.texts(css("#rack-summary")) == ["1 of 12 misses a labeling threshold"]
+  expect tab.count(css(".bottle.misses")) == 1
+}

@@ -30,4 +30,6 @@ test "with a plot chosen, each vessel counts just that plot's juice" {
   tab.type("Entry in the book", "6")
   tab.click(css(".field[aria-label='Stone Terrace']"))
   expect tab.texts(amounts)[..3] == ["930 L", "–", "–"]
+  long_field = css("[aria-label='Tank 1'] .layer:not(.dim)[fill='#e0693f']")
+  expect tab.attribute(long_field, "height") == "0.00"
 }
