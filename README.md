@@ -30,7 +30,7 @@ Volumes are whole milliliters, and mixtures are exact fractions of any length, s
 - **The balance.** In every cellar that the code can make, milliliters pressed equal those bottled, lost and held, and no vessel is over its capacity. Each total grows only by what a transfer presses, bottles or loses. The four rounded figures of a balance add up too.
 - **The mixture.** Wine that's drawn, and the wine that's left, have exactly the mixture that the vessel had. The vessel that receives it gains exactly that wine, for each plot and year, and no other vessel changes. A transfer is refused just when there's too little wine or room, and then changes nothing.
 - **The thresholds.** A check passes just when the exact share reaches the threshold for its kind, and a wine misses just when one of its checks does. The number beside a verdict is the share rounded down, and never contradicts it. Which plots and years count toward a name is only tested.
-- **The money.** The shares of a bottling's sales add up to those sales, to the cent. That each share follows its volume is only tested.
+- **The money.** The shares of a bottling's sales add up to those sales, to the cent. Working out the sales, and that each share follows its volume, are only tested.
 
 The proofs rely on the claims of Stet's own libraries for big numbers and decimals. They cover calls that return, and don't say that nothing panics.
 

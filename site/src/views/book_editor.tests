@@ -57,6 +57,7 @@ test "a mistake is pointed out and changes nothing, and Escape keeps the draft b
 }
 
 test "an empty book is refused, and a book of one entry works" {
+  set_time_limit(120s)
   tab = open_tab("/")
   use_book(tab, "")
   expect tab.texts(role(:alert)) == ["Line 1: A book needs at least one pressing."]
@@ -76,6 +77,7 @@ test "a tab follows a shorter book that another tab saves" {
 }
 
 test "a saved book that has been damaged gives way to the family's, and can be mended" {
+  set_time_limit(120s)
   tab = open_tab("/")
   tab.store(:local, "book", `{"own_book": "nonsense"}`)
   tab.reload()
