@@ -1,0 +1,215 @@
+// A slow, plain winery, written from README.md. It reads a book for itself, knows everything by its
+// name, and keeps each harvest's milliliters in each place as an exact fraction.
+//
+// It must use none of the page's code, or one slip could be in both.
+import ./fraction { Fraction }
+import ./samples
+
+pub const grapes: List<(Text, Text)> = [
+  ("Chapel Hill", "Syrah"), ("Stone Terrace", "Syrah"), ("Old Vines", "Grenache"),
+  ("Long Field", "Grenache"), ("Windmill", "Mourvèdre"), ("River Flat", "Cinsault"),
+  ("North Slope", "Viognier"), ("Almond Grove", "Roussanne"),
+]
+
+table capacity(vessel: Str) -> Int {
+  "Tank 1"                           => 8_000_000
+  "Tank 2"                           => 4_500_000
+  "Tank 3"                           => 2_500_000
+  "Tank 4" or "Tank 5"               => 2_000_000
+  "Tank 6" or "Tank 7" or "Old Cask" => 1_500_000
+  "Keg"                              => 300_000
+  else                               => 600_000
+}
+
+// The name of the whole estate, which no label can have.
+pub const everything = "everything"
+
+pub data Harvest { plot: Text, year: Text }
+
+pub fn Harvest.counts_toward(self, name: Str) -> Bool {
+  name == everything or name == @plot or name == @year or grapes.has((@plot, Text(name)))
+}
+
+pub data Liquid { volume: Int = 0, by_harvest: Map<Harvest, Fraction> = Map() }
+
+pub fn Liquid.milliliters_of(self, name: Str) -> Fraction {
+  var sum = Fraction.of(0)
+  for harvest, milliliters in @by_harvest {
+    if harvest.counts_toward(name) { sum = sum.plus(milliliters) }
+  }
+
+  sum
+}
+
+fn Liquid.portion(self, volume: Int) -> Liquid {
+  var portion = Liquid { volume }
+  if volume == 0 { return portion }
+  for harvest, milliliters in @by_harvest {
+    portion.by_harvest[harvest] = milliliters.scaled(volume, over: @volume)
+  }
+
+  portion
+}
+
+fn Liquid.add(edit self, other: Liquid) {
+  @volume += other.volume
+  for harvest, milliliters in other.by_harvest {
+    @by_harvest[harvest] = milliliters.plus(@by_harvest.get(harvest) else Fraction.of(0))
+  }
+}
+
+// All money is in cents.
+pub data Batch { bottles: Int, price: Int, named: List<Text>, liquid: Liquid }
+
+pub fn Batch.earned_by(self, name: Str) -> Fraction {
+  @liquid.milliliters_of(name).scaled(@price, over: 750)
+}
+
+pub fn Batch.hundredths_of_percent(self, name: Str) -> Int {
+  @liquid.milliliters_of(name).scaled(10_000, over: @liquid.volume).floor()
+}
+
+pub fn Batch.may_name(self, name: Str) -> Bool {
+  is_plot = grapes.any(it => it.0 == name)
+  is_grape = grapes.any(it => it.1 == name)
+  least = if is_plot { 9500 } else if is_grape { 8500 } else { 9000 }
+  @hundredths_of_percent(name) >= least
+}
+
+pub type Impossible {}
+
+pub data Winery {
+  vessels: Map<Text, Liquid> = Map(),
+  batches: List<Batch> = [],
+  losses: Map<Text, Liquid> = Map(),
+  pressed: Liquid = Liquid {},
+  bottled: Liquid = Liquid {},
+  lost: Liquid = Liquid {},
+  costs: Map<Harvest, Int> = Map(),
+}
+
+// Takes a line that's well written, and fails if it couldn't have happened.
+pub fn Winery.after(take self, line: Str) -> Winery {
+  (date, some(sentence)) = line.cut('#').0.trim().cut(' ') else return self
+  match sentence.cut(' ').0 {
+    "press" => @press(sentence, year: date.cut('-').0)
+    "move" => for from in names(between(sentence, " from ", " into ")) {
+      volume = @measure(between(sentence, "move ", " from "), from)
+      if volume == 0 { fail Impossible {} }
+      @pour(@draw(from, volume), rest(sentence, " into "))
+    }
+    "top" => for to in names(between(sentence, "top up ", " from ")) {
+      @pour(@draw(rest(sentence, " from "), capacity(to) - @held(to)), to)
+    }
+    "lose" => for from in names(between(sentence, " from ", " to ")) {
+      @lose(@measure(between(sentence, "lose ", " from "), from), from, rest(sentence, " to "))
+    }
+    else => @bottle(sentence)
+  }
+
+  self
+}
+
+fn Winery.press(edit self, sentence: Str, year: Str = "") {
+  harvest = Harvest { plot: between(sentence, " from ", " into "), year }
+  var juice = Liquid { volume: number(between(sentence, "press ", " L"), places: 3) }
+  juice.by_harvest[harvest] = Fraction.of(juice.volume)
+  @pour(juice, between(sentence, " into ", " costing "))
+  @pressed.add(juice)
+  @costs.get_or_insert(harvest, 0) += number(rest(sentence, "€"), places: 2)
+}
+
+fn Winery.bottle(edit self, sentence: Str) {
+  (amount, from) = (between(sentence, "bottle ", " from "), between(sentence, " from ", " as "))
+  bottles = @measure(amount, from) / 750
+  if bottles == 0 { fail Impossible {} }
+  liquid = @draw(from, bottles * 750)
+  (price, named) = rest(sentence, "€").cut_text(" naming ")
+  @bottled.add(liquid)
+  @batches.push(Batch {
+    bottles,
+    price: number(price, places: 2),
+    named: named.map(it => names(it)) else [],
+    liquid,
+  })
+
+  if amount == "all" { @lose(@held(from), from, "lees") }
+}
+
+fn Winery.lose(edit self, volume: Int, from: Str, cause: Str) {
+  liquid = @draw(from, volume)
+  @lost.add(liquid)
+  @losses.get_or_insert(cause, Liquid {}).add(liquid)
+}
+
+pub fn Winery.held(self, vessel: Str) -> Int { @vessels.get(vessel)?.volume else 0 }
+
+fn Winery.measure(self, amount: Str, vessel: Str) -> Int {
+  if amount.strip_suffix(" L") is some(liters) { return number(liters, places: 3) }
+  if amount.strip_suffix("%") is some(percent) {
+    return @held(vessel) * number(percent, places: 2) / 10_000
+  }
+
+  @held(vessel)
+}
+
+fn Winery.draw(edit self, vessel: Str, volume: Int) -> Liquid {
+  edit liquid = @vessels.get_or_insert(vessel, Liquid {})
+  if volume > liquid.volume { fail Impossible {} }
+  drawn = liquid.portion(volume)
+  liquid = liquid.portion(liquid.volume - volume)
+  drawn
+}
+
+fn Winery.pour(edit self, liquid: Liquid, vessel: Str) {
+  if @held(vessel) + liquid.volume > capacity(vessel) { fail Impossible {} }
+  @vessels.get_or_insert(vessel, Liquid {}).add(liquid)
+}
+
+pub fn Winery.in_cellar(self) -> Liquid {
+  var all = Liquid {}
+  for _, liquid in @vessels { all.add(liquid) }
+  all
+}
+
+pub fn Winery.earned_by(self, name: Str) -> F64 {
+  @batches.sum(it => it.earned_by(name).to_float())
+}
+
+// A harvest's cost is spread over its liters, and counts as they're bottled or lost.
+pub fn Winery.cost_of(self, name: Str) -> F64 {
+  var cents = 0.0
+  for harvest, cost in @costs {
+    if not harvest.counts_toward(name) { continue }
+    gone = [@bottled, @lost].sum(it => it.by_harvest.get(harvest)?.to_float() else 0.0)
+    cents += F64(cost) * gone / @pressed.by_harvest[harvest].to_float()
+  }
+
+  cents
+}
+
+fn rest(text: Str, start: Str) -> Text {
+  text.cut_text(start).1 else panic("no “{start}” in {text}")
+}
+
+fn between(text: Str, start: Str, end: Str) -> Text { rest(text, start).cut_text(end).0 }
+
+fn names(list: Str) -> List<Text> { list.split(',').list().map(it => Text(it.trim())) }
+
+// Reads "12.5" with three places as 12500.
+fn number(text: Str, places: Int = 0) -> Int {
+  (whole, decimals) = text.cut('.')
+  "{whole}{(decimals else "").pad_end(places, '0')}".to_int() else panic("{text} isn't a number")
+}
+
+test "the model gives the small book's figures, which were worked out by hand" {
+  var winery = Winery {}
+  for line in samples.small_book.lines() { winery = winery.after(line) }
+  expect (winery.pressed.volume, winery.bottled.volume, winery.lost.volume)
+    == (1_600_000, 450_000, 130_000)
+  expect winery.in_cellar().milliliters_of("Chapel Hill") == Fraction.of(408_000)
+  expect (winery.earned_by("Chapel Hill"), winery.cost_of("Chapel Hill")) == (480_000.0, 78_400.0)
+  expect winery.batches.map(
+    it => (it.bottles, it.hundredths_of_percent("Syrah"), it.may_name("Syrah"))
+  ) == [(400, 8000, false), (200, 9000, true)]
+}
