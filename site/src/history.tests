@@ -47,7 +47,7 @@ test "a book whose fractions would grow without end is refused" {
   expect problem_with(text).ends_with("By here, the blends are too tangled to follow exactly.")
 }
 
-// These figures come from a separate replay of the book, with Python's exact fractions.
+// These figures are the plain model's (see agreement.tests).
 test "the family's book ends with the right totals" {
   steps = replay(verdier_book)
   last = steps[steps.size - 1].after

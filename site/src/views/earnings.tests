@@ -1,4 +1,4 @@
-// The figures here come from a separate replay of the family's book, with Python's exact fractions.
+// The family's figures here are the plain model's (see agreement.tests).
 import test_tabs { css, open_tab }
 
 with test_tabs

@@ -4,7 +4,7 @@ with test_tabs
 
 const amounts = css("#cellar .amount")
 
-// These come from a separate replay of the family's book, with Python's exact fractions.
+// These figures are the plain model's (see agreement.tests).
 test "each vessel says how much it holds" {
   tab = open_tab("/")
   expect tab.texts(amounts).join("|")

@@ -4,7 +4,7 @@ with test_tabs
 
 const signs = css("#map .figure")
 
-// These come from a separate replay of the family's book, with Python's exact fractions.
+// These figures are the plain model's (see agreement.tests).
 test "each plot is marked with its profit" {
   tab = open_tab("/")
   expect tab.texts(signs) == [

@@ -1,0 +1,189 @@
+// Compares all that the page works out from a book with what the plain model does.
+import ./account { Account }
+import ./balance { Balance }
+import ./bottling { Bottling }
+import ./cellar { Loss, Wine }
+import ./drawn_books
+import ./estate { Grape, Lot, Origin, Plot, Vessel }
+import ./focus { Focus }
+import ./fraction { Fraction }
+import ./history { Step }
+import ./label { Thresholds }
+import ./model { Batch, Harvest, Liquid, Winery, everything }
+import ./samples { is_near }
+import ./tally { Tally }
+import ./trail
+
+fn harvest_of(lot: Lot) -> Harvest { Harvest { plot: lot.plot.label, year: "{lot.year}" } }
+
+fn liquid_of(wine: Wine) -> Liquid {
+  var liquid = Liquid { volume: wine.volume }
+  for lot, part in wine.mixture.parts {
+    liquid.by_harvest[harvest_of(lot)] =
+      Fraction.ratio(part, wine.mixture.whole).scaled(wine.volume)
+  }
+
+  liquid
+}
+
+fn liters_of(liquid: Liquid, name: Str) -> F64 { liquid.milliliters_of(name).to_float() / 1000.0 }
+
+fn origins_in(steps: [Step]) -> List<Origin> {
+  Plot.all.map(it => Origin.plot(it))
+    + Grape.all.map(it => Origin.grape(it))
+    + history.harvest_years(steps).map(it => Origin.year(it))
+}
+
+fn compare_cellars(steps: [Step], winery: Winery) {
+  cellar = steps[steps.size - 1].after
+  expect (cellar.pressed, cellar.bottled, cellar.lost)
+    == (winery.pressed.volume, winery.bottled.volume, winery.lost.volume)
+  for vessel in Vessel.all {
+    expect (cellar.wines.get(vessel).map(it => liquid_of(it)) else Liquid {})
+      == (winery.vessels.get(vessel.label) else Liquid {})
+  }
+}
+
+fn compare_chart(focus: Focus, steps: [Step], liquid: Liquid) {
+  contents = focus.contents(steps, steps.size - 1)
+  for origin in origins_in(steps) {
+    liters = liters_of(liquid, origin.label())
+    expect is_near(contents.liters_from(origin), liters)
+    expect is_near(contents.share(origin) * F64(liquid.volume) / 1000.0, liters)
+  }
+
+  // Its journey leads back to pressings that supplied just that much of each plot.
+  legs = trail.follow(focus, steps, steps.size - 1)
+  pressings = legs.filter(it => steps[it.step].entry.from is :press(_, _))
+  for index, plot in Plot.all {
+    expect is_near(pressings.sum(it => it.by_plot[index]), liters_of(liquid, plot.label))
+  }
+}
+
+fn compare_wine(wine: Bottling, batch: Batch) {
+  expect wine.bottles() == batch.bottles and liquid_of(wine.wine) == batch.liquid
+  expect wine.earned_by(none).units == batch.bottles * batch.price
+  expect wine.earnings.size == batch.liquid.by_harvest.size
+  for earning in wine.earnings {
+    exact = batch.liquid.by_harvest[harvest_of(earning.lot)].scaled(batch.price, over: 750)
+    expect (F64(earning.euros.units) - exact.to_float()).abs() < 1.0
+  }
+
+  expect wine.checks(Thresholds {}).map(it => (it.origin.label(), it.hundredths, it.is_met))
+    == batch.named.map(name => (name, batch.hundredths_of_percent(name), batch.may_name(name)))
+  expect wine.misses(Thresholds {}) == not batch.named.all(name => batch.may_name(name))
+}
+
+fn compare_account(account: Account, name: Str, winery: Winery) {
+  (pressed, bottled) = (liters_of(winery.pressed, name), liters_of(winery.bottled, name))
+  (lost, in_cellar) = (liters_of(winery.lost, name), liters_of(winery.in_cellar(), name))
+  expect is_near(account.pressed.total(), pressed) and is_near(account.bottled(), bottled)
+  expect is_near(account.lost(), lost) and is_near(account.in_cellar.total(), in_cellar)
+  for loss in Loss.all {
+    expected = liters_of(winery.losses.get(loss.name) else Liquid {}, name)
+    expect is_near(account.losses.get(loss)?.total() else 0.0, expected)
+  }
+
+  shown = account.balance()
+  expect (F64(shown.pressed) - pressed).abs() <= 0.5
+  for (figure, liters) in [
+    (shown.bottled, bottled),
+    (shown.lost, lost),
+    (shown.in_cellar, in_cellar),
+  ] {
+    expect (F64(figure) - liters).abs() <= 1.5
+  }
+
+  // A cost is rounded once, and an earning once for each harvest in each wine.
+  expect (F64(account.cost.units) - winery.cost_of(name)).abs() <= 0.5 + 1e-6
+  batches = winery.batches.filter(it => it.liquid.milliliters_of(name) != Fraction.of(0))
+  expect account.sales.size == batches.size
+  for index, sale in account.sales {
+    batch = batches[index]
+    harvests = batch.liquid.by_harvest.count((harvest, _) => harvest.counts_toward(name))
+    expect (F64(sale.earned.units) - batch.earned_by(name).to_float()).abs() < F64(harvests)
+    expect is_near(sale.liters, liters_of(batch.liquid, name))
+  }
+}
+
+// As on the page, `bottlings` has those of the whole book, and `steps` may stop sooner.
+fn compare_accounts(steps: [Step], bottlings: [Bottling], winery: Winery) {
+  compare_account(Account.of(none, steps, bottlings), everything, winery)
+  for origin in origins_in(steps) {
+    compare_account(Account.of(origin, steps, bottlings), origin.label(), winery)
+  }
+
+  compare_chart(:estate, steps, winery.pressed)
+  for vessel in Vessel.all {
+    compare_chart(:vessel(vessel), steps, winery.vessels.get(vessel.label) else Liquid {})
+  }
+}
+
+// `wineries` has the model after each line.
+fn compare(book: Str, wineries: [Winery]) {
+  steps = history.replay(book)
+  bottlings = bottling.find_all(steps)
+  for index, winery in wineries {
+    so_far = steps[..steps.count(it => it.entry.line <= index + 1)]
+    if so_far.is_empty() { continue }
+    compare_cellars(so_far, winery)
+    compare_accounts(so_far, bottlings, winery)
+  }
+
+  batches = wineries[wineries.size - 1].batches
+  expect bottlings.size == batches.size
+  for index, wine in bottlings {
+    compare_wine(wine, batches[index])
+    compare_chart(:wine(wine.step), steps, batches[index].liquid)
+  }
+}
+
+fn after_each_line(book: Str) -> List<Winery> {
+  var wineries = List<Winery>(), winery = Winery {}
+  for line in book.lines() {
+    winery = winery.after(line)
+    wineries.push(winery)
+  }
+
+  wineries
+}
+
+test "a drawn book gives the model's mixtures, costs, earnings and verdicts" (seed: u32) {
+  turns = drawn_books.draw(seed, 40)
+  compare(turns.map(it => it.line).join("\n"), turns.map(it => it.winery))
+}
+
+test "a line that the model finds impossible is refused" (seed: u32) {
+  var book = ""
+  for index, turn in drawn_books.draw(seed, 20) {
+    for line in turn.refused { expect refused_line(book + line) == index + 1 }
+    book += "{turn.line}\n"
+  }
+}
+
+fn refused_line(book: Str) -> Int? {
+  _ = history.replay(book) catch problem { return problem.line }
+  none
+}
+
+test "the family's book gives the model's mixtures, costs, earnings and verdicts" {
+  compare(history.verdier_book, after_each_line(history.verdier_book))
+}
+
+test "the model gives the family's figures that the page tests read back" {
+  winery = after_each_line(history.verdier_book).last() else panic("the book has lines")
+  expect [winery.pressed, winery.bottled, winery.lost, winery.in_cellar()].map(it => it.volume)
+    == [83_820_000, 64_589_250, 4_959_074, 14_271_676]
+  expect Vessel.all.map(it => (winery.held(it.label) + 500) / 1000)
+    == [4874, 2928, 1440, 0, 0, 669, 662, 600, 600, 600, 600, 999, 300]
+  expect [everything, "Stone Terrace", "Almond Grove"].map(name => money_of(name, winery))
+    == [(890_927.0, 540_254.0), (36_933.0, 67_305.0), (33_468.0, 40_144.0)]
+  expect Plot.all.map(it => money_of(it.label, winery)).map(((earned, cost)) => earned - cost)
+    == [143_827.0, -30_372.0, 78_580.0, 70_431.0, 11_762.0, 25_305.0, 57_817.0, -6676.0]
+  expect winery.batches.count(it => not it.named.all(name => it.may_name(name))) == 5
+}
+
+// Returns what was earned and what it cost, in whole euros.
+fn money_of(name: Str, winery: Winery) -> (F64, F64) {
+  ((winery.earned_by(name) / 100.0).round(), (winery.cost_of(name) / 100.0).round())
+}

@@ -1,0 +1,93 @@
+// Draws the lines of a book at random. Few plots, vessels and years are in play, so that a plot is
+// pressed again and again, and wines keep meeting.
+import random
+import ./model { Winery }
+
+const plots = ["Chapel Hill", "Stone Terrace", "Old Vines", "Windmill"]
+const vessels = ["Keg", "Barrel 1", "Barrel 2", "Tank 6"]
+const losses = ["evaporation", "lees", "spillage"]
+const names = ["Chapel Hill", "Stone Terrace", "Windmill", "Syrah", "Grenache", "2021", "2022"]
+
+const lines_in_a_year = 14
+
+type Dice { generator: random.Rng }
+
+// `refused` has the lines that couldn't have come just before this one.
+pub data Turn { refused: List<Text>, line: Text, winery: Winery }
+
+// The model decides which lines can happen, and `winery` is its state after each.
+pub fn draw(seed: u32, lines: Int) -> List<Turn> {
+  var dice = Dice { generator: random.new(seed) }
+  var turns = List<Turn>(), refused = List<Text>(), winery = Winery {}
+  while turns.size < lines {
+    sentence = if turns.is_empty() { dice.pressing() } else { dice.sentence() }
+    line = "{2021 + turns.size / lines_in_a_year}-09-01 {sentence}"
+    winery = winery.after(line) catch _ {
+      refused.push(line)
+      continue
+    }
+
+    turns.push(Turn { refused: replace(edit refused, []), line, winery })
+  }
+
+  turns
+}
+
+fn Dice.sentence(edit self) -> Text {
+  var order = vessels.map(it => Text(it))
+  @generator.shuffle(edit order)
+  (one, other) = (order[0], order[1])
+  several = order[2..3 + @generator.below(2)].join(", ")
+  match @generator.below(9) {
+    0 | 1 => @pressing()
+    2 | 3 => "move {@amount()} from {several} into {one}"
+    4 => "top up {several} from {other}"
+    5 => "lose {@amount()} from {several} to {@one_of(losses)}"
+    else => "bottle {@amount()} from {one} as \"Wine\" at {@euros(40)}{@naming()}"
+  }
+}
+
+fn Dice.pressing(edit self) -> Text {
+  "press {@liters(700)} from {@one_of(plots)} into {@one_of(vessels)} costing {@euros(9000)}"
+}
+
+fn Dice.amount(edit self) -> Text {
+  match @generator.below(8) {
+    0 => "all"
+    1 | 2 => "{@generator.below(60)}.{(1 + @generator.below(99)).zero_pad(2)}%"
+    3 => @liters(2)
+    else => @liters(150)
+  }
+}
+
+fn Dice.liters(edit self, most: Int) -> Text {
+  if @generator.below(2) == 0 { return "{1 + @generator.below(most)} L" }
+  "{@generator.below(most)}.{(1 + @generator.below(999)).zero_pad(3)} L"
+}
+
+fn Dice.euros(edit self, most: Int) -> Text {
+  "€{@generator.below(most)}.{@generator.below(100).zero_pad(2)}"
+}
+
+fn Dice.naming(edit self) -> Text {
+  var named = List<Text>()
+  for _ in 0..@generator.below(4) { named.push(@one_of(names)) }
+  if named.is_empty() { "" } else { " naming {named.join(", ")}" }
+}
+
+fn Dice.one_of(edit self, choices: [Str]) -> Text { choices[@generator.below(choices.size)] }
+
+test "the drawn books have the cases that they're meant to try" {
+  turns = [1, 2, 3].flat_map(seed => draw(u32(seed), 40))
+  batches = turns.flat_map(it => it.winery.batches)
+  for verb in ["press", "move", "top up", "lose", "bottle"] {
+    expect turns.any(it => it.line.contains(verb))
+    expect turns.any(it => it.refused.any(line => line.contains(verb)))
+  }
+
+  // Some harvest is pressed twice, and some blend both earns a name and misses one.
+  expect turns[..40].count(it => it.line.contains("press")) > turns[39].winery.costs.size
+  blends = batches.filter(it => it.liquid.by_harvest.size > 2)
+  expect blends.any(it => it.named.any(name => it.may_name(name)))
+  expect blends.any(it => it.named.any(name => not it.may_name(name)))
+}
