@@ -56,10 +56,19 @@ pub fn Bottling.title(self) -> Text {
 }
 
 pub fn Bottling.checks(self, thresholds: Thresholds) -> List<Check> {
+  claim result.size == @label.named.size
+  claim every i, origin in @label.named {
+    result[i] == label.check(@wine.mixture.value, origin, thresholds)
+  }
+
   label.check_all(@wine.mixture.value, @label.named, thresholds)
 }
 
 pub fn Bottling.misses(self, thresholds: Thresholds) -> Bool {
+  claim result == any origin in @label.named {
+    not label.check(@wine.mixture.value, origin, thresholds).is_met
+  }
+
   label.misses_any(@wine.mixture.value, @label.named, thresholds)
 }
 

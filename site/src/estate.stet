@@ -49,7 +49,14 @@ pub data Lot { plot: Plot, year: Int }
 // Something that a label can name, or that someone can ask about.
 pub type Origin = plot(Plot) | grape(Grape) | year(Int)
 
+// A lot counts toward its own plot, that plot's grape and its own year, and toward nothing else.
+pub spec fn origins_of(lot: Lot) -> [Origin] {
+  [:plot(lot.plot), :grape(lot.plot.grape), :year(lot.year)]
+}
+
 pub fn Origin.covers(self, lot: Lot) -> Bool {
+  claim result == origins_of(lot).has(self)
+
   match self {
     :plot(plot) => lot.plot == plot
     :grape(grape) => lot.plot.grape == grape

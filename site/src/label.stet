@@ -1,8 +1,8 @@
 // The family's labeling rules: how much of a wine has to come from whatever its label names.
 import big { Nat }
 import json { Json }
-import ./estate { Origin }
-import ./mixture { Mixture, part_from }
+import ./estate { Origin, origins_of }
+import ./mixture { Mixture, all_or_nothing, nothing_counts_twice, part_from }
 
 pub type Percent = Int where 0 <= it <= 100
 
@@ -36,6 +36,13 @@ pub fn check(mixture: Mixture, origin: Origin, thresholds: Thresholds) -> Check 
   claim result.hundredths == part_from(mixture, origin) * 10_000 / mixture.whole.value()
   claim result.is_met == (result.hundredths >= result.threshold * 100)
 
+  // An honest wine is never marked, and no wine passes as something that it has none of.
+  claim if every lot, _ in mixture.parts { origins_of(lot).has(origin) } { result.is_met }
+  claim if every lot, _ in mixture.parts { not origins_of(lot).has(origin) } {
+    result.threshold == 0 or not result.is_met
+  }
+
+  proof all_or_nothing(mixture, origin)
   threshold = thresholds.to_name(origin)
   part = mixture.part(origin)
   needed = mixture.whole.mul(Nat.from_u64(u64(threshold)))
@@ -50,6 +57,9 @@ fn hundredths_of(part: Nat, whole: Nat) -> Int {
 }
 
 pub fn check_all(mixture: Mixture, named: [Origin], thresholds: Thresholds) -> List<Check> {
+  claim result.size == named.size
+  claim every i, origin in named { result[i] == check(mixture, origin, thresholds) }
+
   named.map(origin => check(mixture, origin, thresholds))
 }
 
@@ -60,4 +70,21 @@ pub fn misses_any(mixture: Mixture, named: [Origin], thresholds: Thresholds) -> 
   }
 
   named.any(origin => not check(mixture, origin, thresholds).is_met)
+}
+
+// While a name needs more than half, no wine earns those of two plots, two grapes or two years.
+pub proof fn no_wine_has_rival_names(
+  mixture: Mixture,
+  a: Origin,
+  b: Origin,
+  thresholds: Thresholds,
+) {
+  require a != b and (a, b) is (:plot(_), :plot(_)) | (:grape(_), :grape(_)) | (:year(_), :year(_))
+  require thresholds.to_name(a) > 50
+  claim if check(mixture, a, thresholds) returns first
+      and check(mixture, b, thresholds) returns second {
+    not (first.is_met and second.is_met)
+  }
+
+  nothing_counts_twice(mixture, a, b)
 }

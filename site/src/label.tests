@@ -1,4 +1,4 @@
-import ./estate { Lot }
+import ./estate { Lot, Plot }
 import ./mixture { blend }
 
 fn syrah_with_mourvedre(syrah: Int, mourvedre: Int) -> Mixture {
@@ -29,4 +29,23 @@ test "a label that names nothing can't miss, and one that names what isn't there
   wine = syrah_with_mourvedre(1, 1)
   expect not misses_any(wine, [], Thresholds { plot: 100, grape: 100, year: 100 })
   expect misses_any(wine, [:year(9999)], Thresholds { year: 1 })
+}
+
+test "a grape counts all of its plots and years, and a plot or a year counts only its own" {
+  lots = [
+    (Plot.chapel_hill, 2021, 1),
+    (:chapel_hill, 2022, 2),
+    (:stone_terrace, 2022, 4),
+    (:old_vines, 2023, 8),
+  ]
+  var wine = Mixture.of(Lot { plot: :windmill, year: 2020 }), volume = 85
+  for (plot, year, added) in lots {
+    wine = blend(wine, volume, Mixture.of(Lot { plot, year }), added)
+    volume += added
+  }
+
+  named: List<Origin> = [
+    :plot(:chapel_hill), :plot(:long_field), :grape(:syrah), :grape(:grenache), :year(2022),
+  ]
+  expect check_all(wine, named, Thresholds {}).map(it => it.hundredths) == [300, 0, 700, 800, 600]
 }

@@ -3,7 +3,7 @@
 // With floats or whole milliliters, every transfer would nudge the mixture, and a wine that's
 // blended to exactly 85% could reach the bottle at 84.9999%. So nothing here is ever rounded.
 import big { Nat }
-import ./estate { Lot, Origin }
+import ./estate { Lot, Origin, origins_of }
 
 // A lot's share of the mixture is its part divided by the whole. `shares` has those quotients as
 // floats, for the charts. No blend or label is ever worked out from them.
@@ -85,6 +85,36 @@ fn add_parts(edit parts: Map<Lot, Nat>, added: Map<Lot, Nat>, factor: Nat) {
 
 pub spec fn part_from(mixture: Mixture, origin: Origin) -> Int {
   mixture.parts.entry_list().sum(it => if origin.covers(it.key) { it.value.value() } else { 0 })
+}
+
+// A wine whose lots all count toward a name is wholly of it, and one with no such lot has none.
+pub proof fn all_or_nothing(mixture: Mixture, origin: Origin) {
+  claim if every lot, _ in mixture.parts { origins_of(lot).has(origin) } {
+    part_from(mixture, origin) == mixture.whole.value()
+  } by {
+    sum_same(
+      mixture.parts.entry_list(),
+      it => if origin.covers(it.key) { it.value.value() } else { 0 },
+      it => it.value.value(),
+    )
+  }
+
+  claim if every lot, _ in mixture.parts { not origins_of(lot).has(origin) } {
+    part_from(mixture, origin) == 0
+  }
+}
+
+// Two names that share no lot can't make up more than the whole between them.
+pub proof fn nothing_counts_twice(mixture: Mixture, a: Origin, b: Origin) {
+  require every lot: Lot { not (a.covers(lot) and b.covers(lot)) }
+  claim part_from(mixture, a) + part_from(mixture, b) <= mixture.whole.value()
+
+  spec entries = mixture.parts.entry_list()
+  prove every n in 0..=entries.size {
+    entries[..n].sum(it => if a.covers(it.key) { it.value.value() } else { 0 })
+        + entries[..n].sum(it => if b.covers(it.key) { it.value.value() } else { 0 })
+      <= entries[..n].sum(it => it.value.value())
+  }
 }
 
 // Returns how much of the whole comes from a plot, a grape or a year.

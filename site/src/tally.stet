@@ -1,6 +1,6 @@
 // Liters of wine by lot, as floats, for the charts and the figures beside them.
 import ./cellar { Wine }
-import ./estate { Lot, Origin, Plot, liter }
+import ./estate { Lot, Origin, Plot, liter, origins_of }
 
 pub type Tally { pub readonly by_lot: Map<Lot, F64> = Map() }
 
@@ -37,7 +37,11 @@ pub fn Tally.share(self, origin: Origin) -> F64 {
 }
 
 // No origin stands for the whole estate.
-pub fn is_within(lot: Lot, origin: Origin?) -> Bool { origin?.covers(lot) else true }
+pub fn is_within(lot: Lot, origin: Origin?) -> Bool {
+  claim result == if origin is some(named) { origins_of(lot).has(named) } else { true }
+
+  origin?.covers(lot) else true
+}
 
 pub fn liters_in(wine: Wine) -> F64 { F64(wine.volume) / F64(liter) }
 
