@@ -10,8 +10,15 @@ type Percentage = Decimal(2)
 // This keeps every sum of money far from overflowing.
 const most_euros: Euros = 1_000_000.00
 
+pub type Milliliters = Int where it > 0
+pub type Hundredths = Int where 0 < it <= 10_000
+
 // How much an entry moves. All but the first depend on what the vessels hold at the time.
-pub type Amount = milliliters(Int) | hundredths_of_percent(Int) | all | enough_to_fill
+pub type Amount =
+  | milliliters(Milliliters)
+  | hundredths_of_percent(Hundredths)
+  | all
+  | enough_to_fill
 
 pub data Entry { line: Int, date: Date, amount: Amount, from: Source, to: Destination, note: Text }
 

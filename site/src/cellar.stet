@@ -34,9 +34,17 @@ pub type Cellar {
 
 pub fn Cellar.new() -> Cellar { Cellar {} }
 
-pub fn Cellar.held(self, vessel: Vessel) -> Int { @wines.get(vessel)?.volume else 0 }
+pub fn Cellar.held(self, vessel: Vessel) -> Int {
+  claim if @wines.get(vessel) is some(wine) { result == wine.volume } else { result == 0 }
 
-pub fn Cellar.room(self, vessel: Vessel) -> Int { vessel.capacity() - @held(vessel) }
+  @wines.get(vessel)?.volume else 0
+}
+
+pub fn Cellar.room(self, vessel: Vessel) -> Int {
+  claim result >= 0 and @held(vessel) + result == vessel.liters * 1000
+
+  vessel.capacity() - @held(vessel)
+}
 
 pub fn Cellar.in_vessels(self) -> Int {
   claim @pressed == @bottled + @lost + result

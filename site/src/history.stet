@@ -48,9 +48,23 @@ pub fn replay(text: Str) -> List<Step> {
   steps
 }
 
+// Whether `volume` is the most whole milliliters, or whole bottles, that an entry's amount allows.
+spec fn is_volume_of(entry: Entry, before: Cellar, volume: Int) -> Bool {
+  unit = if entry.to is :bottles(_) { 750 } else { 1 }
+  ten_thousandths = match (entry.amount, entry.from, entry.to) {
+    (:milliliters(milliliters), _, _) => milliliters * 10_000
+    (:hundredths_of_percent(share), :vessel(from), _) => before.held(from) * share
+    (:all, :vessel(from), _) => before.held(from) * 10_000
+    (:enough_to_fill, _, :vessel(to)) => before.room(to) * 10_000
+    else => 0
+  }
+
+  volume % unit == 0 and volume * 10_000 <= ten_thousandths < (volume + unit) * 10_000
+}
+
 // Returns how many milliliters an entry moves. Only whole bottles are filled.
 fn measure(entry: Entry, cellar: Cellar) -> Int {
-  claim if entry.to is :bottles(_) { result % bottle_size == 0 }
+  claim is_volume_of(entry, cellar, result)
 
   held = if entry.from is :vessel(vessel) { cellar.held(vessel) } else { 0 }
   volume = match entry.amount {

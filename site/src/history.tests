@@ -22,6 +22,21 @@ test "amounts are measured against the cellar as it is at the time" {
     == [200_000, 400_000, 15_000, 100_000, 200_000, 400, 299_250, 350]
 }
 
+fn bottling_of(amount: Str) -> Text {
+  "{pressing}2024-09-02 bottle {amount} from Tank 1 as \"Red\" at €10"
+}
+
+fn volumes_for(amount: Str) -> List<Int> {
+  replay(bottling_of(amount))[1..].map(it => it.wine.volume)
+}
+
+test "a bottling is rounded down to whole bottles, and only `all` loses the dregs" {
+  expect volumes_for("100 L") == [133 * 750] and volumes_for("50%") == [133 * 750]
+  expect volumes_for("0.75 L") == [750] and volumes_for("1.499 L") == [750]
+  expect volumes_for("100%") == [266 * 750] and volumes_for("all") == [266 * 750, 500]
+  expect problem_with(bottling_of("0.749 L")) == "2: There's too little wine there to do this."
+}
+
 test "an entry that couldn't have happened is refused" {
   expect problem_with("{pressing}2024-09-02 move 200.001 L from Tank 1 into Keg")
     == "2: Tank 1 only holds 200 L by then."
