@@ -32,7 +32,11 @@ pub type Cellar {
   claim @bottled >= 0 and @lost >= 0
   claim every vessel, wine in @wines { wine.volume <= vessel.capacity() }
 
-pub fn Cellar.new() -> Cellar { Cellar {} }
+pub fn Cellar.new() -> Cellar {
+  claim result.wines.is_empty() and result.pressed == 0
+
+  Cellar {}
+}
 
 pub fn Cellar.held(self, vessel: Vessel) -> Int {
   claim if @wines.get(vessel) is some(wine) { result == wine.volume } else { result == 0 }
@@ -52,6 +56,49 @@ pub fn Cellar.in_vessels(self) -> Int {
   @wines.values().sum(wine => wine.volume)
 }
 
+// Whether taking `wine` from one place to another turns the cellar `before` into `after`.
+pub spec fn is_transfer(
+  before: Cellar,
+  from: Source,
+  to: Destination,
+  wine: Wine,
+  after: Cellar,
+) -> Bool {
+  is_taken(before, from, wine, after)
+    and is_delivered(before, to, wine, after)
+    // Each total grows only by what it's meant to count, and no other vessel changes.
+    and after.pressed == before.pressed + (if from is :press(_, _) { wine.volume } else { 0 })
+    and after.bottled == before.bottled + (if to is :bottles(_) { wine.volume } else { 0 })
+    and after.lost == before.lost + (if to is :lost(_) { wine.volume } else { 0 })
+    and every vessel: Vessel {
+      from == :vessel(vessel)
+        or to == :vessel(vessel)
+        or identical(after.wines.get(vessel), before.wines.get(vessel))
+    }
+}
+
+// Wine drawn from a vessel has that vessel's mixture at that moment, and so does what's left.
+spec fn is_taken(before: Cellar, from: Source, wine: Wine, after: Cellar) -> Bool {
+  match from {
+    :press(lot, _) => mixture.part_of(wine.mixture.parts, lot) == wine.mixture.whole.value()
+    :vessel(vessel) => before.wines.get(vessel) is some(held)
+      and identical(wine.mixture, held.mixture)
+      and after.held(vessel) == held.volume - wine.volume
+      and if after.wines.get(vessel) is some(left) { identical(left.mixture, held.mixture) }
+  }
+}
+
+// The vessel that receives it gains just that wine, lot by lot.
+spec fn is_delivered(before: Cellar, to: Destination, wine: Wine, after: Cellar) -> Bool {
+  :vessel(vessel) = to else return true
+  mixed = after.wines.get(vessel) else return false
+  held = before.wines.get(vessel) else return identical(mixed, wine)
+  mixed.volume == held.volume + wine.volume
+    and is_blend(
+      mixed.mixture.value, held.mixture.value, held.volume, wine.mixture.value, wine.volume,
+    )
+}
+
 // Takes wine from one place to another, and returns the wine that was taken.
 pub fn Cellar.transfer(edit self, from: Source, to: Destination, volume: Int) -> Wine {
   require volume > 0
@@ -63,34 +110,9 @@ pub fn Cellar.transfer(edit self, from: Source, to: Destination, volume: Int) ->
   claim succeeds == (is_there and fits)
   claim if fails { identical(self, old self) }
 
-  // Wine drawn from a vessel has that vessel's mixture at that moment, and so does what's left.
-  claim if succeeds { result.volume == volume }
-  claim if succeeds and from is :vessel(vessel) {
-    (old @wines).get(vessel) is some(before)
-      and identical(result.mixture, before.mixture)
-      and @held(vessel) == before.volume - volume
-      and if @wines.get(vessel) is some(left) { identical(left.mixture, before.mixture) }
+  claim if succeeds {
+    result.volume == volume and is_transfer(old self, from, to, result, self)
   }
-
-  claim if succeeds and from is :press(lot, _) {
-    mixture.part_of(result.mixture.parts, lot) == result.mixture.whole.value()
-  }
-
-  // The vessel that receives it gains just that wine, lot by lot, and no other vessel changes.
-  claim if succeeds and to is :vessel(vessel) {
-    @wines.get(vessel) is some(after) and is_sum(after, (old @wines).get(vessel), result)
-  }
-
-  claim every vessel: Vessel {
-    from == :vessel(vessel)
-      or to == :vessel(vessel)
-      or identical(@wines.get(vessel), (old @wines).get(vessel))
-  }
-
-  // Each total grows only by what it's meant to count.
-  claim @pressed == old @pressed + if succeeds and from is :press(_, _) { volume } else { 0 }
-  claim @bottled == old @bottled + if succeeds and to is :bottles(_) { volume } else { 0 }
-  claim @lost == old @lost + if succeeds and to is :lost(_) { volume } else { 0 }
 
   if from is :vessel(vessel) and volume > @held(vessel) {
     fail Refusal.too_little(vessel, @held(vessel))
@@ -115,14 +137,6 @@ pub fn Cellar.transfer(edit self, from: Source, to: Destination, volume: Int) ->
   }
 
   wine
-}
-
-spec fn is_sum(after: Wine, before: Wine?, added: Wine) -> Bool {
-  held = before else return identical(after, added)
-  after.volume == held.volume + added.volume
-    and is_blend(
-      after.mixture.value, held.mixture.value, held.volume, added.mixture.value, added.volume,
-    )
 }
 
 fn draw(edit wines: Map<Vessel, Wine>, vessel: Vessel, volume: Int) -> Wine {

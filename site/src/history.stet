@@ -1,6 +1,6 @@
 // Replays a cellar book, and keeps the cellar as it was after each entry.
 import ./book { Amount, Entry, Problem }
-import ./cellar { Cellar, Refusal, Wine }
+import ./cellar { Cellar, Refusal, Wine, is_transfer }
 import ./estate { bottle_size }
 import ./figures
 
@@ -14,14 +14,50 @@ const most_bits = 50_000_000
 // `wine` is what the entry moved.
 pub data Step { entry: Entry, wine: Wine, after: Cellar }
 
+spec fn cellar_after(steps: [Step]) -> Cellar { steps.last()?.after else Cellar() }
+
+// Whether a step's wine and cellar are what its entry makes of the cellar before it.
+spec fn follows(step: Step, before: Cellar) -> Bool {
+  is_volume_of(step.entry, before, step.wine.volume)
+    and is_transfer(before, step.entry.from, step.entry.to, step.wine, step.after)
+}
+
+// Whether the steps have just these entries, in order, less any loss or topping up that came to
+// nothing.
+spec fn has_entries(steps: [Step], entries: [Entry]) -> Bool {
+  entry = entries.last() else return steps.is_empty()
+  earlier = entries[..entries.size - 1]
+  if steps.last() is some(step)
+      and step.entry == entry
+      and has_entries(steps[..steps.size - 1], earlier) {
+    return true
+  }
+
+  (entry.to is :lost(_) or entry.amount is :enough_to_fill)
+    and is_volume_of(entry, cellar_after(steps), 0)
+    and has_entries(steps, earlier)
+}
+
 pub fn replay(text: Str) -> List<Step> {
+  claim if succeeds {
+    every i, step in result { follows(step, cellar_after(result[..i])) }
+  }
+
+  claim if succeeds {
+    not result.is_empty() and has_entries(result, book.read(text))
+  }
+
   entries = book.read(text)
   if entries.get(most_entries) is some(extra) {
     fail Problem { line: extra.line, reason: "A book can have at most {most_entries} entries." }
   }
 
   var cellar = Cellar(), steps = List<Step>(), bits = 0
-  for entry in entries {
+  for at, entry in entries {
+    invariant identical(cellar, cellar_after(steps))
+    invariant every i, step in steps { follows(step, cellar_after(steps[..i])) }
+    invariant has_entries(steps, entries[..at])
+
     volume = measure(entry, cellar)
     if volume > 0 {
       wine = cellar.transfer(entry.from, entry.to, volume) catch refusal {
