@@ -4,7 +4,10 @@ import ./cellar { Euros, Label, Wine }
 import ./estate { Lot, Origin, bottle_size }
 import ./history { Step }
 import ./label { Check, Thresholds }
+import ./mixture { Mixture, full_weight, is_weight, part_of, weights_add_up }
 import ./tally
+
+part proofs/bottling
 
 // `step` is its place in the history, and `earnings` is its sales, shared among its lots.
 pub data Bottling { key step: Int, date: Date, label: Label, wine: Wine, earnings: List<Earning> }
@@ -14,21 +17,44 @@ pub fn find_all(steps: [Step]) -> List<Bottling> {
   var found = List<Bottling>()
   for index, step in steps {
     :bottles(label) = step.entry.to else continue
-    earnings = share_out(label.price * (step.wine.volume / bottle_size), step.wine)
+    earnings = share_out(label.price * (step.wine.volume / bottle_size), step.wine.mixture.value)
     found.push(Bottling { step: index, date: step.entry.date, label, wine: step.wine, earnings })
   }
 
   found
 }
 
-// Shares money among a wine's lots by their volumes.
-fn share_out(sales: Euros, wine: Wine) -> List<Earning> {
-  // No cent is lost or counted twice.
-  claim result.sum(earning => earning.euros.units) == sales.units
+// Whether each of a wine's lots has one earning, no cent is lost or counted twice, and each earning
+// follows its lot's exact share.
+spec fn is_shared_out(earnings: [Earning], sales: Int, mixture: Mixture) -> Bool {
+  earnings.map(it => it.lot) == mixture.parts.keys()
+    and earnings.sum(it => it.euros.units) == sales
+    and every it in earnings {
+      is_fair(
+        it.euros.units,
+        sales,
+        part_of(mixture.parts, it.lot),
+        mixture.whole.value(),
+        earnings.size,
+      )
+    }
+}
 
-  lots = wine.mixture.shares.keys()
-  weights = lots.map(lot => (wine.mixture.shares[lot] * 1e15).to_int_clamped(0, 1 << 50))
+// Whether `cents` is within a cent of sales × part / whole. Rounding the weights can add
+// sales × lots / full_weight to that, which in the largest book is under a thousandth of a cent.
+spec fn is_fair(cents: Int, sales: Int, part: Int, whole: Int, lots: Int) -> Bool {
+  (cents * whole - sales * part).abs() * full_weight < whole * (full_weight + sales * lots)
+}
+
+// Shares money among a wine's lots by their volumes.
+fn share_out(sales: Euros, mixture: Mixture) -> List<Earning> {
+  require sales >= 0.00
+  claim is_shared_out(result, sales.units, mixture)
+
+  lots = mixture.parts.keys()
+  weights = mixture.weights.values()
   shares = sales.split_by_weights(weights) else panic("a wine has at least one lot")
+  proof split_is_fair(mixture, sales.units, shares)
   List.filled_by(lots.size, i => Earning { lot: lots[i], euros: shares[i] })
 }
 

@@ -5,15 +5,31 @@
 import big { Nat }
 import ./estate { Lot, Origin, origins_of }
 
-// A lot's share of the mixture is its part divided by the whole. `shares` has those quotients as
-// floats, for the charts. No blend or label is ever worked out from them.
+part proofs/mixture
+
+// The weight of a whole wine. It's finer than a float, so that a weight loses nothing that shows.
+pub const full_weight = 1 << 62
+
+// A lot's share of the mixture is its part divided by the whole. `weights` has those quotients as
+// whole numbers, for sharing money, and `shares` has them as floats, for the charts. No blend or
+// label is ever worked out from either.
 pub type Mixture {
   pub readonly parts: Map<Lot, Nat>,
   pub readonly whole: Nat,
+  pub readonly weights: Map<Lot, Int>,
   pub readonly shares: Map<Lot, F64>,
 }
   claim @whole.value() > 0
   claim @whole.value() == total(@parts)
+  claim @weights.keys() == @parts.keys() and @shares.keys() == @parts.keys()
+  claim every lot, weight in @weights { is_weight(weight, part_of(@parts, lot), @whole.value()) }
+  claim every lot, share in @shares { share == F64(@weights[lot]) / F64(full_weight) }
+
+// Whether `weight` is part / whole of the full weight. It's rounded up, so no trace of wine
+// vanishes.
+pub spec fn is_weight(weight: Int, part: Int, whole: Int) -> Bool {
+  (weight - 1) * whole < part * full_weight <= weight * whole
+}
 
 pub spec fn total(parts: Map<Lot, Nat>) -> Int { parts.values().sum(part => part.value()) }
 
@@ -26,8 +42,7 @@ pub fn Mixture.of(lot: Lot) -> Mixture {
 
   var parts = Map<Lot, Nat>()
   parts[lot] = Nat.from_u64(1)
-  whole = Nat.from_u64(1)
-  Mixture { parts, whole, shares: to_floats(parts, whole) }
+  from_parts(parts, Nat.from_u64(1))
 }
 
 // Whether each lot's volume in `mixed` is its volume in `a` plus its volume in `b`. That's
@@ -52,8 +67,7 @@ pub fn blend(a: Mixture, a_volume: Int, b: Mixture, b_volume: Int) -> Mixture {
   var parts = Map<Lot, Nat>()
   add_parts(edit parts, a.parts, a_factor)
   add_parts(edit parts, b.parts, b_factor)
-  whole = a.whole.mul(a_factor).add(b.whole.mul(b_factor))
-  Mixture { parts, whole, shares: to_floats(parts, whole) }
+  from_parts(parts, a.whole.mul(a_factor).add(b.whole.mul(b_factor)))
 }
 
 // Returns what to multiply each number by to make the two equal. Using the least such factors
@@ -87,36 +101,6 @@ pub spec fn part_from(mixture: Mixture, origin: Origin) -> Int {
   mixture.parts.entry_list().sum(it => if origin.covers(it.key) { it.value.value() } else { 0 })
 }
 
-// A wine whose lots all count toward a name is wholly of it, and one with no such lot has none.
-pub proof fn all_or_nothing(mixture: Mixture, origin: Origin) {
-  claim if every lot, _ in mixture.parts { origins_of(lot).has(origin) } {
-    part_from(mixture, origin) == mixture.whole.value()
-  } by {
-    sum_same(
-      mixture.parts.entry_list(),
-      it => if origin.covers(it.key) { it.value.value() } else { 0 },
-      it => it.value.value(),
-    )
-  }
-
-  claim if every lot, _ in mixture.parts { not origins_of(lot).has(origin) } {
-    part_from(mixture, origin) == 0
-  }
-}
-
-// Two names that share no lot can't make up more than the whole between them.
-pub proof fn nothing_counts_twice(mixture: Mixture, a: Origin, b: Origin) {
-  require every lot: Lot { not (a.covers(lot) and b.covers(lot)) }
-  claim part_from(mixture, a) + part_from(mixture, b) <= mixture.whole.value()
-
-  spec entries = mixture.parts.entry_list()
-  prove every n in 0..=entries.size {
-    entries[..n].sum(it => if a.covers(it.key) { it.value.value() } else { 0 })
-        + entries[..n].sum(it => if b.covers(it.key) { it.value.value() } else { 0 })
-      <= entries[..n].sum(it => it.value.value())
-  }
-}
-
 // Returns how much of the whole comes from a plot, a grape or a year.
 pub fn Mixture.part(self, origin: Origin) -> Nat {
   claim result.value() == part_from(self, origin)
@@ -129,12 +113,28 @@ pub fn Mixture.part(self, origin: Origin) -> Nat {
   sum
 }
 
-fn to_floats(parts: Map<Lot, Nat>, whole: Nat) -> Map<Lot, F64> {
-  divisor = whole.to_integer()
-  var shares = Map<Lot, F64>()
+fn from_parts(take parts: Map<Lot, Nat>, take whole: Nat) -> Mixture {
+  proved require whole.value() > 0 and whole.value() == total(parts)
+  claim identical(result.parts, parts) and result.whole.value() == whole.value()
+
+  var weights = Map<Lot, Int>(), shares = Map<Lot, F64>()
   for lot, part in parts {
-    shares[lot] = part.to_integer().divide_to_float(divisor) else panic("a share is from 0 to 1")
+    invariant every done, share in shares {
+      weights.get(done) is some(it) and share == F64(it) / F64(full_weight)
+    }
+
+    weight = weight_of(part, whole)
+    weights[lot] = weight
+    shares[lot] = F64(weight) / F64(full_weight)
   }
 
-  shares
+  Mixture { parts, whole, weights, shares }
+}
+
+fn weight_of(part: Nat, whole: Nat) -> Int {
+  claim is_weight(result, part.value(), whole.value()) and result >= 0
+
+  division = part.mul(Nat.from_u64(full_weight)).div_rem(whole) else panic("a whole is never zero")
+  rounded_down = Int(division.quotient.to_u64() else panic("a part is at most the whole"))
+  if division.remainder.is_zero() { rounded_down } else { rounded_down + 1 }
 }

@@ -28,3 +28,9 @@ test "blending related wines again and again stays exact, and the fractions stay
   expect is_exactly(a, :grape(:syrah), 1, 3)
   expect b.whole.bit_length() <= 200 * 20
 }
+
+test "a trace that's too small for a float still has a share" {
+  var wine = Mixture.of(chapel)
+  for _ in 0..60 { wine = blend(wine, 1, Mixture.of(windmill), 7_999_999) }
+  expect 0.0 < wine.shares[chapel] < 1e-18 and wine.shares[windmill] == 1.0
+}

@@ -1,0 +1,47 @@
+// Sharing by the rounded weights is as good as sharing by the exact parts.
+part of bottling
+
+proof fn split_is_fair(mixture: Mixture, sales: Int, shares: [Euros]) {
+  spec lots = mixture.parts.keys()
+  spec weights = mixture.weights.values()
+  spec whole = mixture.whole.value()
+
+  require sales >= 0 and shares.size == weights.size
+  require every i, share in shares {
+    (share.units * weights.sum() - sales * weights[i]).abs() < weights.sum()
+  }
+
+  claim every i, share in shares {
+    is_fair(share.units, sales, part_of(mixture.parts, lots[i]), whole, lots.size)
+  } by {
+    spec part = part_of(mixture.parts, lots[i])
+    weights_add_up(mixture)
+    prove is_weight(weights[i], part, whole)
+    fair_by_weight(share.units, sales, part, whole, lots.size, weights[i], weights.sum())
+  }
+}
+
+proof fn fair_by_weight(
+  cents: Int,
+  sales: Int,
+  part: Int,
+  whole: Int,
+  lots: Int,
+  weight: Int,
+  total: Int,
+) {
+  require sales >= 0 and 0 <= part <= whole and whole > 0 and lots > 0
+  require is_weight(weight, part, whole) and full_weight <= total <= full_weight + lots
+  require (cents * total - sales * weight).abs() < total
+  claim is_fair(cents, sales, part, whole, lots)
+
+  spec gap = weight * whole * full_weight - part * full_weight * total
+  prove gap <= whole * total
+  prove part * (total - full_weight) <= whole * lots
+  prove gap >= -whole * total * lots
+  prove (sales * gap).abs() <= sales * whole * total * lots
+  prove (cents * whole - sales * part) * full_weight * total
+    == (cents * total - sales * weight) * whole * full_weight + sales * gap
+  prove (cents * whole - sales * part).abs() * full_weight * total
+    < whole * (full_weight + sales * lots) * total
+}

@@ -1,0 +1,54 @@
+// Lemmas about mixtures, for the proofs about labels and sales.
+part of mixture
+
+// A wine whose lots all count toward a name is wholly of it, and one with no such lot has none.
+pub proof fn all_or_nothing(mixture: Mixture, origin: Origin) {
+  claim if every lot, _ in mixture.parts { origins_of(lot).has(origin) } {
+    part_from(mixture, origin) == mixture.whole.value()
+  } by {
+    sum_same(
+      mixture.parts.entry_list(),
+      it => if origin.covers(it.key) { it.value.value() } else { 0 },
+      it => it.value.value(),
+    )
+  }
+
+  claim if every lot, _ in mixture.parts { not origins_of(lot).has(origin) } {
+    part_from(mixture, origin) == 0
+  }
+}
+
+// Two names that share no lot can't make up more than the whole between them.
+pub proof fn nothing_counts_twice(mixture: Mixture, a: Origin, b: Origin) {
+  require every lot: Lot { not (a.covers(lot) and b.covers(lot)) }
+  claim part_from(mixture, a) + part_from(mixture, b) <= mixture.whole.value()
+
+  spec entries = mixture.parts.entry_list()
+  prove every n in 0..=entries.size {
+    entries[..n].sum(it => if a.covers(it.key) { it.value.value() } else { 0 })
+        + entries[..n].sum(it => if b.covers(it.key) { it.value.value() } else { 0 })
+      <= entries[..n].sum(it => it.value.value())
+  }
+}
+
+// Each weight was rounded up by less than one.
+pub proof fn weights_add_up(mixture: Mixture) {
+  spec lots = mixture.parts.keys()
+  spec weights = mixture.weights.values()
+  claim full_weight <= weights.sum() <= full_weight + lots.size
+  claim every lot in lots { 0 <= part_of(mixture.parts, lot) <= mixture.whole.value() }
+
+  spec parts = mixture.parts.values().map(it => it.value())
+  prove every i in 0..lots.size { is_weight(weights[i], parts[i], mixture.whole.value()) }
+  weights_of_sums(weights, parts, mixture.whole.value())
+}
+
+proof fn weights_of_sums(weights: [Int], parts: [Int], whole: Int) {
+  require weights.size == parts.size
+  require every i in 0..weights.size { is_weight(weights[i], parts[i], whole) }
+  claim (weights.sum() - weights.size) * whole <= parts.sum() * full_weight <= weights.sum() * whole
+
+  if weights.size > 0 {
+    weights_of_sums(weights[..weights.size - 1], parts[..parts.size - 1], whole)
+  }
+}
