@@ -1,6 +1,6 @@
 // Where the juice of a plot, a grape, a year or the whole estate has gone, and what it has earned.
 import ./balance { Balance }
-import ./bottling { Bottling }
+import ./bottling { Bottling, cents_of }
 import ./cellar { Euros, Loss }
 import ./estate { Lot, Origin, liter }
 import ./figures
@@ -22,14 +22,13 @@ pub data Account {
 
 // `steps` is the history up to the moment that's asked about.
 pub fn Account.of(origin: Origin?, steps: [Step], bottlings: [Bottling]) -> Account {
-  var pressed = Tally(), in_cellar = Tally()
-  var losses = Map<Loss, Tally>(), costs = Map<Lot, Euros>()
-  for step in steps {
-    if step.entry.from is :press(lot, cost) and is_within(lot, origin) {
-      pressed.add(step.wine)
-      costs.get_or_insert(lot, 0.00) += cost
-    }
+  // It has earned its own lots' part of each wine that's been bottled by then, and nothing else.
+  claim result.sales.sum(it => it.earned.units)
+    == bottlings.sum(it => if it.step < steps.size { cents_of(it.earnings, origin) } else { 0 })
 
+  var pressed = Tally(), in_cellar = Tally(), losses = Map<Loss, Tally>()
+  for step in steps {
+    if step.entry.from is :press(lot, _) and is_within(lot, origin) { pressed.add(step.wine) }
     if step.entry.to is :lost(loss) {
       losses.get_or_insert(loss, Tally()).add(step.wine, only: origin)
     }
@@ -40,17 +39,40 @@ pub fn Account.of(origin: Origin?, steps: [Step], bottlings: [Bottling]) -> Acco
   }
 
   sales = bottlings.filter_map(it => if it.step < steps.size { sale_of(it, origin) } else { none })
-  Account { pressed, sales, losses, in_cellar, cost: cost_so_far(costs, pressed, in_cellar) }
+  cost = cost_so_far(harvest_costs(origin, steps), pressed, in_cellar)
+  Account { pressed, sales, losses, in_cellar, cost }
+}
+
+spec fn cents_spent(step: Step, lot: Lot) -> Int {
+  if step.entry.from is :press(pressed, cost) and pressed == lot { cost.units } else { 0 }
+}
+
+// A plot may be pressed on several days of a year, and its lot costs what they all did.
+fn harvest_costs(origin: Origin?, steps: [Step]) -> Map<Lot, Euros> {
+  claim every lot: Lot {
+    (result.get(lot)?.units else 0)
+      == if is_within(lot, origin) { steps.sum(step => cents_spent(step, lot)) } else { 0 }
+  }
+
+  var costs = Map<Lot, Euros>()
+  for step in steps {
+    if step.entry.from is :press(lot, cost) and is_within(lot, origin) {
+      costs.get_or_insert(lot, 0.00) += cost
+    }
+  }
+
+  costs
 }
 
 fn sale_of(bottling: Bottling, origin: Origin?) -> Sale? {
-  liters = Tally.of(bottling.wine).liters_from(origin)
-  if liters == 0.0 { return none }
+  claim (result?.earned.units else 0) == cents_of(bottling.earnings, origin)
+
+  if not bottling.earnings.any(it => is_within(it.lot, origin)) { return none }
   Sale {
     step: bottling.step,
     name: bottling.label.name,
     title: bottling.title(),
-    liters,
+    liters: Tally.of(bottling.wine).liters_from(origin),
     earned: bottling.earned_by(origin),
   }
 }
@@ -70,7 +92,11 @@ pub fn Account.bottled(self) -> F64 { liters_of(@sales) }
 
 pub fn Account.lost(self) -> F64 { @losses.values().sum(it => it.total()) }
 
-pub fn Account.earned(self) -> Euros { earned_by(@sales) }
+pub fn Account.earned(self) -> Euros {
+  claim result.units == @sales.sum(it => it.earned.units)
+
+  earned_by(@sales)
+}
 
 pub fn liters_of(sales: [Sale]) -> F64 { sales.sum(it => it.liters) }
 

@@ -17,6 +17,20 @@ test "a plot earns its share of each wine, and pays for the juice that has left 
   expect account_of(:plot(:windmill), small_book).profit() == 1200 - 1470
 }
 
+// Windmill's 400 L of 2023 cost €1,000 in all, and a quarter of them are bottled or lost.
+test "a harvest that's pressed on several days costs what they all did" {
+  book = """
+    2023-09-01 press 100 L from Windmill into Tank 1 costing €700
+    2023-09-02 press 300 L from Windmill into Tank 2 costing €300
+    2023-10-01 lose 25 L from Tank 2 to lees
+    2024-03-01 bottle 75 L from Tank 1 as "Red" at €10
+    2024-09-01 press 50 L from Windmill into Tank 1 costing €9000
+    """
+  origins: List<Origin?> = [none, :plot(:windmill), :grape(:mourvedre), :year(2023)]
+  for origin in origins { expect account_of(origin, book).cost == 250.00 }
+  expect account_of(:year(2024), book).cost == 0.00
+}
+
 test "a grape or a year has an account too" {
   expect account_of(:grape(:syrah), small_book).earned() == 6800.00
   expect account_of(:year(2024), small_book).sales.map(it => it.earned) == [2000.00]

@@ -1,7 +1,7 @@
 // The wines that a book has bottled, and which lots their sales belong to.
 import time { Date }
 import ./cellar { Euros, Label, Wine }
-import ./estate { Lot, Origin, bottle_size }
+import ./estate { Lot, Origin, Plot, bottle_size }
 import ./history { Step }
 import ./label { Check, Thresholds }
 import ./mixture { Mixture, full_weight, is_weight, part_of, weights_add_up }
@@ -10,10 +10,28 @@ import ./tally
 part proofs/bottling
 
 // `step` is its place in the history, and `earnings` is its sales, shared among its lots.
-pub data Bottling { key step: Int, date: Date, label: Label, wine: Wine, earnings: List<Earning> }
+pub type Bottling {
+  pub readonly key step: Int,
+  pub readonly date: Date,
+  pub readonly label: Label,
+  pub readonly wine: Wine,
+  pub readonly earnings: List<Earning>,
+}
+  claim is_shared_out(@earnings, @label.price.units * (@wine.volume / 750), @wine.mixture.value)
+
 pub data Earning { lot: Lot, euros: Euros }
 
 pub fn find_all(steps: [Step]) -> List<Bottling> {
+  // Each step that fills bottles is found once, in order, with its own wine and label.
+  claim result.map(it => it.step)
+    == range_list(0, steps.size).filter(i => steps[i].entry.to is :bottles(_))
+  claim every it in result {
+    steps.get(it.step) is some(step)
+      and step.entry.to == :bottles(it.label)
+      and step.entry.date == it.date
+      and identical(step.wine, it.wine)
+  }
+
   var found = List<Bottling>()
   for index, step in steps {
     :bottles(label) = step.entry.to else continue
@@ -60,8 +78,36 @@ fn share_out(sales: Euros, mixture: Mixture) -> List<Earning> {
 
 pub fn Bottling.bottles(self) -> Int { @wine.volume / bottle_size }
 
+pub spec fn cents_of(earnings: [Earning], origin: Origin?) -> Int {
+  earnings.filter(it => tally.is_within(it.lot, origin)).sum(it => it.euros.units)
+}
+
 pub fn Bottling.earned_by(self, origin: Origin?) -> Euros {
+  claim result.units == cents_of(@earnings, origin)
+  claim if origin is none { result.units == @label.price.units * (@wine.volume / 750) }
+
   Euros.units(@earnings.sum(it => if tally.is_within(it.lot, origin) { it.euros.units } else { 0 }))
+}
+
+// Between them, the plots earn just what the estate does.
+pub proof fn plots_earn_it_all(earnings: [Earning]) {
+  claim Plot.all.sum(plot => cents_of(earnings, :plot(plot))) == cents_of(earnings, none)
+
+  last = earnings.last() else return
+  earlier = earnings[..earnings.size - 1]
+  plots_earn_it_all(earlier)
+  prove every origin: Origin? {
+    cents_of(earnings, origin)
+      == cents_of(earlier, origin)
+        + if tally.is_within(last.lot, origin) { last.euros.units } else { 0 }
+  }
+
+  sum_differs_at(
+    Plot.all,
+    Int(last.lot.plot),
+    plot => cents_of(earnings, :plot(plot)),
+    plot => cents_of(earlier, :plot(plot)),
+  )
 }
 
 // The year on its label, if it has one.
