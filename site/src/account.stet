@@ -1,5 +1,5 @@
 // Where the juice of a plot, a grape, a year or the whole estate has gone, and what it has earned.
-import ./balance { Balance }
+import ./balance { Balance, shows }
 import ./bottling { Bottling, cents_of }
 import ./cellar { Euros, Loss }
 import ./estate { Lot, Origin, liter }
@@ -106,6 +106,14 @@ pub fn earned_by(sales: [Sale]) -> Euros { Euros.units(sales.sum(it => it.earned
 pub fn Account.profit(self) -> Int { @earned().to_int(:half_up) - @cost.to_int(:half_up) }
 
 pub fn Account.balance(self) -> Balance {
+  claim shows(
+    result,
+    milliliters(@pressed.total()),
+    milliliters(@bottled()),
+    milliliters(@lost()),
+    milliliters(@in_cellar.total()),
+  )
+
   Balance.rounded(
     milliliters(@pressed.total()),
     milliliters(@bottled()),

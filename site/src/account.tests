@@ -63,3 +63,31 @@ test "five of the family's wines miss a threshold" {
   expect bottlings.filter(it => it.misses(Thresholds {})).map(it => it.title())
     == ["Chapel Hill 2022", "Viognier 2023", "Old Vines 2023", "Rosé 2024", "Family Red 2024"]
 }
+
+test "a plot balances in the smallest book and in the largest" {
+  // Windmill's one milliliter is split three ways, and each third rounds to none.
+  smallest = """
+    2024-09-01 press 0.001 L from Windmill into Keg costing 1
+    2024-09-01 press 2.249 L from Old Vines into Keg costing 1
+    2024-09-02 lose 0.75 L from Keg to lees
+    2024-09-02 bottle 0.75 L from Keg as "Red" at 1
+    """
+  expect figures_of(account_of(:plot(:windmill), smallest)) == [0, 0, 0, 0]
+
+  // A third of each tank is Windmill, and 7,999.5 L of its 7,999.998 L fill bottles.
+  largest = """
+    2024-09-01 press 2666.666 L from Windmill into Tank 1 costing 1000000
+    2024-09-01 press 5333.332 L from Old Vines into Tank 1 costing 1000000
+    2024-09-01 bottle all from Tank 1 as "Red" at 1000000
+
+    """.repeat(250)
+  windmill = account_of(:plot(:windmill), largest)
+  expect figures_of(windmill) == [666_667, 666_625, 42, 0]
+  expect windmill.cost == 250_000_000.00
+  expect windmill.earned().units == 250 * 355_533_333_333
+}
+
+fn figures_of(account: Account) -> List<Int> {
+  shown = account.balance()
+  [shown.pressed, shown.bottled, shown.lost, shown.in_cellar]
+}
