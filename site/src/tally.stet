@@ -30,10 +30,13 @@ pub fn Tally.liters_from(self, origin: Origin?) -> F64 {
   sum
 }
 
-// Returns a number from 0 to 1, which is 0 if there's no wine at all.
+// Returns a number from 0 to 1. It's 0 if there's no wine at all, and only 1 if there's no other
+// wine, even a trace that's too faint to change a sum of floats.
 pub fn Tally.share(self, origin: Origin) -> F64 {
   total = @total()
-  if total > 0.0 { @liters_from(origin) / total } else { 0.0 }
+  if total == 0.0 { return 0.0 }
+  if @by_lot.all((lot, _) => origin.covers(lot)) { return 1.0 }
+  min(@liters_from(origin) / total, 1.0 - 1e-15)
 }
 
 // No origin stands for the whole estate.
