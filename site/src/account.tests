@@ -91,3 +91,15 @@ fn figures_of(account: Account) -> List<Int> {
   shown = account.balance()
   [shown.pressed, shown.bottled, shown.lost, shown.in_cellar]
 }
+
+test "a plot's wines are listed by their liters, with their vintages together" {
+  book = """
+    2024-09-01 press 300 L from Windmill into Keg costing 0
+    2024-09-02 bottle 45 L from Keg as "Aubade" at €30
+    2024-09-03 bottle 30 L from Keg as "Vesper" at €1
+    2025-09-04 bottle 30 L from Keg as "Vesper" at €2
+    """
+  outlets = account_of(:plot(:windmill), book).outlets()
+  expect outlets.map(it => (it.name, earned_by(it.sales)))
+    == [("Vesper", 120.00), ("Aubade", 1800.00)]
+}

@@ -187,3 +187,8 @@ test "the model gives the family's figures that the page tests read back" {
 fn money_of(name: Str, winery: Winery) -> (F64, F64) {
   ((winery.earned_by(name) / 100.0).round(), (winery.cost_of(name) / 100.0).round())
 }
+
+test "the estate has the model's grapes and vessels" {
+  expect Plot.all.map(it => (Text(it.label), Text(it.grape.label))) == model.grapes
+  for vessel in Vessel.all { expect vessel.capacity() == model.capacity(vessel.label) }
+}

@@ -10,6 +10,7 @@ const sentence = css(".entry .sentence")
 
 test "the page opens at the end of the book, with liters that add up" {
   tab = open_tab("/")
+  expect tab.texts(css("#estate-balance dt")) == ["Pressed", "Bottled", "Lost", "In the cellar"]
   expect tab.texts(totals) == ["83,820 L", "64,589 L", "4,959 L", "14,272 L"]
   expect tab.texts(sentence) == ["Moved 200 L from Tank 6 into Old Cask"]
   expect tab.is_disabled("Next entry")
@@ -65,9 +66,9 @@ test "no run of clicks, keys and reloads breaks the page" {
   open_tab("/").run_random_steps(60)
 }
 
-fn open_small_book() -> BrowserTab {
+fn open_book_of(book: Text) -> BrowserTab {
   tab = open_tab("/")
-  tab.store(:local, "book", "\{\"own_book\": {json.encode(Text(small_book))}}")
+  tab.store(:local, "book", "\{\"own_book\": {json.encode(book)}}")
   tab
 }
 
@@ -76,7 +77,7 @@ fn attribute_of(tab: BrowserTab, selector: Str, name: Str) -> Text {
 }
 
 test "the timeline, the hose and the journey are drawn from the entry that's shown" {
-  tab = open_small_book()
+  tab = open_book_of(small_book)
 
   // After the fourth of eight entries, 400 of the book's 1,600 L have been bottled or lost.
   expect attribute_of(tab, ".track .lost", "d").contains("H42.86V75.0")
@@ -93,7 +94,7 @@ test "the timeline, the hose and the journey are drawn from the entry that's sho
 
 test "each bar is as long as its figure says" {
   set_time_limit(120s)
-  tab = open_small_book()
+  tab = open_book_of(small_book)
   expect attribute_of(tab, ".column:last-child i", "style") == "height: 1.8rem;"
 
   // Stone Terrace makes €4,550 a hectare, and half of the axis is Chapel Hill's €8,032.
@@ -108,4 +109,23 @@ test "each bar is as long as its figure says" {
   tab.click("Red 2023")
   expect attribute_of(tab, "#checks .missed i", "style") == "width: 80%;"
   expect attribute_of(tab, "#checks .missed u", "style") == "left: 85%;"
+}
+
+// This wine is 84.49% Chapel Hill, and 89.50% Syrah from 2023.
+test "everything that a label names is judged, and only a true near miss is called one" {
+  tab = open_book_of("""
+    2022-09-01 press 31.5 L from Windmill into Keg costing 0
+    2023-09-01 press 253.47 L from Chapel Hill into Keg costing 0
+    2023-09-01 press 15.03 L from Stone Terrace into Keg costing 0
+    2023-10-01 bottle all from Keg as "Red" at €9 naming Syrah, 2023, Chapel Hill, Mourvèdre
+    """)
+  tab.type("Threshold for a plot", "85")
+  tab.click("Red 2023")
+  expect tab.texts(css("#checks .verdict")) == [
+    "Syrah 89.50% meets 85%",
+    "2023 89.50% misses 90%",
+    "Chapel Hill 84.49% misses 85%",
+    "Mourvèdre 10.50% misses 85%",
+  ]
+  expect tab.texts(css("#checks small")) == ["That rounds to 90%, but rounding doesn't count."]
 }

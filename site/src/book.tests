@@ -59,6 +59,10 @@ const mistakes: List<(Text, Text)> = [
   ("press 1 L from Moon into Keg costing 1", "There's no plot called “Moon”."),
   (`bottle all from Keg as "" at 1`, "Give the wine a name."),
   (`bottle all from Keg as "A" at -1`, "“-1” isn't a sum from €0 to €1000000, such as €12.50."),
+  (
+    `bottle all from Keg as "A" at 1000000.01`,
+    "“1000000.01” isn't a sum from €0 to €1000000, such as €12.50.",
+  ),
   (`bottle all from Keg as "A" at 1 naming Merlot`, "“Merlot” isn't a plot, a grape or a year."),
 ]
 

@@ -29,3 +29,15 @@ test "a wine that's given away earns nothing" {
     """)
     == [0.00]
 }
+
+test "wines share a shelf only if they have the very same name" {
+  steps = history.replay("""
+    2024-09-01 press 3 L from Windmill into Keg costing 0
+    2024-09-02 bottle 0.75 L from Keg as "Family Red" at €1
+    2024-09-03 bottle 0.75 L from Keg as "Family Reserve" at €1
+    2024-09-04 bottle 0.75 L from Keg as "Family Red" at €2
+    """)
+  shelves = by_name(find_all(steps))
+  expect shelves.map(it => it.name) == ["Family Red", "Family Reserve"]
+  expect shelves[0].bottlings.map(it => it.step) == [1, 3]
+}

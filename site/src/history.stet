@@ -143,6 +143,12 @@ pub fn year_starts(steps: [Step]) -> List<YearStart> {
 }
 
 pub fn harvest_years(steps: [Step]) -> List<Int> {
+  claim every year: Int {
+    result.has(year) == any step in steps { step.entry.from is :press(lot, _) and lot.year == year }
+  }
+
+  claim every later in 0..result.size { not result[..later].has(result[later]) }
+
   var years = List<Int>()
   for step in steps {
     if step.entry.from is :press(lot, _) and not years.has(lot.year) { years.push(lot.year) }

@@ -91,3 +91,12 @@ test "every lot that the family pressed is exactly accounted for" {
     expect sum.0 == sum.1.mul(Nat.from_u64(u64(pressed.wine.volume)))
   }
 }
+
+test "each year that has a pressing is a harvest year, once and in order" {
+  steps = replay("""
+    {verdier_book}
+    2027-01-01 lose 1% from Keg to lees
+    9999-09-01 press 1 L from Windmill into Tank 4 costing 1
+    """)
+  expect harvest_years(steps) == [2021, 2022, 2023, 2024, 2025, 2026, 9999]
+}

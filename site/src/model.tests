@@ -11,7 +11,7 @@ pub const grapes: List<(Text, Text)> = [
   ("North Slope", "Viognier"), ("Almond Grove", "Roussanne"),
 ]
 
-table capacity(vessel: Str) -> Int {
+pub table capacity(vessel: Str) -> Int {
   "Tank 1"                           => 8_000_000
   "Tank 2"                           => 4_500_000
   "Tank 3"                           => 2_500_000

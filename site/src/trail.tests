@@ -14,6 +14,11 @@ test "a plot is followed through its losses too" {
     == [(1, "200.0"), (2, "20.0"), (3, "60.0"), (5, "30.0"), (6, "3.0"), (7, "15.0")]
 }
 
+test "a trail has the entries that carried even a drop" {
+  steps = history.replay("{small_book}\n2025-04-01 lose 0.001 L from Keg to spillage")
+  expect follow(:origin(:plot(:windmill)), steps, 8).map(it => it.step) == [1, 2, 3, 5, 6, 7, 8]
+}
+
 test "a vessel is followed back from the moment that's shown" {
   expect liters_along(:vessel(:tank_1), 3) == [(0, "480.0"), (1, "120.0")]
   expect liters_along(:vessel(:keg), 3) == []

@@ -8,6 +8,7 @@ const money = css("#earnings dd")
 test "the first screen says which plots don't pay their way" {
   tab = open_tab("/")
   expect tab.texts(money) == ["€890,927", "€540,254", "+€350,673"]
+  expect tab.texts(css("#earnings dt")) == ["Earned", "Cost to grow", "Profit"]
   expect tab.texts(css("#finding"))
     == ["So far, Stone Terrace and Almond Grove don't pay their way."]
   tab.type("Entry in the book", "0")
@@ -20,6 +21,7 @@ test "a plot shows what it earned, and where every liter went" {
   tab = open_tab("/")
   tab.click("Almond Grove: 5.0%")
   expect tab.texts(money) == ["€33,468", "€40,144", "−€6,676"]
+  expect tab.texts(css("#earnings dt")) == ["Earned", "Cost to grow", "Loss"]
   expect tab.texts(css("#origin-balance dd")) == ["4,170 L", "3,341 L", "167 L", "662 L"]
   expect tab.texts(css(".line:not(.part) .name")) == ["Rosé", "Viognier", "Lost", "In the cellar"]
   expect tab.texts(css(".line:not(.part) small")) == ["2,310 L", "1,031 L", "167 L", "662 L"]

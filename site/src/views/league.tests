@@ -9,6 +9,12 @@ test "the plots are ranked by their profit a hectare" {
     == "Chapel Hill, Old Vines, North Slope, Long Field, River Flat, Windmill, Almond Grove, Stone Terrace"
   expect tab.texts(css("#league tbody tr:last-child > *"))
     == ["Stone Terrace", "4,146 L", "€8.91", "€36,933", "€67,305", "−€30,372", "−€75,930"]
+  expect tab.texts(css("#league thead th"))
+    == ["Plot", "Bottled", "A liter earns", "Earned", "Cost to grow", "Profit", "Profit a hectare"]
+  expect tab.texts(css("#league .amount")) == [
+    "+€287,654", "+€130,967", "+€115,634", "+€70,431", "+€36,150", "+€29,405", "−€22,253",
+    "−€75,930",
+  ]
 }
 
 test "a column sorts by its numbers, and a row puts its plot in focus" {

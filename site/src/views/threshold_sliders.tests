@@ -10,6 +10,7 @@ test "each slider judges the wines again, and a reset brings back the family's t
   // This lets in Chapel Hill 2022, at 94.76%, but not Old Vines 2023.
   tab.type("Threshold for a plot", "94")
   expect tab.texts(summary) == ["4 of 29 miss a labeling threshold"]
+  expect tab.count(css(".bottle.misses")) == 4
   tab.type("Threshold for a plot", "88")
   tab.type("Threshold for a grape", "69")
   expect tab.texts(summary) == ["1 of 29 misses a labeling threshold"]
