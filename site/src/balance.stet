@@ -63,9 +63,6 @@ proof fn share_is_close(share: Int, milliliters: Int, total: Int, pressed: Int) 
   require (share * total - liters * milliliters).abs() < total
 
   claim is_close(share, milliliters, gap)
-
-  prove ((liters * 1000 - total) * milliliters).abs() <= (500 + gap) * total
-  prove (share * 1000 - milliliters).abs() * total < (1500 + gap) * total
 }
 
 pub fn Balance.of(cellar: Cellar) -> Balance {

@@ -96,11 +96,6 @@ pub proof fn plots_earn_it_all(earnings: [Earning]) {
   last = earnings.last() else return
   earlier = earnings[..earnings.size - 1]
   plots_earn_it_all(earlier)
-  prove every origin: Origin? {
-    cents_of(earnings, origin)
-      == cents_of(earlier, origin)
-        + if tally.is_within(last.lot, origin) { last.euros.units } else { 0 }
-  }
 
   sum_differs_at(
     Plot.all,

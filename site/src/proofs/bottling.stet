@@ -40,6 +40,8 @@ proof fn fair_by_weight(
   prove part * (total - full_weight) <= whole * lots
   prove gap >= -whole * total * lots
   prove (sales * gap).abs() <= sales * whole * total * lots
+
+  // The error is what the split by weights made, plus what rounding those weights did.
   prove (cents * whole - sales * part) * full_weight * total
     == (cents * total - sales * weight) * whole * full_weight + sales * gap
   prove (cents * whole - sales * part).abs() * full_weight * total

@@ -5,12 +5,6 @@ part of mixture
 pub proof fn all_or_nothing(mixture: Mixture, origin: Origin) {
   claim if every lot, _ in mixture.parts { origins_of(lot).has(origin) } {
     part_from(mixture, origin) == mixture.whole.value()
-  } by {
-    sum_same(
-      mixture.parts.entry_list(),
-      it => if origin.covers(it.key) { it.value.value() } else { 0 },
-      it => it.value.value(),
-    )
   }
 
   claim if every lot, _ in mixture.parts { not origins_of(lot).has(origin) } {
@@ -22,13 +16,6 @@ pub proof fn all_or_nothing(mixture: Mixture, origin: Origin) {
 pub proof fn nothing_counts_twice(mixture: Mixture, a: Origin, b: Origin) {
   require every lot: Lot { not (a.covers(lot) and b.covers(lot)) }
   claim part_from(mixture, a) + part_from(mixture, b) <= mixture.whole.value()
-
-  spec entries = mixture.parts.entry_list()
-  prove every n in 0..=entries.size {
-    entries[..n].sum(it => if a.covers(it.key) { it.value.value() } else { 0 })
-        + entries[..n].sum(it => if b.covers(it.key) { it.value.value() } else { 0 })
-      <= entries[..n].sum(it => it.value.value())
-  }
 }
 
 // Each weight was rounded up by less than one.
@@ -39,7 +26,6 @@ pub proof fn weights_add_up(mixture: Mixture) {
   claim every lot in lots { 0 <= part_of(mixture.parts, lot) <= mixture.whole.value() }
 
   spec parts = mixture.parts.values().map(it => it.value())
-  prove every i in 0..lots.size { is_weight(weights[i], parts[i], mixture.whole.value()) }
   weights_of_sums(weights, parts, mixture.whole.value())
 }
 
