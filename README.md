@@ -27,28 +27,40 @@ Volumes are whole milliliters, and mixtures are exact fractions of any length, s
 
 ### What's proved
 
-- **The balance.** In every cellar that the code can make, milliliters pressed equal those bottled, lost and held, and no vessel is over its capacity. Each total grows only by what a transfer presses, bottles or loses. The four rounded figures of a balance add up too.
+- **The balance.** In every cellar that the code can make, milliliters pressed equal those bottled, lost and held, and no vessel is over its capacity. Each total grows only by what a transfer presses, bottles or loses. A balance's four rounded figures add up, and each stays under its own name, within a liter and a half of the figure that it was rounded from. For a plot, a grape or a year, that bound can be 2 mL wider, and working out those figures is only tested.
 - **The mixture.** Wine that's drawn, and the wine that's left, have exactly the mixture that the vessel had. The vessel that receives it gains exactly that wine, for each plot and year, and no other vessel changes. A transfer is refused just when there's too little wine or room, and then changes nothing.
-- **The thresholds.** A check passes just when the exact share reaches the threshold for its kind, and a wine misses just when one of its checks does. The number beside a verdict is the share rounded down, and never contradicts it. Which plots and years count toward a name is only tested.
-- **The money.** The shares of a bottling's sales add up to those sales, to the cent. Working out the sales, and that each share follows its volume, are only tested.
+- **The replay.** If a book is accepted, its steps are its entries in order, less any loss or topping up that came to nothing. Starting from an empty cellar, each step's wine and cellar are what its entry made of the cellar before it. An entry moves the amount that it asks for, rounded down to a milliliter, or to a whole bottle. Reading the entries from the text, and that a sound book is accepted, are only tested.
+- **The thresholds.** A harvest counts toward its own plot, grape and year, and nothing else. Everything that a label names is checked, a check passes just when the exact share reaches the threshold for its kind, and a wine misses just when one of its checks does. The number beside a verdict is the share rounded down, and never contradicts it. A wine that's wholly what it names always passes, and while a threshold is over 50%, no wine passes as two plots, two grapes or two years.
+- **The shares.** The floats that the charts start from are the exact fractions, rounded up to one part in 2⁶² and then to a float. Adding them up by plot, grape or year is only tested.
+- **The earnings.** Every bottling is found once, and its sales are its bottles times its price. They're shared among its harvests with no cent lost, and each gets its exact share to within a cent and a sliver, which the book's limits keep under a thousandth of a cent. A plot, a grape or a year earns just its own harvests' part of the wines bottled so far, and between them the plots earn all the sales.
+- **A harvest's cost** is the sum of all its pressings' costs. Spreading that over its liters is only tested, and so profits are too.
 
-The proofs rely on the claims of Stet's own libraries for big numbers and decimals. They cover calls that return, and don't say that nothing panics.
+The proofs rely on the claims of Stet's own libraries for big numbers and decimals. They cover calls that return, and don't say that nothing panics. They take the tables of plots and vessels as given, and say nothing of what a view draws.
+
+### What's checked as the page runs
+
+- That the liters of a plot, a grape or a year balance, to within 2 mL, before they're rounded. If they didn't, its account of where the juice went would panic, and not be drawn.
+- That an entry's amount is in range, that no price is negative, and that no vessel is poured into itself. The reader refuses these first, with a reason.
 
 ### What's only tested
 
-- Reading the book, and turning its entries into transfers in order.
-- All that's drawn or written on the page. The charts and the figures for a plot use floats that are taken from the exact fractions. Page tests read them back, and compare them with answers worked out by hand or by a separate replay of the book.
-- That each plot's own liters balance. This is checked exactly for every harvest at the end of the family's book, and with floats after every entry.
-- Costs, profits and journeys. Following each wine backward has to find the mixture that was carried forward.
+The tests have a plain model of the winery, in model.tests, which reads a book for itself, keeps exact fractions, and shares no code with the page. agreement.tests compares the two after every line of the family's book and of books drawn at random. That covers:
+
+- Reading a well-written book, accepting each line that could have happened, and refusing each that couldn't.
+- Each plot's, grape's and year's liters, losses and costs, which are worked out in floats. That each harvest balances exactly is also tested at the end of the family's book.
+- The shares behind the charts, and that a wine's journey leads back to pressings that supplied just what's in it.
+- Each plot's grape, each vessel's capacity and the family's thresholds, and once more the mixtures, earnings and verdicts.
+
+Examples cover the rest: the reasons for refusing a book, its limits, saving, and all that's drawn or written on the page. Page tests read that back, and compare it with answers worked out by hand or by the model.
 
 ## What was decided where the brief is silent
 
 - To name a plot, a label needs 95% from it. A grape needs 85%, and a year 90%. Exactly the threshold is enough, and a label is only held to what it names.
 - Every bottle counts as sold on the day that it's filled, and its price is what the family keeps. Plots share a wine's sales by volume.
 - A harvest's cost is spread over its liters, and counts as they're bottled or lost. So wine that's still in the cellar is neither a cost nor an earning yet.
-- Every loss, including evaporation, takes the vessel's mixture. Only whole 0.75 L bottles are filled, and when a vessel is bottled to the end, its dregs are lost as lees.
+- Every loss, including evaporation, takes the vessel's mixture. Only whole 0.75 L bottles are filled, so `bottle 100 L` fills 133 and leaves the rest. After `bottle all`, the dregs are lost as lees.
 - A balance is rounded so that it adds up, which can move a figure by up to a liter and a half. Other figures are rounded one by one, so a column may not quite add up to its total.
-- A book can have up to 1,000 entries, where each vessel in a list counts as one. It's refused sooner if its fractions grow so long that they'd freeze the page. The plots and the vessels are fixed.
+- A book can have up to 1,000 entries, where each vessel in a list counts as one, and `bottle all` as two. It's refused sooner if its fractions grow so long that they'd freeze the page. The plots and the vessels are fixed.
 
 ## The code
 
@@ -61,6 +73,8 @@ It's all in site/src, with each file's tests beside it.
 | What's worked out from that | balance, bottling, account, tally, focus, trail, lanes, narration, figures |
 | The page's state | open_book, replay, selection, house_rules |
 | What's drawn | app, and views/ |
+| The longer proofs | proofs/ |
+| The plain model, and the tests that use it | model, fraction, drawn_books, agreement |
 
 It uses Stet's look, icons, tooltips, dialog, data_table and code_view. It leaves out these parts:
 
