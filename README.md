@@ -32,7 +32,7 @@ Volumes are whole milliliters, and mixtures are exact fractions of any length, s
 - **The replay.** If a book is accepted, its steps are its entries in order, less any loss or topping up that came to nothing. Starting from an empty cellar, each step's wine and cellar are what its entry made of the cellar before it. An entry moves the amount that it asks for, rounded down to a milliliter, or to a whole bottle. Reading the entries from the text, and that a sound book is accepted, are only tested.
 - **The thresholds.** A harvest counts toward its own plot, grape and year, and nothing else. Everything that a label names is checked, a check passes just when the exact share reaches the threshold for its kind, and a wine misses just when one of its checks does. The number beside a verdict is the share rounded down, and never contradicts it. A wine that's wholly what it names always passes, and while a threshold is over 50%, no wine passes as two plots, two grapes or two years.
 - **The shares.** The floats that the charts start from are the exact fractions, rounded up to one part in 2⁶² and then to a float. Adding them up by plot, grape or year is only tested.
-- **The earnings.** Every bottling is found once, and its sales are its bottles times its price. They're shared among its harvests with no cent lost, and each gets its exact share to within a cent and a sliver, which the book's limits keep under a thousandth of a cent. A plot, a grape or a year earns just its own harvests' part of the wines bottled so far, and between them the plots earn all the sales.
+- **The earnings.** Every bottling is found once, and its sales are its bottles times its price. They're shared among its harvests with no cent lost, and each gets its exact share to within a cent, plus sales × harvests ÷ 2⁶². That's under a thousandth of a cent at the book's limits, which are only tested. A plot, a grape or a year earns just its own harvests' part of the wines bottled so far, and between them the plots earn all the sales.
 - **A harvest's cost** is the sum of all its pressings' costs. Spreading that over its liters is only tested, and so profits are too.
 
 The proofs rely on the claims of Stet's own libraries for big numbers and decimals. They cover calls that return, and don't say that nothing panics. They take the tables of plots and vessels as given, and say nothing of what a view draws.
