@@ -6,10 +6,14 @@ with test_tabs
 const totals = css("#estate-balance dd")
 const small_totals: List<Text> = ["1,600 L", "450 L", "130 L", "1,020 L"]
 
-fn use_book(tab: BrowserTab, text: Str) {
+fn write_book(tab: BrowserTab, text: Str) {
   tab.click(css(".masthead > button"))
   tab.type("Cellar book", "")
   tab.paste("Cellar book", text)
+}
+
+fn use_book(tab: BrowserTab, text: Str) {
+  write_book(tab, text)
   tab.click("Use this book")
 }
 
@@ -85,4 +89,56 @@ test "a saved book that has been damaged gives way to the family's, and can be m
   expect tab.texts(totals)[0] == "83,820 L"
   tab.click("Edit your book")
   expect tab.value("Cellar book") == "nonsense"
+}
+
+const short_book = "2030-09-01 press 5 L from Windmill into Keg costing 0"
+
+test "a book that another tab has saved meanwhile is only replaced if the person agrees" {
+  set_time_limit(120s)
+  (first, second) = (open_tab("/"), open_tab("/"))
+  write_book(first, short_book)
+  use_book(second, small_book)
+  first.click("Use this book")
+  expect second.texts(totals) == small_totals
+  first.click("Go back")
+  expect first.value("Cellar book") == short_book and second.texts(totals) == small_totals
+  first.click("Use this book")
+  first.click("Replace it")
+  expect second.texts(totals)[0] == "5 L" and first.count(css("dialog")) == 0
+}
+
+test "the family's book only replaces a draft if the person agrees" {
+  set_time_limit(120s)
+  tab = open_tab("/")
+  write_book(tab, small_book)
+  tab.click("Start from the family's book")
+  expect tab.value("Cellar book") == small_book
+  tab.click("Go back")
+  expect tab.value("Cellar book") == small_book
+  tab.click("Start from the family's book")
+  tab.click("Replace it")
+  expect tab.value("Cellar book") == verdier_book
+}
+
+test "the browser asks before a reload loses a draft, even one that Escape has put away" {
+  set_time_limit(120s)
+  tab = open_tab("/")
+  use_book(tab, small_book)
+  tab.click("Edit your book")
+  tab.reload()
+  expect tab.browser_messages() == []
+  write_book(tab, short_book)
+  tab.press_in("Use this book", "escape")
+  tab.reload()
+  expect tab.browser_messages() == ["Leave site?"]
+}
+
+test "the browser asks before a reload loses a book that it had no room for" {
+  set_time_limit(120s)
+  tab = open_tab("/")
+  tab.set_storage_full(true)
+  use_book(tab, small_book)
+  expect tab.has_text(role(:alert), "couldn't be saved") and tab.texts(totals) == small_totals
+  tab.reload()
+  expect tab.browser_messages() == ["Leave site?"]
 }
