@@ -15,7 +15,7 @@ It's a page with no server, written in Stet. Stet's pages are experimental, and 
 - **Click a plot** to see where its juice went and what it earned. A grape or a year in the charts does the same, and a tank or a barrel shows its mixture. Escape goes back to the whole estate.
 - **Press Replay,** or drag the timeline, to see the cellar and the accounts as they stood after any entry.
 - **A bottle with a "!" misses a labeling threshold.** Viognier 2023 is 84.96% Viognier and misses, while Viognier 2024 is exactly 85% and passes. The sliders under the bottles change the thresholds.
-- **Edit the book** to ask "what if?", or to write the next year. Its entries are plain sentences. Your book and your thresholds are kept in your browser.
+- **Edit the book** to ask "what if?", or to write the next year. Its entries are plain sentences. Your book and your thresholds are kept in your browser. Escape puts a draft away and Cancel throws it away. You're asked before anything else loses it, and before it replaces a book that another tab has saved.
 
 ## The rules that it keeps
 
@@ -34,6 +34,7 @@ Volumes are whole milliliters, and mixtures are exact fractions of any length, s
 - **The shares.** The floats that the charts start from are the exact fractions, rounded up to one part in 2⁶² and then to a float. Adding them up by plot, grape or year is only tested.
 - **The earnings.** Every bottling is found once, and its sales are its bottles times its price. They're shared among its harvests with no cent lost, and each gets its exact share to within a cent, plus sales × harvests ÷ 2⁶². That's under a thousandth of a cent at the book's limits, which are only tested. A plot, a grape or a year earns just its own harvests' part of the wines bottled so far, and between them the plots earn all the sales.
 - **A harvest's cost** is the sum of all its pressings' costs. Spreading that over its liters is only tested, and so profits are too.
+- **A save** is refused just when it would replace a different book from the one that the editor says it's replacing. That the editor names the right one, and asks its questions, is only tested.
 
 The proofs rely on the claims of Stet's own libraries for big numbers and decimals. They cover calls that return, and don't say that nothing panics. They take the tables of plots and vessels as given, and say nothing of what a view draws.
 

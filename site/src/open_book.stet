@@ -6,10 +6,27 @@ import ./history { Step, verdier_book }
 data Saved { own_book: Text? = none }
 Saved is Json
 
+fn Saved.text(self) -> Text { @own_book else verdier_book }
+
+// Another tab has saved `book`, and the person hasn't agreed to lose it.
+pub data Outdated { book: Text }
+
+fn Saved.replace(edit self, known: Str, book: Str) {
+  // The only book that's ever lost is the one that the person knew they were replacing.
+  claim succeeds == (old @text() == known or old @text() == book)
+  claim if succeeds { @text() == book } else { identical(self, old self) }
+
+  if @text() != known and @text() != book { fail Outdated { book: @text() } }
+  @own_book = if book == verdier_book { none } else { book }
+}
+
 live saved = storage.slot("book", Saved {})
 
-pub live text: Text = @saved.value.own_book else verdier_book
+pub live text = @saved.value.text()
 pub live is_edited = @saved.value.own_book is not none
+
+// If the browser refused to keep the book, it only lasts until the page is left.
+pub live is_unsaved = @saved.has_failed
 
 // Saved text may have been changed by hand, so it's not sure to replay.
 live own_steps = @saved.value.own_book.map(book => steps_or_nothing(book)) else []
@@ -22,7 +39,7 @@ fn steps_or_nothing(book: Str) -> List<Step> {
 }
 
 // A book that can't be replayed fails with its first problem, and isn't saved.
-pub fn save(book: Str) {
+pub fn save(book: Str, replacing: Str) {
   _ = history.replay(book)
-  @saved.set(if book == verdier_book { Saved {} } else { Saved { own_book: book } })
+  @saved.change(it => it.replace(replacing, book))
 }

@@ -1,10 +1,11 @@
 // A dialog in which to rewrite the cellar book, and so ask "what if?".
 import icons { Icon }
+import router
 import extra/code_view { CodeField, Mark }
-import widgets/dialog { AlertDialog }
+import widgets/dialog { AlertDialog, ConfirmDialog }
 import ../book { Problem, Verb }
 import ../history { verdier_book }
-import ../open_book
+import ../open_book { Outdated }
 import ../replay
 import ../selection
 
@@ -12,8 +13,15 @@ var is_open = false
 var draft = ""
 var problem: Problem? = none
 
-// This is what the draft began as. Escape keeps a changed draft, and only Cancel throws it away.
+// This is what the draft began as. Escape keeps a changed draft, and only Cancel throws it away
+// without asking.
 var original = ""
+
+task guard_unsaved_work {
+  run while @draft != @original or open_book.is_unsaved
+
+  await router.ask_before_leaving("Leave without saving your book?")
+}
 
 fn open() {
   if @draft == @original {
@@ -25,16 +33,48 @@ fn open() {
 
 fn close() { (@is_open, @draft, @original) = (false, "", "") }
 
-fn submit() {
-  open_book.save(@draft) catch found {
-    Window.place_caret("draft", through_line(@draft, found.line))
-    @problem = found
+fn submit(replacing: Text) {
+  open_book.save(@draft, replacing) catch refusal {
+    match refusal {
+      Problem(found) => {
+        Window.place_caret("draft", through_line(@draft, found.line))
+        @problem = found
+      }
+      Outdated(newer) => offer_to_replace(newer.book)
+    }
+
     return
   }
 
   selection.clear()
   replay.go_to_end()
   close()
+}
+
+action offer_to_replace(newer: Text) {
+  overlap if running
+
+  detail = "It was saved after you began this draft, so its changes aren't in yours."
+  if await agrees_to("Replace the book that another tab saved?", detail) { submit(newer) }
+}
+
+action start_over() {
+  skip if running
+
+  detail = "The family's book takes its place. If you then use that, it replaces any book that you've saved."
+  if await agrees_to("Replace what's written here?", detail) {
+    (@draft, @problem) = (verdier_book, none)
+  }
+}
+
+fn agrees_to(question: Str, detail: Str) -> Bool {
+  await dialog.confirm(
+    question,
+    detail: detail,
+    accept: "Replace it",
+    decline: "Go back",
+    is_destructive: true,
+  )
 }
 
 pub view BookEditor() {
@@ -61,18 +101,15 @@ pub view BookEditor() {
       }
       <Help/>
       <footer>
-        <button
-          class="ghost"
-          disabled={@draft == verdier_book}
-          on.click={(@draft, @problem) = (verdier_book, none)}
-        >
+        <button class="ghost" disabled={@draft == verdier_book} on.click={start_over()}>
           "Start from the family's book"
         </button>
         <button on.click={close()}>"Cancel"</button>
-        <button class="primary" on.click={submit()}>"Use this book"</button>
+        <button class="primary" on.click={submit(@original)}>"Use this book"</button>
       </footer>
     </AlertDialog>
   }
+  <ConfirmDialog/>
 }
 
 fn marks() -> List<Mark> {

@@ -33,6 +33,7 @@ test "a book of one's own drives the whole page, and outlasts a reload" {
 
   tab.click("Edit your book")
   tab.click("Start from the family's book")
+  tab.click("Replace it")
   tab.click("Use this book")
   expect tab.texts(totals)[0] == "83,820 L" and tab.is_visible("Edit the book")
 }
