@@ -143,3 +143,14 @@ test "the browser asks before a reload loses a book that it had no room for" {
   tab.reload()
   expect tab.browser_messages() == ["Leave site?"]
 }
+
+test "a book can be written and used with only a keyboard" {
+  set_time_limit(120s)
+  tab = open_tab("/")
+  tab.press_in("Edit the book", "enter")
+  tab.type("Cellar book", short_book)
+  for key in ["escape", "tab", "tab", "tab", "tab"] { tab.press(key) }
+  expect tab.count(css("dialog")) == 1 and tab.is_focused("Use this book")
+  tab.press("enter")
+  expect tab.texts(totals)[0] == "5 L"
+}
