@@ -129,3 +129,36 @@ test "everything that a label names is judged, and only a true near miss is call
   ]
   expect tab.texts(css("#checks small")) == ["That rounds to 90%, but rounding doesn't count."]
 }
+
+const controls = ":is(button, input, select, textarea, summary, [role=button]):not(:disabled)"
+
+// Goes forward from `start`, and returns how many controls get the focus before it leaves `area`.
+// A textarea may keep Tab for itself until Escape is pressed.
+fn controls_reached(tab: BrowserTab, area: Str, start: Str) -> Int {
+  tab.focus(start)
+  var reached = 0
+  for _ in 0..200 {
+    if tab.count(css("{area} :focus")) == 0 or (reached > 0 and tab.is_focused(start)) { break }
+    reached += tab.count(css("{controls}:focus"))
+    if tab.count(css("textarea:focus")) == 1 { tab.press("escape") }
+    tab.press("tab")
+  }
+
+  reached
+}
+
+fn controls_shown(tab: BrowserTab, area: Str) -> Int {
+  tab.bounding_boxes(css("{area} {controls}")).count(box => box.width > 0.0)
+}
+
+test "Tab reaches every control, on the page and in the editor" {
+  set_time_limit(120s)
+  tab = open_book_of(small_book)
+  tab.click("Chapel Hill: 50.0%")
+  for name in ["Red", "Reserve"] { tab.click(css("summary .name", text: name)) }
+  expect controls_reached(tab, ".page", "Edit your book") == controls_shown(tab, ".page")
+
+  tab.click("Edit your book")
+  in_editor = controls_shown(tab, "dialog")
+  expect controls_reached(tab, "dialog", "Cellar book") == in_editor
+}
