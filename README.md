@@ -15,7 +15,7 @@ It's a page with no server, written in Stet. Stet's pages are experimental, and 
 - **Click a plot** to see where its juice went and what it earned. A grape or a year in the charts does the same, and a tank or a barrel shows its mixture. Escape goes back to the whole estate.
 - **Press Replay,** or drag the timeline, to see the cellar and the accounts as they stood after any entry.
 - **A bottle with a "!" misses a labeling threshold.** Viognier 2023 is 84.96% Viognier and misses, while Viognier 2024 is exactly 85% and passes. The sliders under the bottles change the thresholds.
-- **Edit the book** to ask "what if?", or to write the next year. Its entries are plain sentences. Your book and your thresholds are kept in your browser. Escape puts a draft away and Cancel throws it away. You're asked before anything else loses it, and before it replaces a book that another tab has saved.
+- **Edit the book** to ask "what if?", or to write the next year. Its entries are plain sentences. Your book and your thresholds are kept in your browser. In the text, Escape and then Tab moves on. Elsewhere in the editor Escape puts a draft away, and Cancel throws it away. You're asked before anything else loses it, and before it replaces a book that another tab has saved.
 
 ## The rules that it keeps
 

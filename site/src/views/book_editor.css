@@ -4,3 +4,4 @@ h2 { font-size: 1.4rem; }
 ul { margin: .3rem 0; padding: 0; list-style: none; }
 footer { display: flex; flex-wrap: wrap; justify-content: end; gap: .5rem; margin-top: .6rem; }
 footer .ghost { margin-right: auto; }
+@media (pointer: coarse) { #draft-keys { display: none; } }

@@ -89,13 +89,17 @@ pub view BookEditor() {
         "Change a blend or a price, or write the next year at the end, and the whole page follows. "
         "What if Viognier 2023 had been given 230 L from Tank 7, and not 231?"
       </p>
+      // The field keeps Tab until Escape is pressed, so that Escape mustn't close the dialog.
       <CodeField
         id="draft"
         aria-label="Cellar book"
+        aria-describedby="draft-keys"
         value={edit @draft}
         marks={marks()}
         on.input={@problem = none}
+        on.keydown.escape={event.prevent_default()}
       />
+      <p id="draft-keys" class="muted">"To move on from the text, press Escape and then Tab."</p>
       if @problem is some(found) {
         <p class="alert danger" role="alert">"Line {found.line}: {found.reason}"</p>
       }
