@@ -162,3 +162,15 @@ test "Tab reaches every control, on the page and in the editor" {
   in_editor = controls_shown(tab, "dialog")
   expect controls_reached(tab, "dialog", "Cellar book") == in_editor
 }
+
+test "a wine that's called after a plot or a grape is held to it, though only its year is listed" {
+  tab = open_book_of("""
+    2027-09-01 press 150 L from Chapel Hill into Keg costing 0
+    2027-09-01 press 150 L from Long Field into Keg costing 0
+    2028-03-01 bottle all from Keg as "Chapel Hill Syrah" at €30 naming 2027
+    """)
+  expect tab.texts(css("#rack-summary")) == ["1 of 1 misses a labeling threshold"]
+  tab.click("Chapel Hill Syrah 2027")
+  expect tab.texts(css("#checks .verdict"))
+    == ["2027 100.00% meets 90%", "Chapel Hill 50.00% misses 95%", "Syrah 50.00% misses 85%"]
+}
