@@ -8,6 +8,9 @@ const vessels = ["Keg", "Barrel 1", "Barrel 2", "Tank 6"]
 const losses = ["evaporation", "lees", "spillage"]
 const names = ["Chapel Hill", "Stone Terrace", "Windmill", "Syrah", "Grenache", "2021", "2022"]
 
+// Some of these words of a wine's name only look like a plot or a grape.
+const words = ["Red", "Syrah", "Mourvèdre", "Old Vines", "Windmill", "Windmills", "Chapel", "Hill"]
+
 const lines_in_a_year = 14
 
 type Dice { generator: random.Rng }
@@ -17,10 +20,10 @@ pub data Turn { refused: List<Text>, line: Text, winery: Winery }
 
 // The model decides which lines can happen, and `winery` is its state after each.
 pub fn draw(seed: u32, lines: Int) -> List<Turn> {
-  var dice = Dice { generator: random.new(seed) }
+  var dice = Dice { generator: random.new(seed) }, titles = Dice { generator: random.new(~seed) }
   var turns = List<Turn>(), refused = List<Text>(), winery = Winery {}
   while turns.size < lines {
-    sentence = if turns.is_empty() { dice.pressing() } else { dice.sentence() }
+    sentence = if turns.is_empty() { dice.pressing() } else { dice.sentence(titles.title()) }
     line = "{2021 + turns.size / lines_in_a_year}-09-01 {sentence}"
     winery = winery.after(line) catch _ {
       refused.push(line)
@@ -33,7 +36,7 @@ pub fn draw(seed: u32, lines: Int) -> List<Turn> {
   turns
 }
 
-fn Dice.sentence(edit self) -> Text {
+fn Dice.sentence(edit self, title: Str) -> Text {
   var order = vessels.map(it => Text(it))
   @generator.shuffle(edit order)
   (one, other) = (order[0], order[1])
@@ -43,7 +46,7 @@ fn Dice.sentence(edit self) -> Text {
     2 | 3 => "move {@amount()} from {several} into {one}"
     4 => "top up {several} from {other}"
     5 => "lose {@amount()} from {several} to {@one_of(losses)}"
-    else => "bottle {@amount()} from {one} as \"Wine\" at {@euros(40)}{@naming()}"
+    else => "bottle {@amount()} from {one} as \"{title}\" at {@euros(40)}{@naming()}"
   }
 }
 
@@ -67,6 +70,11 @@ fn Dice.liters(edit self, most: Int) -> Text {
 
 fn Dice.euros(edit self, most: Int) -> Text {
   "€{@generator.below(most)}.{@generator.below(100).zero_pad(2)}"
+}
+
+fn Dice.title(edit self) -> Text {
+  if @generator.below(2) == 0 { return @one_of(words) }
+  "{@one_of(words)}{@one_of([" ", "-"])}{@one_of(words)}"
 }
 
 fn Dice.naming(edit self) -> Text {

@@ -129,11 +129,21 @@ fn Winery.bottle(edit self, sentence: Str) {
   @batches.push(Batch {
     bottles,
     price: number(price, places: 2),
-    named: named.map(it => names(it)) else [],
+    named: on_label(between(sentence, " as \"", "\" at "), named.map(it => names(it)) else []),
     liquid,
   })
 
   if amount == "all" { @lose(@held(from), from, "lees") }
+}
+
+// A label names what's listed for it, and any plot or grape that the wine is called after.
+fn on_label(title: Str, take listed: List<Text>) -> List<Text> {
+  spaced = " {title.replace("-", " ")} "
+  for name in grapes.map(it => it.0) + grapes.map(it => it.1) {
+    if spaced.contains(" {name} ") and not listed.has(name) { listed.push(name) }
+  }
+
+  listed
 }
 
 fn Winery.lose(edit self, volume: Int, from: Str, cause: Str) {
