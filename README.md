@@ -30,7 +30,7 @@ Volumes are whole milliliters, and mixtures are exact fractions of any length, s
 - **The balance.** In every cellar that the code can make, milliliters pressed equal those bottled, lost and held, and no vessel is over its capacity. Each total grows only by what a transfer presses, bottles or loses. A balance's four rounded figures add up, and each stays under its own name, within a liter and a half of the figure that it was rounded from. For a plot, a grape or a year, that bound can be 2 mL wider, and working out those figures is only tested.
 - **The mixture.** Wine that's drawn, and the wine that's left, have exactly the mixture that the vessel had. The vessel that receives it gains exactly that wine, for each plot and year, and no other vessel changes. A transfer is refused just when there's too little wine or room, and then changes nothing.
 - **The replay.** If a book is accepted, its steps are its entries in order, less any loss or topping up that came to nothing. Starting from an empty cellar, each step's wine and cellar are what its entry made of the cellar before it. An entry moves the amount that it asks for, rounded down to a milliliter, or to a whole bottle. Reading the entries from the text, and that a sound book is accepted, are only tested.
-- **The thresholds.** A harvest counts toward its own plot, grape and year, and nothing else. Everything that a label names is checked, a check passes just when the exact share reaches the threshold for its kind, and a wine misses just when one of its checks does. The number beside a verdict is the share rounded down, and never contradicts it. A wine that's wholly what it names always passes, and while a threshold is over 50%, no wine passes as two plots, two grapes or two years.
+- **The thresholds.** A harvest counts toward its own plot, grape and year, and nothing else. Everything that a label names is checked, a check passes just when the exact share reaches the threshold for its kind, and a wine misses just when one of its checks does. Finding what a label names is only tested. The number beside a verdict is the share rounded down, and never contradicts it. A wine that's wholly what it names always passes, and while a threshold is over 50%, no wine passes as two plots, two grapes or two years.
 - **The shares.** The floats that the charts start from are the exact fractions, rounded up to one part in 2⁶² and then to a float. Adding them up by plot, grape or year is only tested.
 - **The earnings.** Every bottling is found once, and its sales are its bottles times its price. They're shared among its harvests with no cent lost, and each gets its exact share to within a cent, plus sales × harvests ÷ 2⁶². That's under a thousandth of a cent at the book's limits, which are only tested. A plot, a grape or a year earns just its own harvests' part of the wines bottled so far, and between them the plots earn all the sales.
 - **A harvest's cost** is the sum of all its pressings' costs. Spreading that over its liters is only tested, and so profits are too.
@@ -56,7 +56,7 @@ Examples cover the rest: the reasons for refusing a book, its limits, saving, an
 
 ## What was decided where the brief is silent
 
-- To name a plot, a label needs 95% from it. A grape needs 85%, and a year 90%. Exactly the threshold is enough, and a label is only held to what it names.
+- To name a plot, a label needs 95% from it. A grape needs 85%, and a year 90%. Exactly the threshold is enough, and a label is only held to what it names. That's what follows `naming`, and any plot or grape in the wine's name.
 - Every bottle counts as sold on the day that it's filled, and its price is what the family keeps. Plots share a wine's sales by volume.
 - A harvest's cost is spread over its liters, and counts as they're bottled or lost. So wine that's still in the cellar is neither a cost nor an earning yet.
 - Every loss, including evaporation, takes the vessel's mixture. Only whole 0.75 L bottles are filled, so `bottle 100 L` fills 133 and leaves the rest. After `bottle all`, the dregs are lost as lees.

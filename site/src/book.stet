@@ -123,12 +123,13 @@ fn read_bottling(details: Str) -> List<Instruction> {
   (amount, from) = (read_amount(parts[0]), Source.vessel(read_vessel(parts[1])))
   if parts[2].is_empty() { fail Unreadable { reason: "Give the wine a name." } }
   (price, names) = parts[3].cut_text(" naming ")
-  named: List<Origin> = if names is some(list) {
+  listed: List<Origin> = if names is some(list) {
     list.split(',').list().map(read_origin)
   } else {
     []
   }
 
+  named = listed + called_after(parts[2]).filter(it => not listed.has(it))
   label = Label { name: parts[2], price: read_euros(price), named }
   bottling = Instruction { amount, from, to: :bottles(label) }
   if amount is :all {
@@ -136,6 +137,23 @@ fn read_bottling(details: Str) -> List<Instruction> {
   } else {
     [bottling]
   }
+}
+
+// A wine's name is on its label too. A number there may not be a vintage, so no year is looked for.
+fn called_after(name: Str) -> List<Origin> {
+  origins = Plot.all.map(it => Origin.plot(it)) + Grape.all.map(it => Origin.grape(it))
+  words = words_of(name)
+  origins.filter(it => words.contains(words_of(it.label())))
+}
+
+// Has a space on each side of each word, and no capitals, accents or punctuation.
+fn words_of(text: Str) -> Text {
+  var letters = ""
+  for letter in fold(text).chars {
+    letters.push_char(if letter is 'a'..='z' { letter } else { ' ' })
+  }
+
+  " {letters.words().list().join(" ")} "
 }
 
 // Returns what's before, between and after the keywords, which have to come in order.

@@ -36,6 +36,18 @@ test "a label names plots, grapes and years, with or without their accents" {
   expect entry.to == :bottles(Label { name: "Up at Dawn", price: 12.50, named })
 }
 
+fn named_by(name: Str) -> List<Origin> {
+  :bottles(label) =
+    only_entry("bottle 75 L from Keg as \"{name}\" at 9").to else panic("it's a bottling")
+  label.named
+}
+
+test "a wine's name names a plot or a grape in whole words, however they're written" {
+  expect named_by("WINDMILL’s (mourvedre)") == [:plot(:windmill), :grape(:mourvedre)]
+  expect named_by("Old-Vines & Co") == [:plot(:old_vines)]
+  expect named_by("Windmills of Old, 1952") == []
+}
+
 test "bottling a whole vessel also loses its dregs" {
   entries = read(`2024-03-01 bottle all from Keg as "Red" at €9`)
   expect entries.map(it => it.to)

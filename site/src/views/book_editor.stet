@@ -129,7 +129,8 @@ view Help() {
     </ul>
     <p>
       "Entries go in order of date. An amount is in liters, a percentage of the vessel's wine, or “all”. "
-      "Wine is lost to evaporation, lees or spillage. A price is for one 0.75 L bottle. A note begins with #."
+      "Wine is lost to evaporation, lees or spillage. A price is for one 0.75 L bottle. A note begins with #. "
+      "A label is held to what follows “naming”, and to any plot or grape in the wine's name."
     </p>
   </details>
 }
