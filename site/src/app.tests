@@ -174,3 +174,14 @@ test "a wine that's called after a plot or a grape is held to it, though only it
   expect tab.texts(css("#checks .verdict"))
     == ["2027 100.00% meets 90%", "Chapel Hill 50.00% misses 95%", "Syrah 50.00% misses 85%"]
 }
+
+// A third of the 0.6 L is lost, and the balance shows 1 L as pressed and in the cellar.
+test "a small harvest's bars are its true shares, and not its rounded liters" {
+  tab = open_book_of("""
+    2024-09-01 press 0.6 L from Windmill into Keg costing 0
+    2024-09-02 lose 0.2 L from Keg to lees
+    """)
+  tab.click("Windmill: 100%")
+  expect attribute_of(tab, "#destinations .in-cellar i", "style") == "width: 66.7%;"
+  expect attribute_of(tab, "#destinations .lost summary i", "style") == "width: 33.3%;"
+}
