@@ -31,7 +31,7 @@ pub view Destinations(account: Account) {
     for outlet in account.outlets() { <Wine outlet={outlet} pressed={@pressed}/> }
     <details class="lost">
       <summary class="line">
-        <Line name="Lost" liters={F64(@balance.lost)} pressed={@pressed}/>
+        <Line name="Lost" liters={account.lost()} pressed={@pressed} rounded={@balance.lost}/>
       </summary>
       for loss in Loss.all {
         liters = account.losses.get(loss)?.total() else 0.0
@@ -39,7 +39,12 @@ pub view Destinations(account: Account) {
       }
     </details>
     <div class="line in-cellar">
-      <Line name="In the cellar" liters={F64(@balance.in_cellar)} pressed={@pressed}/>
+      <Line
+        name="In the cellar"
+        liters={account.in_cellar.total()}
+        pressed={@pressed}
+        rounded={@balance.in_cellar}
+      />
     </div>
   </figure>
 }
@@ -67,9 +72,10 @@ view Wine(outlet: Outlet, pressed: F64) {
   </details>
 }
 
-view Line(name: Str, liters: F64, pressed: F64, earned: Str = "") {
+// A line that repeats a figure of the balance writes it as the balance has `rounded` it.
+view Line(name: Str, liters: F64, pressed: F64, rounded: Int? = none, earned: Str = "") {
   <span class="name">{name}</span>
   <span class="rail"><i style.width="{(100.0 * liters / pressed).round_to(1)}%"></i></span>
-  <small>{figures.liters(liters)}</small>
+  <small>{figures.liters(rounded.map(it => F64(it)) else liters)}</small>
   <b>{earned}</b>
 }
