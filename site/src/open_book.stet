@@ -32,13 +32,18 @@ pub live is_unsaved = @saved.has_failed
 live own_steps = @saved.value.own_book.map(book => steps_or_nothing(book)) else []
 
 pub live is_broken = @saved.is_unreadable or (@is_edited and @own_steps.is_empty())
-pub live steps = if @own_steps.is_empty() { steps_or_nothing(verdier_book) } else { @own_steps }
+pub live steps = if @own_steps.is_empty() { family_steps() } else { @own_steps }
+
+fn family_steps() -> List<Step> {
+  history.replay(verdier_book) catch _ { panic("the family's book replays") }
+}
 
 fn steps_or_nothing(book: Str) -> List<Step> {
   history.replay(book) catch _ { [] }
 }
 
-// A book that can't be replayed fails with its first problem, and isn't saved.
+// A book that can't be replayed fails with its first problem, and isn't saved. Nor is one if the
+// saved book is no longer the one that it's `replacing`.
 pub fn save(book: Str, replacing: Str) {
   _ = history.replay(book)
   @saved.change(it => it.replace(replacing, book))
