@@ -154,3 +154,26 @@ test "a book can be written and used with only a keyboard" {
   tab.press("enter")
   expect tab.texts(totals)[0] == "5 L"
 }
+
+test "agreeing to replace one book doesn't replace another that's saved during the question" {
+  set_time_limit(120s)
+  (first, second) = (open_tab("/"), open_tab("/"))
+  write_book(first, short_book)
+  use_book(second, small_book)
+  first.click("Use this book")
+  use_book(second, "{small_book}\n# More.")
+  first.click("Replace it")
+  expect second.texts(totals) == small_totals
+  first.click("Replace it")
+  expect second.texts(totals)[0] == "5 L"
+}
+
+test "saved text that can't be read at all doesn't stop a save, and a copy is kept" {
+  set_time_limit(120s)
+  tab = open_tab("/")
+  tab.store(:local, "book", `{"own_book": 5}`)
+  expect tab.count(css(".masthead .alert")) == 1
+  use_book(tab, small_book)
+  expect tab.count(css(".masthead .alert")) == 0 and tab.texts(totals) == small_totals
+  expect tab.stored(:local, "book.unread") == `{"own_book": 5}`
+}
