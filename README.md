@@ -9,6 +9,17 @@ It's a page with no server, written in Stet. Stet's pages are experimental, and 
     stet test           # runs the tests, which need Chromium
     stet release        # writes the site to site/dist
 
+## Questions for the owner
+
+The brief doesn't settle these. Each says what the page does today, and what it could do instead.
+
+1. **Should a wine's name bind its label?** A wine called "Chapel Hill Syrah" is held to that plot and that grape. So "Syrah-Grenache" always misses, as `naming Syrah, Grenache` does. A year in a name isn't checked, so "Red 2026" can be of any year. Blends could have a rule of their own, and such a year could count.
+2. **Should `€10.850` be refused?** The point is always a decimal point, so that's read as €10.85, and a plot that loses money could seem to pay. Likewise `1.400 L` is 1.4 L. A third decimal of a euro could be refused, but a saved book that has one would then stop replaying.
+3. **How is a harvest that failed entirely written down?** It can't be, since a cost needs a pressing of more than 0 L, and the plot looks better than it was. Pressing 0.001 L into an empty vessel and losing it has the right effect. An entry for a cost alone would be plainer.
+4. **May "Bottled" go down by a liter?** It does five times in the family's replay, as on June 12, 2022, because a balance is rounded so that it adds up. Rounding each figure alone would keep it steady, but the sum would sometimes be a liter out. Showing milliliters would do both.
+5. **Should `bottle 100%` lose the dregs, as `bottle all` does?** It leaves up to 0.749 L, which joins the vessel's next wine, and can tip one that's exactly at a threshold into a miss.
+6. **Are 1,000 entries enough?** At the family's pace the book is full in about twelve more years, and a new book can't begin with the blends that the old one left.
+
 ## Using it
 
 - **Click a bottle,** and the charts of plot, grape and harvest year reshape to its contents. Its journey is drawn back to the pressings that it came from.
@@ -47,18 +58,19 @@ The proofs rely on the claims of Stet's own libraries for big numbers and decima
 
 The tests have a plain model of the winery, in model.tests, which reads a book for itself, keeps exact fractions, and shares no code with the page. agreement.tests compares the two after every line of the family's book and of books drawn at random. That covers:
 
-- Reading a well-written book, accepting each line that could have happened, and refusing each that couldn't.
+- Reading a well-written book, finding what each label names, accepting each line that could have happened, and refusing each that couldn't.
 - Each plot's, grape's and year's liters, losses and costs, which are worked out in floats. That each harvest balances exactly is also tested at the end of the family's book.
 - The shares behind the charts, and that a wine's journey leads back to pressings that supplied just what's in it.
 - Each plot's grape, each vessel's capacity and the family's thresholds, and once more the mixtures, earnings and verdicts.
 
-Examples cover the rest: the reasons for refusing a book, its limits, saving, and all that's drawn or written on the page. Page tests read that back, and compare it with answers worked out by hand or by the model.
+Examples cover the rest: the reasons for refusing a book, its limits, saving, using the page by keyboard, and all that's drawn or written on the page. Page tests read that back, and compare it with answers worked out by hand or by the model. open_book.tests tries every pair of moves in the editor, and checks that nothing written is lost without a question. A phone may not ask before a reload, and a browser that's killed can lose a draft, or a book that was saved in its last minute.
 
 ## What was decided where the brief is silent
 
 - To name a plot, a label needs 95% from it. A grape needs 85%, and a year 90%. Exactly the threshold is enough, and a label is only held to what it names. That's what follows `naming`, and any plot or grape in the wine's name.
 - Every bottle counts as sold on the day that it's filled, and its price is what the family keeps. Plots share a wine's sales by volume.
 - A harvest's cost is spread over its liters, and counts as they're bottled or lost. So wine that's still in the cellar is neither a cost nor an earning yet.
+- An amount applies to each vessel in a list, so `move 100 L from Tank 4, Tank 5 into Old Cask` moves 200 L. A harvest's year is that of its pressing's date. A # always begins a note, so a wine's name can't have one.
 - Every loss, including evaporation, takes the vessel's mixture. Only whole 0.75 L bottles are filled, so `bottle 100 L` fills 133 and leaves the rest. After `bottle all`, the dregs are lost as lees.
 - A balance is rounded so that it adds up, which can move a figure by up to a liter and a half. Other figures are rounded one by one, so a column may not quite add up to its total.
 - A book can have up to 1,000 entries, where each vessel in a list counts as one, and `bottle all` as two. It's refused sooner if its fractions grow so long that they'd freeze the page. The plots and the vessels are fixed.
