@@ -93,3 +93,20 @@ test "no text makes the reader panic" (verb: Verb, at: u8, typed: Text) {
   start = verb.example.first_bytes(at)
   _ = reason_for("2024-01-01 {start}{typed}{verb.example.strip_prefix(start) else ""}")
 }
+
+test "a sum with a point between its thousands is refused, with both ways to write it" {
+  expect reason_for("2027-09-10 press 750 L from Windmill into Tank 6 costing €10.850")
+    == "1: “€10.850” has more than two digits after its point. Write €10850 or €10.85."
+  expect reason_for(`2028-03-01 bottle all from Tank 6 as "Red" at €8.000`)
+    == "1: “€8.000” has more than two digits after its point. Write €8000 or €8.00."
+  expect reason_for("2027-09-10 press 750 L from Windmill into Tank 6 costing 1.000.000")
+    == "1: “1.000.000” has more than two digits after its point. Write €1000000 or €1.00."
+}
+
+test "a sum may have up to two decimals, and a volume three" {
+  for (written, cents) in [("€10.85", 1085), ("€10.5", 1050), ("€10850", 1_085_000)] {
+    entry = only_entry("press 1.400 L from Windmill into Tank 6 costing {written}")
+    expect entry.from == :press(Lot { plot: :windmill, year: 2024 }, Euros.units(cents))
+    expect entry.amount == :milliliters(1400)
+  }
+}
