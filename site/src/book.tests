@@ -110,3 +110,35 @@ test "a sum may have up to two decimals, and a volume three" {
     expect entry.amount == :milliliters(1400)
   }
 }
+
+type WholeEuros = Int where 0 <= it < 1_000_000
+type Digit = Int where 0 <= it <= 9
+type Decimals = List<Digit> where it.size <= 6
+
+fn cents_in(entry: Entry) -> Int {
+  match (entry.from, entry.to) {
+    (:press(_, cost), _) => cost.units
+    (_, :bottles(label)) => label.price.units
+    else => panic("this entry has no sum")
+  }
+}
+
+// This tries each kind of entry whose example has a sum, so it covers any that's added later.
+test "a sum is read to the cent, unless it has more digits than cents do" (
+  whole: WholeEuros,
+  digits: Decimals,
+  has_sign: Bool,
+) {
+  decimals = digits.map(it => "{it}").join("") + "0".repeat(each(0..=3))
+  written = "{if has_sign { "€" } else { "" }}{whole}.{decimals}"
+  for verb in Verb.all {
+    (before, some(rest)) = verb.example.cut_text("€") else continue
+    line = "2027-01-01 {before}{written} {rest.cut(' ').1 else ""}"
+    if decimals.size <= 2 {
+      expect cents_in(read(line)[0]) == "{whole}{decimals.pad_end(2, '0')}".to_int()
+    } else {
+      expect read(line) fails Problem { line: 1, .. }
+      expect reason_for(line).ends_with("€{whole}{decimals} or €{whole}.{decimals.first_bytes(2)}.")
+    }
+  }
+}
