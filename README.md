@@ -14,11 +14,10 @@ It's a page with no server, written in Stet. Stet's pages are experimental, and 
 The brief doesn't settle these. Each says what the page does today, and what it could do instead.
 
 1. **Should a wine's name bind its label?** A wine called "Chapel Hill Syrah" is held to that plot and that grape. So "Syrah-Grenache" always misses, as `naming Syrah, Grenache` does. A year in a name isn't checked, so "Red 2026" can be of any year. Blends could have a rule of their own, and such a year could count.
-2. **Should `€10.850` be refused?** The point is always a decimal point, so that's read as €10.85, and a plot that loses money could seem to pay. Likewise `1.400 L` is 1.4 L. A third decimal of a euro could be refused, but a saved book that has one would then stop replaying.
-3. **How is a harvest that failed entirely written down?** It can't be, since a cost needs a pressing of more than 0 L, and the plot looks better than it was. Pressing 0.001 L into an empty vessel and losing it has the right effect. An entry for a cost alone would be plainer.
-4. **May "Bottled" go down by a liter?** It does five times in the family's replay, as on June 12, 2022, because a balance is rounded so that it adds up. Rounding each figure alone would keep it steady, but the sum would sometimes be a liter out. Showing milliliters would do both.
-5. **Should `bottle 100%` lose the dregs, as `bottle all` does?** It leaves up to 0.749 L, which joins the vessel's next wine, and can tip one that's exactly at a threshold into a miss.
-6. **Are 1,000 entries enough?** At the family's pace the book is full in about twelve more years, and a new book can't begin with the blends that the old one left.
+2. **How is a harvest that failed entirely written down?** It can't be, since a cost needs a pressing of more than 0 L, and the plot looks better than it was. Pressing 0.001 L into an empty vessel and losing it has the right effect. An entry for a cost alone would be plainer.
+3. **May "Bottled" go down by a liter?** It does five times in the family's replay, as on June 12, 2022, because a balance is rounded so that it adds up. Rounding each figure alone would keep it steady, but the sum would sometimes be a liter out. Showing milliliters would do both.
+4. **Should `bottle 100%` lose the dregs, as `bottle all` does?** It leaves up to 0.749 L, which joins the vessel's next wine, and can tip one that's exactly at a threshold into a miss.
+5. **Are 1,000 entries enough?** At the family's pace the book is full in about twelve more years, and a new book can't begin with the blends that the old one left.
 
 ## Using it
 
@@ -27,6 +26,10 @@ The brief doesn't settle these. Each says what the page does today, and what it 
 - **Press Replay,** or drag the timeline, to see the cellar and the accounts as they stood after any entry.
 - **A bottle with a "!" misses a labeling threshold.** Viognier 2023 is 84.96% Viognier and misses, while Viognier 2024 is exactly 85% and passes. The sliders under the bottles change the thresholds.
 - **Edit the book** to ask "what if?", or to write the next year. Its entries are plain sentences. Your book and your thresholds are kept in your browser. In the text, Escape and then Tab moves on. Elsewhere in the editor Escape puts a draft away, and Cancel throws it away. You're asked before anything else loses it, and before it replaces a book that another tab has saved.
+
+## The rules of the book
+
+- **A point is always a decimal point.** A sum of euros with more than two digits after its point is refused, even if they're zeros, so write `€10850` or `€10.85`, and not `€10.850`. A volume keeps its three decimals, so `1.400 L` is 1.4 L.
 
 ## The rules that it keeps
 

@@ -103,3 +103,11 @@ test "a plot's wines are listed by their liters, with their vintages together" {
   expect outlets.map(it => (it.name, earned_by(it.sales)))
     == [("Vesper", 120.00), ("Aubade", 1800.00)]
 }
+
+test "a dear harvest that's sold cheaply makes a loss" {
+  windmill = account_of(:plot(:windmill), """
+    2027-09-10 press 750 L from Windmill into Tank 6 costing €10850
+    2028-03-01 bottle all from Tank 6 as "Red" at €8
+    """)
+  expect (windmill.earned(), windmill.cost, windmill.profit()) == (8000.00, 10_850.00, -2850)
+}

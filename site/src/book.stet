@@ -10,6 +10,8 @@ type Percentage = Decimal(2)
 // This keeps every sum of money far from overflowing.
 const most_euros: Euros = 1_000_000.00
 
+const digit = ascii_set("0123456789")
+
 pub type Milliliters = Int where it > 0
 pub type Hundredths = Int where 0 < it <= 10_000
 
@@ -184,10 +186,17 @@ fn read_amount(text: Str) -> Amount {
 }
 
 fn read_euros(text: Str) -> Euros {
-  if Euros.read(text.strip_prefix("€") else text) is some(euros) and 0.00 <= euros <= most_euros {
-    return euros
+  number = text.strip_prefix("€") else text
+
+  // Many people put a point between the thousands, so €10.850 could mean either of two sums.
+  if number.cut('.') is (whole, some(decimals)) and decimals.skip(0, digit) > 2 {
+    choices = "€{number.replace(".", "")} or €{whole}.{decimals.first_bytes(2)}"
+    fail Unreadable {
+      reason: "“{text}” has more than two digits after its point. Write {choices}.",
+    }
   }
 
+  if Euros.read(number) is some(euros) and 0.00 <= euros <= most_euros { return euros }
   fail Unreadable { reason: "“{text}” isn't a sum from €0 to €1000000, such as €12.50." }
 }
 
