@@ -30,6 +30,7 @@ The brief doesn't settle these. Each says what the page does today, and what it 
 ## The rules of the book
 
 - **A point is always a decimal point.** A sum of euros with more than two digits after its point is refused, even if they're zeros, so write `€10850` or `€10.85`, and not `€10.850`. A volume keeps its three decimals, so `1.400 L` is 1.4 L.
+- **A saved book that stops replaying keeps its text.** The page says so and shows the family's book, and the editor opens yours at the line that's wrong.
 
 ## The rules that it keeps
 

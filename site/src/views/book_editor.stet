@@ -26,6 +26,12 @@ task guard_unsaved_work {
 fn open() {
   if @draft == @original {
     (@draft, @original, @problem) = (open_book.text, open_book.text, none)
+    if open_book.is_broken {
+      _ = history.replay(@draft) catch found {
+        point_to(found)
+        reveal_caret()
+      }
+    }
   }
 
   @is_open = true
@@ -33,13 +39,23 @@ fn open() {
 
 fn close() { (@is_open, @draft, @original) = (false, "", "") }
 
+fn point_to(found: Problem) {
+  Window.place_caret("draft", through_line(@draft, found.line))
+  @problem = found
+}
+
+// Focusing the field scrolls a long book to its caret, which is only in place after the next draw.
+action reveal_caret() {
+  restart if running
+
+  await next_draw()
+  Window.focus("draft")
+}
+
 fn submit(replacing: Text) {
   open_book.save(@draft, replacing) catch refusal {
     match refusal {
-      Problem(found) => {
-        Window.place_caret("draft", through_line(@draft, found.line))
-        @problem = found
-      }
+      Problem(found) => point_to(found)
       Outdated(newer) => offer_to_replace(newer.book)
     }
 

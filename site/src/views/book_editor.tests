@@ -1,4 +1,5 @@
-import test_tabs { BrowserTab, css, open_tab, role }
+import json
+import test_tabs { BrowserTab, css, open_tab, role, wait }
 import ../samples { small_book }
 
 with test_tabs
@@ -90,6 +91,58 @@ test "a saved book that has been damaged gives way to the family's, and can be m
   expect tab.texts(totals)[0] == "83,820 L"
   tab.click("Edit your book")
   expect tab.value("Cellar book") == "nonsense"
+}
+
+fn store_book(tab: BrowserTab, book: Text) -> Text {
+  stored = "\{\"own_book\": {json.encode(book)}}"
+  tab.store(:local, "book", stored)
+  tab.reload()
+  stored
+}
+
+test "a book that was saved with €10.850 is kept, pointed to, and replays once it's corrected" {
+  set_time_limit(120s)
+  book = """
+    2027-09-10 press 750 L from Windmill into Tank 6 costing €10.850
+    2028-03-01 bottle all from Tank 6 as "Red" at €8  # Sold at the gate.
+    """
+  tab = open_tab("/")
+  stored = store_book(tab, book)
+  expect tab.is_visible("Your saved book can't be replayed, so this is the family's.")
+  tab.click("Edit your book")
+  expect tab.value("Cellar book") == book
+  expect tab.texts(css("dialog .alert"))
+    == ["Line 1: “€10.850” has more than two digits after its point. Write €10850 or €10.85."]
+
+  // Neither a save that's refused nor Cancel touches what's stored.
+  tab.click("Use this book")
+  tab.click("Cancel")
+  tab.reload()
+  expect tab.stored(:local, "book") == stored
+
+  use_book(tab, book.replace("€10.850", "€10850"))
+  expect tab.count(css(".alert")) == 0
+  tab.click("Windmill: 100%")
+  expect tab.texts(css("#earnings dd")) == ["€8,000", "€10,850", "−€2,850"]
+}
+
+test "the editor opens a saved book at whichever line stops it from replaying" {
+  set_time_limit(120s)
+  (right, wrong, line) = each(("€12450", "€12.450", 185), ("press 720 L", "press 7200 L", 4))
+  book = verdier_book.replace(right, wrong)
+  tab = open_tab("/")
+  _ = store_book(tab, book)
+  tab.click("Edit your book")
+  expect tab.value("Cellar book") == book
+  expect tab.texts(css("dialog .alert"))[0].starts_with("Line {line}: ")
+
+  // That line is in sight, and what's typed next goes at its end.
+  wait(1s)
+  (text, frame) = (tab.bounding_box(css("#draft")), tab.bounding_box(css("dialog > :has(#draft)")))
+  middle = text.y + text.height * (F64(line) - 0.5) / F64(book.lines().size + 1)
+  expect frame.y < middle < frame.y + frame.height
+  tab.press("x")
+  expect tab.value("Cellar book").lines()[line - 1] == "{book.lines()[line - 1]}x"
 }
 
 const short_book = "2030-09-01 press 5 L from Windmill into Keg costing 0"
