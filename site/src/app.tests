@@ -219,3 +219,63 @@ test "the bars of where a drawn book's juice went are the model's shares" {
     }
   }
 }
+
+fn blend_of(syrah: Str, grenache: Str, mourvedre: Str?, label: Str) -> Text {
+  var book = """
+    2027-09-01 press {syrah} L from Chapel Hill into Tank 4 costing 0
+    2027-09-01 press {grenache} L from Old Vines into Tank 4 costing 0
+
+    """
+  if mourvedre is some(liters) {
+    book += "2027-09-01 press {liters} L from Windmill into Tank 4 costing 0\n"
+  }
+
+  book + "2028-03-01 bottle all from Tank 4 as {label}"
+}
+
+// Returns the verdicts on a book's only wine, after a "!" if its bottle has one.
+fn verdicts_on(tab: BrowserTab) -> List<Text> {
+  if tab.count(css("#checks")) == 0 { tab.click(css(".bottle")) }
+  tab.texts(css(".bottle text, #checks .verdict"))
+}
+
+test "an honest blend passes, whether its grapes are in its name or listed" {
+  label = each(`"Syrah-Grenache" at €12`, `"Red" at €12 naming Syrah, Grenache`)
+  expect verdicts_on(open_book_of(blend_of("450", "300", none, label)))
+    == ["Syrah and Grenache 100.00% meets 85%", "Syrah 60.00% meets 5%", "Grenache 40.00% meets 5%"]
+}
+
+test "a grape that's named twice is no blend" {
+  tab = open_book_of(blend_of("450", "300", none, `"Syrah" at €12 naming Syrah, Syrah`))
+  expect verdicts_on(tab) == ["!", "Syrah 60.00% misses 85%"]
+}
+
+fn syrah_grenache(syrah: Str, grenache: Str, mourvedre: Str) -> BrowserTab {
+  open_book_of(blend_of(syrah, grenache, mourvedre, `"Syrah-Grenache" at €12`))
+}
+
+test "a blend that's exactly at both thresholds passes, and no slider moves the 5%" {
+  tab = syrah_grenache("600", "37.5", "112.5")
+  each_grape: List<Text> = ["Syrah 80.00% meets 5%", "Grenache 5.00% meets 5%"]
+  expect verdicts_on(tab) == ["Syrah and Grenache 85.00% meets 85%"] + each_grape
+  for name in ["a plot", "a grape", "a year"] { tab.type("Threshold for {name}", "86") }
+  expect verdicts_on(tab) == ["!", "Syrah and Grenache 85.00% misses 86%"] + each_grape
+}
+
+test "a blend misses if one grape is a milliliter short of 5%" {
+  expect verdicts_on(syrah_grenache("600.001", "37.499", "112.5")) == [
+    "!",
+    "Syrah and Grenache 85.00% meets 85%",
+    "Syrah 80.00% meets 5%",
+    "Grenache 4.99% misses 5%",
+  ]
+}
+
+test "a blend misses if its grapes together are a milliliter short of 85%" {
+  expect verdicts_on(syrah_grenache("599.999", "37.5", "112.501")) == [
+    "!",
+    "Syrah and Grenache 84.99% misses 85%",
+    "Syrah 79.99% meets 5%",
+    "Grenache 5.00% meets 5%",
+  ]
+}
