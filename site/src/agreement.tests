@@ -8,8 +8,8 @@ import ./estate { Grape, Lot, Origin, Plot, Vessel }
 import ./focus { Focus }
 import ./fraction { Fraction }
 import ./history { Step }
-import ./label { Thresholds }
-import ./model { Batch, Harvest, Liquid, Winery, everything }
+import ./label { Check, Thresholds }
+import ./model { Batch, Harvest, Liquid, Verdict, Winery, everything }
 import ./samples { is_near }
 import ./tally { Tally }
 import ./trail
@@ -60,6 +60,11 @@ fn compare_chart(focus: Focus, steps: [Step], liquid: Liquid) {
   }
 }
 
+fn verdict_of(check: Check) -> Verdict {
+  names: List<Text> = [check.origin.label()]
+  Verdict { names, hundredths: check.hundredths, least: check.threshold, is_met: check.is_met }
+}
+
 fn compare_wine(wine: Bottling, batch: Batch) {
   expect wine.bottles() == batch.bottles and liquid_of(wine.wine) == batch.liquid
   expect wine.earned_by(none).units == batch.bottles * batch.price
@@ -69,9 +74,8 @@ fn compare_wine(wine: Bottling, batch: Batch) {
     expect (F64(earning.euros.units) - exact.to_float()).abs() < 1.0
   }
 
-  expect wine.checks(Thresholds {}).map(it => (it.origin.label(), it.hundredths, it.is_met))
-    == batch.named.map(name => (name, batch.hundredths_of_percent(name), batch.may_name(name)))
-  expect wine.misses(Thresholds {}) == not batch.named.all(name => batch.may_name(name))
+  expect wine.checks(Thresholds {}).map(verdict_of) == batch.verdicts()
+  expect wine.misses(Thresholds {}) == batch.misses()
 }
 
 fn compare_account(account: Account, name: Str, winery: Winery) {
@@ -180,7 +184,7 @@ test "the model gives the family's figures that the page tests read back" {
     == [(890_927.0, 540_254.0), (36_933.0, 67_305.0), (33_468.0, 40_144.0)]
   expect Plot.all.map(it => money_of(it.label, winery)).map(((earned, cost)) => earned - cost)
     == [143_827.0, -30_372.0, 78_580.0, 70_431.0, 11_762.0, 25_305.0, 57_817.0, -6676.0]
-  expect winery.batches.count(it => not it.named.all(name => it.may_name(name))) == 5
+  expect winery.batches.count(it => it.misses()) == 5
 }
 
 // Returns what was earned and what it cost, in whole euros.

@@ -86,7 +86,7 @@ fn Dice.naming(edit self) -> Text {
 fn Dice.one_of(edit self, choices: [Str]) -> Text { choices[@generator.below(choices.size)] }
 
 test "the drawn books have the cases that they're meant to try" {
-  turns = [1, 2, 3].flat_map(seed => draw(u32(seed), 40))
+  turns = [1, 2, 3, 4, 5, 6].flat_map(seed => draw(u32(seed), 40))
   batches = turns.flat_map(it => it.winery.batches)
   for verb in ["press", "move", "top up", "lose", "bottle"] {
     expect turns.any(it => it.line.contains(verb))
@@ -96,6 +96,12 @@ test "the drawn books have the cases that they're meant to try" {
   // Some harvest is pressed twice, and some blend both earns a name and misses one.
   expect turns[..40].count(it => it.line.contains("press")) > turns[39].winery.costs.size
   blends = batches.filter(it => it.liquid.by_harvest.size > 2)
-  expect blends.any(it => it.named.any(name => it.may_name(name)))
-  expect blends.any(it => it.named.any(name => not it.may_name(name)))
+  verdicts = blends.flat_map(it => it.verdicts())
+  for is_met in [true, false] {
+    expect verdicts.any(it => it.names.size == 1 and it.least > 5 and it.is_met == is_met)
+
+    // The same goes for grapes that are judged together, and for one grape among them.
+    expect verdicts.any(it => it.names.size > 1 and it.is_met == is_met)
+    expect verdicts.any(it => it.least == 5 and it.is_met == is_met)
+  }
 }

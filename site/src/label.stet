@@ -1,7 +1,7 @@
 // The family's labeling rules: how much of a wine has to come from whatever its label names.
 import big { Nat }
 import json { Json }
-import ./estate { Origin, origins_of }
+import ./estate { Grape, Origin, origins_of }
 import ./mixture { Mixture, all_or_nothing, nothing_counts_twice, part_from }
 
 pub type Percent = Int where 0 <= it <= 100
@@ -63,11 +63,33 @@ pub fn check_all(mixture: Mixture, named: [Origin], thresholds: Thresholds) -> L
   named.map(origin => check(mixture, origin, thresholds))
 }
 
+spec fn names_a_blend(named: [Origin]) -> Bool { Grape.all.count(it => named.has(:grape(it))) >= 2 }
+
+// A grape that's named twice counts once.
+spec fn part_of_grapes(mixture: Mixture, named: [Origin]) -> Int {
+  Grape.all.sum(it => if named.has(:grape(it)) { part_from(mixture, :grape(it)) } else { 0 })
+}
+
+spec fn least_percent(origin: Origin, named: [Origin], thresholds: Thresholds) -> Int {
+  match origin {
+    :plot(_) => thresholds.plot
+    :grape(_) => if names_a_blend(named) { 5 } else { thresholds.grape }
+    :year(_) => thresholds.year
+  }
+}
+
+// Whether any exact share is under its threshold: one name's, or that of a blend's grapes together.
+pub spec fn falls_short(mixture: Mixture, named: [Origin], thresholds: Thresholds) -> Bool {
+  whole = mixture.whole.value()
+  (names_a_blend(named) and part_of_grapes(mixture, named) * 100 < thresholds.grape * whole)
+    or any origin in named {
+      part_from(mixture, origin) * 100 < least_percent(origin, named, thresholds) * whole
+    }
+}
+
 // Whether a wine with this label has to stand out.
 pub fn misses_any(mixture: Mixture, named: [Origin], thresholds: Thresholds) -> Bool {
-  claim result == any origin in named {
-    part_from(mixture, origin) * 100 < thresholds.to_name(origin) * mixture.whole.value()
-  }
+  claim result == falls_short(mixture, named, thresholds)
 
   named.any(origin => not check(mixture, origin, thresholds).is_met)
 }

@@ -65,16 +65,40 @@ pub fn Batch.earned_by(self, name: Str) -> Fraction {
   @liquid.milliliters_of(name).scaled(@price, over: 750)
 }
 
-pub fn Batch.hundredths_of_percent(self, name: Str) -> Int {
-  @liquid.milliliters_of(name).scaled(10_000, over: @liquid.volume).floor()
+// `least` is the percentage of the wine that the names need between them.
+pub data Verdict { names: List<Text>, hundredths: Int, least: Int, is_met: Bool }
+
+fn Batch.verdict(self, names: [Text], least: Int) -> Verdict {
+  var milliliters = Fraction.of(0)
+  for name in names { milliliters = milliliters.plus(@liquid.milliliters_of(name)) }
+  hundredths = milliliters.scaled(10_000, over: @liquid.volume).floor()
+  Verdict { names, hundredths, least, is_met: hundredths >= least * 100 }
 }
 
-pub fn Batch.may_name(self, name: Str) -> Bool {
-  is_plot = grapes.any(it => it.0 == name)
-  is_grape = grapes.any(it => it.1 == name)
-  least = if is_plot { 9500 } else if is_grape { 8500 } else { 9000 }
-  @hundredths_of_percent(name) >= least
+// Two or more grapes are judged together, and then each needs only 5%.
+pub fn Batch.verdicts(self) -> List<Verdict> {
+  var named_grapes = List<Text>(), verdicts = List<Verdict>()
+  for (_, grape) in grapes {
+    if @named.has(grape) and not named_grapes.has(grape) { named_grapes.push(grape) }
+  }
+
+  if named_grapes.size > 1 { verdicts.push(@verdict(named_grapes, 85)) }
+  for name in @named {
+    least = if named_grapes.has(name) {
+      if named_grapes.size > 1 { 5 } else { 85 }
+    } else if grapes.any(it => it.0 == name) {
+      95
+    } else {
+      90
+    }
+
+    verdicts.push(@verdict([name], least))
+  }
+
+  verdicts
 }
+
+pub fn Batch.misses(self) -> Bool { @verdicts().any(it => not it.is_met) }
 
 pub type Impossible {}
 
@@ -136,14 +160,16 @@ fn Winery.bottle(edit self, sentence: Str) {
   if amount == "all" { @lose(@held(from), from, "lees") }
 }
 
-// A label names what's listed for it, and any plot or grape that the wine is called after.
-fn on_label(title: Str, take listed: List<Text>) -> List<Text> {
+// A label names what's listed for it, and any plot or grape that the wine is called after, once.
+fn on_label(title: Str, listed: List<Text>) -> List<Text> {
   spaced = " {title.replace("-", " ")} "
-  for name in grapes.map(it => it.0) + grapes.map(it => it.1) {
-    if spaced.contains(" {name} ") and not listed.has(name) { listed.push(name) }
+  called = (grapes.map(it => it.0) + grapes.map(it => it.1)).filter(it => spaced.contains(" {it} "))
+  var named = List<Text>()
+  for name in listed + called {
+    if not named.has(name) { named.push(name) }
   }
 
-  listed
+  named
 }
 
 fn Winery.lose(edit self, volume: Int, from: Str, cause: Str) {
@@ -219,7 +245,8 @@ test "the model gives the small book's figures, which were worked out by hand" {
     == (1_600_000, 450_000, 130_000)
   expect winery.in_cellar().milliliters_of("Chapel Hill") == Fraction.of(408_000)
   expect (winery.earned_by("Chapel Hill"), winery.cost_of("Chapel Hill")) == (480_000.0, 78_400.0)
-  expect winery.batches.map(
-    it => (it.bottles, it.hundredths_of_percent("Syrah"), it.may_name("Syrah"))
-  ) == [(400, 8000, false), (200, 9000, true)]
+  expect winery.batches.map(it => (it.bottles, it.verdicts()[0])) == [
+    (400, Verdict { names: ["Syrah"], hundredths: 8000, least: 85, is_met: false }),
+    (200, Verdict { names: ["Syrah"], hundredths: 9000, least: 85, is_met: true }),
+  ]
 }
