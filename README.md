@@ -13,7 +13,7 @@ It's a page with no server, written in Stet. Stet's pages are experimental, and 
 
 The brief doesn't settle these. Each says what the page does today, and what it could do instead.
 
-1. **Should a wine's name bind its label?** A wine called "Chapel Hill Syrah" is held to that plot and that grape. So "Syrah-Grenache" always misses, as `naming Syrah, Grenache` does. A year in a name isn't checked, so "Red 2026" can be of any year. Blends could have a rule of their own, and such a year could count.
+1. **Should a wine's name bind its label?** A wine called "Chapel Hill Syrah" is held to that plot and that grape. A year in a name isn't checked, so "Red 2026" can be of any year. Such a year could count.
 2. **How is a harvest that failed entirely written down?** It can't be, since a cost needs a pressing of more than 0 L, and the plot looks better than it was. Pressing 0.001 L into an empty vessel and losing it has the right effect. An entry for a cost alone would be plainer.
 3. **May "Bottled" go down by a liter?** It does five times in the family's replay, as on June 12, 2022, because a balance is rounded so that it adds up. Rounding each figure alone would keep it steady, but the sum would sometimes be a liter out. Showing milliliters would do both.
 4. **Should `bottle 100%` lose the dregs, as `bottle all` does?** It leaves up to 0.749 L, which joins the vessel's next wine, and can tip one that's exactly at a threshold into a miss.
@@ -31,12 +31,13 @@ The brief doesn't settle these. Each says what the page does today, and what it 
 
 - **A point is always a decimal point.** A sum of euros with more than two digits after its point is refused, even if they're zeros, so write `€10850` or `€10.85`, and not `€10.850`. A volume keeps its three decimals, so `1.400 L` is 1.4 L.
 - **A saved book that stops replaying keeps its text.** The page says so and shows the family's book, and the editor opens yours at the line that's wrong.
+- **Two or more different grapes on a label are judged together,** whether they're in the wine's name or after `naming`. Their shares are added and held to the grape threshold, in one verdict. Each also has its own verdict against 5%, which no slider changes. Plots and years are judged one by one, and whatever is named twice counts once.
 
 ## The rules that it keeps
 
 1. Liters pressed always equal liters bottled, lost and still in the cellar.
 2. Wine drawn from a vessel has that vessel's mixture at that moment.
-3. A labeling threshold is judged before any percentage is rounded.
+3. Every labeling threshold, for one name or for several grapes together, is judged before any percentage is rounded.
 
 Volumes are whole milliliters, and mixtures are exact fractions of any length, so no transfer rounds a mixture.
 
@@ -45,7 +46,7 @@ Volumes are whole milliliters, and mixtures are exact fractions of any length, s
 - **The balance.** In every cellar that the code can make, milliliters pressed equal those bottled, lost and held, and no vessel is over its capacity. Each total grows only by what a transfer presses, bottles or loses. A balance's four rounded figures add up, and each stays under its own name, within a liter and a half of the figure that it was rounded from. For a plot, a grape or a year, that bound can be 2 mL wider, and working out those figures is only tested.
 - **The mixture.** Wine that's drawn, and the wine that's left, have exactly the mixture that the vessel had. The vessel that receives it gains exactly that wine, for each plot and year, and no other vessel changes. A transfer is refused just when there's too little wine or room, and then changes nothing.
 - **The replay.** If a book is accepted, its steps are its entries in order, less any loss or topping up that came to nothing. Starting from an empty cellar, each step's wine and cellar are what its entry made of the cellar before it. An entry moves the amount that it asks for, rounded down to a milliliter, or to a whole bottle. Reading the entries from the text, and that a sound book is accepted, are only tested.
-- **The thresholds.** A harvest counts toward its own plot, grape and year, and nothing else. Everything that a label names is checked, a check passes just when the exact share reaches the threshold for its kind, and a wine misses just when one of its checks does. Finding what a label names is only tested. The number beside a verdict is the share rounded down, and never contradicts it. A wine that's wholly what it names always passes, and while a threshold is over 50%, no wine passes as two plots, two grapes or two years.
+- **The thresholds.** A harvest counts toward its own plot, grape and year, and nothing else. Everything that a label names is checked, and a check passes just when the exact share reaches the threshold for its kind. Two or more grapes are checked by the exact sum of their shares, with none counted twice, and each against 5%. A wine misses just when one of its checks does. Finding what a label names is only tested. The number beside a verdict is the share rounded down, and never contradicts it. A wine that's wholly of one plot, grape or year always earns that name, and a blend of just the grapes that it names, with 5% of each, always earns theirs. While a threshold is over 50%, no wine passes as two plots or two years, or could be named after either of two grapes alone.
 - **The shares.** The floats that the charts start from are the exact fractions, rounded up to one part in 2⁶² and then to a float. Adding them up by plot, grape or year is only tested.
 - **The earnings.** Every bottling is found once, and its sales are its bottles times its price. They're shared among its harvests with no cent lost, and each gets its exact share to within a cent, plus sales × harvests ÷ 2⁶². That's under a thousandth of a cent at the book's limits, which are only tested. A plot, a grape or a year earns just its own harvests' part of the wines bottled so far, and between them the plots earn all the sales.
 - **A harvest's cost** is the sum of all its pressings' costs. Spreading that over its liters is only tested, and so profits are too.

@@ -61,7 +61,7 @@ fn compare_chart(focus: Focus, steps: [Step], liquid: Liquid) {
 }
 
 fn verdict_of(check: Check) -> Verdict {
-  names: List<Text> = [check.origin.label()]
+  names = check.origins.map(it => it.label())
   Verdict { names, hundredths: check.hundredths, least: check.threshold, is_met: check.is_met }
 }
 

@@ -124,10 +124,11 @@ test "everything that a label names is judged, and only a true near miss is call
   tab.type("Threshold for a plot", "85")
   tab.click("Red 2023")
   expect tab.texts(css("#checks .verdict")) == [
-    "Syrah 89.50% meets 85%",
+    "Syrah and Mourvèdre 100.00% meets 85%",
+    "Syrah 89.50% meets 5%",
     "2023 89.50% misses 90%",
     "Chapel Hill 84.49% misses 85%",
-    "Mourvèdre 10.50% misses 85%",
+    "Mourvèdre 10.50% meets 5%",
   ]
   expect tab.texts(css("#checks small")) == ["That rounds to 90%, but rounding doesn't count."]
 }

@@ -131,7 +131,11 @@ fn read_bottling(details: Str) -> List<Instruction> {
     []
   }
 
-  named = listed + called_after(parts[2]).filter(it => not listed.has(it))
+  var named = List<Origin>()
+  for origin in listed + called_after(parts[2]) {
+    if not named.has(origin) { named.push(origin) }
+  }
+
   label = Label { name: parts[2], price: read_euros(price), named }
   bottling = Instruction { amount, from, to: :bottles(label) }
   if amount is :all {

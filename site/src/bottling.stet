@@ -3,7 +3,7 @@ import time { Date }
 import ./cellar { Euros, Label, Wine }
 import ./estate { Lot, Origin, Plot, bottle_size }
 import ./history { Step }
-import ./label { Check, Thresholds }
+import ./label { Check, Thresholds, falls_short, judges_label }
 import ./mixture { Mixture, full_weight, is_weight, part_of, weights_add_up }
 import ./tally
 
@@ -123,18 +123,13 @@ pub fn Bottling.title(self) -> Text {
 }
 
 pub fn Bottling.checks(self, thresholds: Thresholds) -> List<Check> {
-  claim result.size == @label.named.size
-  claim every i, origin in @label.named {
-    result[i] == label.check(@wine.mixture.value, origin, thresholds)
-  }
+  claim judges_label(result, @wine.mixture.value, @label.named, thresholds)
 
   label.check_all(@wine.mixture.value, @label.named, thresholds)
 }
 
 pub fn Bottling.misses(self, thresholds: Thresholds) -> Bool {
-  claim result == any origin in @label.named {
-    not label.check(@wine.mixture.value, origin, thresholds).is_met
-  }
+  claim result == falls_short(@wine.mixture.value, @label.named, thresholds)
 
   label.misses_any(@wine.mixture.value, @label.named, thresholds)
 }

@@ -2,7 +2,7 @@
 import big { Nat }
 import json { Json }
 import ./estate { Grape, Origin, origins_of }
-import ./mixture { Mixture, all_or_nothing, nothing_counts_twice, part_from }
+import ./mixture { Mixture, all_or_nothing, grapes_make_the_whole, nothing_counts_twice, part_from }
 
 pub type Percent = Int where 0 <= it <= 100
 
@@ -17,24 +17,42 @@ pub fn Thresholds.to_name(self, origin: Origin) -> Percent {
   }
 }
 
-// The verdict on one thing that a label names. `hundredths` is its share, in hundredths of a
-// percent, and is only for showing.
-pub data Check { origin: Origin, threshold: Percent, hundredths: Int, is_met: Bool }
+// Each of several grapes on a label has to be this much of the wine, whatever the thresholds are.
+pub const least_in_a_blend: Percent = 5
 
-pub fn check(mixture: Mixture, origin: Origin, thresholds: Thresholds) -> Check {
-  claim result.origin == origin
-  claim result.threshold == match origin {
-    :plot(_) => thresholds.plot
-    :grape(_) => thresholds.grape
-    :year(_) => thresholds.year
+// The verdict on one thing that a label names, or on its grapes together. `hundredths` is their
+// share, in hundredths of a percent, and is only for showing.
+pub data Check { origins: List<Origin>, threshold: Percent, hundredths: Int, is_met: Bool }
+
+// Whether a check holds the exact `part` of a wine to `threshold`.
+spec fn judges(check: Check, part: Int, mixture: Mixture, threshold: Int) -> Bool {
+  check.threshold == threshold
+    and check.is_met == (part * 100 >= threshold * mixture.whole.value())
+    // Nobody is shown a share that's higher than the truth, or one that contradicts the verdict.
+    and check.hundredths == part * 10_000 / mixture.whole.value()
+    and check.is_met == (check.hundredths >= threshold * 100)
+}
+
+fn judge(mixture: Mixture, origins: [Origin], threshold: Percent) -> Check {
+  claim result.origins == origins
+  claim judges(result, origins.sum(it => part_from(mixture, it)), mixture, threshold)
+
+  var part = Nat.zero()
+  for at, origin in origins {
+    invariant part.value() == origins[..at].sum(it => part_from(mixture, it))
+
+    part = part.add(mixture.part(origin))
   }
 
-  claim result.is_met
-    == (part_from(mixture, origin) * 100 >= result.threshold * mixture.whole.value())
+  needed = mixture.whole.mul(Nat.from_u64(u64(threshold)))
+  is_met = part.mul(Nat.from_u64(100)).compare(needed) >= 0
+  Check { origins, threshold, hundredths: hundredths_of(part, mixture.whole), is_met }
+}
 
-  // Nobody is shown a share that's higher than the truth, or one that contradicts the verdict.
-  claim result.hundredths == part_from(mixture, origin) * 10_000 / mixture.whole.value()
-  claim result.is_met == (result.hundredths >= result.threshold * 100)
+// Judges a plot, a year, or the only grape on a label.
+pub fn check(mixture: Mixture, origin: Origin, thresholds: Thresholds) -> Check {
+  claim result.origins == [origin]
+  claim judges(result, part_from(mixture, origin), mixture, own_threshold(origin, thresholds))
 
   // An honest wine is never marked, and no wine passes as something that it has none of.
   claim if every lot, _ in mixture.parts { origins_of(lot).has(origin) } { result.is_met }
@@ -43,24 +61,13 @@ pub fn check(mixture: Mixture, origin: Origin, thresholds: Thresholds) -> Check 
   }
 
   proof all_or_nothing(mixture, origin)
-  threshold = thresholds.to_name(origin)
-  part = mixture.part(origin)
-  needed = mixture.whole.mul(Nat.from_u64(u64(threshold)))
-  is_met = part.mul(Nat.from_u64(100)).compare(needed) >= 0
-  Check { origin, threshold, hundredths: hundredths_of(part, mixture.whole), is_met }
+  judge(mixture, [origin], thresholds.to_name(origin))
 }
 
 // This rounds down, so that a near miss never reads as the threshold itself.
 fn hundredths_of(part: Nat, whole: Nat) -> Int {
   division = part.mul(Nat.from_u64(10_000)).div_rem(whole) else panic("a whole is never zero")
   Int(division.quotient.to_u64() else panic("a part is at most the whole"))
-}
-
-pub fn check_all(mixture: Mixture, named: [Origin], thresholds: Thresholds) -> List<Check> {
-  claim result.size == named.size
-  claim every i, origin in named { result[i] == check(mixture, origin, thresholds) }
-
-  named.map(origin => check(mixture, origin, thresholds))
 }
 
 spec fn names_a_blend(named: [Origin]) -> Bool { Grape.all.count(it => named.has(:grape(it))) >= 2 }
@@ -70,12 +77,80 @@ spec fn part_of_grapes(mixture: Mixture, named: [Origin]) -> Int {
   Grape.all.sum(it => if named.has(:grape(it)) { part_from(mixture, :grape(it)) } else { 0 })
 }
 
-spec fn least_percent(origin: Origin, named: [Origin], thresholds: Thresholds) -> Int {
+spec fn own_threshold(origin: Origin, thresholds: Thresholds) -> Int {
   match origin {
     :plot(_) => thresholds.plot
-    :grape(_) => if names_a_blend(named) { 5 } else { thresholds.grape }
+    :grape(_) => thresholds.grape
     :year(_) => thresholds.year
   }
+}
+
+spec fn least_percent(origin: Origin, named: [Origin], thresholds: Thresholds) -> Int {
+  if origin is :grape(_) and names_a_blend(named) { 5 } else { own_threshold(origin, thresholds) }
+}
+
+// Whether each name has a check of its own, in order, after one of a blend's grapes together.
+pub spec fn judges_label(
+  checks: [Check],
+  mixture: Mixture,
+  named: [Origin],
+  thresholds: Thresholds,
+) -> Bool {
+  first = if names_a_blend(named) { 1 } else { 0 }
+  checks.size == first + named.size
+    and (if names_a_blend(named) { judges_blend(checks[0], mixture, named, thresholds) })
+    and every i, origin in named {
+      least = least_percent(origin, named, thresholds)
+      checks[first + i].origins == [origin]
+        and judges(checks[first + i], part_from(mixture, origin), mixture, least)
+    }
+}
+
+spec fn judges_blend(
+  check: Check,
+  mixture: Mixture,
+  named: [Origin],
+  thresholds: Thresholds,
+) -> Bool {
+  judges(check, part_of_grapes(mixture, named), mixture, thresholds.grape)
+    and every origin: Origin {
+      check.origins.has(origin) == (origin is :grape(_) and named.has(origin))
+    }
+}
+
+pub fn check_all(mixture: Mixture, named: [Origin], thresholds: Thresholds) -> List<Check> {
+  claim judges_label(result, mixture, named, thresholds)
+
+  grapes = grapes_in(named)
+  if grapes.size < 2 {
+    return named.map(origin => check(mixture, origin, thresholds))
+  }
+
+  together = judge(mixture, grapes, thresholds.grape)
+  prove grapes.sum(it => part_from(mixture, it)) == part_of_grapes(mixture, named)
+  prove judges_blend(together, mixture, named, thresholds)
+  [together] + named.map(origin => check_in_blend(mixture, origin, thresholds))
+}
+
+fn grapes_in(named: [Origin]) -> List<Origin> {
+  claim (result.size >= 2) == names_a_blend(named)
+  claim every origin: Origin {
+    result.has(origin) == (origin is :grape(_) and named.has(origin))
+  }
+
+  claim every mixture: Mixture {
+    result.sum(it => part_from(mixture, it)) == part_of_grapes(mixture, named)
+  }
+
+  Grape.all.filter(it => named.has(:grape(it))).map(it => Origin.grape(it))
+}
+
+fn check_in_blend(mixture: Mixture, origin: Origin, thresholds: Thresholds) -> Check {
+  spec least = if origin is :grape(_) { 5 } else { own_threshold(origin, thresholds) }
+  claim result.origins == [origin] and judges(result, part_from(mixture, origin), mixture, least)
+
+  if origin is :grape(_) { return judge(mixture, [origin], least_in_a_blend) }
+  check(mixture, origin, thresholds)
 }
 
 // Whether any exact share is under its threshold: one name's, or that of a blend's grapes together.
@@ -91,10 +166,31 @@ pub spec fn falls_short(mixture: Mixture, named: [Origin], thresholds: Threshold
 pub fn misses_any(mixture: Mixture, named: [Origin], thresholds: Thresholds) -> Bool {
   claim result == falls_short(mixture, named, thresholds)
 
-  named.any(origin => not check(mixture, origin, thresholds).is_met)
+  check_all(mixture, named, thresholds).any(it => not it.is_met)
 }
 
-// While a name needs more than half, no wine earns those of two plots, two grapes or two years.
+// A blend that's made of just the grapes that it names, with 5% of each, passes at any thresholds.
+pub proof fn honest_blends_pass(mixture: Mixture, named: [Origin], thresholds: Thresholds) {
+  require names_a_blend(named)
+  require every lot, _ in mixture.parts { named.has(:grape(lot.plot.grape)) }
+  require every origin in named {
+    origin is :grape(_) and part_from(mixture, origin) * 20 >= mixture.whole.value()
+  }
+
+  claim if misses_any(mixture, named, thresholds) returns misses { not misses }
+
+  grapes_make_the_whole(mixture)
+  prove every grape: Grape {
+    named.has(:grape(grape)) or part_from(mixture, :grape(grape)) == 0
+  } by {
+    all_or_nothing(mixture, :grape(grape))
+  }
+
+  prove part_of_grapes(mixture, named) == mixture.whole.value()
+}
+
+// While a name needs more than half, no wine earns those of two plots or two years, or could be
+// sold as either of two grapes alone.
 pub proof fn no_wine_has_rival_names(
   mixture: Mixture,
   a: Origin,

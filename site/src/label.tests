@@ -9,7 +9,8 @@ fn syrah_with_mourvedre(syrah: Int, mourvedre: Int) -> Mixture {
 
 test "a share that's exactly at the threshold meets it" {
   verdict = check(syrah_with_mourvedre(850, 150), :grape(:syrah), Thresholds {})
-  expect verdict == Check { origin: :grape(:syrah), threshold: 85, hundredths: 8500, is_met: true }
+  expect verdict
+    == Check { origins: [:grape(:syrah)], threshold: 85, hundredths: 8500, is_met: true }
 }
 
 test "a share that would round up to the threshold misses it, and doesn't read as 85%" {
@@ -47,5 +48,19 @@ test "a grape counts all of its plots and years, and a plot or a year counts onl
   named: List<Origin> = [
     :plot(:chapel_hill), :plot(:long_field), :grape(:syrah), :grape(:grenache), :year(2022),
   ]
-  expect check_all(wine, named, Thresholds {}).map(it => it.hundredths) == [300, 0, 700, 800, 600]
+  expect named.map(it => check(wine, it, Thresholds {}).hundredths) == [300, 0, 700, 800, 600]
+}
+
+test "three grapes are judged together, and plots and years beside them one by one" {
+  grenache = Mixture.of(Lot { plot: :old_vines, year: 2022 })
+  wine = blend(syrah_with_mourvedre(60, 4), 64, grenache, 36)
+  named: List<Origin> = [
+    :grape(:mourvedre), :plot(:chapel_hill), :plot(:old_vines), :grape(:syrah), :year(2021),
+    :year(2022), :grape(:grenache),
+  ]
+  expect check_all(wine, named, Thresholds {}).map(it => (it.hundredths, it.threshold, it.is_met))
+    == [
+      (10_000, 85, true), (400, 5, false), (6000, 95, false), (3600, 95, false), (6000, 5, true),
+      (400, 90, false), (9600, 90, true), (3600, 5, true),
+    ]
 }

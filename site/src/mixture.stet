@@ -3,7 +3,7 @@
 // With floats or whole milliliters, every transfer would nudge the mixture, and a wine that's
 // blended to exactly 85% could reach the bottle at 84.9999%. So nothing here is ever rounded.
 import big { Nat }
-import ./estate { Lot, Origin, origins_of }
+import ./estate { Grape, Lot, Origin, origins_of }
 
 part proofs/mixture
 

@@ -18,6 +18,10 @@ pub proof fn nothing_counts_twice(mixture: Mixture, a: Origin, b: Origin) {
   claim part_from(mixture, a) + part_from(mixture, b) <= mixture.whole.value()
 }
 
+pub proof fn grapes_make_the_whole(mixture: Mixture) {
+  claim Grape.all.sum(it => part_from(mixture, :grape(it))) == mixture.whole.value()
+}
+
 // Each weight was rounded up by less than one.
 pub proof fn weights_add_up(mixture: Mixture) {
   spec lots = mixture.parts.keys()

@@ -1,5 +1,6 @@
 // A wine's label, held against the family's thresholds.
 import icons { Icon }
+import locale
 import ../figures
 import ../label { Check }
 
@@ -19,7 +20,7 @@ view Verdict(check: Check) {
   <li class.missed={not check.is_met}>
     <Icon name={if check.is_met { icons.check } else { icons.triangle_alert }}/>
     <span class="verdict">
-      <b>{check.origin.label()}</b>
+      <b>{locale.list(check.origins.map(it => it.label()))}</b>
       " {@share} {if check.is_met { "meets" } else { "misses" }} {check.threshold}%"
     </span>
     <span class="meter">
