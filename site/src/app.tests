@@ -280,3 +280,32 @@ test "a blend misses if its grapes together are a milliliter short of 85%" {
     "Grenache 5.00% meets 5%",
   ]
 }
+
+fn wine_of_2026(label: Str) -> BrowserTab {
+  open_book_of("""
+    2026-09-01 press 750 L from Chapel Hill into Tank 4 costing 0
+    2028-03-01 bottle all from Tank 4 as {label}
+    """)
+}
+
+fn title_and_year(tab: BrowserTab) -> List<Text> {
+  tab.texts(css("#inspector h2")) + tab.texts(css(".bottle > span"))
+}
+
+test "a year in a wine's name is checked, and is the one that its bottle shows" {
+  tab = wine_of_2026(`"Red 2027" at €12`)
+  expect verdicts_on(tab) == ["!", "2027 0.00% misses 90%"]
+  expect title_and_year(tab) == ["Red 2027", "’27"]
+}
+
+test "listing the true year doesn't excuse a false one in the name" {
+  tab = wine_of_2026(`"Red 2027" at €12 naming 2026`)
+  expect verdicts_on(tab) == ["!", "2026 100.00% meets 90%", "2027 0.00% misses 90%"]
+  expect title_and_year(tab) == ["Red 2027", "’27"]
+}
+
+test "a year that's both in the name and listed is checked once" {
+  tab = wine_of_2026(`"Red 2026" at €12 naming 2026`)
+  expect verdicts_on(tab) == ["2026 100.00% meets 90%"]
+  expect title_and_year(tab) == ["Red 2026", "’26"]
+}
