@@ -66,6 +66,7 @@ fn verdict_of(check: Check) -> Verdict {
 }
 
 fn compare_wine(wine: Bottling, batch: Batch) {
+  expect (wine.title(), wine.vintage()) == (batch.title, batch.vintage)
   expect wine.bottles() == batch.bottles and liquid_of(wine.wine) == batch.liquid
   expect wine.earned_by(none).units == batch.bottles * batch.price
   expect wine.earnings.size == batch.liquid.by_harvest.size

@@ -11,6 +11,9 @@ const names = ["Chapel Hill", "Stone Terrace", "Windmill", "Syrah", "Grenache", 
 // Some of these words of a wine's name only look like a plot or a grape.
 const words = ["Red", "Syrah", "Mourvèdre", "Old Vines", "Windmill", "Windmills", "Chapel", "Hill"]
 
+// And some of these only look like a year.
+const numbers = ["2021", "2022", "2000", "2099", "1999", "2100", "20210", "B2021", "2022é"]
+
 const lines_in_a_year = 14
 
 type Dice { generator: random.Rng }
@@ -73,8 +76,13 @@ fn Dice.euros(edit self, most: Int) -> Text {
 }
 
 fn Dice.title(edit self) -> Text {
-  if @generator.below(2) == 0 { return @one_of(words) }
-  "{@one_of(words)}{@one_of([" ", "-"])}{@one_of(words)}"
+  var title = @word()
+  for _ in 0..@generator.below(4) { title += "{@one_of([" ", "-"])}{@word()}" }
+  title
+}
+
+fn Dice.word(edit self) -> Text {
+  if @generator.below(3) == 0 { @one_of(numbers) } else { @one_of(words) }
 }
 
 fn Dice.naming(edit self) -> Text {
@@ -92,6 +100,9 @@ test "the drawn books have the cases that they're meant to try" {
     expect turns.any(it => it.line.contains(verb))
     expect turns.any(it => it.refused.any(line => line.contains(verb)))
   }
+
+  // Some wine is called after a year.
+  expect batches.any(it => it.vintage == 2099)
 
   // Some harvest is pressed twice, and some blend both earns a name and misses one.
   expect turns[..40].count(it => it.line.contains("press")) > turns[39].winery.costs.size

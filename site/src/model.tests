@@ -58,8 +58,15 @@ fn Liquid.add(edit self, other: Liquid) {
   }
 }
 
-// All money is in cents.
-pub data Batch { bottles: Int, price: Int, named: List<Text>, liquid: Liquid }
+// All money is in cents. `vintage` is the year that the bottle shows.
+pub data Batch {
+  title: Text,
+  vintage: Int?,
+  bottles: Int,
+  price: Int,
+  named: List<Text>,
+  liquid: Liquid,
+}
 
 pub fn Batch.earned_by(self, name: Str) -> Fraction {
   @liquid.milliliters_of(name).scaled(@price, over: 750)
@@ -128,7 +135,7 @@ pub fn Winery.after(take self, line: Str) -> Winery {
     "lose" => for from in names(between(sentence, " from ", " to ")) {
       @lose(@measure(between(sentence, "lose ", " from "), from), from, rest(sentence, " to "))
     }
-    else => @bottle(sentence)
+    else => @bottle(sentence, year: date.cut('-').0)
   }
 
   self
@@ -143,33 +150,54 @@ fn Winery.press(edit self, sentence: Str, year: Str = "") {
   @costs.get_or_insert(harvest, 0) += number(rest(sentence, "€"), places: 2)
 }
 
-fn Winery.bottle(edit self, sentence: Str) {
+fn Winery.bottle(edit self, sentence: Str, year: Str = "") {
   (amount, from) = (between(sentence, "bottle ", " from "), between(sentence, " from ", " as "))
   bottles = @measure(amount, from) / 750
   if bottles == 0 { fail Impossible {} }
   liquid = @draw(from, bottles * 750)
-  (price, named) = rest(sentence, "€").cut_text(" naming ")
+  (price, list) = rest(sentence, "€").cut_text(" naming ")
+  (name, listed) = (between(sentence, " as \"", "\" at "), list.map(it => names(it)) else [])
+  vintage = (years_in(name) + listed).filter_map(it => it.to_int()).first()
+  title: Text = match vintage {
+    none => "{name}, bottled {year}"
+    some(shown) => if years_in(name).is_empty() { "{name} {shown}" } else { name }
+  }
+
   @bottled.add(liquid)
   @batches.push(Batch {
+    title,
+    vintage,
     bottles,
     price: number(price, places: 2),
-    named: on_label(between(sentence, " as \"", "\" at "), named.map(it => names(it)) else []),
+    named: on_label(name, listed),
     liquid,
   })
 
   if amount == "all" { @lose(@held(from), from, "lees") }
 }
 
-// A label names what's listed for it, and any plot or grape that the wine is called after, once.
+// A label names what's listed for it, and any plot, grape or year that the wine is called after.
+// Each counts once.
 fn on_label(title: Str, listed: List<Text>) -> List<Text> {
   spaced = " {title.replace("-", " ")} "
   called = (grapes.map(it => it.0) + grapes.map(it => it.1)).filter(it => spaced.contains(" {it} "))
   var named = List<Text>()
-  for name in listed + called {
+  for name in listed + called + years_in(title) {
     if not named.has(name) { named.push(name) }
   }
 
   named
+}
+
+fn years_in(title: Str) -> List<Text> {
+  var years = List<Text>()
+  for word in title.replace("-", " ").words() {
+    for year in 2000..=2099 {
+      if word == "{year}" { years.push(word) }
+    }
+  }
+
+  years
 }
 
 fn Winery.lose(edit self, volume: Int, from: Str, cause: Str) {
