@@ -13,11 +13,10 @@ It's a page with no server, written in Stet. Stet's pages are experimental, and 
 
 The brief doesn't settle these. Each says what the page does today, and what it could do instead.
 
-1. **Should a wine's name bind its label?** A wine called "Chapel Hill Syrah" is held to that plot and that grape. A year in a name isn't checked, so "Red 2026" can be of any year. Such a year could count.
-2. **How is a harvest that failed entirely written down?** It can't be, since a cost needs a pressing of more than 0 L, and the plot looks better than it was. Pressing 0.001 L into an empty vessel and losing it has the right effect. An entry for a cost alone would be plainer.
-3. **May "Bottled" go down by a liter?** It does five times in the family's replay, as on June 12, 2022, because a balance is rounded so that it adds up. Rounding each figure alone would keep it steady, but the sum would sometimes be a liter out. Showing milliliters would do both.
-4. **Should `bottle 100%` lose the dregs, as `bottle all` does?** It leaves up to 0.749 L, which joins the vessel's next wine, and can tip one that's exactly at a threshold into a miss.
-5. **Are 1,000 entries enough?** At the family's pace the book is full in about twelve more years, and a new book can't begin with the blends that the old one left.
+1. **How is a harvest that failed entirely written down?** It can't be, since a cost needs a pressing of more than 0 L, and the plot looks better than it was. Pressing 0.001 L into an empty vessel and losing it has the right effect. An entry for a cost alone would be plainer.
+2. **May "Bottled" go down by a liter?** It does five times in the family's replay, as on June 12, 2022, because a balance is rounded so that it adds up. Rounding each figure alone would keep it steady, but the sum would sometimes be a liter out. Showing milliliters would do both.
+3. **Should `bottle 100%` lose the dregs, as `bottle all` does?** It leaves up to 0.749 L, which joins the vessel's next wine, and can tip one that's exactly at a threshold into a miss.
+4. **Are 1,000 entries enough?** At the family's pace the book is full in about twelve more years, and a new book can't begin with the blends that the old one left.
 
 ## Using it
 
@@ -31,6 +30,7 @@ The brief doesn't settle these. Each says what the page does today, and what it 
 
 - **A point is always a decimal point.** A sum of euros with more than two digits after its point is refused, even if they're zeros, so write `€10850` or `€10.85`, and not `€10.850`. A volume keeps its three decimals, so `1.400 L` is 1.4 L.
 - **A saved book that stops replaying keeps its text.** The page says so and shows the family's book, and the editor opens yours at the line that's wrong.
+- **A wine's name binds its label.** "Chapel Hill Syrah" is held to that plot and that grape, and "Red 2027" to that year. A year in a name is a number from 2000 to 2099 with no letter or digit touching it. No other number is one, so "Cuvée 1892", "Lot 20270" and "B2027" name no year. The bottle shows the first year in the name, and the wine's title is then its name alone.
 - **Two or more different grapes on a label are judged together,** whether they're in the wine's name or after `naming`. Their shares are added and held to the grape threshold, in one verdict. Each also has its own verdict against 5%, which no slider changes. Plots and years are judged one by one, and whatever is named twice counts once.
 
 ## The rules that it keeps
@@ -72,7 +72,7 @@ Examples cover the rest: the reasons for refusing a book, its limits, saving, us
 
 ## What was decided where the brief is silent
 
-- To name a plot, a label needs 95% from it. A grape needs 85%, and a year 90%. Exactly the threshold is enough, and a label is only held to what it names. That's what follows `naming`, and any plot or grape in the wine's name.
+- To name a plot, a label needs 95% from it. A grape needs 85%, and a year 90%. Exactly the threshold is enough, and a label is only held to what it names. That's what follows `naming`, and any plot, grape or year in the wine's name, whatever punctuation or numbers come between its words.
 - Every bottle counts as sold on the day that it's filled, and its price is what the family keeps. Plots share a wine's sales by volume.
 - A harvest's cost is spread over its liters, and counts as they're bottled or lost. So wine that's still in the cellar is neither a cost nor an earning yet.
 - An amount applies to each vessel in a list, so `move 100 L from Tank 4, Tank 5 into Old Cask` moves 200 L. A harvest's year is that of its pressing's date. A # always begins a note, so a wine's name can't have one.

@@ -1,6 +1,7 @@
 // Reads a cellar book, which has a dated sentence on each line.
 import text_search { fold }
 import time { Date }
+import unicode
 import ./cellar { Destination, Euros, Label, Loss, Source }
 import ./estate { Grape, Lot, Origin, Plot, Vessel }
 
@@ -131,12 +132,13 @@ fn read_bottling(details: Str) -> List<Instruction> {
     []
   }
 
+  years = years_in(parts[2])
   var named = List<Origin>()
-  for origin in listed + called_after(parts[2]) {
+  for origin in listed + called_after(parts[2]) + years.map(it => Origin.year(it)) {
     if not named.has(origin) { named.push(origin) }
   }
 
-  label = Label { name: parts[2], price: read_euros(price), named }
+  label = Label { name: parts[2], price: read_euros(price), named, year_in_name: years.first() }
   bottling = Instruction { amount, from, to: :bottles(label) }
   if amount is :all {
     [bottling, Instruction { amount, from, to: :lost(:lees) }]
@@ -145,11 +147,19 @@ fn read_bottling(details: Str) -> List<Instruction> {
   }
 }
 
-// A wine's name is on its label too. A number there may not be a vintage, so no year is looked for.
+// A wine's name is on its label too.
 fn called_after(name: Str) -> List<Origin> {
   origins = Plot.all.map(it => Origin.plot(it)) + Grape.all.map(it => Origin.grape(it))
   words = words_of(name)
   origins.filter(it => words.contains(words_of(it.label())))
+}
+
+// Other numbers, as in "Cuvée 1892" or "B2027", aren't taken for a vintage.
+fn years_in(name: Str) -> List<Int> {
+  unicode
+    .split_where(fold(name), it => not unicode.is_letter(it) and not unicode.is_digit(it))
+    .filter_map(word => if word.size == 4 { word.parse_digits(10) } else { none })
+    .filter(number => 2000 <= number <= 2099)
 }
 
 // Has a space on each side of each word, and no capitals, accents or punctuation.

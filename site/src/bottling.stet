@@ -105,8 +105,9 @@ pub proof fn plots_earn_it_all(earnings: [Earning]) {
   )
 }
 
-// The year on its label, if it has one.
+// The first year in its name, or else the first that's listed for it.
 pub fn Bottling.vintage(self) -> Int? {
+  if @label.year_in_name is some(year) { return year }
   for origin in @label.named {
     if origin is :year(year) { return year }
   }
@@ -115,6 +116,7 @@ pub fn Bottling.vintage(self) -> Int? {
 }
 
 pub fn Bottling.title(self) -> Text {
+  if @label.year_in_name is not none { return @label.name }
   if @vintage() is some(year) {
     "{@label.name} {year}"
   } else {

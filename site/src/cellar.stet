@@ -8,7 +8,8 @@ pub type Euros = Decimal(2)
 pub data Wine { volume: Int, mixture: Frozen<Mixture> } where volume > 0
 
 // `price` is what the family keeps from each bottle, and `named` is what the label says is in it.
-pub data Label { name: Text, price: Euros, named: List<Origin> }
+// `year_in_name` is the first year that the name itself has.
+pub data Label { name: Text, price: Euros, named: List<Origin>, year_in_name: Int? = none }
 
 pub table Loss | label: Str {
   evaporation  | "Evaporation"

@@ -177,9 +177,10 @@ fn Winery.bottle(edit self, sentence: Str, year: Str = "") {
 }
 
 // A label names what's listed for it, and any plot, grape or year that the wine is called after.
-// Each counts once.
+// Each counts once, and a number doesn't part the words of a plot's name.
 fn on_label(title: Str, listed: List<Text>) -> List<Text> {
-  spaced = " {title.replace("-", " ")} "
+  words = title.replace("-", " ").words().list().filter(it => it.to_int() is none)
+  spaced = " {words.join(" ")} "
   called = (grapes.map(it => it.0) + grapes.map(it => it.1)).filter(it => spaced.contains(" {it} "))
   var named = List<Text>()
   for name in listed + called + years_in(title) {
