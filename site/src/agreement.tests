@@ -113,6 +113,7 @@ fn compare_account(account: Account, name: Str, winery: Winery) {
 
 // As on the page, `bottlings` has those of the whole book, and `steps` may stop sooner.
 fn compare_accounts(steps: [Step], bottlings: [Bottling], winery: Winery) {
+  expect history.harvest_years(steps).map(it => "{it}") == winery.years()
   compare_account(Account.of(none, steps, bottlings), everything, winery)
   for origin in origins_in(steps) {
     compare_account(Account.of(origin, steps, bottlings), origin.label(), winery)
@@ -163,6 +164,44 @@ test "a line that the model finds impossible is refused" (seed: u32) {
   for index, turn in drawn_books.draw(seed, 20) {
     for line in turn.refused { expect refused_line(book + line) == index + 1 }
     book += "{turn.line}\n"
+  }
+}
+
+type Place = Int where 0 <= it <= 25
+type Cents = Int where 0 <= it <= 100_000_000
+
+// All that an account says but for its cost, and for where its sales are in the book.
+fn without_cost(account: Account) -> (List<Tally>, List<(Text, F64, Int)>) {
+  losses = Loss.all.map(it => account.losses.get(it) else Tally())
+  sales = account.sales.map(it => (it.title, it.liters, it.earned.units))
+  (losses + [account.pressed, account.in_cellar], sales)
+}
+
+test "a write-off adds just its sum to its own costs, and changes nothing else" (
+  seed: u32,
+  place: Place,
+  plot: Plot,
+  cents: Cents,
+) {
+  var lines = drawn_books.draw(seed, 25).map(it => it.line)
+  before = history.replay(lines.join("\n"))
+  date: Text = lines[min(place, 24)].cut(' ').0
+  lines.insert(place, "{date} write off €{cents / 100}.{(cents % 100).zero_pad(2)} on {plot.label}")
+  after = history.replay(lines.join("\n"))
+  expect after.size == before.size + 1
+  expect after.filter(it => it.entry.line != place + 1).map(it => it.after)
+    == before.map(it => it.after)
+
+  (old_wines, new_wines) = (bottling.find_all(before), bottling.find_all(after))
+  expect new_wines.map(it => (it.wine, it.earnings, it.checks(Thresholds {})))
+    == old_wines.map(it => (it.wine, it.earnings, it.checks(Thresholds {})))
+
+  own_names: List<Text> = [everything, plot.label, plot.grape.label, date.cut('-').0]
+  for origin in origins_in(after).map(it => some(it)) + [none] {
+    (was, now) = (Account.of(origin, before, old_wines), Account.of(origin, after, new_wines))
+    is_own = own_names.has(origin?.label() else everything)
+    expect now.cost.units - was.cost.units == if is_own { cents } else { 0 }
+    expect without_cost(now) == without_cost(was)
   }
 }
 

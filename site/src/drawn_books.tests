@@ -26,7 +26,7 @@ pub fn draw(seed: u32, lines: Int) -> List<Turn> {
   var dice = Dice { generator: random.new(seed) }, titles = Dice { generator: random.new(~seed) }
   var turns = List<Turn>(), refused = List<Text>(), winery = Winery {}
   while turns.size < lines {
-    sentence = if turns.is_empty() { dice.pressing() } else { dice.sentence(titles.title()) }
+    sentence = if turns.is_empty() { dice.opening() } else { dice.sentence(titles.title()) }
     line = "{2021 + turns.size / lines_in_a_year}-09-01 {sentence}"
     winery = winery.after(line) catch _ {
       refused.push(line)
@@ -44,13 +44,24 @@ fn Dice.sentence(edit self, title: Str) -> Text {
   @generator.shuffle(edit order)
   (one, other) = (order[0], order[1])
   several = order[2..3 + @generator.below(2)].join(", ")
-  match @generator.below(9) {
+  match @generator.below(10) {
     0 | 1 => @pressing()
     2 | 3 => "move {@amount()} from {several} into {one}"
     4 => "top up {several} from {other}"
     5 => "lose {@amount()} from {several} to {@one_of(losses)}"
+    6 => @write_off()
     else => "bottle {@amount()} from {one} as \"{title}\" at {@euros(40)}{@naming()}"
   }
+}
+
+fn Dice.opening(edit self) -> Text {
+  if @generator.below(4) == 0 { @write_off() } else { @pressing() }
+}
+
+// River Flat is never pressed, and there's no Moon.
+fn Dice.write_off(edit self) -> Text {
+  plot = if @generator.below(3) == 0 { @one_of(["River Flat", "Moon"]) } else { @one_of(plots) }
+  "write off {@euros(9000)} on {plot}"
 }
 
 fn Dice.pressing(edit self) -> Text {
@@ -96,10 +107,14 @@ fn Dice.one_of(edit self, choices: [Str]) -> Text { choices[@generator.below(cho
 test "the drawn books have the cases that they're meant to try" {
   turns = [1, 2, 3, 4, 5, 6].flat_map(seed => draw(u32(seed), 40))
   batches = turns.flat_map(it => it.winery.batches)
-  for verb in ["press", "move", "top up", "lose", "bottle"] {
+  for verb in ["press", "move", "top up", "lose", "bottle", "write off"] {
     expect turns.any(it => it.line.contains(verb))
     expect turns.any(it => it.refused.any(line => line.contains(verb)))
   }
+
+  // Some harvest is both pressed and written off, and some book begins with a write-off.
+  expect turns.any(it => it.winery.written_off.any((harvest, _) => it.winery.costs.has(harvest)))
+  expect turns.any(it => it.winery.costs.is_empty())
 
   // Some wine is called after a year.
   expect batches.any(it => it.vintage == 2099)

@@ -117,6 +117,7 @@ pub data Winery {
   bottled: Liquid = Liquid {},
   lost: Liquid = Liquid {},
   costs: Map<Harvest, Int> = Map(),
+  written_off: Map<Harvest, Int> = Map(),
 }
 
 // Takes a line that's well written, and fails if it couldn't have happened.
@@ -135,6 +136,7 @@ pub fn Winery.after(take self, line: Str) -> Winery {
     "lose" => for from in names(between(sentence, " from ", " to ")) {
       @lose(@measure(between(sentence, "lose ", " from "), from), from, rest(sentence, " to "))
     }
+    "write" => @write_off(sentence, year: date.cut('-').0)
     else => @bottle(sentence, year: date.cut('-').0)
   }
 
@@ -148,6 +150,12 @@ fn Winery.press(edit self, sentence: Str, year: Str = "") {
   @pour(juice, between(sentence, " into ", " costing "))
   @pressed.add(juice)
   @costs.get_or_insert(harvest, 0) += number(rest(sentence, "€"), places: 2)
+}
+
+fn Winery.write_off(edit self, sentence: Str, year: Str = "") {
+  harvest = Harvest { plot: rest(sentence, " on "), year }
+  if not grapes.any(it => it.0 == harvest.plot) { fail Impossible {} }
+  @written_off.get_or_insert(harvest, 0) += number(between(sentence, "€", " on "), places: 2)
 }
 
 fn Winery.bottle(edit self, sentence: Str, year: Str = "") {
@@ -241,7 +249,8 @@ pub fn Winery.earned_by(self, name: Str) -> F64 {
   @batches.sum(it => it.earned_by(name).to_float())
 }
 
-// A harvest's cost is spread over its liters, and counts as they're bottled or lost.
+// A harvest's cost is spread over its liters, and counts as they're bottled or lost. A write-off
+// counts in full at once.
 pub fn Winery.cost_of(self, name: Str) -> F64 {
   var cents = 0.0
   for harvest, cost in @costs {
@@ -250,7 +259,20 @@ pub fn Winery.cost_of(self, name: Str) -> F64 {
     cents += F64(cost) * gone / @pressed.by_harvest[harvest].to_float()
   }
 
+  for harvest, cost in @written_off {
+    if harvest.counts_toward(name) { cents += F64(cost) }
+  }
+
   cents
+}
+
+pub fn Winery.years(self) -> List<Text> {
+  var years = List<Text>()
+  for harvest in @costs.keys() + @written_off.keys() {
+    if not years.has(harvest.year) { years.push(harvest.year) }
+  }
+
+  years.sorted()
 }
 
 fn rest(text: Str, start: Str) -> Text {
