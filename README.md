@@ -13,10 +13,9 @@ It's a page with no server, written in Stet. Stet's pages are experimental, and 
 
 The brief doesn't settle these. Each says what the page does today, and what it could do instead.
 
-1. **How is a harvest that failed entirely written down?** It can't be, since a cost needs a pressing of more than 0 L, and the plot looks better than it was. Pressing 0.001 L into an empty vessel and losing it has the right effect. An entry for a cost alone would be plainer.
-2. **May "Bottled" go down by a liter?** It does five times in the family's replay, as on June 12, 2022, because a balance is rounded so that it adds up. Rounding each figure alone would keep it steady, but the sum would sometimes be a liter out. Showing milliliters would do both.
-3. **Should `bottle 100%` lose the dregs, as `bottle all` does?** It leaves up to 0.749 L, which joins the vessel's next wine, and can tip one that's exactly at a threshold into a miss.
-4. **Are 1,000 entries enough?** At the family's pace the book is full in about twelve more years, and a new book can't begin with the blends that the old one left.
+1. **May "Bottled" go down by a liter?** It does five times in the family's replay, as on June 12, 2022, because a balance is rounded so that it adds up. Rounding each figure alone would keep it steady, but the sum would sometimes be a liter out. Showing milliliters would do both.
+2. **Should `bottle 100%` lose the dregs, as `bottle all` does?** It leaves up to 0.749 L, which joins the vessel's next wine, and can tip one that's exactly at a threshold into a miss.
+3. **Are 1,000 entries enough?** At the family's pace the book is full in about twelve more years, and a new book can't begin with the blends that the old one left.
 
 ## Using it
 
@@ -32,6 +31,7 @@ The brief doesn't settle these. Each says what the page does today, and what it 
 - **A saved book that stops replaying keeps its text.** The page says so and shows the family's book, and the editor opens yours at the line that's wrong.
 - **A wine's name binds its label.** "Chapel Hill Syrah" is held to that plot and that grape, and "Red 2027" to that year. A year in a name is a number from 2000 to 2099 with no letter or digit touching it. No other number is one, so "Cuvée 1892", "Lot 20270" and "B2027" name no year. The bottle shows the first year in the name, and the wine's title is then its name alone.
 - **Two or more different grapes on a label are judged together,** whether they're in the wine's name or after `naming`. Their shares are added and held to the grape threshold, in one verdict. Each also has its own verdict against 5%, which no slider changes. Plots and years are judged one by one, and whatever is named twice counts once.
+- **A failed harvest is written off,** as in `2027-09-20 write off €15900 on River Flat`. From that entry on, the whole sum is a cost of that plot, its grape, the year of the date, and the estate. It's never spread over liters, even if the plot is also pressed that year. It's one entry, and moves no wine. A book may have nothing but write-offs.
 
 ## The rules that it keeps
 

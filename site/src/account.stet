@@ -12,11 +12,13 @@ pub data Sale { key step: Int, name: Text, title: Text, liters: F64, earned: Eur
 
 // `cost` is only that of the juice that's been bottled or lost. What's still in the cellar has had
 // no chance to earn yet, and counting it would make every plot look worse just after a harvest.
+// It also has the whole of each sum in `write_offs`.
 pub data Account {
   pressed: Tally,
   sales: List<Sale>,
   losses: Map<Loss, Tally>,
   in_cellar: Tally,
+  write_offs: List<Euros>,
   cost: Euros,
 }
 
@@ -26,11 +28,16 @@ pub fn Account.of(origin: Origin?, steps: [Step], bottlings: [Bottling]) -> Acco
   claim result.sales.sum(it => it.earned.units)
     == bottlings.sum(it => if it.step < steps.size { cents_of(it.earnings, origin) } else { 0 })
 
+  // On top of what its juice cost, it bears each of its own write-offs in full, and no other.
+  spec juice_cost = cost_so_far(harvest_costs(origin, steps), result.pressed, result.in_cellar)
+  claim result.cost.units == juice_cost.units + steps.sum(step => cents_written_off(step, origin))
+
   var pressed = Tally(), in_cellar = Tally(), losses = Map<Loss, Tally>()
   for step in steps {
-    if step.entry.from is :press(lot, _) and is_within(lot, origin) { pressed.add(step.wine) }
-    if step.entry.to is :lost(loss) {
-      losses.get_or_insert(loss, Tally()).add(step.wine, only: origin)
+    flow = step.flow else continue
+    if flow.from is :press(lot, _) and is_within(lot, origin) { pressed.add(flow.wine) }
+    if flow.to is :lost(loss) {
+      losses.get_or_insert(loss, Tally()).add(flow.wine, only: origin)
     }
   }
 
@@ -39,12 +46,18 @@ pub fn Account.of(origin: Origin?, steps: [Step], bottlings: [Bottling]) -> Acco
   }
 
   sales = bottlings.filter_map(it => if it.step < steps.size { sale_of(it, origin) } else { none })
+  write_offs = steps.filter_map(step => step.written_off(origin))
   cost = cost_so_far(harvest_costs(origin, steps), pressed, in_cellar)
-  Account { pressed, sales, losses, in_cellar, cost }
+    + Euros.units(write_offs.sum(it => it.units))
+  Account { pressed, sales, losses, in_cellar, write_offs, cost }
+}
+
+spec fn cents_written_off(step: Step, origin: Origin?) -> Int {
+  if step.entry.deed is :write_off(lot, cost) and is_within(lot, origin) { cost.units } else { 0 }
 }
 
 spec fn cents_spent(step: Step, lot: Lot) -> Int {
-  if step.entry.from is :press(pressed, cost) and pressed == lot { cost.units } else { 0 }
+  if step.flow?.from is some(:press(pressed, cost)) and pressed == lot { cost.units } else { 0 }
 }
 
 // A plot may be pressed on several days of a year, and its lot costs what they all did.
@@ -56,7 +69,7 @@ fn harvest_costs(origin: Origin?, steps: [Step]) -> Map<Lot, Euros> {
 
   var costs = Map<Lot, Euros>()
   for step in steps {
-    if step.entry.from is :press(lot, cost) and is_within(lot, origin) {
+    if step.flow?.from is some(:press(lot, cost)) and is_within(lot, origin) {
       costs.get_or_insert(lot, 0.00) += cost
     }
   }

@@ -54,7 +54,7 @@ fn compare_chart(focus: Focus, steps: [Step], liquid: Liquid) {
 
   // Its journey leads back to pressings that supplied just that much of each plot.
   legs = trail.follow(focus, steps, steps.size - 1)
-  pressings = legs.filter(it => steps[it.step].entry.from is :press(_, _))
+  pressings = legs.filter(it => steps[it.step].moved().from is :press(_, _))
   for index, plot in Plot.all {
     expect is_near(pressings.sum(it => it.by_plot[index]), liters_of(liquid, plot.label))
   }

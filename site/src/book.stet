@@ -23,20 +23,25 @@ pub type Amount =
   | all
   | enough_to_fill
 
-pub data Entry { line: Int, date: Date, amount: Amount, from: Source, to: Destination, note: Text }
+pub data Transfer { amount: Amount, from: Source, to: Destination }
+
+// A write-off is the cost of a harvest that failed, and moves no wine.
+pub type Deed = transfer(Transfer) | write_off(lot: Lot, cost: Euros)
+
+pub data Entry { line: Int, date: Date, deed: Deed, note: Text }
 
 pub data Problem { line: Int, reason: Text }
 
-pub table Verb | word: Str | example: Str {
-  press        | "press"   | "press 1400 L from Windmill into Tank 6 costing €9000"
-  move         | "move"    | "move 250 L from Tank 6 into Keg"
-  top_up       | "top up"  | "top up Barrel 1, Barrel 2 from Keg"
-  lose         | "lose"    | "lose 1.5% from Barrel 1, Barrel 2 to evaporation"
-  bottle       | "bottle"  | `bottle all from Tank 3 as "White" at €14 naming Viognier, 2026`
+pub table Verb | word: Str   | example: Str {
+  press        | "press"     | "press 1400 L from Windmill into Tank 6 costing €9000"
+  move         | "move"      | "move 250 L from Tank 6 into Keg"
+  top_up       | "top up"    | "top up Barrel 1, Barrel 2 from Keg"
+  lose         | "lose"      | "lose 1.5% from Barrel 1, Barrel 2 to evaporation"
+  bottle       | "bottle"    | `bottle all from Tank 3 as "White" at €14 naming Viognier, 2026`
+  write_off    | "write off" | "write off €15900 on River Flat"
 }
 
 type Unreadable { reason: Text }
-type Instruction { amount: Amount, from: Source, to: Destination }
 
 pub fn read(book: Str) -> List<Entry> {
   var entries = List<Entry>()
@@ -44,30 +49,21 @@ pub fn read(book: Str) -> List<Entry> {
     (sentence, note) = text.cut('#')
     if sentence.is_blank() { continue }
     line = index + 1
-    (date, instructions) = read_sentence(sentence) catch e {
-      fail Problem { line, reason: e.reason }
-    }
+    (date, deeds) = read_sentence(sentence) catch e { fail Problem { line, reason: e.reason } }
 
     if entries.last() is some(last) and date < last.date {
       fail Problem { line, reason: "This is dated before the entry above it." }
     }
 
-    for it in instructions {
-      entries.push(Entry {
-        line,
-        date,
-        amount: it.amount,
-        from: it.from,
-        to: it.to,
-        note: (note else "").trim(),
-      })
+    for deed in deeds {
+      entries.push(Entry { line, date, deed, note: (note else "").trim() })
     }
   }
 
   entries
 }
 
-fn read_sentence(sentence: Str) -> (Date, List<Instruction>) {
+fn read_sentence(sentence: Str) -> (Date, List<Deed>) {
   spaced = sentence.words().list().join(" ")
   (first, rest) = spaced.cut(' ')
   date = Date.parse(first) else fail Unreadable { reason: "Begin with a date, such as 2026-09-14." }
@@ -77,10 +73,12 @@ fn read_sentence(sentence: Str) -> (Date, List<Instruction>) {
     }
   }
 
-  fail Unreadable { reason: "After the date, write press, move, top up, lose or bottle." }
+  fail Unreadable {
+    reason: "After the date, write press, move, top up, lose, bottle or write off.",
+  }
 }
 
-fn read_details(verb: Verb, details: Str, year: Int) -> List<Instruction> {
+fn read_details(verb: Verb, details: Str, year: Int) -> List<Deed> {
   match verb {
     :press => read_pressing(details, year)
     :move => {
@@ -97,31 +95,34 @@ fn read_details(verb: Verb, details: Str, year: Int) -> List<Instruction> {
       parts = split(details, [" from ", " to "], verb)
       (amount, loss) = (read_amount(parts[0]), read_loss(parts[2]))
       read_vessels(parts[1])
-        .map(from => Instruction { amount, from: :vessel(from), to: :lost(loss) })
+        .map(from => Deed.transfer(Transfer { amount, from: :vessel(from), to: :lost(loss) }))
     }
     :bottle => read_bottling(details)
+    :write_off => {
+      parts = split(details, [" on "], verb)
+      [Deed.write_off(Lot { plot: read_plot(parts[1]), year }, read_euros(parts[0]))]
+    }
   }
 }
 
-fn between(from: Vessel, to: Vessel, amount: Amount) -> Instruction {
+fn between(from: Vessel, to: Vessel, amount: Amount) -> Deed {
   if from == to {
     fail Unreadable { reason: "{from.label} can't be poured into itself." }
   }
 
-  Instruction { amount, from: :vessel(from), to: :vessel(to) }
+  Deed.transfer(Transfer { amount, from: :vessel(from), to: :vessel(to) })
 }
 
-fn read_pressing(details: Str, year: Int) -> List<Instruction> {
+fn read_pressing(details: Str, year: Int) -> List<Deed> {
   parts = split(details, [" from ", " into ", " costing "], :press)
   amount = read_amount(parts[0])
   if amount is not :milliliters(_) { fail Unreadable { reason: "Give a pressing in liters." } }
-  plot = find_plot(parts[1]) else fail Unreadable { reason: "There's no plot called “{parts[1]}”." }
-  to = read_vessel(parts[2])
-  [Instruction { amount, from: :press(Lot { plot, year }, read_euros(parts[3])), to: :vessel(to) }]
+  (lot, to) = (Lot { plot: read_plot(parts[1]), year }, read_vessel(parts[2]))
+  [Deed.transfer(Transfer { amount, from: :press(lot, read_euros(parts[3])), to: :vessel(to) })]
 }
 
 // When a whole vessel is bottled, whatever doesn't fill a last bottle is lost with the lees.
-fn read_bottling(details: Str) -> List<Instruction> {
+fn read_bottling(details: Str) -> List<Deed> {
   parts = split(details, [" from ", ` as "`, `" at `], :bottle)
   (amount, from) = (read_amount(parts[0]), Source.vessel(read_vessel(parts[1])))
   if parts[2].is_empty() { fail Unreadable { reason: "Give the wine a name." } }
@@ -139,9 +140,9 @@ fn read_bottling(details: Str) -> List<Instruction> {
   }
 
   label = Label { name: parts[2], price: read_euros(price), named, year_in_name: years.first() }
-  bottling = Instruction { amount, from, to: :bottles(label) }
+  bottling = Deed.transfer(Transfer { amount, from, to: :bottles(label) })
   if amount is :all {
-    [bottling, Instruction { amount, from, to: :lost(:lees) }]
+    [bottling, Deed.transfer(Transfer { amount, from, to: :lost(:lees) })]
   } else {
     [bottling]
   }
@@ -226,6 +227,10 @@ fn read_vessel(name: Str) -> Vessel {
 fn read_loss(name: Str) -> Loss {
   Loss.from_name(fold(name))
     else fail Unreadable { reason: "Wine is lost to evaporation, lees or spillage." }
+}
+
+fn read_plot(name: Str) -> Plot {
+  find_plot(name) else fail Unreadable { reason: "There's no plot called “{name}”." }
 }
 
 fn find_plot(name: Str) -> Plot? { Plot.all.first_where(it => fold(it.label) == fold(name)) }

@@ -3,6 +3,13 @@ fn only_entry(sentence: Str) -> Entry {
   entry
 }
 
+fn transfer_in(entry: Entry) -> Transfer {
+  :transfer(transfer) = entry.deed else panic("expected a transfer")
+  transfer
+}
+
+fn only_transfer(sentence: Str) -> Transfer { transfer_in(only_entry(sentence)) }
+
 fn reason_for(book: Str) -> Text {
   _ = read(book) catch problem { return "{problem.line}: {problem.reason}" }
   "It was read."
@@ -10,35 +17,42 @@ fn reason_for(book: Str) -> Text {
 
 test "a pressing is a lot of its date's year" {
   entry = only_entry("press 1400.5 L from Windmill into Tank 6 costing €9000.50  # A dry year.")
-  expect entry.amount == :milliliters(1_400_500) and entry.to == :vessel(:tank_6)
-  expect entry.from == :press(Lot { plot: :windmill, year: 2024 }, 9000.50)
+  transfer = transfer_in(entry)
+  expect transfer.amount == :milliliters(1_400_500) and transfer.to == :vessel(:tank_6)
+  expect transfer.from == :press(Lot { plot: :windmill, year: 2024 }, 9000.50)
   expect entry.note == "A dry year."
+}
+
+test "a write-off is one entry, for a lot of its date's year" {
+  entry = only_entry("write off €1000000 on river flat  # Frost.")
+  expect entry.deed == :write_off(Lot { plot: :river_flat, year: 2024 }, 1_000_000.00)
+  expect entry.note == "Frost."
 }
 
 test "a list of vessels gives an entry for each, on the same line" {
   entries = read("# Spring\n\n2024-03-01  top up Barrel 1, barrel 2 from  Keg\r\n")
-  expect entries.map(it => it.to) == [:vessel(:barrel_1), :vessel(:barrel_2)]
-  expect entries.all(
-    it => it.line == 3 and it.from == :vessel(:keg) and it.amount == :enough_to_fill
-  )
+  transfers = entries.map(transfer_in)
+  expect entries.all(it => it.line == 3)
+  expect transfers.map(it => it.to) == [:vessel(:barrel_1), :vessel(:barrel_2)]
+  expect transfers.all(it => it.from == :vessel(:keg) and it.amount == :enough_to_fill)
 }
 
 test "losses and moves take liters, a percentage or everything" {
-  expect only_entry("lose 1.25% from Keg to evaporation").amount == :hundredths_of_percent(125)
-  expect only_entry("lose 3L from Keg to spillage").to == :lost(:spillage)
-  expect only_entry("move all from Keg into Old Cask").amount == :all
+  expect only_transfer("lose 1.25% from Keg to evaporation").amount == :hundredths_of_percent(125)
+  expect only_transfer("lose 3L from Keg to spillage").to == :lost(:spillage)
+  expect only_transfer("move all from Keg into Old Cask").amount == :all
 }
 
 test "a label names plots, grapes and years, with or without their accents" {
-  entry =
-    only_entry(`bottle 75 L from Keg as "Up at Dawn" at 12.5 naming Windmill, mourvedre, 2023`)
+  transfer =
+    only_transfer(`bottle 75 L from Keg as "Up at Dawn" at 12.5 naming Windmill, mourvedre, 2023`)
   named: List<Origin> = [:plot(:windmill), :grape(:mourvedre), :year(2023)]
-  expect entry.to == :bottles(Label { name: "Up at Dawn", price: 12.50, named })
+  expect transfer.to == :bottles(Label { name: "Up at Dawn", price: 12.50, named })
 }
 
 fn named_by(name: Str) -> List<Origin> {
   :bottles(label) =
-    only_entry("bottle 75 L from Keg as \"{name}\" at 9").to else panic("it's a bottling")
+    only_transfer("bottle 75 L from Keg as \"{name}\" at 9").to else panic("it's a bottling")
   label.named
 }
 
@@ -59,7 +73,7 @@ test "a year in a name is from 2000 to 2099, with no letter or digit touching it
 
 test "bottling a whole vessel also loses its dregs" {
   entries = read(`2024-03-01 bottle all from Keg as "Red" at €9`)
-  expect entries.map(it => it.to)
+  expect entries.map(it => transfer_in(it).to)
     == [:bottles(Label { name: "Red", price: 9.00, named: [] }), :lost(:lees)]
 }
 
@@ -68,7 +82,7 @@ test "each example in the help can be read" {
 }
 
 const mistakes: List<(Text, Text)> = [
-  ("", "After the date, write press, move, top up, lose or bottle."),
+  ("", "After the date, write press, move, top up, lose, bottle or write off."),
   ("move 5 L to Keg", "Write it like this: move 250 L from Tank 6 into Keg"),
   ("move 5 L from Vat into Keg", "There's no vessel called “Vat”."),
   ("move 5 L from Keg into Keg", "Keg can't be poured into itself."),
@@ -85,6 +99,17 @@ const mistakes: List<(Text, Text)> = [
     "“1000000.01” isn't a sum from €0 to €1000000, such as €12.50.",
   ),
   (`bottle all from Keg as "A" at 1 naming Merlot`, "“Merlot” isn't a plot, a grape or a year."),
+  ("write off €5 from Windmill", "Write it like this: write off €15900 on River Flat"),
+  ("write off €5 on Syrah", "There's no plot called “Syrah”."),
+  ("write off -5 on Windmill", "“-5” isn't a sum from €0 to €1000000, such as €12.50."),
+  (
+    "write off 1000000.01 on Windmill",
+    "“1000000.01” isn't a sum from €0 to €1000000, such as €12.50.",
+  ),
+  (
+    "write off €15.900 on River Flat",
+    "“€15.900” has more than two digits after its point. Write €15900 or €15.90.",
+  ),
 ]
 
 test "a mistake is explained, with its line" {
@@ -114,9 +139,9 @@ test "a sum with a point between its thousands is refused, with both ways to wri
 
 test "a sum may have up to two decimals, and a volume three" {
   for (written, cents) in [("€10.85", 1085), ("€10.5", 1050), ("€10850", 1_085_000)] {
-    entry = only_entry("press 1.400 L from Windmill into Tank 6 costing {written}")
-    expect entry.from == :press(Lot { plot: :windmill, year: 2024 }, Euros.units(cents))
-    expect entry.amount == :milliliters(1400)
+    transfer = only_transfer("press 1.400 L from Windmill into Tank 6 costing {written}")
+    expect transfer.from == :press(Lot { plot: :windmill, year: 2024 }, Euros.units(cents))
+    expect transfer.amount == :milliliters(1400)
   }
 }
 
@@ -125,7 +150,8 @@ type Digit = Int where 0 <= it <= 9
 type Decimals = List<Digit> where it.size <= 6
 
 fn cents_in(entry: Entry) -> Int {
-  match (entry.from, entry.to) {
+  if entry.deed is :write_off(_, sum) { return sum.units }
+  match (transfer_in(entry).from, transfer_in(entry).to) {
     (:press(_, cost), _) => cost.units
     (_, :bottles(label)) => label.price.units
     else => panic("this entry has no sum")

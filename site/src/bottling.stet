@@ -24,19 +24,21 @@ pub data Earning { lot: Lot, euros: Euros }
 pub fn find_all(steps: [Step]) -> List<Bottling> {
   // Each step that fills bottles is found once, in order, with its own wine and label.
   claim result.map(it => it.step)
-    == range_list(0, steps.size).filter(i => steps[i].entry.to is :bottles(_))
+    == range_list(0, steps.size).filter(i => steps[i].flow?.to is some(:bottles(_)))
   claim every it in result {
     steps.get(it.step) is some(step)
-      and step.entry.to == :bottles(it.label)
+      and step.flow is some(flow)
+      and flow.to == :bottles(it.label)
       and step.entry.date == it.date
-      and identical(step.wine, it.wine)
+      and identical(flow.wine, it.wine)
   }
 
   var found = List<Bottling>()
   for index, step in steps {
-    :bottles(label) = step.entry.to else continue
-    earnings = share_out(label.price * (step.wine.volume / bottle_size), step.wine.mixture.value)
-    found.push(Bottling { step: index, date: step.entry.date, label, wine: step.wine, earnings })
+    flow = step.flow else continue
+    :bottles(label) = flow.to else continue
+    earnings = share_out(label.price * (flow.wine.volume / bottle_size), flow.wine.mixture.value)
+    found.push(Bottling { step: index, date: step.entry.date, label, wine: flow.wine, earnings })
   }
 
   found

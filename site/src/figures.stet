@@ -47,6 +47,15 @@ pub fn exact_percent(hundredths: Int) -> Text {
 
 pub fn euros(amount: Euros) -> Text { whole_euros(amount.to_int(:half_up)) }
 
+// Writes a sum from the book, with its cents if it has any.
+pub fn exact_euros(amount: Euros) -> Text {
+  (whole, cents) = (whole_euros(amount.units / 100), amount.units % 100)
+  if cents == 0 { whole } else { "{whole}.{cents.zero_pad(2)}" }
+}
+
+expect [0, 5, 1_590_000, 123_450].map(cents => exact_euros(Euros.units(cents)))
+  == ["€0", "€0.05", "€15,900", "€1,234.50"]
+
 pub fn whole_euros(amount: Int) -> Text {
   "{if amount < 0 { "−" } else { "" }}€{amount.abs().with_commas()}"
 }

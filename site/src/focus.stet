@@ -14,12 +14,14 @@ pub fn Focus.as_origin(self) -> Origin? {
 // that has been pressed so far.
 pub fn Focus.contents(self, steps: [Step], position: Int) -> Tally {
   match self {
-    :wine(step) => Tally.of(steps[step].wine)
+    :wine(step) => Tally.of(steps[step].moved().wine)
     :vessel(vessel) => steps[position].after.wines.get(vessel).map(it => Tally.of(it)) else Tally()
     :estate | :origin(_) => {
       var pressed = Tally()
       for step in steps[..position + 1] {
-        if step.entry.from is :press(_, _) { pressed.add(step.wine, only: @as_origin()) }
+        if step.flow is some(flow) and flow.from is :press(_, _) {
+          pressed.add(flow.wine, only: @as_origin())
+        }
       }
 
       pressed

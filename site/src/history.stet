@@ -1,8 +1,9 @@
 // Replays a cellar book, and keeps the cellar as it was after each entry.
-import ./book { Amount, Entry, Problem }
-import ./cellar { Cellar, Refusal, Wine, is_transfer }
-import ./estate { bottle_size }
+import ./book { Amount, Entry, Problem, Transfer }
+import ./cellar { Cellar, Destination, Euros, Refusal, Source, Wine, is_transfer }
+import ./estate { Origin, bottle_size }
 import ./figures
+import ./tally { is_within }
 
 pub const verdier_book: Str = embed "verdier.txt"
 
@@ -11,15 +12,31 @@ pub const verdier_book: Str = embed "verdier.txt"
 const most_entries = 1000
 const most_bits = 50_000_000
 
-// `wine` is what the entry moved.
-pub data Step { entry: Entry, wine: Wine, after: Cellar }
+pub data Flow { from: Source, to: Destination, wine: Wine }
+
+// `flow` is the wine that the entry moved, and is none for a write-off.
+pub data Step { entry: Entry, flow: Flow?, after: Cellar }
+
+// This is for a step that's known to have moved wine, such as one on a trail.
+pub fn Step.moved(self) -> read Flow { @flow else panic("a write-off moves no wine") }
+
+// The sum that this step writes off, if it's a write-off that counts toward `origin`.
+pub fn Step.written_off(self, origin: Origin?) -> Euros? {
+  if @entry.deed is :write_off(lot, cost) and is_within(lot, origin) { cost } else { none }
+}
 
 spec fn cellar_after(steps: [Step]) -> Cellar { steps.last()?.after else Cellar() }
 
 // Whether a step's wine and cellar are what its entry makes of the cellar before it.
 spec fn follows(step: Step, before: Cellar) -> Bool {
-  is_volume_of(step.entry, before, step.wine.volume)
-    and is_transfer(before, step.entry.from, step.entry.to, step.wine, step.after)
+  match step.entry.deed {
+    :write_off(_, _) => step.flow is none and identical(step.after, before)
+    :transfer(transfer) => step.flow is some(flow)
+      and flow.from == transfer.from
+      and flow.to == transfer.to
+      and is_volume_of(transfer, before, flow.wine.volume)
+      and is_transfer(before, transfer.from, transfer.to, flow.wine, step.after)
+  }
 }
 
 // Whether the steps have just these entries, in order, less any loss or topping up that came to
@@ -33,8 +50,9 @@ spec fn has_entries(steps: [Step], entries: [Entry]) -> Bool {
     return true
   }
 
-  (entry.to is :lost(_) or entry.amount is :enough_to_fill)
-    and is_volume_of(entry, cellar_after(steps), 0)
+  entry.deed is :transfer(transfer)
+    and (transfer.to is :lost(_) or transfer.amount is :enough_to_fill)
+    and is_volume_of(transfer, cellar_after(steps), 0)
     and has_entries(steps, earlier)
 }
 
@@ -58,36 +76,41 @@ pub fn replay(text: Str) -> List<Step> {
     invariant every i, step in steps { follows(step, cellar_after(steps[..i])) }
     invariant has_entries(steps, entries[..at])
 
-    volume = measure(entry, cellar)
+    :transfer(transfer) = entry.deed else {
+      steps.push(Step { entry, flow: none, after: cellar })
+      continue
+    }
+
+    (from, to, volume) = (transfer.from, transfer.to, measure(transfer, cellar))
     if volume > 0 {
-      wine = cellar.transfer(entry.from, entry.to, volume) catch refusal {
+      wine = cellar.transfer(from, to, volume) catch refusal {
         fail Problem { line: entry.line, reason: explain(refusal) }
       }
 
-      steps.push(Step { entry, wine, after: cellar })
-      bits += bits_made_by(entry, cellar)
+      steps.push(Step { entry, flow: Flow { from, to, wine }, after: cellar })
+      bits += bits_made_by(transfer, cellar)
       if bits > most_bits {
         fail Problem {
           line: entry.line,
           reason: "By here, the blends are too tangled to follow exactly.",
         }
       }
-    } else if not may_be_idle(entry) {
+    } else if not may_be_idle(transfer) {
       fail Problem { line: entry.line, reason: "There's too little wine there to do this." }
     }
   }
 
   if steps.is_empty() {
-    fail Problem { line: 1, reason: "A book needs at least one pressing." }
+    fail Problem { line: 1, reason: "A book needs at least one pressing or write-off." }
   }
 
   steps
 }
 
 // Whether `volume` is the most whole milliliters, or whole bottles, that an entry's amount allows.
-spec fn is_volume_of(entry: Entry, before: Cellar, volume: Int) -> Bool {
-  unit = if entry.to is :bottles(_) { 750 } else { 1 }
-  ten_thousandths = match (entry.amount, entry.from, entry.to) {
+spec fn is_volume_of(transfer: Transfer, before: Cellar, volume: Int) -> Bool {
+  unit = if transfer.to is :bottles(_) { 750 } else { 1 }
+  ten_thousandths = match (transfer.amount, transfer.from, transfer.to) {
     (:milliliters(milliliters), _, _) => milliliters * 10_000
     (:hundredths_of_percent(share), :vessel(from), _) => before.held(from) * share
     (:all, :vessel(from), _) => before.held(from) * 10_000
@@ -99,29 +122,31 @@ spec fn is_volume_of(entry: Entry, before: Cellar, volume: Int) -> Bool {
 }
 
 // Returns how many milliliters an entry moves. Only whole bottles are filled.
-fn measure(entry: Entry, cellar: Cellar) -> Int {
-  claim is_volume_of(entry, cellar, result)
+fn measure(transfer: Transfer, cellar: Cellar) -> Int {
+  claim is_volume_of(transfer, cellar, result)
 
-  held = if entry.from is :vessel(vessel) { cellar.held(vessel) } else { 0 }
-  volume = match entry.amount {
+  held = if transfer.from is :vessel(vessel) { cellar.held(vessel) } else { 0 }
+  volume = match transfer.amount {
     :milliliters(milliliters) => milliliters
     :hundredths_of_percent(share) => held * share / 10_000
     :all => held
-    :enough_to_fill => if entry.to is :vessel(vessel) { cellar.room(vessel) } else { 0 }
+    :enough_to_fill => if transfer.to is :vessel(vessel) { cellar.room(vessel) } else { 0 }
   }
 
-  if entry.to is :bottles(_) { volume / bottle_size * bottle_size } else { volume }
+  if transfer.to is :bottles(_) { volume / bottle_size * bottle_size } else { volume }
 }
 
 // Even a lot with a short fraction takes about as long as another thousand bits would.
-fn bits_made_by(entry: Entry, after: Cellar) -> Int {
-  :vessel(vessel) = entry.to else return 0
+fn bits_made_by(transfer: Transfer, after: Cellar) -> Int {
+  :vessel(vessel) = transfer.to else return 0
   mixture = after.wines[vessel].mixture
   mixture.parts.size * (mixture.whole.bit_length() + 1000)
 }
 
 // A full barrel needs no topping up and an empty one loses nothing, and neither is a mistake.
-fn may_be_idle(entry: Entry) -> Bool { entry.amount is :enough_to_fill or entry.to is :lost(_) }
+fn may_be_idle(transfer: Transfer) -> Bool {
+  transfer.amount is :enough_to_fill or transfer.to is :lost(_)
+}
 
 fn explain(refusal: Refusal) -> Text {
   match refusal {
@@ -142,16 +167,21 @@ pub fn year_starts(steps: [Step]) -> List<YearStart> {
   starts
 }
 
+// The years that have a pressing or a write-off.
 pub fn harvest_years(steps: [Step]) -> List<Int> {
   claim every year: Int {
-    result.has(year) == any step in steps { step.entry.from is :press(lot, _) and lot.year == year }
+    result.has(year) == any step in steps {
+      (step.flow is some(flow) and flow.from is :press(pressed, _) and pressed.year == year)
+        or (step.entry.deed is :write_off(failed, _) and failed.year == year)
+    }
   }
 
   claim every later in 0..result.size { not result[..later].has(result[later]) }
 
   var years = List<Int>()
   for step in steps {
-    if step.entry.from is :press(lot, _) and not years.has(lot.year) { years.push(lot.year) }
+    if step.flow?.from is some(:press(lot, _)) and not years.has(lot.year) { years.push(lot.year) }
+    if step.entry.deed is :write_off(lot, _) and not years.has(lot.year) { years.push(lot.year) }
   }
 
   years

@@ -18,7 +18,7 @@ test "amounts are measured against the cellar as it is at the time" {
     2024-10-04 lose 0.4 L from Keg to evaporation
     2024-10-05 bottle all from Keg as "Red" at €10
     """)
-  expect steps.map(it => it.wine.volume)
+  expect steps.map(it => it.moved().wine.volume)
     == [200_000, 400_000, 15_000, 100_000, 200_000, 400, 299_250, 350]
 }
 
@@ -27,7 +27,7 @@ fn bottling_of(amount: Str) -> Text {
 }
 
 fn volumes_for(amount: Str) -> List<Int> {
-  replay(bottling_of(amount))[1..].map(it => it.wine.volume)
+  replay(bottling_of(amount))[1..].map(it => it.moved().wine.volume)
 }
 
 test "a bottling is rounded down to whole bottles, and only `all` loses the dregs" {
@@ -44,13 +44,18 @@ test "an entry that couldn't have happened is refused" {
     == "1: Keg only has room for 300 L."
   expect problem_with("{pressing}2024-09-02 move all from Tank 2 into Keg")
     == "2: There's too little wine there to do this."
-  expect problem_with("# Nothing yet") == "1: A book needs at least one pressing."
+  expect problem_with("# Nothing yet") == "1: A book needs at least one pressing or write-off."
 }
 
 test "a book may be just as long as the limit" {
   drop = "2024-09-01 press 1 L from Windmill into Tank 1 costing €1\n"
   expect replay(drop.repeat(1000)).size == 1000
   expect problem_with(drop.repeat(1001)) == "1001: A book can have at most 1000 entries."
+
+  write_off = "2024-09-01 write off €1 on Windmill\n"
+  expect replay(drop.repeat(999) + write_off).size == 1000
+  expect problem_with(drop.repeat(1000) + write_off)
+    == "1001: A book can have at most 1000 entries."
 }
 
 test "a book whose fractions would grow without end is refused" {
@@ -81,22 +86,24 @@ fn plus(sum: (Nat, Nat), wine: Wine, lot: Lot) -> (Nat, Nat) {
 test "every lot that the family pressed is exactly accounted for" {
   steps = replay(verdier_book)
   for pressed in steps {
-    :press(lot, _) = pressed.entry.from else continue
+    :press(lot, _) = pressed.moved().from else continue
     var sum = (Nat.zero(), Nat.from_u64(1))
     for step in steps {
-      if step.entry.to is not :vessel(_) { sum = plus(sum, step.wine, lot) }
+      if step.moved().to is not :vessel(_) { sum = plus(sum, step.moved().wine, lot) }
     }
 
     for _, wine in steps[steps.size - 1].after.wines { sum = plus(sum, wine, lot) }
-    expect sum.0 == sum.1.mul(Nat.from_u64(u64(pressed.wine.volume)))
+    expect sum.0 == sum.1.mul(Nat.from_u64(u64(pressed.moved().wine.volume)))
   }
 }
 
-test "each year that has a pressing is a harvest year, once and in order" {
+test "each year that has a pressing or a write-off is a harvest year, once and in order" {
   steps = replay("""
     {verdier_book}
     2027-01-01 lose 1% from Keg to lees
+    2028-09-01 write off €0 on Windmill
+    9999-08-01 write off €1 on Windmill
     9999-09-01 press 1 L from Windmill into Tank 4 costing 1
     """)
-  expect harvest_years(steps) == [2021, 2022, 2023, 2024, 2025, 2026, 9999]
+  expect harvest_years(steps) == [2021, 2022, 2023, 2024, 2025, 2026, 2028, 9999]
 }

@@ -1,20 +1,27 @@
 // Tells an entry of the book as a sentence.
+import ./book { Transfer }
 import ./cellar { Source }
 import ./estate { bottle_size }
 import ./figures
 import ./history { Step }
 
 pub fn describe(step: Step) -> Text {
-  amount = figures.exact_liters(step.wine.volume)
-  from = source_name(step.entry.from)
-  match step.entry.to {
-    :vessel(to) if step.entry.from is :press(_, _) => "Pressed {amount} from {from} into {to.label}"
-    :vessel(to) if step.entry.amount is :enough_to_fill =>
+  match step.entry.deed {
+    :transfer(transfer) => describe_transfer(transfer, step.moved().wine.volume)
+    :write_off(lot, cost) => "Wrote off {figures.exact_euros(cost)} on {lot.plot.label}"
+  }
+}
+
+fn describe_transfer(transfer: Transfer, volume: Int) -> Text {
+  amount = figures.exact_liters(volume)
+  from = source_name(transfer.from)
+  match transfer.to {
+    :vessel(to) if transfer.from is :press(_, _) => "Pressed {amount} from {from} into {to.label}"
+    :vessel(to) if transfer.amount is :enough_to_fill =>
       "Filled up {to.label} with {amount} from {from}"
     :vessel(to) => "Moved {amount} from {from} into {to.label}"
     :lost(loss) => "Lost {amount} from {from} to {loss.name}"
-    :bottles(label) =>
-      "Filled {figures.bottles(step.wine.volume / bottle_size)} of {label.name} from {from}"
+    :bottles(label) => "Filled {figures.bottles(volume / bottle_size)} of {label.name} from {from}"
   }
 }
 

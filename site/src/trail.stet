@@ -19,10 +19,10 @@ pub fn follow(focus: Focus, steps: [Step], position: Int) -> List<Leg> {
       follow_back(vessel, liters_in(held), steps[..position + 1])
     }
     :wine(index) => {
-      step = steps[index]
-      bottling = leg(index, Tally.of(step.wine), 1.0)
-      :vessel(vessel) = step.entry.from else return [bottling]
-      follow_back(vessel, liters_in(step.wine), steps[..index]) + [bottling]
+      flow = steps[index].moved()
+      bottling = leg(index, Tally.of(flow.wine), 1.0)
+      :vessel(vessel) = flow.from else return [bottling]
+      follow_back(vessel, liters_in(flow.wine), steps[..index]) + [bottling]
     }
   }
 }
@@ -30,8 +30,9 @@ pub fn follow(focus: Focus, steps: [Step], position: Int) -> List<Leg> {
 fn follow_forward(origin: Origin?, steps: [Step]) -> List<Leg> {
   var legs = List<Leg>()
   for index, step in steps {
+    flow = step.flow else continue
     var carried = Tally()
-    carried.add(step.wine, only: origin)
+    carried.add(flow.wine, only: origin)
     if carried.total() > 0.0 { legs.push(leg(index, carried, 1.0)) }
   }
 
@@ -44,12 +45,13 @@ fn follow_back(vessel: Vessel, liters: F64, steps: [Step]) -> List<Leg> {
   var wanted = Map<Vessel, F64>(), legs = List<Leg>()
   wanted[vessel] = liters
   for index, step in reverse steps {
-    :vessel(to) = step.entry.to else continue
-    carried = (wanted.get(to) else 0.0) * (F64(step.wine.volume) / F64(step.after.held(to)))
+    flow = step.flow else continue
+    :vessel(to) = flow.to else continue
+    carried = (wanted.get(to) else 0.0) * (F64(flow.wine.volume) / F64(step.after.held(to)))
     if carried == 0.0 { continue }
     wanted[to] -= carried
-    if step.entry.from is :vessel(from) { wanted.get_or_insert(from, 0.0) += carried }
-    legs.push(leg(index, Tally.of(step.wine), carried / liters_in(step.wine)))
+    if flow.from is :vessel(from) { wanted.get_or_insert(from, 0.0) += carried }
+    legs.push(leg(index, Tally.of(flow.wine), carried / liters_in(flow.wine)))
   }
 
   legs.reversed()
@@ -65,9 +67,9 @@ pub data Stay { start: Int, by_plot: List<F64> }
 pub fn stays_in(vessel: Vessel, legs: [Leg], steps: [Step]) -> List<Stay> {
   var stays = List<Stay>(), held = List.filled(Plot.all.size, 0.0)
   for start, it in legs {
-    entry = steps[it.step].entry
-    if entry.to != :vessel(vessel) and entry.from != :vessel(vessel) { continue }
-    sign = if entry.to == :vessel(vessel) { 1.0 } else { -1.0 }
+    flow = steps[it.step].moved()
+    if flow.to != :vessel(vessel) and flow.from != :vessel(vessel) { continue }
+    sign = if flow.to == :vessel(vessel) { 1.0 } else { -1.0 }
     for plot, liters in it.by_plot {
       // Floats leave a speck behind in a vessel that has been emptied.
       left = held[plot] + sign * liters

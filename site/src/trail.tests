@@ -34,11 +34,11 @@ test "a vessel's stays add up what came and went" {
 test "following each of the family's wines back finds the mixture that was carried forward" {
   steps = history.replay(history.verdier_book)
   for index, step in steps {
-    if step.entry.to is not :bottles(_) { continue }
+    if step.moved().to is not :bottles(_) { continue }
     legs = follow(:wine(index), steps, index)
-    for lot, liters in Tally.of(step.wine).by_lot {
+    for lot, liters in Tally.of(step.moved().wine).by_lot {
       pressings =
-        legs.filter(it => steps[it.step].entry.from is :press(pressed, _) and pressed == lot)
+        legs.filter(it => steps[it.step].moved().from is :press(pressed, _) and pressed == lot)
       expect is_near(pressings.sum(it => it.liters()), liters)
     }
   }

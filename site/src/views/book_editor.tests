@@ -66,7 +66,7 @@ test "an empty book is refused, and a book of one entry works" {
   set_time_limit(120s)
   tab = open_tab("/")
   use_book(tab, "")
-  expect tab.texts(role(:alert)) == ["Line 1: A book needs at least one pressing."]
+  expect tab.texts(role(:alert)) == ["Line 1: A book needs at least one pressing or write-off."]
   tab.type("Cellar book", "2030-09-01 press 5 L from Windmill into Keg costing 0")
   tab.click("Use this book")
   expect tab.texts(totals) == ["5 L", "0 L", "0 L", "5 L"] and tab.is_disabled("Replay")

@@ -81,7 +81,7 @@ view Event(layout: Layout, column: Int, leg: Leg) {
     on.click={replay.go_to(leg.step)}
   >
     <rect x={layout.edge(column)} width={layout.column_width()} height={layout.height}/>
-    match (@step.entry.from, @step.entry.to) {
+    match (@step.moved().from, @step.moved().to) {
       (:vessel(from), :vessel(to)) => <path
         class="transfer"
         d={pipe(@x, layout.y_of(from), layout.y_of(to), layout.column_width() / 2.0)}

@@ -81,7 +81,8 @@ view History(steps: [Step]) {
 }
 
 fn area(steps: [Step], volume: fn(Cellar) -> Int) -> Text {
-  most = F64(steps[steps.size - 1].after.pressed)
+  // A book may have only write-offs, and then any scale will do.
+  most = F64(max(steps[steps.size - 1].after.pressed, 1))
   var path = "M0 100"
   for index, step in steps {
     height = 100.0 * F64(volume(step.after)) / most

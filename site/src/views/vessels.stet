@@ -2,7 +2,7 @@
 import ../estate { Vessel }
 import ../figures
 import ../focus { Focus }
-import ../history { Step }
+import ../history { Flow }
 import ../replay
 import ../selection
 import ../tally { Tally, main_plot }
@@ -54,12 +54,14 @@ pub view Vessels() {
       <rect class="wall" width="440" height="330"/>
       <path class="vault" d="M0 110Q0 8 110 8t110 102Q220 8 330 8t110 102V330H0z"/>
       <path class="floor" d="M0 172h440v36H0zM0 294h440v36H0z"/>
-      <path
-        class="hose"
-        class.flowing={replay.is_playing}
-        d={hose(replay.now)}
-        stroke={main_plot(Tally.of(replay.now.wine).by_plot()).color}
-      />
+      if replay.now.flow is some(flow) {
+        <path
+          class="hose"
+          class.flowing={replay.is_playing}
+          d={hose(flow)}
+          stroke={main_plot(Tally.of(flow.wine).by_plot()).color}
+        />
+      }
       for vessel in Vessel.all { <Container vessel={vessel}/> }
     </svg>
   </section>
@@ -119,9 +121,9 @@ fn fittings(place: Place) -> Text {
 }
 
 // Grapes come in from the vineyard on the left, and bottles go down to the rack.
-fn hose(step: Step) -> Text {
-  (x, y) = if step.entry.from is :vessel(vessel) { mouth(vessel) } else { (-4.0, 22.0) }
-  match step.entry.to {
+fn hose(flow: Flow) -> Text {
+  (x, y) = if flow.from is :vessel(vessel) { mouth(vessel) } else { (-4.0, 22.0) }
+  match flow.to {
     :vessel(vessel) => {
       (end_x, end_y) = mouth(vessel)
       top = max(min(y, end_y) - 36.0, 2.0)

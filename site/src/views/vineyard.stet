@@ -47,7 +47,7 @@ view Field(plot: Plot, shows_share: Bool) {
   live share = selection.contents.share(:plot(plot))
   live profit = replay.plot_accounts[plot].profit()
   live figure = if shows_share { figures.percent(@share) } else { figures.profit(@profit) }
-  live is_harvested = replay.now.entry.from is :press(lot, _) and lot.plot == plot
+  live is_harvested = replay.now.flow?.from is some(:press(lot, _)) and lot.plot == plot
 
   <Hotspot
     target={:origin(:plot(plot))}
