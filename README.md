@@ -31,7 +31,7 @@ The brief doesn't settle these. Each says what the page does today, and what it 
 - **A saved book that stops replaying keeps its text.** The page says so and shows the family's book, and the editor opens yours at the line that's wrong.
 - **A wine's name binds its label.** "Chapel Hill Syrah" is held to that plot and that grape, and "Red 2027" to that year. A year in a name is a number from 2000 to 2099 with no letter or digit touching it. No other number is one, so "Cuvée 1892", "Lot 20270" and "B2027" name no year. The bottle shows the first year in the name, and the wine's title is then its name alone.
 - **Two or more different grapes on a label are judged together,** whether they're in the wine's name or after `naming`. Their shares are added and held to the grape threshold, in one verdict. Each also has its own verdict against 5%, which no slider changes. Plots and years are judged one by one, and whatever is named twice counts once.
-- **A failed harvest is written off,** as in `2027-09-20 write off €15900 on River Flat`. From that entry on, the whole sum is a cost of that plot, its grape, the year of the date, and the estate. It's never spread over liters, even if the plot is also pressed that year. It's one entry, and moves no wine. A book may have nothing but write-offs.
+- **A failed harvest is written off,** as in `2027-09-20 write off €15900 on River Flat`. From that entry on, the whole sum is a cost of that plot, its grape, the year of the date, and the estate. It's never spread over liters, even if the plot is also pressed that year. It's one entry, and moves no wine. A plot, a grape or a year that has only write-offs shows 0 L and its loss. A book may have nothing but write-offs.
 
 ## The rules that it keeps
 

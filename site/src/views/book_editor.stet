@@ -148,7 +148,8 @@ view Help() {
       "Entries go in order of date. An amount is in liters, a percentage of the vessel's wine, or “all”. "
       "Wine is lost to evaporation, lees or spillage. A price is for one 0.75 L bottle. A note begins with #. "
       "A label is held to what follows “naming”, and to any plot, grape or year from 2000 to 2099 in the wine's name. "
-      "Two or more grapes are judged together, and each has to be at least {least_in_a_blend}% of the wine."
+      "Two or more grapes are judged together, and each has to be at least {least_in_a_blend}% of the wine. "
+      "A write-off is the cost of a failed harvest, and counts in full at once."
     </p>
   </details>
 }

@@ -8,7 +8,7 @@ import ./balance_line { BalanceLine }
 pub view Earnings(account: Account) {
   <dl id="earnings">
     <div><dt>"Earned"</dt><dd>{figures.euros(account.earned())}</dd></div>
-    <div data-tip="The cost of growing the juice that has been bottled or lost">
+    <div data-tip="The cost of growing the juice that has been bottled or lost, and any write-offs">
       <dt>"Cost to grow"</dt>
       <dd>{figures.euros(account.cost)}</dd>
     </div>
@@ -28,24 +28,28 @@ pub view Destinations(account: Account) {
   <figure id="destinations">
     <figcaption>"Where its juice went"</figcaption>
     <BalanceLine id="origin-balance" class="sum" balance={@balance}/>
-    for outlet in account.outlets() { <Wine outlet={outlet} pressed={@pressed}/> }
-    <details class="lost">
-      <summary class="line">
-        <Line name="Lost" liters={account.lost()} pressed={@pressed} rounded={@balance.lost}/>
-      </summary>
-      for loss in Loss.all {
-        liters = account.losses.get(loss)?.total() else 0.0
-        <div class="line part"><Line name={loss.label} liters={liters} pressed={@pressed}/></div>
-      }
-    </details>
-    <div class="line in-cellar">
-      <Line
-        name="In the cellar"
-        liters={account.in_cellar.total()}
-        pressed={@pressed}
-        rounded={@balance.in_cellar}
-      />
-    </div>
+
+    // With only write-offs, there's no juice for a bar to be a share of.
+    if @pressed > 0.0 {
+      for outlet in account.outlets() { <Wine outlet={outlet} pressed={@pressed}/> }
+      <details class="lost">
+        <summary class="line">
+          <Line name="Lost" liters={account.lost()} pressed={@pressed} rounded={@balance.lost}/>
+        </summary>
+        for loss in Loss.all {
+          liters = account.losses.get(loss)?.total() else 0.0
+          <div class="line part"><Line name={loss.label} liters={liters} pressed={@pressed}/></div>
+        }
+      </details>
+      <div class="line in-cellar">
+        <Line
+          name="In the cellar"
+          liters={account.in_cellar.total()}
+          pressed={@pressed}
+          rounded={@balance.in_cellar}
+        />
+      </div>
+    }
   </figure>
 }
 

@@ -1,4 +1,4 @@
-// The entries of the cellar book that the wine in focus passed through.
+// The entries of the cellar book that the wine in focus passed through, and its write-offs.
 import fields { Fields }
 import time { Date }
 import extra/data_table { Query, column }
@@ -6,26 +6,27 @@ import ../figures
 import ../narration
 import ../replay
 import ../selection
-import ../trail { Leg }
 
 data Row { step: Int, date: Date, sentence: Text, note: Text, liters: F64 }
 Row is Fields
 
-fn row_for(leg: Leg) -> Row {
-  step = replay.steps[leg.step]
+fn row_for(index: Int, liters: F64) -> Row {
+  step = replay.steps[index]
   Row {
-    step: leg.step,
+    step: index,
     date: step.entry.date,
     sentence: narration.describe(step),
     note: step.entry.note,
-    liters: leg.liters(),
+    liters,
   }
 }
 
 pub view Entries() {
   var query = Query { page_size: 10 }
 
-  live rows = selection.legs.map(row_for)
+  live carrying = selection.legs.map(leg => row_for(leg.step, leg.liters()))
+  live write_offs = selection.chosen.write_offs(replay.steps).map(step => row_for(step, 0.0))
+  live rows = (@carrying + @write_offs).sorted_by(row => row.step)
   live columns = [
     column("date", "Date"),
     column("sentence", "Entry", sortable: false, cell_class: "wrap", also_shows: ["note"]),
@@ -49,6 +50,7 @@ pub view Entries() {
             "Click an entry to go to that day"
           } else {
             "Every entry that carried some of {selection.title}"
+            if not @write_offs.is_empty() { ", and its write-offs" }
           }
         </p>
       </hgroup>

@@ -52,7 +52,7 @@ view OriginDetails(origin: Origin) {
   }
 
   <Heading title={origin.label()} detail="{@kind}, as of {@today}"/>
-  if @account.pressed.total() == 0.0 {
+  if @account.pressed.total() == 0.0 and @account.write_offs.is_empty() {
     <p>"None of it has been pressed yet."</p>
   } else {
     <Earnings account={@account}/>
