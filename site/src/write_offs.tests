@@ -104,3 +104,8 @@ test "the editor's help shows a write-off, and a book of nothing else works" {
   expect tab.texts(css("#map .loss")) == ["−€15,900"]
   expect tab.attribute(css(".track .in-cellar"), "d") == "M0 100H0.00V100.0H100V100Z"
 }
+
+test "a write-off that begins a new year doesn't make the page scroll sideways" {
+  set_time_limit(120s)
+  expect not open_book_of(verdier_book + frost).overflows_horizontally(css("html"))
+}
