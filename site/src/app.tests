@@ -309,3 +309,13 @@ test "a year that's both in the name and listed is checked once" {
   expect verdicts_on(tab) == ["2026 100.00% meets 90%"]
   expect title_and_year(tab) == ["Red 2026", "’26"]
 }
+
+// A drawn book's fifteenth line is the first of a new year.
+test "a drawn book fits the window, on a phone and on a desk" {
+  set_time_limit(120s)
+  tab = open_book_of(drawn_books.draw(1, each(1, 15, 16, 40)).map(it => it.line).join("\n"))
+  for width in [360, 800, 1280] {
+    tab.resize(width, 740)
+    expect not tab.overflows_horizontally(css("html"))
+  }
+}
