@@ -19,6 +19,7 @@ svg { position: absolute; inset: 0; width: 100%; height: 100%; border-radius: 6p
 .bottled { fill: var(--bottled); }
 .lost { fill: var(--lost); }
 .in-cellar { fill: var(--in-cellar); }
+.year-marks { position: absolute; inset: 0; overflow: hidden; }
 .year { position: absolute; inset-block: 0; padding: 1px 4px; border-left: 1px solid #ffffff40; font-size: .68rem; text-shadow: 0 0 3px #2a1520, 0 0 2px #2a1520; }
 .future { position: absolute; inset-block: 0; right: 0; background: #2a1520a8; }
 .future::before { content: ""; position: absolute; inset-block: -3px; left: -3px; width: 6px; border-radius: 3px; background: #fff; box-shadow: 0 0 0 2px #2a1520; }

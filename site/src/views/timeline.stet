@@ -75,9 +75,11 @@ view History(steps: [Step]) {
     <path class="lost" d={area(steps, it => it.bottled + it.lost)}/>
     <path class="bottled" d={area(steps, it => it.bottled)}/>
   </svg>
-  for start in history.year_starts(steps) {
-    <span class="year" style.left="{percent_at(start.step, steps.size - 1)}%">"{start.year}"</span>
-  }
+  <div class="year-marks">
+    for start in history.year_starts(steps) {
+      <span class="year" style.left="{percent_at(start.step, steps.size - 1)}%">"{start.year}"</span>
+    }
+  </div>
 }
 
 fn area(steps: [Step], volume: fn(Cellar) -> Int) -> Text {
