@@ -46,7 +46,7 @@ pub fn Account.of(origin: Origin?, steps: [Step], bottlings: [Bottling]) -> Acco
   }
 
   sales = bottlings.filter_map(it => if it.step < steps.size { sale_of(it, origin) } else { none })
-  write_offs = steps.filter_map(step => step.written_off(origin))
+  write_offs = write_offs_of(origin, steps)
   cost = cost_so_far(harvest_costs(origin, steps), pressed, in_cellar)
     + Euros.units(write_offs.sum(it => it.units))
   Account { pressed, sales, losses, in_cellar, write_offs, cost }
@@ -54,6 +54,12 @@ pub fn Account.of(origin: Origin?, steps: [Step], bottlings: [Bottling]) -> Acco
 
 spec fn cents_written_off(step: Step, origin: Origin?) -> Int {
   if step.entry.deed is :write_off(lot, cost) and is_within(lot, origin) { cost.units } else { 0 }
+}
+
+fn write_offs_of(origin: Origin?, steps: [Step]) -> List<Euros> {
+  claim result.sum(it => it.units) == steps.sum(step => cents_written_off(step, origin))
+
+  steps.filter_map(step => step.written_off(origin))
 }
 
 spec fn cents_spent(step: Step, lot: Lot) -> Int {

@@ -73,6 +73,8 @@ pub fn replay(text: Str) -> List<Step> {
   var cellar = Cellar(), steps = List<Step>(), bits = 0
   for at, entry in entries {
     invariant identical(cellar, cellar_after(steps))
+
+    // Every step so far, whether it's a transfer or a write-off, follows from the one before it.
     invariant every i, step in steps { follows(step, cellar_after(steps[..i])) }
     invariant has_entries(steps, entries[..at])
 

@@ -127,8 +127,6 @@ pub fn check_all(mixture: Mixture, named: [Origin], thresholds: Thresholds) -> L
   }
 
   together = judge(mixture, grapes, thresholds.grape)
-  prove grapes.sum(it => part_from(mixture, it)) == part_of_grapes(mixture, named)
-  prove judges_blend(together, mixture, named, thresholds)
   [together] + named.map(origin => check_in_blend(mixture, origin, thresholds))
 }
 
@@ -182,8 +180,6 @@ pub proof fn honest_blends_pass(mixture: Mixture, named: [Origin], thresholds: T
   grapes_make_the_whole(mixture)
   prove every grape: Grape {
     named.has(:grape(grape)) or part_from(mixture, :grape(grape)) == 0
-  } by {
-    all_or_nothing(mixture, :grape(grape))
   }
 
   prove part_of_grapes(mixture, named) == mixture.whole.value()

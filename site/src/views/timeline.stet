@@ -77,7 +77,9 @@ view History(steps: [Step]) {
   </svg>
   <div class="year-marks">
     for start in history.year_starts(steps) {
-      <span class="year" style.left="{percent_at(start.step, steps.size - 1)}%">"{start.year}"</span>
+      <span class="year" style.left="{percent_at(start.step, steps.size - 1)}%">
+        "{start.year}"
+      </span>
     }
   </div>
 }
