@@ -164,7 +164,14 @@ pub spec fn falls_short(mixture: Mixture, named: [Origin], thresholds: Threshold
 pub fn misses_any(mixture: Mixture, named: [Origin], thresholds: Thresholds) -> Bool {
   claim result == falls_short(mixture, named, thresholds)
 
-  check_all(mixture, named, thresholds).any(it => not it.is_met)
+  // The rack asks this of every bottle at every step, so it stops at the first miss.
+  grapes = grapes_in(named)
+  if grapes.size < 2 {
+    return named.any(origin => not check(mixture, origin, thresholds).is_met)
+  }
+
+  named.any(origin => not check_in_blend(mixture, origin, thresholds).is_met)
+    or not judge(mixture, grapes, thresholds.grape).is_met
 }
 
 // A blend that's made of just the grapes that it names, with 5% of each, passes at any thresholds.
