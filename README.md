@@ -9,14 +9,6 @@ It's a page with no server, written in Stet. Stet's pages are experimental, and 
     stet test           # runs the tests, which need Chromium
     stet release        # writes the site to site/dist
 
-## Questions for the owner
-
-The brief doesn't settle these. Each says what the page does today, and what it could do instead.
-
-1. **May "Bottled" go down by a liter?** It does five times in the family's replay, as on June 12, 2022, because a balance is rounded so that it adds up. Rounding each figure alone would keep it steady, but the sum would sometimes be a liter out. Showing milliliters would do both.
-2. **Should `bottle 100%` lose the dregs, as `bottle all` does?** It leaves up to 0.749 L, which joins the vessel's next wine, and can tip one that's exactly at a threshold into a miss.
-3. **Are 1,000 entries enough?** At the family's pace the book is full in about twelve more years, and a new book can't begin with the blends that the old one left.
-
 ## Using it
 
 - **Click a bottle,** and the charts of plot, grape and harvest year reshape to its contents. Its journey is drawn back to the pressings that it came from.
@@ -28,16 +20,21 @@ The brief doesn't settle these. Each says what the page does today, and what it 
 ## The rules of the book
 
 - **A point is always a decimal point.** A sum of euros with more than two digits after its point is refused, even if they're zeros, so write `€10850` or `€10.85`, and not `€10.850`. A volume keeps its three decimals, so `1.400 L` is 1.4 L.
-- **A saved book that stops replaying keeps its text.** The page says so and shows the family's book, and the editor opens yours at the line that's wrong.
+- **If your saved book stops replaying,** the page says so and shows the family's. The editor opens your whole text, at the line that's wrong.
 - **A wine's name binds its label.** "Chapel Hill Syrah" is held to that plot and that grape, and "Red 2027" to that year. A year in a name is a number from 2000 to 2099 with no letter or digit touching it. No other number is one, so "Cuvée 1892", "Lot 20270" and "B2027" name no year. The bottle shows the first year in the name, and the wine's title is then its name alone.
 - **Two or more different grapes on a label are judged together,** whether they're in the wine's name or after `naming`. Their shares are added and held to the grape threshold, in one verdict. Each also has its own verdict against 5%, which no slider changes. Plots and years are judged one by one, and whatever is named twice counts once.
 - **A failed harvest is written off,** as in `2027-09-20 write off €15900 on River Flat`. From that entry on, the whole sum is a cost of that plot, its grape, the year of the date, and the estate. It's never spread over liters, even if the plot is also pressed that year. It's one entry, and moves no wine. A plot, a grape or a year that has only write-offs shows 0 L and its loss. A book may have nothing but write-offs.
+- **A balance is rounded to add up,** even if a figure then dips by a liter, as "Bottled" does on June 12, 2022.
+- **`bottle 100%` leaves the dregs,** up to 0.749 L, which join the vessel's next wine. `bottle all` loses them.
+- **A book has at most 1,000 entries.**
 
 ## The rules that it keeps
 
 1. Liters pressed always equal liters bottled, lost and still in the cellar.
 2. Wine drawn from a vessel has that vessel's mixture at that moment.
 3. Every labeling threshold, for one name or for several grapes together, is judged before any percentage is rounded.
+4. A write-off raises the cost of its plot, its grape, its year and the estate by exactly its sum, and changes no other cost, and no liter, mixture, verdict or sale.
+5. A saved book that stops replaying keeps its text.
 
 Volumes are whole milliliters, and mixtures are exact fractions of any length, so no transfer rounds a mixture.
 
@@ -45,12 +42,13 @@ Volumes are whole milliliters, and mixtures are exact fractions of any length, s
 
 - **The balance.** In every cellar that the code can make, milliliters pressed equal those bottled, lost and held, and no vessel is over its capacity. Each total grows only by what a transfer presses, bottles or loses. A balance's four rounded figures add up, and each stays under its own name, within a liter and a half of the figure that it was rounded from. For a plot, a grape or a year, that bound can be 2 mL wider, and working out those figures is only tested.
 - **The mixture.** Wine that's drawn, and the wine that's left, have exactly the mixture that the vessel had. The vessel that receives it gains exactly that wine, for each plot and year, and no other vessel changes. A transfer is refused just when there's too little wine or room, and then changes nothing.
-- **The replay.** If a book is accepted, its steps are its entries in order, less any loss or topping up that came to nothing. Starting from an empty cellar, each step's wine and cellar are what its entry made of the cellar before it. An entry moves the amount that it asks for, rounded down to a milliliter, or to a whole bottle. Reading the entries from the text, and that a sound book is accepted, are only tested.
+- **The replay.** If a book is accepted, its steps are its entries in order, less any loss or topping up that came to nothing. Starting from an empty cellar, each step's wine and cellar are what its entry made of the cellar before it. A write-off moves no wine and leaves the cellar as it was. Any other entry moves the amount that it asks for, rounded down to a milliliter, or to a whole bottle. Reading the entries from the text, and that a sound book is accepted, are only tested.
 - **The thresholds.** A harvest counts toward its own plot, grape and year, and nothing else. Everything that a label names is checked, and a check passes just when the exact share reaches the threshold for its kind. Two or more grapes are checked by the exact sum of their shares, with none counted twice, and each against 5%. A wine misses just when one of its checks does. Finding what a label names is only tested. The number beside a verdict is the share rounded down, and never contradicts it. A wine that's wholly of one plot, grape or year always earns that name, and a blend of just the grapes that it names, with 5% of each, always earns theirs. While a threshold is over 50%, no wine passes as two plots or two years, or could be named after either of two grapes alone.
 - **The shares.** The floats that the charts start from are the exact fractions, rounded up to one part in 2⁶² and then to a float. Adding them up by plot, grape or year is only tested.
 - **The earnings.** Every bottling is found once, and its sales are its bottles times its price. They're shared among its harvests with no cent lost, and each gets its exact share to within a cent, plus sales × harvests ÷ 2⁶². That's under a thousandth of a cent at the book's limits, which are only tested. A plot, a grape or a year earns just its own harvests' part of the wines bottled so far, and between them the plots earn all the sales.
 - **A harvest's cost** is the sum of all its pressings' costs. Spreading that over its liters is only tested, and so profits are too.
-- **A save** is refused just when it would replace a different book from the one that the editor says it's replacing. That the editor names the right one, and asks its questions, is only tested.
+- **A write-off** is added in full, to the cent, to what the juice of its plot, its grape, its year and the estate cost, and to no other account. It's no part of any harvest's cost. That the spreading, the liters by plot and the sales come out the same with it as without it is only tested.
+- **A save** is refused just when it would replace a different book from the one that the editor says it's replacing. That the editor names the right one, and asks its questions, is only tested. So is keeping a book that no longer replays.
 
 The proofs rely on the claims of Stet's own libraries for big numbers and decimals. They cover calls that return, and don't say that nothing panics. They take the tables of plots and vessels as given, and say nothing of what a view draws.
 
@@ -58,21 +56,24 @@ The proofs rely on the claims of Stet's own libraries for big numbers and decima
 
 - That the liters of a plot, a grape or a year balance, to within 2 mL, before they're rounded. If they didn't, its account of where the juice went would panic, and not be drawn.
 - That an entry's amount is in range, that no price is negative, and that no vessel is poured into itself. The reader refuses these first, with a reason.
+- That a step on a wine's journey moved some wine, and isn't a write-off.
 
 ### What's only tested
 
 The tests have a plain model of the winery, in model.tests, which reads a book for itself, keeps exact fractions, and shares no code with the page. agreement.tests compares the two after every line of the family's book and of books drawn at random. That covers:
 
-- Reading a well-written book, finding what each label names, accepting each line that could have happened, and refusing each that couldn't.
+- Reading a well-written book, finding what each label names, each wine's title and year, accepting each line that could have happened, and refusing each that couldn't.
 - Each plot's, grape's and year's liters, losses and costs, which are worked out in floats. That each harvest balances exactly is also tested at the end of the family's book.
 - The shares behind the charts, and that a wine's journey leads back to pressings that supplied just what's in it.
 - Each plot's grape, each vessel's capacity and the family's thresholds, and once more the mixtures, earnings and verdicts.
+
+agreement.tests also adds a write-off anywhere in a drawn book, and checks that only its own costs change. book.tests reads drawn sums, with any number of decimals, in each kind of entry.
 
 Examples cover the rest: the reasons for refusing a book, its limits, saving, using the page by keyboard, and all that's drawn or written on the page. Page tests read that back, and compare it with answers worked out by hand or by the model. open_book.tests tries every pair of moves in the editor, and checks that nothing written is lost without a question. A phone may not ask before a reload, and a browser that's killed can lose a draft, or a book that was saved in its last minute.
 
 ## What was decided where the brief is silent
 
-- To name a plot, a label needs 95% from it. A grape needs 85%, and a year 90%. Exactly the threshold is enough, and a label is only held to what it names. That's what follows `naming`, and any plot, grape or year in the wine's name, whatever punctuation or numbers come between its words.
+- To name a plot, a label needs 95% from it. A grape needs 85%, as do several together, and a year 90%. Exactly the threshold is enough, and a label is only held to what it names. That's what follows `naming`, and any plot, grape or year in the wine's name, whatever punctuation or numbers come between its words.
 - Every bottle counts as sold on the day that it's filled, and its price is what the family keeps. Plots share a wine's sales by volume.
 - A harvest's cost is spread over its liters, and counts as they're bottled or lost. So wine that's still in the cellar is neither a cost nor an earning yet.
 - An amount applies to each vessel in a list, so `move 100 L from Tank 4, Tank 5 into Old Cask` moves 200 L. A harvest's year is that of its pressing's date. A # always begins a note, so a wine's name can't have one.
@@ -82,7 +83,7 @@ Examples cover the rest: the reasons for refusing a book, its limits, saving, us
 
 ## The code
 
-It's all in site/src, with each file's tests beside it.
+It's all in site/src, with each file's tests beside it. write_offs.tests follows a write-off through the whole page.
 
 | For | Files |
 |-|-|
