@@ -15,7 +15,19 @@ It's a page with no server, written in Stet. Stet's pages are experimental, and 
 - **Click a plot** to see where its juice went and what it earned. A grape or a year in the charts does the same, and a tank or a barrel shows its mixture. Escape goes back to the whole estate.
 - **Press Replay,** or drag the timeline, to see the cellar and the accounts as they stood after any entry.
 - **A bottle with a "!" misses a labeling threshold.** Viognier 2023 is 84.96% Viognier and misses, while Viognier 2024 is exactly 85% and passes. The sliders under the bottles change the thresholds.
-- **Edit the book** to ask "what if?", or to write the next year. Its entries are plain sentences. Your book and your thresholds are kept in your browser. In the text, Escape and then Tab moves on. Elsewhere in the editor Escape puts a draft away, and Cancel throws it away. You're asked before anything else loses it, and before it replaces a book that another tab has saved.
+- **Click a vessel, and then Try a blend,** to see what may go into it before anything is poured. The next section has more.
+- **Edit the book** to ask "what if?", or to write the next year. Its entries are plain sentences. Your book and your thresholds are kept in your browser. In the text, Escape and then Tab moves on. Elsewhere in the editor Escape puts a draft away, and Cancel throws it away. You're asked before anything else loses it, and before it replaces a book that another tab has saved. If a book is refused, the editor scrolls to the line that's wrong.
+
+Where a plot, a grape or a year has a verdict of its own, the charts, the map and the bench give that verdict's figure, which has two decimals and is rounded down.
+
+## The blending bench
+
+The bench opens under the sliders, and starts from the cellar at the timeline's entry. It's only a trial, so the rest of the page goes on showing the real cellar.
+
+1. **Tick what the label is to name.** The bench gives the verdicts that a bottle of this wine would get, and follows the sliders. An empty vessel has none.
+2. **Read what may go in.** Each other vessel that holds wine has the least and the most, to the milliliter, that would leave every verdict met. With them comes all that stops more going in: a verdict, a full vessel, or the source running out. With nothing ticked, only room and supply count.
+3. **Try pours,** by a source's Least or Most, or by typing liters with up to three decimals. A pour may be outside the range, since a blend may take several, but one that the book would refuse is refused. The last pour can be taken back, again and again. Moving the timeline, changing the book or choosing something else drops the pours, and keeps the ticks.
+4. **Write it in the book.** The editor opens with a `move` line for each pour at the end, dated as the last entry that's written there. It's an ordinary draft, so nothing is saved until "Use this book". This needs a pour and the book's last entry, and doesn't work while a draft is put away or the saved book doesn't replay. The bench says which is in the way.
 
 ## The rules of the book
 
@@ -35,6 +47,9 @@ It's a page with no server, written in Stet. Stet's pages are experimental, and 
 3. Every labeling threshold, for one name or for several grapes together, is judged before any percentage is rounded.
 4. A write-off raises the cost of its plot, its grape, its year and the estate by exactly its sum, and changes no other cost, and no liter, mixture, verdict or sale.
 5. A saved book that stops replaying keeps its text.
+6. An amount is in a source's range exactly when it can be moved and then leaves every verdict met, judged before any rounding.
+7. Once a trial's lines are saved as written, the vessel has exactly the volume, mixture and verdicts that the bench showed.
+8. Trying a blend changes no book, draft, liter or euro.
 
 Volumes are whole milliliters, and mixtures are exact fractions of any length, so no transfer rounds a mixture.
 
