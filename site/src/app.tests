@@ -246,6 +246,12 @@ test "an honest blend passes, whether its grapes are in its name or listed" {
     == ["Syrah and Grenache 100.00% meets 85%", "Syrah 60.00% meets 5%", "Grenache 40.00% meets 5%"]
 }
 
+test "a blend's chart has each grape's own figure, and not that of the grapes together" {
+  tab = open_book_of(blend_of("500", "200", "50", `"Red" at €12 naming Syrah, Grenache, Cinsault`))
+  tab.click(css(".bottle"))
+  expect tab.texts(css("#by-grape b")) == ["66.66%", "26.66%", "6.7%", "0.00%", "–", "–"]
+}
+
 test "a grape that's named twice is no blend" {
   tab = open_book_of(blend_of("450", "300", none, `"Syrah" at €12 naming Syrah, Syrah`))
   expect verdicts_on(tab) == ["!", "Syrah 60.00% misses 85%"]

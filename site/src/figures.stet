@@ -1,6 +1,8 @@
 // How the page writes its numbers.
 import time { Date }
 import ./cellar { Euros }
+import ./estate { Origin }
+import ./label { Check }
 
 const months = ["Jan", "Feb", "Mar", "Apr", "May", "Jun", "Jul", "Aug", "Sep", "Oct", "Nov", "Dec"]
 
@@ -43,6 +45,12 @@ pub fn whole(number: F64) -> Int { number.round().to_int() else panic("every fig
 // Writes hundredths of a percent, as a label's check gives them.
 pub fn exact_percent(hundredths: Int) -> Text {
   "{hundredths / 100}.{(hundredths % 100).zero_pad(2)}%"
+}
+
+// Whatever has a verdict of its own is given that verdict's figure, so that the two never disagree.
+pub fn share_of(origin: Origin, share: F64, checks: [Check]) -> Text {
+  own = checks.first_where(it => it.origins == [origin]) else return percent(share)
+  exact_percent(own.hundredths)
 }
 
 pub fn euros(amount: Euros) -> Text { whole_euros(amount.to_int(:half_up)) }

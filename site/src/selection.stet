@@ -1,5 +1,6 @@
 // What the person has clicked.
 import ./focus { Focus }
+import ./house_rules
 import ./replay
 import ./trail
 
@@ -11,6 +12,9 @@ pub live wine = replay.bottlings.first_where(it => @clicked == :wine(it.step))
 pub live chosen: Focus = if @clicked is :wine(_) and @wine is none { :estate } else { @clicked }
 
 pub live contents = @chosen.contents(replay.steps, replay.position)
+
+// The verdicts on those contents, if they have a label.
+pub live checks = @wine?.checks(house_rules.thresholds) else []
 
 // The pictures dim all wine that doesn't come from here.
 pub live lit = @chosen.as_origin()

@@ -8,7 +8,7 @@ b, small { font-variant-numeric: tabular-nums; text-align: right; }
 small { font-size: .75rem; color: var(--muted-foreground); }
 i { display: block; transition: width .45s, height .45s; }
 
-.bar { display: grid; grid-template-columns: 5.8rem 1fr 3.6rem 3.1rem; gap: .3rem; align-items: center; width: calc(100% + .6rem); margin-inline: -.3rem; }
+.bar { display: grid; grid-template-columns: 5.8rem 1fr 3.6rem 3.6rem; gap: .3rem; align-items: center; width: calc(100% + .6rem); margin-inline: -.3rem; }
 .rail i { height: .75rem; border-radius: 0 3px 3px 0; }
 .bar:not(.absent) i { min-width: 2px; }
 
@@ -22,7 +22,7 @@ text { font-size: 10.5px; font-weight: 700; text-anchor: middle; fill: currentCo
 .key b { margin-left: auto; }
 
 .years { display: flex; overflow-x: auto; }
-.column { display: flex; flex: 1 0 2.9rem; flex-direction: column-reverse; justify-content: flex-start; gap: 0; align-items: stretch; height: 5.7rem; }
+.column { display: flex; flex: 1 0 2.9rem; min-width: max-content; flex-direction: column-reverse; justify-content: flex-start; gap: 0; align-items: stretch; height: 5.7rem; }
 .column .name { border-top: 1px solid var(--rule); }
 .column .name, .column b { text-align: center; }
 .column i { flex: none; border-radius: 3px 3px 0 0; background: var(--bottled); }

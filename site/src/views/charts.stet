@@ -82,17 +82,19 @@ view YearColumns(contents: Tally, years: [Int]) {
 }
 
 view Mark(origin: Origin, share: F64, children: view(), ...button) {
+  live figure = figures.share_of(origin, share, selection.checks)
+
   <button
     class="plain mark"
     class.absent={share == 0.0}
-    aria-label="{origin.label()}: {figures.percent(share)}"
+    aria-label="{origin.label()}: {@figure}"
     aria-pressed={selection.chosen == :origin(origin)}
     on.click={selection.toggle(:origin(origin))}
     ...
   >
     <span class="name">{origin.label()}</span>
     children()
-    <b>{figures.percent(share)}</b>
+    <b>{@figure}</b>
   </button>
 }
 

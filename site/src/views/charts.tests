@@ -34,3 +34,19 @@ test "clicking a grape narrows the charts to it, until Escape or a second click"
   tab.click("2024: 100%")
   expect tab.texts(css("#by-grape text")) == ["83,820 L"]
 }
+
+test "whatever has a verdict of its own is given that verdict's figure" {
+  tab = open_tab("/")
+  tab.click("Viognier 2023")
+  expect tab.texts(css("#checks .verdict"))[0] == "Viognier 84.96% misses 85%"
+  expect tab.texts(css("#by-grape b")) == ["–", "–", "–", "–", "84.96%", "15.0%"]
+  expect tab.is_visible("Viognier: 84.96%") and tab.is_visible("2023: 100.00%")
+
+  // The label names the grape, and not its only plot.
+  expect tab.is_visible("North Slope: 85.0%")
+
+  tab.click("Chapel Hill 2022")
+  expect tab.texts(css("#checks .verdict"))[0] == "Chapel Hill 94.75% misses 95%"
+  expect tab.texts(css("#by-plot b"))[0] == "94.75%"
+  expect tab.texts(css("#map .figure"))[0] == "94.75%"
+}

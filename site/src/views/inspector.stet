@@ -4,7 +4,6 @@ import locale
 import ../bottling { Bottling }
 import ../estate { Origin, Plot, Vessel }
 import ../figures
-import ../house_rules
 import ../replay
 import ../selection
 import ./charts { Charts }
@@ -72,7 +71,7 @@ view WineDetails(wine: Bottling) {
   } else {
     <Heading title={wine.title()} detail="To be bottled on {@date} · {@batch}"/>
   }
-  <LabelChecks checks={wine.checks(house_rules.thresholds)}/>
+  <LabelChecks checks={selection.checks}/>
 }
 
 view VesselDetails(vessel: Vessel) {

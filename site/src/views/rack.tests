@@ -11,8 +11,8 @@ test "clicking a wine reshapes the charts to it, and a near miss is still a miss
   expect tab.texts(css("#inspector hgroup p"))
     == ["Mar 25, 2024 · 2,048 bottles at €12.50 · €25,600"]
   expect tab.texts(css("#by-plot .bar:not(.absent) small")) == ["1,305 L", "231 L"]
-  expect tab.texts(css("#by-grape b")) == ["–", "–", "–", "–", "85.0%", "15.0%"]
-  expect tab.texts(css("#by-year b")) == ["–", "–", "100%", "–", "–", "–"]
+  expect tab.texts(css("#by-grape b")) == ["–", "–", "–", "–", "84.96%", "15.0%"]
+  expect tab.texts(css("#by-year b")) == ["–", "–", "100.00%", "–", "–", "–"]
   expect tab.texts(verdicts) == ["Viognier 84.96% misses 85%", "2023 100.00% meets 90%"]
   expect tab.count(css("#checks small")) == 1
   tab.click("Viognier 2024")

@@ -46,7 +46,12 @@ view Field(plot: Plot, shows_share: Bool) {
     between(between(@corners[0], @corners[2], 0.5), between(@corners[1], @corners[3], 0.5), 0.5)
   live share = selection.contents.share(:plot(plot))
   live profit = replay.plot_accounts[plot].profit()
-  live figure = if shows_share { figures.percent(@share) } else { figures.profit(@profit) }
+  live figure = if shows_share {
+    figures.share_of(:plot(plot), @share, selection.checks)
+  } else {
+    figures.profit(@profit)
+  }
+
   live is_harvested = replay.now.flow?.from is some(:press(lot, _)) and lot.plot == plot
 
   <Hotspot
