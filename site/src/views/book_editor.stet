@@ -28,10 +28,7 @@ fn open() {
   if @draft == @original {
     (@draft, @original, @problem) = (open_book.text, open_book.text, none)
     if open_book.is_broken {
-      _ = history.replay(@draft) catch found {
-        point_to(found)
-        reveal_caret()
-      }
+      _ = history.replay(@draft) catch found { point_to(found) }
     }
   }
 
@@ -43,6 +40,7 @@ fn close() { (@is_open, @draft, @original) = (false, "", "") }
 fn point_to(found: Problem) {
   Window.place_caret("draft", through_line(@draft, found.line))
   @problem = found
+  reveal_caret()
 }
 
 // Focusing the field scrolls a long book to its caret, which is only in place after the next draw.

@@ -18,6 +18,14 @@ fn use_book(tab: BrowserTab, text: Str) {
   tab.click("Use this book")
 }
 
+pub fn is_in_sight(tab: BrowserTab, line: Int) -> Bool {
+  wait(1s)
+  (text, frame) = (tab.bounding_box(css("#draft")), tab.bounding_box(css("dialog > :has(#draft)")))
+  rows = tab.value("Cellar book").split('\n').list().size
+  middle = text.y + text.height * (F64(line) - 0.5) / F64(rows)
+  frame.y < middle < frame.y + frame.height
+}
+
 test "a book of one's own drives the whole page, and outlasts a reload" {
   set_time_limit(120s)
   tab = open_tab("/")
@@ -137,12 +145,22 @@ test "the editor opens a saved book at whichever line stops it from replaying" {
   expect tab.texts(css("dialog .alert"))[0].starts_with("Line {line}: ")
 
   // That line is in sight, and what's typed next goes at its end.
-  wait(1s)
-  (text, frame) = (tab.bounding_box(css("#draft")), tab.bounding_box(css("dialog > :has(#draft)")))
-  middle = text.y + text.height * (F64(line) - 0.5) / F64(book.lines().size + 1)
-  expect frame.y < middle < frame.y + frame.height
+  expect is_in_sight(tab, line)
   tab.press("x")
   expect tab.value("Cellar book").lines()[line - 1] == "{book.lines()[line - 1]}x"
+}
+
+test "a refused save scrolls to the marked line, each time" {
+  set_time_limit(120s)
+  (right, wrong, line) = each(("€12450", "€12.450", 185), ("press 720 L", "press 7200 L", 4))
+  tab = open_tab("/")
+  write_book(tab, verdier_book.replace(right, wrong))
+  for _ in 0..2 {
+    tab.scroll_by("Cellar book", 0, if line == 4 { 9000 } else { -9000 })
+    expect not is_in_sight(tab, line)
+    tab.click("Use this book")
+    expect is_in_sight(tab, line)
+  }
 }
 
 const short_book = "2030-09-01 press 5 L from Windmill into Keg costing 0"
