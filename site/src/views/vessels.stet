@@ -1,8 +1,8 @@
 // The tanks and barrels as they are at this point in the book, with a hose for the latest entry.
+import ../cellar { Destination, Source }
 import ../estate { Vessel }
 import ../figures
 import ../focus { Focus }
-import ../history { Flow }
 import ../replay
 import ../selection
 import ../tally { Tally, main_plot }
@@ -58,7 +58,7 @@ pub view Vessels() {
         <path
           class="hose"
           class.flowing={replay.is_playing}
-          d={hose(flow)}
+          d={hose(flow.from, flow.to).map(path_of).join("")}
           stroke={main_plot(Tally.of(flow.wine).by_plot()).color}
         />
       }
@@ -120,22 +120,67 @@ fn fittings(place: Place) -> Text {
   }
 }
 
+type Point = (F64, F64)
+
+// A start, and then two control points and an end for each cubic curve.
+type Route = List<Point>
+
+// The tanks' names and volumes are written on their floor, which ends here.
+const below_tanks = 208.0
+
 // Grapes come in from the vineyard on the left, and bottles go down to the rack.
-fn hose(flow: Flow) -> Text {
-  (x, y) = if flow.from is :vessel(vessel) { mouth(vessel) } else { (-4.0, 22.0) }
-  match flow.to {
-    :vessel(vessel) => {
-      (end_x, end_y) = mouth(vessel)
-      top = max(min(y, end_y) - 36.0, 2.0)
-      "M{x} {y}C{x} {top} {end_x} {top} {end_x} {end_y}"
-    }
-    :lost(:evaporation) => "M{x - 6.0} {y}q-5-5 0-10t0-10M{x + 6.0} {y}q-5-5 0-10t0-10"
-    :lost(_) => "M{x} {y}q26-24 30 14"
-    :bottles(_) => "M{x} {y}C{x} {max(y - 50.0, 0.0)} 267 100 267 230V334"
+const vineyard: Point = (-4.0, 22.0)
+const hatch: Point = (267.0, 240.0)
+
+fn hose(from: Source, to: Destination) -> List<Route> {
+  (x, y) = if from is :vessel(vessel) { mouth(vessel) } else { vineyard }
+  match to {
+    :vessel(vessel) => [between((x, y), mouth(vessel))]
+    :lost(:evaporation) => [wisp(x - 6.0, y), wisp(x + 6.0, y)]
+    :lost(_) => [[(x, y), (x + 17.0, y - 16.0), (x + 27.0, y - 11.0), (x + 30.0, y + 14.0)]]
+    :bottles(_) => [between((x, y), hatch) + straight_to((hatch.0, 334.0))]
   }
 }
 
-fn mouth(vessel: Vessel) -> (F64, F64) {
+fn between(start: Point, end: Point) -> Route {
+  if is_upstairs(start) == is_upstairs(end) {
+    top = max(min(start.1, end.1) - 36.0, ceiling(start))
+    return [start, (start.0, top), (end.0, top), end]
+  }
+
+  if is_upstairs(start) { downstairs(start, end) } else { downstairs(end, start).reversed() }
+}
+
+// The hose crosses the tanks' floor in the gap beside a tank, where nothing is written.
+fn downstairs(start: Point, end: Point) -> Route {
+  (x, y) = start
+  gaps = if end.0 < x { gaps_between_tanks.reversed() } else { gaps_between_tanks }
+  gap = gaps.first_where(it => (it < x) == (end.0 < x)) else panic("a tank has a gap on each side")
+  over: Route = [start, (x, y - 20.0), (gap, y - 20.0), (gap, y + 12.0)]
+  over + straight_to((gap, below_tanks)) + [(gap, below_tanks + 16.0), (end.0, below_tanks), end]
+}
+
+const gaps_between_tanks: List<F64> = [6.0, 101.0, 167.0, 222.5, 275.0, 327.0, 379.0, 431.0]
+
+fn wisp(x: F64, y: F64) -> Route {
+  rise = min(20.0, y - ceiling((x, y)))
+  [(x, y), (x - 9.0, y - rise / 3.0), (x + 9.0, y - rise / 1.5), (x, y - rise)]
+}
+
+fn straight_to(end: Point) -> Route { [end, end, end] }
+
+fn is_upstairs(point: Point) -> Bool { point.1 < below_tanks }
+
+fn ceiling(point: Point) -> F64 {
+  if is_upstairs(point) { 2.0 } else { below_tanks }
+}
+
+fn path_of(route: Route) -> Text {
+  points = route.map(((x, y)) => "{x.round_to(1)} {y.round_to(1)}")
+  "M{points[0]}C{points[1..].join(" ")}"
+}
+
+fn mouth(vessel: Vessel) -> Point {
   place = place_of(vessel)
   (place.x, place.y - place.height - if place.is_wooden { 2.0 } else { 11.0 })
 }
