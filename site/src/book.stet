@@ -189,8 +189,8 @@ fn split(details: Str, keywords: [Str], verb: Verb) -> List<Text> {
 
 fn read_amount(text: Str) -> Amount {
   if text == "all" { return :all }
-  if text.strip_suffix("L") is some(number) and Liters.read(number.trim()) is some(liters) {
-    if liters.units > 0 { return :milliliters(liters.units) }
+  if text.strip_suffix("L") is some(number) and read_liters(number) is some(volume) {
+    return :milliliters(volume)
   }
 
   if text.strip_suffix("%") is some(number) and Percentage.read(number.trim()) is some(share) {
@@ -198,6 +198,16 @@ fn read_amount(text: Str) -> Amount {
   }
 
   fail Unreadable { reason: "“{text}” isn't an amount such as 12.5 L, 2% or all." }
+}
+
+pub fn read_liters(number: Str) -> Milliliters? {
+  liters = try Liters.read(number.trim())
+  Milliliters.of(liters.units)
+}
+
+pub fn write_move(date: Date, volume: Int, from: Vessel, to: Vessel) -> Text {
+  liters = Liters.units(volume).text().without_trailing_zeros()
+  "{date} move {liters} L from {from.label} into {to.label}"
 }
 
 fn read_euros(text: Str) -> Euros {
