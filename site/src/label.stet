@@ -1,5 +1,5 @@
 // The family's labeling rules: how much of a wine has to come from whatever its label names.
-import big { Nat }
+import big { Integer, Nat }
 import json { Json }
 import ./estate { Grape, Origin, origins_of }
 import ./mixture { Mixture, all_or_nothing, grapes_make_the_whole, nothing_counts_twice, part_from }
@@ -37,6 +37,15 @@ fn judge(mixture: Mixture, origins: [Origin], threshold: Percent) -> Check {
   claim result.origins == origins
   claim judges(result, origins.sum(it => part_from(mixture, it)), mixture, threshold)
 
+  part = part_from_all(mixture, origins)
+  needed = mixture.whole.mul(Nat.from_u64(u64(threshold)))
+  is_met = part.mul(Nat.from_u64(100)).compare(needed) >= 0
+  Check { origins, threshold, hundredths: hundredths_of(part, mixture.whole), is_met }
+}
+
+fn part_from_all(mixture: Mixture, origins: [Origin]) -> Nat {
+  claim result.value() == origins.sum(it => part_from(mixture, it))
+
   var part = Nat.zero()
   for at, origin in origins {
     invariant part.value() == origins[..at].sum(it => part_from(mixture, it))
@@ -44,9 +53,7 @@ fn judge(mixture: Mixture, origins: [Origin], threshold: Percent) -> Check {
     part = part.add(mixture.part(origin))
   }
 
-  needed = mixture.whole.mul(Nat.from_u64(u64(threshold)))
-  is_met = part.mul(Nat.from_u64(100)).compare(needed) >= 0
-  Check { origins, threshold, hundredths: hundredths_of(part, mixture.whole), is_met }
+  part
 }
 
 // Judges a plot, a year, or the only grape on a label.
@@ -121,13 +128,28 @@ spec fn judges_blend(
 pub fn check_all(mixture: Mixture, named: [Origin], thresholds: Thresholds) -> List<Check> {
   claim judges_label(result, mixture, named, thresholds)
 
-  grapes = grapes_in(named)
-  if grapes.size < 2 {
-    return named.map(origin => check(mixture, origin, thresholds))
-  }
+  demands(named, thresholds).map(it => judge(mixture, it.origins, it.threshold))
+}
 
-  together = judge(mixture, grapes, thresholds.grape)
-  [together] + named.map(origin => check_in_blend(mixture, origin, thresholds))
+// What one verdict asks of any wine: that its origins make up so much of it between them.
+pub data Demand { origins: List<Origin>, threshold: Percent }
+
+pub fn demands(named: [Origin], thresholds: Thresholds) -> List<Demand> {
+  grapes = grapes_in(named)
+  own = named.map(origin => {
+    is_in_blend = origin is :grape(_) and grapes.size >= 2
+    threshold = if is_in_blend { least_in_a_blend } else { thresholds.to_name(origin) }
+    Demand { origins: [origin], threshold }
+  })
+
+  if grapes.size < 2 { return own }
+  [Demand { origins: grapes, threshold: thresholds.grape }] + own
+}
+
+// How far a wine is over the threshold, in hundredths of a part. It's negative if the wine misses.
+pub fn Demand.surplus(self, mixture: Mixture) -> Integer {
+  part = part_from_all(mixture, @origins).to_integer()
+  part.mul_int(100).sub(mixture.whole.to_integer().mul_int(@threshold))
 }
 
 fn grapes_in(named: [Origin]) -> List<Origin> {

@@ -1,4 +1,5 @@
 // A blend that's tried on a copy of the cellar.
+import ./allowance { Allowance }
 import ./book
 import ./cellar { Cellar, Wine, is_transfer }
 import ./estate { Origin, Vessel }
@@ -52,6 +53,10 @@ pub fn Trial.checks(self, named: [Origin], thresholds: Thresholds) -> List<Check
 
   wine = @blend() else return []
   label.check_all(wine.mixture.value, named, thresholds)
+}
+
+pub fn Trial.allowance(self, from: Vessel, named: [Origin], thresholds: Thresholds) -> Allowance? {
+  allowance.find(@cellar(), from, @into, label.demands(named, thresholds))
 }
 
 pub fn Trial.pour(edit self, from: Vessel, volume: Int) {
