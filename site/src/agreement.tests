@@ -1,5 +1,7 @@
 // Compares all that the page works out from a book with what the plain model does.
+import random
 import ./account { Account }
+import ./allowance { Allowance }
 import ./balance { Balance }
 import ./bottling { Bottling }
 import ./cellar { Loss, Wine }
@@ -9,10 +11,11 @@ import ./focus { Focus }
 import ./fraction { Fraction }
 import ./history { Step }
 import ./label { Check, Thresholds }
-import ./model { Batch, Harvest, Liquid, Verdict, Winery, everything }
+import ./model { Advice, Batch, Harvest, Liquid, Sliders, Verdict, Winery, everything }
 import ./samples { is_near }
 import ./tally { Tally }
 import ./trail
+import ./trial { Trial }
 
 fn harvest_of(lot: Lot) -> Harvest { Harvest { plot: lot.plot.label, year: "{lot.year}" } }
 
@@ -235,4 +238,86 @@ fn money_of(name: Str, winery: Winery) -> (F64, F64) {
 test "the estate has the model's grapes and vessels" {
   expect Plot.all.map(it => (Text(it.label), Text(it.grape.label))) == model.grapes
   for vessel in Vessel.all { expect vessel.capacity() == model.capacity(vessel.label) }
+}
+
+fn advice_of(allowance: Allowance) -> Advice {
+  stops = allowance.stops.map(stop => match stop {
+    :verdict(demand) => demand.origins.map(it => it.label()).join(" and ")
+    :full => Text("full")
+    :runs_out => Text("runs out")
+  })
+
+  Advice { least: allowance.least, most: allowance.most, stops }
+}
+
+// Returns the model's advice on each source.
+fn compare_bench(trial: Trial, winery: Winery, named: [Origin], sliders: Sliders) -> List<Advice?> {
+  thresholds = Thresholds { plot: sliders.plot, grape: sliders.grape, year: sliders.year }
+  (into, names) = (trial.into.label, named.map(it => it.label()))
+  liquid = winery.vessels.get(into) else Liquid {}
+  expect (trial.blend().map(it => liquid_of(it)) else Liquid {}) == liquid
+  expect trial.checks(named, thresholds).map(verdict_of) == liquid.verdicts(names, sliders)
+  expect trial.sources() == Vessel.all.filter(it => it.label != into and winery.held(it.label) > 0)
+
+  advice = trial.sources().map(it => winery.advice(it.label, into, names, sliders))
+  expect trial.sources().map(it => trial.allowance(it, named, thresholds).map(advice_of)) == advice
+  advice
+}
+
+// Tries a few pours at the end of a drawn book, and returns all the advice that was given.
+fn try_drawn_blend(seed: u32) -> List<Advice?> {
+  turns = drawn_books.draw(seed, 20)
+  text = turns.map(it => it.line).join("\n")
+  steps = history.replay(text)
+  var dice = random.new(seed), winery = copy turns[19].winery, given = List<Advice?>()
+  into = [Vessel.keg, :barrel_1, :barrel_2, :tank_6, :tank_1][dice.below(5)]
+  var trial = Trial(steps[steps.size - 1].after, into)
+  pressed = origins_in(steps).filter(it => liters_of(winery.pressed, it.label()) > 0.0)
+
+  for _ in 0..4 {
+    named = pressed.filter(it => dice.below(if it is :grape(_) { 2 } else { 5 }) == 0)
+    sliders = Sliders { plot: dice.below(101), grape: dice.below(101), year: dice.below(101) }
+    given += compare_bench(trial, winery, named, sliders)
+    from = trial.sources().get(dice.below(3)) else continue
+    volume = 1 + dice.below(winery.held(from.label) * 5 / 4)
+    liters = "{volume / 1000}.{(volume % 1000).zero_pad(3)}"
+    line = "2030-01-01 move {liters} L from {from.label} into {into.label}"
+    winery = winery.after(line) catch _ {
+      expect trial.pour(from, volume) fails _
+      continue
+    }
+
+    // Once its lines are saved, the cellar is the very one that was tried.
+    trial.pour(from, volume)
+    saved = history.replay(trial.written_in(text))
+    expect saved.size == steps.size + trial.pours.size and saved[..steps.size] == steps
+    expect saved[saved.size - 1].after == trial.cellar()
+    compare_cellars(saved, winery)
+  }
+
+  given
+}
+
+test "a trial gives the model's blends, verdicts and ranges, and is saved as it was tried" (
+  seed: u32,
+) {
+  expect try_drawn_blend(seed) succeeds
+}
+
+test "the drawn trials have the cases that they're meant to try" {
+  given = List.filled_by(200, seed => u32(seed)).flat_map(seed => try_drawn_blend(seed))
+  ranges = given.filter_map(it => it)
+  expect ranges.size < given.size and ranges.any(it => it.least > 1)
+  for stop in ["full", "runs out", "Syrah", "Windmill", "2021", "Syrah and Grenache"] {
+    expect ranges.any(it => it.stops.has(stop))
+  }
+}
+
+test "the family's cellar gives the model's ranges for every vessel" {
+  steps = history.replay(history.verdier_book)
+  winery = after_each_line(history.verdier_book).last() else panic("the book has lines")
+  named: List<Origin> = [:grape(:syrah), :grape(:grenache), :year(2026)]
+  for into in Vessel.all {
+    _ = compare_bench(Trial(steps[steps.size - 1].after, into), winery, named, Sliders {})
+  }
 }

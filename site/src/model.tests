@@ -75,28 +75,31 @@ pub fn Batch.earned_by(self, name: Str) -> Fraction {
 // `least` is the percentage of the wine that the names need between them.
 pub data Verdict { names: List<Text>, hundredths: Int, least: Int, is_met: Bool }
 
-fn Batch.verdict(self, names: [Text], least: Int) -> Verdict {
+pub data Sliders { plot: Int = 95, grape: Int = 85, year: Int = 90 }
+
+fn Liquid.verdict(self, names: [Text], least: Int) -> Verdict {
   var milliliters = Fraction.of(0)
-  for name in names { milliliters = milliliters.plus(@liquid.milliliters_of(name)) }
-  hundredths = milliliters.scaled(10_000, over: @liquid.volume).floor()
+  for name in names { milliliters = milliliters.plus(@milliliters_of(name)) }
+  hundredths = milliliters.scaled(10_000, over: @volume).floor()
   Verdict { names, hundredths, least, is_met: hundredths >= least * 100 }
 }
 
 // Two or more grapes are judged together, and then each needs only 5%.
-pub fn Batch.verdicts(self) -> List<Verdict> {
+pub fn Liquid.verdicts(self, named: [Text], sliders: Sliders) -> List<Verdict> {
   var named_grapes = List<Text>(), verdicts = List<Verdict>()
+  if @volume == 0 { return verdicts }
   for (_, grape) in grapes {
-    if @named.has(grape) and not named_grapes.has(grape) { named_grapes.push(grape) }
+    if named.has(grape) and not named_grapes.has(grape) { named_grapes.push(grape) }
   }
 
-  if named_grapes.size > 1 { verdicts.push(@verdict(named_grapes, 85)) }
-  for name in @named {
+  if named_grapes.size > 1 { verdicts.push(@verdict(named_grapes, sliders.grape)) }
+  for name in named {
     least = if named_grapes.has(name) {
-      if named_grapes.size > 1 { 5 } else { 85 }
+      if named_grapes.size > 1 { 5 } else { sliders.grape }
     } else if grapes.any(it => it.0 == name) {
-      95
+      sliders.plot
     } else {
-      90
+      sliders.year
     }
 
     verdicts.push(@verdict([name], least))
@@ -104,6 +107,8 @@ pub fn Batch.verdicts(self) -> List<Verdict> {
 
   verdicts
 }
+
+pub fn Batch.verdicts(self) -> List<Verdict> { @liquid.verdicts(@named, Sliders {}) }
 
 pub fn Batch.misses(self) -> Bool { @verdicts().any(it => not it.is_met) }
 
@@ -237,6 +242,41 @@ fn Winery.draw(edit self, vessel: Str, volume: Int) -> Liquid {
 fn Winery.pour(edit self, liquid: Liquid, vessel: Str) {
   if @held(vessel) + liquid.volume > capacity(vessel) { fail Impossible {} }
   @vessels.get_or_insert(vessel, Liquid {}).add(liquid)
+}
+
+// `stops` has each verdict's names, and then "full" and "runs out".
+pub data Advice { least: Int, most: Int, stops: List<Text> }
+
+// What may go in, found by trying amounts. A share only ever moves one way as more is poured.
+pub fn Winery.advice(self, from: Str, into: Str, named: [Text], sliders: Sliders) -> Advice? {
+  limit = min(@held(from), capacity(into) - @held(into))
+  if limit == 0 { return none }
+  var least = 1, most = limit
+  for first in @blend(from, into, 1).verdicts(named, sliders) {
+    // This finds the last amount that has the same verdict as a single milliliter.
+    var same = 1, other = limit + 1
+    while other - same > 1 {
+      middle = (same + other) / 2
+      is_met = @blend(from, into, middle).verdict(first.names, first.least).is_met
+      if is_met == first.is_met { same = middle } else { other = middle }
+    }
+
+    if first.is_met { most = min(most, same) } else { least = max(least, other) }
+  }
+
+  if least > most { return none }
+  missed = @blend(from, into, most + 1).verdicts(named, sliders).filter(it => not it.is_met)
+  var stops = missed.map(it => it.names.join(" and "))
+  if @held(into) + most == capacity(into) { stops.push("full") }
+  if most == @held(from) { stops.push("runs out") }
+  Advice { least, most, stops }
+}
+
+// This supposes that there's enough wine and room.
+fn Winery.blend(self, from: Str, into: Str, volume: Int) -> Liquid {
+  var blend = @vessels[from].portion(volume)
+  blend.add(@vessels.get(into) else Liquid {})
+  blend
 }
 
 pub fn Winery.in_cellar(self) -> Liquid {
