@@ -40,6 +40,7 @@ figcaption { margin: 0 0 .2rem; font-size: .7rem; font-weight: 700; letter-spaci
 
 /* The details stay in sight beside whatever is clicked, however far down the page that is. */
 #inspector { grid-area: 1 / 2 / span 5; position: sticky; top: .8rem; max-height: calc(100dvh - var(--timeline-height) - 1.6rem); overflow-y: auto; }
+@media (width > 62rem) { #inspector:has(+ #bench) { grid-row-end: span 6; } }
 
 .sheet { min-width: 0; padding: .8rem 1rem; border: 1px solid var(--rule); border-radius: 12px; background: var(--sheet); }
 section.sheet > header { display: flex; flex-wrap: wrap; align-items: baseline; justify-content: space-between; gap: 0 1rem; margin-bottom: .4rem; }

@@ -2,10 +2,12 @@
 import site
 import widgets/tooltips { Tooltips }
 import ./balance { Balance }
+import ./bench
 import ./open_book
 import ./replay
 import ./selection
 import ./views/balance_line { BalanceLine }
+import ./views/bench_sheet { BenchSheet }
 import ./views/book_editor { BookEditor }
 import ./views/entries { Entries }
 import ./views/inspector { Inspector }
@@ -37,6 +39,7 @@ view Page() {
       <div class="grounds"><Vineyard/><Vessels/></div>
       <Rack/>
       <Inspector/>
+      if bench.trial is some(trial) { <BenchSheet trial={trial}/> }
       <Journey/>
       <League/>
       <Entries/>

@@ -1,4 +1,5 @@
 // What the person has clicked.
+import ./bench
 import ./focus { Focus }
 import ./house_rules
 import ./replay
@@ -13,8 +14,8 @@ pub live chosen: Focus = if @clicked is :wine(_) and @wine is none { :estate } e
 
 pub live contents = @chosen.contents(replay.steps, replay.position)
 
-// The verdicts on those contents, if they have a label.
-pub live checks = @wine?.checks(house_rules.thresholds) else []
+// The verdicts on those contents, if they have a label or the bench is planning one.
+pub live checks = @wine?.checks(house_rules.thresholds) else bench.real_checks
 
 // The pictures dim all wine that doesn't come from here.
 pub live lit = @chosen.as_origin()

@@ -6,6 +6,7 @@ import ../estate { Origin, Plot, Vessel }
 import ../figures
 import ../replay
 import ../selection
+import ./bench_sheet { BenchButton }
 import ./charts { Charts }
 import ./earnings { Destinations, Earnings }
 import ./label_checks { LabelChecks }
@@ -82,6 +83,7 @@ view VesselDetails(vessel: Vessel) {
   if @held == 0 {
     <p>"It's empty. Move through the book to see what it held at other times."</p>
   }
+  <BenchButton/>
 }
 
 view Heading(title: Str, detail: Str) {
