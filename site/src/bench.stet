@@ -1,6 +1,9 @@
 // The blending bench: the label that's planned, and the trial on the vessel that's chosen.
-import ./estate { Grape, Origin, Plot }
+import ./book
+import ./estate { Grape, Origin, Plot, Vessel }
+import ./history
 import ./house_rules
+import ./open_book
 import ./replay
 import ./selection
 import ./trial { Trial }
@@ -44,7 +47,44 @@ live untouched: Trial? = if @is_open and selection.chosen is :vessel(vessel) {
   none
 }
 
-pub live trial = @untouched
+var tried: Trial? = none
+
+pub live trial = @untouched.map(it => @tried else it)
 
 // The verdicts on the wine that's really in the vessel, for the charts outside the bench.
 pub live real_checks = @untouched?.checks(@named, house_rules.thresholds) else []
+
+// Why the latest pour was refused.
+pub var refusal: Text? = none
+
+task drop_pours {
+  restart on replay.position, open_book.text, selection.chosen
+
+  (@tried, @refusal) = (none, none)
+}
+
+// Returns false if the pour is refused.
+pub fn pour(from: Vessel, volume: Int) -> Bool {
+  var next = @trial else return false
+  next.pour(from, volume) catch why {
+    @refusal = history.explain(why)
+    return false
+  }
+
+  (@tried, @refusal) = (next, none)
+  true
+}
+
+pub fn pour_typed(from: Vessel, typed: Str) -> Bool {
+  if book.read_liters(typed.trim().strip_suffix("L") else typed) is some(volume) {
+    return pour(from, volume)
+  }
+
+  @refusal = "Write more than 0 liters, with no commas and up to three decimals, as in 1060.125."
+  false
+}
+
+pub fn take_back() {
+  if edit @tried is some(trial) { trial.take_back() }
+  @refusal = none
+}

@@ -1,6 +1,6 @@
 // The figures here are the owner's, from the ticket that asked for the bench.
 import json
-import test_tabs { BrowserTab, css, open_tab }
+import test_tabs { BrowserTab, css, open_tab, role, wait }
 import ./samples { small_book }
 
 with test_tabs
@@ -8,6 +8,7 @@ with test_tabs
 const volume = css("#blend-title")
 const verdicts = css("#bench .verdict")
 const shares = css("#blend .share")
+const pours = css("#pours li")
 
 fn choose(tab: BrowserTab, vessel: Str) { tab.click(css(".vessel[aria-label='{vessel}']")) }
 
@@ -25,6 +26,12 @@ fn bench_on(vessel: Str, names: [Str]) -> BrowserTab {
   tab = open_tab("/")
   open_bench(tab, vessel, names)
   tab
+}
+
+fn type_pour(tab: BrowserTab, liters: Str, from: Str) {
+  tab.type(css("#bench select"), from)
+  tab.type("Liters", liters)
+  tab.click("Pour")
 }
 
 fn store_book(tab: BrowserTab, book: Text) {
@@ -70,4 +77,101 @@ test "a ticked year can still be unticked once the book has lost it" {
   click_ticks(tab, ["2026"])
   expect tab.count(verdicts) == 0
   expect tab.texts(css(".ticks [aria-label='Harvest year'] label")) == ["2023", "2024"]
+}
+
+test "each pour adds to the blend, and they can be taken back one by one" {
+  tab = bench_on("Tank 4", ["Syrah"])
+  type_pour(tab, "600", "Barrel 1")
+  expect not tab.texts(css("#bench option")).has("Barrel 1")
+  type_pour(tab, " 200.5 L", "Tank 3")
+  expect tab.texts(pours) == ["600 L from Barrel 1", "200.5 L from Tank 3"]
+  expect tab.texts(volume) == ["Tank 4 would hold 800.5 L of 2,000 L"]
+  expect tab.texts(verdicts) == ["Syrah 74.95% misses 85%"]
+  expect tab.texts(shares)
+    == ["Chapel Hill 75.0%", "North Slope 25.0%", "Syrah 74.95%", "Viognier 25.0%", "2026 100%"]
+
+  tab.click("Take back the last pour")
+  expect tab.texts(verdicts) == ["Syrah 100.00% meets 85%"]
+  tab.click("Take back the last pour")
+  expect tab.count(pours) == 0 and tab.count(verdicts) == 0
+}
+
+test "a pour that the book would refuse is refused with a reason, and changes nothing" {
+  unreadable = "Write more than 0 liters, with no commas and up to three decimals, as in 1060.125."
+  tab = bench_on("Tank 3", ["Viognier", "2026"])
+  for (liters, from, reason) in [
+    ("0", "Tank 7", unreadable),
+    ("662.401", "Tank 7", "Tank 7 only holds 662.4 L by then."),
+    ("1.0005", "Tank 7", unreadable),
+    ("1060.001", "Tank 2", "Tank 3 only has room for 1,060 L."),
+    ("", "Tank 2", unreadable),
+    ("-1", "Tank 2", unreadable),
+    ("1,060", "Tank 2", unreadable),
+    ("9223372036854775.807", "Tank 2", "Tank 2 only holds 2,928 L by then."),
+    ("99999999999999999999", "Tank 2", unreadable),
+  ] {
+    type_pour(tab, liters, from)
+    expect tab.texts(role(:alert)) == [reason] and tab.value("Liters") == liters
+    expect tab.count(pours) == 0 and tab.texts(volume) == ["Tank 3 starts with 1,440 L of 2,500 L"]
+  }
+
+  type_pour(tab, "662.4", "Tank 7")
+  expect tab.count(role(:alert)) == 0 and tab.texts(pours) == ["662.4 L from Tank 7"]
+
+  // Tank 7 has run out, and the next pour comes from the source that the form now shows.
+  expect tab.value(css("#bench select")) == "tank_1"
+  tab.type("Liters", "1")
+  tab.press("enter")
+  expect tab.texts(pours)[1] == "1 L from Tank 1"
+}
+
+test "the rest of the page goes on showing the real cellar, and nothing is saved" {
+  rest = css(".masthead, .dashboard > :not(#bench), .timeline")
+  tab = bench_on("Tank 3", ["Viognier", "2026"])
+  before = tab.texts(rest)
+  type_pour(tab, "300", "Keg")
+  expect tab.count(pours) == 1 and tab.texts(rest) == before
+  expect tab.texts(css("#inspector hgroup p")) == ["1,440 L of 2,500 L on Nov 22, 2026"]
+  expect tab.stored(:local, "book") is none
+  tab.reload()
+  expect tab.browser_messages() == []
+}
+
+type Change = step | replay | other_vessel | bottle | escape | other_book
+
+test "a move, a new book or another choice drops the pours for good, and keeps the ticks" {
+  tab = bench_on("Tank 3", ["Viognier"])
+  type_pour(tab, "10", "Keg")
+  type_pour(tab, "0", "Keg")
+  expect tab.count(pours) == 1 and tab.count(role(:alert)) == 1
+
+  // Each change is then undone.
+  match each(Change.all) {
+    :step => for button in ["Previous entry", "Next entry"] { tab.click(button) }
+    :replay => for button in ["Replay", "Last entry"] { tab.click(button) }
+    :other_vessel => for vessel in ["Keg", "Tank 3"] { choose(tab, vessel) }
+    :bottle => {
+      tab.click("Viognier 2023")
+      choose(tab, "Tank 3")
+    }
+    :escape => {
+      tab.press_in("Pour", "escape")
+      choose(tab, "Tank 3")
+    }
+    :other_book => for note in ["# A note.", ""] { store_book(tab, history.verdier_book + note) }
+  }
+
+  expect tab.count(pours) == 0 and tab.count(role(:alert)) == 0
+  expect tab.texts(verdicts) == ["Viognier 100.00% meets 85%"]
+}
+
+test "a tick, a slider or closing the bench keeps the pours" {
+  tab = bench_on("Tank 3", [])
+  type_pour(tab, "60", "Keg")
+  click_ticks(tab, ["Viognier"])
+  tab.type("Threshold for a grape", "97")
+  tab.click("Close the bench")
+  tab.click("Try a blend")
+  expect tab.texts(pours) == ["60 L from Keg"]
+  expect tab.texts(verdicts) == ["Viognier 96.00% misses 97%"]
 }

@@ -150,7 +150,7 @@ fn may_be_idle(transfer: Transfer) -> Bool {
   transfer.amount is :enough_to_fill or transfer.to is :lost(_)
 }
 
-fn explain(refusal: Refusal) -> Text {
+pub fn explain(refusal: Refusal) -> Text {
   match refusal {
     :too_little(vessel, held) => "{vessel.label} only holds {figures.exact_liters(held)} by then."
     :too_full(vessel, room) => "{vessel.label} only has room for {figures.exact_liters(room)}."

@@ -6,6 +6,7 @@
 
 .ticks, .halves > * { display: grid; grid-template-columns: minmax(0, 1fr); gap: .4rem; padding: .6rem .7rem; border: 1px solid var(--rule); border-radius: 8px; background: var(--sheet); }
 .halves { display: grid; grid-template-columns: repeat(auto-fit, minmax(min(21rem, 100%), 1fr)); gap: .6rem; align-items: start; }
+.halves p { margin: 0; font-size: .82rem; }
 
 .kind { display: grid; grid-template-columns: 5rem 1fr; gap: .1rem .4rem; align-items: baseline; font-size: .8rem; }
 .kind > span { color: var(--muted-foreground); }

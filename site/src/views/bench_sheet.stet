@@ -5,6 +5,7 @@ import ../figures
 import ../replay
 import ../trial { Trial }
 import ./trial_blend { TrialBlend }
+import ./trial_pours { PourForm, Pours }
 
 pub view BenchButton() {
   <button
@@ -21,6 +22,8 @@ pub view BenchButton() {
 }
 
 pub view BenchSheet(trial: Trial) {
+  live sources = trial.sources()
+
   <section id="bench" class="sheet" tabindex="-1" aria-labelledby="bench-title">
     <header>
       <hgroup>
@@ -46,7 +49,15 @@ pub view BenchSheet(trial: Trial) {
       for kind in Kind.all { <Ticks kind={kind}/> }
     </div>
     <div class="halves">
-      <div class="result"><TrialBlend trial={trial}/></div>
+      <div><TrialBlend trial={trial}/><Pours trial={trial}/></div>
+      <div>
+        <h3>"What may go in"</h3>
+        if @sources.is_empty() {
+          <p>"No other vessel holds any wine."</p>
+        } else {
+          <PourForm sources={@sources}/>
+        }
+      </div>
     </div>
   </section>
 }

@@ -3,6 +3,7 @@ import ../bench { Kind }
 import ../figures
 import ../house_rules
 import ../label { Check }
+import ../replay
 import ../tally { Tally }
 import ../trial { Trial }
 import ./label_checks { LabelChecks }
@@ -12,7 +13,7 @@ pub view TrialBlend(trial: Trial) {
   live checks = trial.checks(bench.named, house_rules.thresholds)
 
   <div id="blend" role="group" tabindex="-1" aria-labelledby="blend-title">
-    <h3 id="blend-title">
+    <h3 id="blend-title" aria-live={if replay.is_playing { "off" } else { "polite" }}>
       "{trial.into.label} {if trial.pours.is_empty() { "starts with" } else { "would hold" }} "
       "{figures.exact_liters(@held)} "
       <small>"of {figures.exact_liters(trial.into.capacity())}"</small>
