@@ -1,7 +1,7 @@
 // The figures here are the owner's, from the ticket that asked for the bench.
 import json
 import test_tabs { BrowserTab, css, open_tab, role, wait }
-import ./samples { small_book }
+import ./samples { frosty_book, small_book }
 
 with test_tabs
 
@@ -32,6 +32,22 @@ fn type_pour(tab: BrowserTab, liters: Str, from: Str) {
   tab.type(css("#bench select"), from)
   tab.type("Liters", liters)
   tab.click("Pour")
+}
+
+// What the bench says of each source, by its name.
+fn advice(tab: BrowserTab) -> Map<Text, Text> {
+  (ranges, reasons) = (tab.texts(css("#sources .range")), tab.texts(css("#sources .reason")))
+  var found = Map<Text, Text>()
+  for index, source in tab.texts(css("#sources .source")) {
+    found[source] = [ranges[index], reasons[index]].filter(it => not it.is_empty()).join(". ")
+  }
+
+  found
+}
+
+fn with_a_range(tab: BrowserTab) -> List<Text> {
+  said = advice(tab)
+  said.keys().filter(it => not said[it].starts_with("No amount would do"))
 }
 
 fn store_book(tab: BrowserTab, book: Text) {
@@ -174,4 +190,88 @@ test "a tick, a slider or closing the bench keeps the pours" {
   tab.click("Try a blend")
   expect tab.texts(pours) == ["60 L from Keg"]
   expect tab.texts(verdicts) == ["Viognier 96.00% misses 97%"]
+}
+
+test "a source's most meets the threshold, and a milliliter more misses it" {
+  tab = bench_on("Tank 3", ["Viognier", "2026"])
+  expect tab.texts(verdicts) == ["Viognier 100.00% meets 85%", "2026 100.00% meets 90%"]
+  said = advice(tab)
+  expect said["Tank 7"] == "Up to 254.117 L. Stopped by Viognier (85%)"
+  expect said["Keg"] == "Up to 240.641 L. Stopped by 2026 (90%)"
+  expect said.keys().join(", ")
+    == "Tank 1, Tank 2, Tank 6, Tank 7, Barrel 1, Barrel 2, Barrel 3, Barrel 4, Old Cask, Keg"
+
+  tab.click("Pour the most from Tank 7")
+  expect tab.texts(volume) == ["Tank 3 would hold 1,694.117 L of 2,500 L"]
+  expect tab.texts(verdicts)[0] == "Viognier 85.00% meets 85%"
+  tab.click("Take back the last pour")
+  type_pour(tab, "254.118", "Tank 7")
+  expect tab.texts(verdicts)[0] == "Viognier 84.99% misses 85%"
+  expect tab.texts(shares).has("Viognier 84.99%")
+  expect tab.texts(css("#cellar .amount"))[2] == "1,440 L" and tab.stored(:local, "book") is none
+}
+
+test "the ranges follow the sliders, and a full vessel has none" {
+  tab = bench_on("Tank 3", ["Viognier", "2026"])
+  tab.type("Threshold for a grape", "80")
+  expect advice(tab)["Tank 7"] == "Up to 360 L. Stopped by Viognier (80%)"
+  tab.type("Threshold for a grape", "50")
+  said = advice(tab)
+  expect said["Tank 7"] == "Up to 662.4 L. Stopped by Tank 7 running out"
+  expect said["Tank 2"] == "Up to 1,060 L. Stopped by Tank 3 being full"
+  expect said["Old Cask"] == "Up to 376.612 L. Stopped by 2026 (90%)"
+  tab.click("Pour the most from Tank 2")
+  expect advice(tab).values() == List.filled(10, Text("No amount would do. Tank 3 is full"))
+}
+
+test "a blend that no one source can rescue is rescued by two" {
+  tab = bench_on("Tank 1", ["Grenache", "2026"])
+  expect advice(tab).size == 10 and with_a_range(tab) == []
+  type_pour(tab, "600", "Barrel 3")
+  expect tab.texts(verdicts)[0] == "Grenache 84.72% misses 85%"
+  expect not advice(tab).has("Barrel 3")
+  expect advice(tab)["Barrel 4"] == "From 99.834 L to 600 L. Stopped by Barrel 4 running out"
+  tab.click("Pour the least from Barrel 4")
+  expect tab.texts(verdicts)[0] == "Grenache 85.00% meets 85%"
+}
+
+test "a blend of two grapes is built in an empty vessel" {
+  tab = bench_on("Tank 4", ["Syrah", "Grenache"])
+  expect with_a_range(tab) == ["Tank 1"]
+  expect advice(tab)["Tank 1"] == "Up to 2,000 L. Stopped by Tank 4 being full"
+  type_pour(tab, "10", "Barrel 1")
+  expect tab.texts(verdicts)[2] == "Grenache 0.00% misses 5%"
+  said = advice(tab)
+  expect said["Barrel 3"] == "From 0.527 L to 190 L. Stopped by Syrah (5%)"
+  expect said["Old Cask"] == "From 3.13 L to 6.983 L. Stopped by Syrah and Grenache together (85%)"
+  expect said["Barrel 2"] == "No amount would do"
+}
+
+fn go_to_december_2023(tab: BrowserTab) {
+  steps = history.replay(history.verdier_book)
+  step = steps.find_last_where(it => "{it.entry.date}" == "2023-12-06") else panic("no such day")
+  tab.type("Entry in the book", "{step}")
+}
+
+test "the bench starts from the cellar at the timeline's entry" {
+  tab = bench_on("Tank 3", ["Viognier", "2023"])
+  go_to_december_2023(tab)
+  expect tab.texts(volume) == ["Tank 3 starts with 1,305 L of 2,500 L"]
+  expect advice(tab)["Tank 7"] == "Up to 230.294 L. Stopped by Viognier (85%)"
+  tab.click("Pour the most from Tank 7")
+  tab.click("Next entry")
+  expect tab.count(pours) == 0
+  expect tab.texts(verdicts) == ["Viognier 84.96% misses 85%", "2023 100.00% meets 90%"]
+}
+
+test "all that stops a source is given, and with nothing ticked only room and supply count" {
+  tab = open_tab("/")
+  store_book(tab, frosty_book)
+  open_bench(tab, "Tank 6", [])
+  expect advice(tab).values() == ["Up to 225 L. Stopped by Tank 6 being full and Keg running out"]
+  click_ticks(tab, ["Viognier"])
+  expect advice(tab).values()
+    == ["Up to 225 L. Stopped by Viognier (85%), Tank 6 being full, and Keg running out"]
+  tab.click("Pour the most from Keg")
+  expect tab.is_visible("No other vessel holds any wine.")
 }

@@ -15,4 +15,11 @@ pub const small_book = """
   2025-03-01 bottle 150 L from Keg as "Reserve" at €20 naming Syrah
   """
 
+// The Keg's wine just fills Tank 6, and leaves it exactly 85% Viognier.
+pub const frosty_book = """
+  2027-09-01 press 1275 L from North Slope into Tank 6 costing €9000
+  2027-09-02 press 225 L from Almond Grove into Keg costing €2000
+  2027-09-20 write off €15900 on River Flat # Frost.
+  """
+
 pub fn is_near(a: F64, b: F64) -> Bool { (a - b).abs() < 1e-6 }

@@ -1,10 +1,5 @@
 import ./history
-
-const frosty_book = """
-  2027-09-01 press 1275 L from North Slope into Tank 6 costing €9000
-  2027-09-02 press 225 L from Almond Grove into Keg costing €2000
-  2027-09-20 write off €15900 on River Flat # Frost.
-  """
+import ./samples { frosty_book }
 
 fn cellar_of(text: Str) -> Cellar {
   history.replay(text).last()?.after else panic("a book has a step")

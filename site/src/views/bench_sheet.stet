@@ -6,6 +6,7 @@ import ../replay
 import ../trial { Trial }
 import ./trial_blend { TrialBlend }
 import ./trial_pours { PourForm, Pours }
+import ./trial_sources { Sources }
 
 pub view BenchButton() {
   <button
@@ -56,6 +57,7 @@ pub view BenchSheet(trial: Trial) {
           <p>"No other vessel holds any wine."</p>
         } else {
           <PourForm sources={@sources}/>
+          <Sources trial={trial}/>
         }
       </div>
     </div>
