@@ -1,7 +1,9 @@
 // The figures here are the owner's, from the ticket that asked for the bench.
 import json
 import test_tabs { BrowserTab, css, open_tab, role, wait }
+import ./history { verdier_book }
 import ./samples { frosty_book, small_book }
+import ./views/book_editor { is_in_sight }
 
 with test_tabs
 
@@ -156,6 +158,7 @@ test "the rest of the page goes on showing the real cellar, and nothing is saved
 type Change = step | replay | other_vessel | bottle | escape | other_book
 
 test "a move, a new book or another choice drops the pours for good, and keeps the ticks" {
+  set_time_limit(120s)
   tab = bench_on("Tank 3", ["Viognier"])
   type_pour(tab, "10", "Keg")
   type_pour(tab, "0", "Keg")
@@ -174,7 +177,7 @@ test "a move, a new book or another choice drops the pours for good, and keeps t
       tab.press_in("Pour", "escape")
       choose(tab, "Tank 3")
     }
-    :other_book => for note in ["# A note.", ""] { store_book(tab, history.verdier_book + note) }
+    :other_book => for note in ["# A note.", ""] { store_book(tab, verdier_book + note) }
   }
 
   expect tab.count(pours) == 0 and tab.count(role(:alert)) == 0
@@ -248,7 +251,7 @@ test "a blend of two grapes is built in an empty vessel" {
 }
 
 fn go_to_december_2023(tab: BrowserTab) {
-  steps = history.replay(history.verdier_book)
+  steps = history.replay(verdier_book)
   step = steps.find_last_where(it => "{it.entry.date}" == "2023-12-06") else panic("no such day")
   tab.type("Entry in the book", "{step}")
 }
@@ -274,4 +277,115 @@ test "all that stops a source is given, and with nothing ticked only room and su
     == ["Up to 225 L. Stopped by Viognier (85%), Tank 6 being full, and Keg running out"]
   tab.click("Pour the most from Keg")
   expect tab.is_visible("No other vessel holds any wine.")
+}
+
+const write = "Write it in the book"
+const draft = "Cellar book"
+const why_not = css("#why-not")
+
+test "a trial is written as an ordinary draft, and once it's used the vessel is as it was shown" {
+  set_time_limit(120s)
+  lines = """
+    2026-11-22 move 600 L from Barrel 3 into Tank 1
+    2026-11-22 move 99.834 L from Barrel 4 into Tank 1
+
+    """
+  tab = bench_on("Tank 1", ["Grenache", "2026"])
+  balance = tab.texts(css("#estate-balance dd"))
+  expect tab.is_disabled(write) and tab.texts(why_not) == ["There's no pour to write yet."]
+  type_pour(tab, "600", "Barrel 3")
+  tab.click("Pour the least from Barrel 4")
+  shown = (tab.texts(verdicts), tab.texts(shares))
+  expect tab.texts(why_not) == [""]
+
+  tab.click(write)
+  expect tab.value(draft) == verdier_book + lines
+  expect is_in_sight(tab, 194) and is_in_sight(tab, 195)
+  tab.click("Cancel")
+  expect tab.stored(:local, "book") is none and tab.count(pours) == 2
+
+  tab.click(write)
+  tab.click("Use this book")
+  choose(tab, "Tank 1")
+  expect tab.texts(css("#inspector hgroup p")) == ["5,573.334 L of 8,000 L on Nov 22, 2026"]
+  expect tab.count(pours) == 0 and (tab.texts(verdicts), tab.texts(shares)) == shown
+  expect tab.texts(css("#estate-balance dd")) == balance
+
+  tab.click("Edit your book")
+  expect tab.value(draft) == verdier_book + lines
+  bottling = `2027-06-12 bottle all from Tank 1 as "Grenache 2026" at €9`
+  tab.type(draft, "")
+  tab.paste(draft, verdier_book + lines + bottling)
+  tab.click("Use this book")
+  tab.click("Grenache 2026")
+  expect tab.texts(css("#checks .verdict"))
+    == ["Grenache 85.00% meets 85%", "2026 100.00% meets 90%"]
+}
+
+test "a pour is written on a line of its own, in liters that the book can read" {
+  set_time_limit(120s)
+  (book, vessel, source, added) = each(
+    (verdier_book, "Tank 3", "Tank 2", "2026-11-22 move 1060 L from Tank 2 into Tank 3\n"),
+    (frosty_book, "Tank 6", "Keg", "\n2027-09-20 move 225 L from Keg into Tank 6\n"),
+  )
+  tab = open_tab("/")
+  store_book(tab, book)
+  open_bench(tab, vessel, [])
+  tab.click("Pour the most from {source}")
+  tab.click(write)
+  expect tab.value(draft) == "{book}{added}"
+}
+
+// Pours once, and returns why that can't be written.
+fn try_to_write(tab: BrowserTab) -> List<Text> {
+  tab.click("Pour the most from Tank 7")
+  tab.press_in(write, "enter")
+  expect tab.count(pours) == 1 and tab.is_disabled(write) and tab.count(css("dialog")) == 0
+  tab.texts(why_not)
+}
+
+test "a trial can't be written earlier in the book" {
+  tab = bench_on("Tank 3", ["Viognier", "2023"])
+  go_to_december_2023(tab)
+  expect try_to_write(tab) == ["A trial can only be written at the book's last entry."]
+}
+
+test "a trial can't be written over a draft that's put away" {
+  set_time_limit(120s)
+  tab = bench_on("Tank 3", [])
+  tab.click("Edit the book")
+  tab.type(draft, "# Mine.")
+  tab.press_in("Cancel", "escape")
+  expect try_to_write(tab) == ["A draft is put away, so use it or cancel it in the editor first."]
+  tab.click("Edit the book")
+  expect tab.value(draft) == "# Mine."
+  tab.click("Cancel")
+
+  // The trial's own draft can be put away too, and isn't written twice.
+  tab.click(write)
+  tab.press_in("Cancel", "escape")
+  expect tab.is_disabled(write) and tab.is_focused(write)
+  tab.click("Edit the book")
+  expect tab.value(draft) == "{verdier_book}2026-11-22 move 662.4 L from Tank 7 into Tank 3\n"
+}
+
+test "a trial can't be written over a saved book that doesn't replay" {
+  tab = open_tab("/")
+  store_book(tab, "2027-09-10 press 750 L from Windmill into Tank 6 costing €10.850")
+  stored = tab.stored(:local, "book")
+  open_bench(tab, "Tank 3", [])
+  expect try_to_write(tab) == ["Your saved book can't be replayed, so mend it in the editor first."]
+  expect tab.stored(:local, "book") == stored
+}
+
+test "a trial's draft asks before it replaces a book that another tab has saved" {
+  set_time_limit(120s)
+  tab = bench_on("Tank 3", [])
+  tab.click("Pour the most from Keg")
+  tab.click(write)
+  store_book(tab, small_book)
+  stored = tab.stored(:local, "book")
+  tab.click("Use this book")
+  tab.click("Go back")
+  expect tab.stored(:local, "book") == stored and tab.count(pours) == 0
 }

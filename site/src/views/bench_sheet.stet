@@ -5,7 +5,7 @@ import ../figures
 import ../replay
 import ../trial { Trial }
 import ./trial_blend { TrialBlend }
-import ./trial_pours { PourForm, Pours }
+import ./trial_pours { PourForm, Pours, WriteButton }
 import ./trial_sources { Sources }
 
 pub view BenchButton() {
@@ -50,7 +50,7 @@ pub view BenchSheet(trial: Trial) {
       for kind in Kind.all { <Ticks kind={kind}/> }
     </div>
     <div class="halves">
-      <div><TrialBlend trial={trial}/><Pours trial={trial}/></div>
+      <div><TrialBlend trial={trial}/><Pours trial={trial}/><WriteButton trial={trial}/></div>
       <div>
         <h3>"What may go in"</h3>
         if @sources.is_empty() {

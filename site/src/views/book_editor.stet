@@ -35,6 +35,17 @@ fn open() {
   @is_open = true
 }
 
+pub live is_draft_put_away = not @is_open and @draft != @original
+
+// Begins a draft that's the saved book with more at its end, and shows that end.
+pub fn open_with(longer: Str) {
+  if @is_draft_put_away { panic("a draft is never written over") }
+
+  (@draft, @original, @problem, @is_open) = (longer, open_book.text, none, true)
+  Window.place_caret("draft", longer)
+  reveal_caret()
+}
+
 fn close() { (@is_open, @draft, @original) = (false, "", "") }
 
 fn point_to(found: Problem) {

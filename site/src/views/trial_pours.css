@@ -5,3 +5,5 @@ input, select { width: 100%; color: var(--foreground); }
 .pours { display: grid; gap: .3rem; justify-items: start; outline: none; }
 ol { margin: 0; font-size: .85rem; font-variant-numeric: tabular-nums; }
 li { margin: 0; }
+.write { display: grid; gap: .2rem; justify-items: start; }
+#why-not { margin: 0; font-size: .8rem; color: var(--muted-foreground); }
