@@ -56,6 +56,7 @@ section.sheet h2 { font-size: 1.25rem; }
   #estate-balance { font-size: .8rem; }
   .sheet { padding-inline: .7rem; }
 }
+@media (max-width: 22rem) { #estate-balance { font-size: .7rem; } }
 @media (prefers-reduced-motion: reduce) {
   *, ::before { transition: none !important; animation: none !important; }
 }

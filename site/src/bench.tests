@@ -1,6 +1,6 @@
 // The figures here are the owner's, from the ticket that asked for the bench.
 import json
-import test_tabs { BrowserTab, css, open_tab, role, wait }
+import test_tabs { BrowserTab, css, open_blank_tab, open_tab, role, wait }
 import ./history { verdier_book }
 import ./samples { frosty_book, small_book }
 import ./views/book_editor { is_in_sight }
@@ -388,4 +388,69 @@ test "a trial's draft asks before it replaces a book that another tab has saved"
   tab.click("Use this book")
   tab.click("Go back")
   expect tab.stored(:local, "book") == stored and tab.count(pours) == 0
+}
+
+fn tab_to(tab: BrowserTab, control: Str) {
+  for _ in 0..40 {
+    if tab.is_focused(control) { break }
+    tab.press("tab")
+  }
+
+  expect tab.is_focused(control)
+}
+
+test "a blend can be tried and written with only a keyboard" {
+  set_time_limit(120s)
+  tab = open_tab("/")
+  store_book(tab, frosty_book)
+  tab.press_in(css(".vessel[aria-label='Tank 1']"), "enter")
+  tab_to(tab, "Try a blend")
+  tab.press("enter")
+  expect tab.is_focused(css("#bench"))
+  tab_to(tab, role(:checkbox, "Viognier"))
+  tab.press("space")
+  tab_to(tab, "Pour the most from Tank 6")
+  tab.press("enter")
+  expect tab.is_focused(css("#blend")) and tab.texts(verdicts) == ["Viognier 100.00% meets 85%"]
+
+  // The focus stays on the bench when the button that had it goes.
+  tab_to(tab, "Take back the last pour")
+  tab.press("enter")
+  expect tab.count(pours) == 0 and tab.count(css("#bench :focus")) == 1
+  tab_to(tab, "Liters")
+  for key in ["7", "enter", "shift+tab", "shift+tab"] { tab.press(key) }
+  expect tab.is_focused(write)
+  tab.press("enter")
+  expect tab.value(draft) == "{frosty_book}\n2027-09-20 move 7 L from Tank 6 into Tank 1\n"
+}
+
+fn is_above_timeline(tab: BrowserTab, target: Str) -> Bool {
+  wait(1s)
+  box = tab.bounding_box(target)
+  0.0 <= box.y and box.y + box.height <= tab.bounding_box(css(".timeline")).y
+}
+
+test "the bench fits a phone and a desk, and a pour brings its verdicts into sight" {
+  set_time_limit(120s)
+  tab = open_blank_tab()
+  tab.add_touch_screen()
+  tab.resize(each(320, 800, 1280), 740)
+  tab.visit("/")
+  open_bench(tab, "Tank 4", [])
+  expect is_above_timeline(tab, css("#bench-title"))
+  click_ticks(tab, ["Syrah", "Grenache"])
+  type_pour(tab, "10", "Barrel 1")
+  expect is_above_timeline(tab, css("#checks"))
+  expect not tab.overflows_horizontally(css("html"))
+  expect not tab.overflows_horizontally(css("#sources"))
+  tab.click("Pour the most from Old Cask")
+  expect is_above_timeline(tab, css("#checks"))
+}
+
+test "no run of clicks and keys from an open bench breaks the page" {
+  set_time_limit(5m)
+  tab = open_tab("/")
+  store_book(tab, small_book)
+  open_bench(tab, "Keg", ["Syrah"])
+  tab.run_random_steps(40)
 }

@@ -15,7 +15,13 @@ pub view PourForm(sources: [Vessel]) {
   // The source that was picked may have run out since.
   live source = sources.first_where(it => it == @picked) else sources[0]
 
-  <form on.submit={if bench.pour_typed(@source, @liters) { @liters = "" }}>
+  fn pour() {
+    if not bench.pour_typed(@source, @liters) { return }
+    @liters = ""
+    Window.scroll_into_view("blend")
+  }
+
+  <form on.submit={pour()}>
     <label>
       "From"
       <select value={@source} on.change={@picked = value}>
@@ -34,6 +40,7 @@ pub view PourForm(sources: [Vessel]) {
 pub view Pours(trial: Trial) {
   <div class="pours" role="group" tabindex="-1" aria-label="The trial's pours">
     if not trial.pours.is_empty() {
+      <h3>"Its pours"</h3>
       <ol id="pours">
         for index, pour in trial.pours key index {
           <li>"{figures.exact_liters(pour.wine.volume)} from {pour.from.label}"</li>

@@ -1,7 +1,8 @@
-#sources :global(:is(th, td)) { height: auto; padding: .15rem .3rem; font-size: .82rem; line-height: 1.25; }
-#sources :global(td.wrap) { min-width: 0; width: 100%; }
+.compact :global(:is(th, td)) { height: auto; padding: .2rem .3rem; font-size: .82rem; line-height: 1.25; }
+.compact :global(td.wrap) { min-width: 0; width: 100%; }
 small { display: block; font-size: .72rem; font-weight: 400; color: var(--muted-foreground); }
 b { font-variant-numeric: tabular-nums; }
 .none { font-weight: 400; color: var(--muted-foreground); }
 .buttons { display: inline-flex; gap: .2rem; }
 button { padding-inline: .45rem; }
+@media (max-width: 28rem) { .buttons { flex-direction: column; } }

@@ -1,7 +1,7 @@
 // What each other vessel may give to a trial, and what stops more going in.
 import fields { Fields }
 import locale
-import extra/data_table { actions_column, column }
+import extra/data_table { column }
 import ../allowance { Allowance, Stop }
 import ../bench
 import ../estate { Vessel }
@@ -47,11 +47,11 @@ pub view Sources(trial: Trial) {
   live columns = [
     column("source", "Source", sortable: false),
     column("range", "May give", sortable: false, cell_class: "wrap"),
-    actions_column("Pour its least or its most", width: 112),
+    column("buttons", "Pour", has_data: false),
   ]
   live table = data_table.table(@rows, row => row.source.name, @columns)
 
-  <data_table.Table id="sources" table={@table} label="Sources" cards={false}>
+  <data_table.Table id="sources" class="compact" table={@table} label="Sources" cards={false}>
     view cell(row, field) { <Cell row={row} field={field}/> }
   </data_table.Table>
 }
