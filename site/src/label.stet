@@ -135,6 +135,10 @@ pub fn check_all(mixture: Mixture, named: [Origin], thresholds: Thresholds) -> L
 pub data Demand { origins: List<Origin>, threshold: Percent }
 
 pub fn demands(named: [Origin], thresholds: Thresholds) -> List<Demand> {
+  claim every mixture: Mixture {
+    falls_short(mixture, named, thresholds) == any it in result { surplus_of(it, mixture) < 0 }
+  }
+
   grapes = grapes_in(named)
   own = named.map(origin => {
     is_in_blend = origin is :grape(_) and grapes.size >= 2
@@ -147,7 +151,13 @@ pub fn demands(named: [Origin], thresholds: Thresholds) -> List<Demand> {
 }
 
 // How far a wine is over the threshold, in hundredths of a part. It's negative if the wine misses.
+pub spec fn surplus_of(demand: Demand, mixture: Mixture) -> Int {
+  demand.origins.sum(it => part_from(mixture, it)) * 100 - demand.threshold * mixture.whole.value()
+}
+
 pub fn Demand.surplus(self, mixture: Mixture) -> Integer {
+  claim result.value() == surplus_of(self, mixture)
+
   part = part_from_all(mixture, @origins).to_integer()
   part.mul_int(100).sub(mixture.whole.to_integer().mul_int(@threshold))
 }

@@ -55,6 +55,14 @@ pub spec fn is_blend(mixed: Mixture, a: Mixture, a_volume: Int, b: Mixture, b_vo
           + b_volume * part_of(b.parts, lot) * a.whole.value()
       ) * mixed.whole.value()
   }
+    // The same then goes for each plot, grape and year.
+    and every origin: Origin {
+      (a_volume + b_volume) * part_from(mixed, origin) * a.whole.value() * b.whole.value()
+        == (
+          a_volume * part_from(a, origin) * b.whole.value()
+            + b_volume * part_from(b, origin) * a.whole.value()
+        ) * mixed.whole.value()
+    }
 }
 
 pub fn blend(a: Mixture, a_volume: Int, b: Mixture, b_volume: Int) -> Mixture {
@@ -89,16 +97,35 @@ fn add_parts(edit parts: Map<Lot, Nat>, added: Map<Lot, Nat>, factor: Nat) {
     part_of(parts, lot) == part_of(old parts, lot) + part_of(added, lot) * factor.value()
   }
 
+  claim every origin: Origin {
+    covered(parts.entry_list(), origin)
+      == covered((old parts).entry_list(), origin)
+        + covered(added.entry_list(), origin) * factor.value()
+  }
+
   claim total(parts) == total(old parts) + total(added) * factor.value()
 
+  spec var done = 0
   for lot, part in added {
+    invariant done == added.size - _rest.size()
+    invariant every origin: Origin {
+      covered(parts.entry_list(), origin)
+        == covered((old parts).entry_list(), origin)
+          + covered(added.entry_list()[..done], origin) * factor.value()
+    }
+
+    spec done += 1
     before = parts.get(lot) else Nat.zero()
     parts[lot] = before.add(part.mul(factor))
   }
 }
 
 pub spec fn part_from(mixture: Mixture, origin: Origin) -> Int {
-  mixture.parts.entry_list().sum(it => if origin.covers(it.key) { it.value.value() } else { 0 })
+  covered(mixture.parts.entry_list(), origin)
+}
+
+spec fn covered(parts: [MapEntry<Lot, Nat>], origin: Origin) -> Int {
+  parts.sum(it => if origin.covers(it.key) { it.value.value() } else { 0 })
 }
 
 // Returns how much of the whole comes from a plot, a grape or a year.

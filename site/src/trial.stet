@@ -1,9 +1,11 @@
 // A blend that's tried on a copy of the cellar.
-import ./allowance { Allowance }
+import ./allowance { Allowance, margins_foretell, would_meet }
 import ./book
 import ./cellar { Cellar, Wine, is_transfer }
 import ./estate { Origin, Vessel }
-import ./label { Check, Thresholds, judges_label }
+import ./label { Check, Demand, Thresholds, falls_short, judges_label, surplus_of }
+
+part proofs/trial
 
 pub data Pour { from: Vessel, wine: Wine, after: Cellar }
 

@@ -21,7 +21,9 @@ pub view TrialBlend(trial: Trial) {
     if trial.blend() is some(wine) {
       <LabelChecks checks={@checks}/>
       <dl>
-        for kind in Kind.all { <Shares kind={kind} contents={Tally.of(wine)} checks={@checks}/> }
+        for kind in Kind.all {
+          <Shares kind={kind} contents={Tally.of(wine)} checks={@checks}/>
+        }
       </dl>
     } else {
       <p class="muted">"It's empty, so there are no verdicts yet."</p>

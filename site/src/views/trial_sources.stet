@@ -26,7 +26,10 @@ fn describe(trial: Trial, source: Vessel, found: Allowance?) -> (Text, Text) {
 
   (least, most) = (figures.exact_liters(allowance.least), figures.exact_liters(allowance.most))
   stops = locale.list(allowance.stops.map(it => name_of(it, source, trial.into)))
-  (if allowance.least == 1 { "Up to {most}" } else { "From {least} to {most}" }, "Stopped by {stops}")
+  (
+    if allowance.least == 1 { "Up to {most}" } else { "From {least} to {most}" },
+    "Stopped by {stops}",
+  )
 }
 
 fn name_of(stop: Stop, source: Vessel, into: Vessel) -> Text {
@@ -41,8 +44,7 @@ fn name_of(stop: Stop, source: Vessel, into: Vessel) -> Text {
 }
 
 pub view Sources(trial: Trial) {
-  live rows = trial
-    .sources()
+  live rows = trial.sources()
     .map(it => row_for(trial, it, trial.allowance(it, bench.named, house_rules.thresholds)))
   live columns = [
     column("source", "Source", sortable: false),
@@ -75,7 +77,8 @@ view Cell(row: Row, field: Str) {
   }
 }
 
-// The button may go with its pour, and on a phone the blend is out of sight, so the focus goes there.
+// The button may go with its pour, and on a phone the blend is out of sight, so the focus goes
+// there.
 view PourButton(name: Str, source: Vessel, volume: Int) {
   <button
     class="small"
