@@ -85,7 +85,6 @@ fn allowed_by_all(margins: [Margin], limit: Int) -> (Int, Int)? {
 
   var least = 1, most = limit
   for at, margin in margins {
-    invariant 0 < least <= most <= limit
     invariant every volume in 1..=limit {
       (least <= volume <= most) == every done in margins[..at] { margin_at(done, volume) >= 0 }
     }

@@ -47,11 +47,7 @@ fn part_from_all(mixture: Mixture, origins: [Origin]) -> Nat {
   claim result.value() == origins.sum(it => part_from(mixture, it))
 
   var part = Nat.zero()
-  for at, origin in origins {
-    invariant part.value() == origins[..at].sum(it => part_from(mixture, it))
-
-    part = part.add(mixture.part(origin))
-  }
+  for origin in origins { part = part.add(mixture.part(origin)) }
 
   part
 }

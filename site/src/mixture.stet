@@ -75,7 +75,11 @@ pub fn blend(a: Mixture, a_volume: Int, b: Mixture, b_volume: Int) -> Mixture {
   var parts = Map<Lot, Nat>()
   add_parts(edit parts, a.parts, a_factor)
   add_parts(edit parts, b.parts, b_factor)
-  from_parts(parts, a.whole.mul(a_factor).add(b.whole.mul(b_factor)))
+  mixed = from_parts(parts, a.whole.mul(a_factor).add(b.whole.mul(b_factor)))
+
+  // Without this step, the proof takes a long search.
+  proof scaled_parts_blend(mixed, a, a_volume, a_factor.value(), b, b_volume, b_factor.value())
+  mixed
 }
 
 // Returns what to multiply each number by to make the two equal. Using the least such factors
@@ -107,7 +111,6 @@ fn add_parts(edit parts: Map<Lot, Nat>, added: Map<Lot, Nat>, factor: Nat) {
 
   spec var done = 0
   for lot, part in added {
-    invariant done == added.size - _rest.size()
     invariant every origin: Origin {
       covered(parts.entry_list(), origin)
         == covered((old parts).entry_list(), origin)

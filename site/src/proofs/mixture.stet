@@ -42,3 +42,31 @@ proof fn weights_of_sums(weights: [Int], parts: [Int], whole: Int) {
     weights_of_sums(weights[..weights.size - 1], parts[..parts.size - 1], whole)
   }
 }
+
+// Adding two mixtures' parts blends them, if they're scaled in proportion to their volumes.
+proof fn scaled_parts_blend(
+  mixed: Mixture,
+  a: Mixture,
+  a_volume: Int,
+  a_factor: Int,
+  b: Mixture,
+  b_volume: Int,
+  b_factor: Int,
+) {
+  spec (a_whole, b_whole) = (a.whole.value(), b.whole.value())
+
+  require a_whole * a_factor * b_volume == b_whole * b_factor * a_volume
+  require mixed.whole.value() == a_whole * a_factor + b_whole * b_factor
+  require every lot: Lot {
+    part_of(mixed.parts, lot) == part_of(a.parts, lot) * a_factor + part_of(b.parts, lot) * b_factor
+  }
+
+  require every origin: Origin {
+    part_from(mixed, origin) == part_from(a, origin) * a_factor + part_from(b, origin) * b_factor
+  }
+
+  claim is_blend(mixed, a, a_volume, b, b_volume)
+
+  prove (a_volume + b_volume) * a_factor * a_whole == a_volume * mixed.whole.value()
+  prove (a_volume + b_volume) * b_factor * b_whole == b_volume * mixed.whole.value()
+}
