@@ -22,7 +22,7 @@ Where a plot, a grape or a year has a verdict of its own, the charts, the map an
 
 ## The blending bench
 
-The bench opens under the sliders, and starts from the cellar at the timeline's entry. It's only a trial, so the rest of the page goes on showing the real cellar.
+The bench opens further down the page, and starts from the cellar at the timeline's entry. It's only a trial, so the rest of the page goes on showing the real cellar.
 
 1. **Tick what the label is to name.** The bench gives the verdicts that a bottle of this wine would get, and follows the sliders. An empty vessel has none.
 2. **Read what may go in.** Each other vessel that holds wine has the least and the most, to the milliliter, that would leave every verdict met. With them comes all that stops more going in: a verdict, a full vessel, or the source running out. With nothing ticked, only room and supply count.
@@ -59,6 +59,8 @@ Volumes are whole milliliters, and mixtures are exact fractions of any length, s
 - **The mixture.** Wine that's drawn, and the wine that's left, have exactly the mixture that the vessel had. The vessel that receives it gains exactly that wine, for each plot and year, and no other vessel changes. A transfer is refused just when there's too little wine or room, and then changes nothing.
 - **The replay.** If a book is accepted, its steps are its entries in order, less any loss or topping up that came to nothing. Starting from an empty cellar, each step's wine and cellar are what its entry made of the cellar before it. A write-off moves no wine and leaves the cellar as it was. Any other entry moves the amount that it asks for, rounded down to a milliliter, or to a whole bottle. Reading the entries from the text, and that a sound book is accepted, are only tested.
 - **The thresholds.** A harvest counts toward its own plot, grape and year, and nothing else. Everything that a label names is checked, and a check passes just when the exact share reaches the threshold for its kind. Two or more grapes are checked by the exact sum of their shares, with none counted twice, and each against 5%. A wine misses just when one of its checks does. Finding what a label names is only tested. The number beside a verdict is the share rounded down, and never contradicts it. A wine that's wholly of one plot, grape or year always earns that name, and a blend of just the grapes that it names, with 5% of each, always earns theirs. While a threshold is over 50%, no wine passes as two plots or two years, or could be named after either of two grapes alone.
+- **The bench's ranges.** For any cellar, label and thresholds, an amount is in a source's range just when that pour is accepted and every verdict on the blend that it makes is then met. Those are a bottle's verdicts, on exact shares, and an empty vessel has none. A range gives each verdict that one more milliliter would miss, a vessel that's then full and a source that's then empty. It gives nothing else, and always at least one of those. The sources are just the other vessels that hold wine.
+- **A trial.** Each pour keeps the same rules of volume and mixture as a move in the book, on a copy of the cellar. It's refused just when there's too little wine or room, and then changes nothing. Taking one back leaves the earlier pours as they were, and writing them down keeps all of the book's text in front of them. That the written lines replay to the very cellar that was tried is only tested. So are reading a typed amount, starting from the right cellar and ticks, dropping the pours, and leaving the book and the draft alone.
 - **The shares.** The floats that the charts start from are the exact fractions, rounded up to one part in 2⁶² and then to a float. Adding them up by plot, grape or year is only tested.
 - **The earnings.** Every bottling is found once, and its sales are its bottles times its price. They're shared among its harvests with no cent lost, and each gets its exact share to within a cent, plus sales × harvests ÷ 2⁶². That's under a thousandth of a cent at the book's limits, which are only tested. A plot, a grape or a year earns just its own harvests' part of the wines bottled so far, and between them the plots earn all the sales.
 - **A harvest's cost** is the sum of all its pressings' costs. Spreading that over its liters is only tested, and so profits are too.
@@ -71,6 +73,7 @@ The proofs rely on the claims of Stet's own libraries for big numbers and decima
 
 - That the liters of a plot, a grape or a year balance, to within 2 mL, before they're rounded. If they didn't, its account of where the juice went would panic, and not be drawn.
 - That an entry's amount is in range, that no price is negative, and that no vessel is poured into itself. The reader refuses these first, with a reason.
+- That a trial's pour is of some wine, from another vessel, and that its lines never replace a draft that's put away. The bench refuses these first, or doesn't offer them.
 - That a step on a wine's journey moved some wine, and isn't a write-off.
 
 ### What's only tested
@@ -82,7 +85,7 @@ The tests have a plain model of the winery, in model.tests, which reads a book f
 - The shares behind the charts, and that a wine's journey leads back to pressings that supplied just what's in it.
 - Each plot's grape, each vessel's capacity and the family's thresholds, and once more the mixtures, earnings and verdicts.
 
-agreement.tests also adds a write-off anywhere in a drawn book, and checks that only its own costs change. book.tests reads drawn sums, with any number of decimals, in each kind of entry.
+agreement.tests also adds a write-off anywhere in a drawn book, and checks that only its own costs change. It tries pours at the end of drawn books too. There it compares the blend, its verdicts and each range with the model's, which finds a range by trying amounts, and then replays the lines that the trial writes. book.tests reads drawn sums, with any number of decimals, in each kind of entry.
 
 Examples cover the rest: the reasons for refusing a book, its limits, saving, using the page by keyboard, and all that's drawn or written on the page. Page tests read that back, and compare it with answers worked out by hand or by the model. open_book.tests tries every pair of moves in the editor, and checks that nothing written is lost without a question. A phone may not ask before a reload, and a browser that's killed can lose a draft, or a book that was saved in its last minute.
 
@@ -94,18 +97,21 @@ Examples cover the rest: the reasons for refusing a book, its limits, saving, us
 - An amount applies to each vessel in a list, so `move 100 L from Tank 4, Tank 5 into Old Cask` moves 200 L. A harvest's year is that of its pressing's date. A # always begins a note, so a wine's name can't have one.
 - Every loss, including evaporation, takes the vessel's mixture. Only whole 0.75 L bottles are filled, so `bottle 100 L` fills 133 and leaves the rest. After `bottle all`, the dregs are lost as lees.
 - A balance is rounded so that it adds up, which can move a figure by up to a liter and a half. Other figures are rounded one by one, so a column may not quite add up to its total.
+- The bench reads liters as the book does, so it takes no commas. The limits on a book's size only apply to a trial once its lines are used. Using them goes back to the whole estate, as any save does, and the ticks are still there. Closing the bench keeps its pours, and a reload loses both the pours and the ticks.
+- The bench offers every harvest year in the book, and any other that's still ticked. While it's open, the vessel's own charts and the map give a verdict's figure for whatever is ticked, from the wine that's really there.
 - A book can have up to 1,000 entries, where each vessel in a list counts as one, and `bottle all` as two. It's refused sooner if its fractions grow so long that they'd freeze the page. The plots and the vessels are fixed.
 
 ## The code
 
-It's all in site/src, with each file's tests beside it. write_offs.tests follows a write-off through the whole page.
+It's all in site/src, with each file's tests beside it. write_offs.tests follows a write-off through the whole page, and bench.tests a trial.
 
 | For | Files |
 |-|-|
 | The rules | estate, mixture, cellar, label |
+| Trying a blend | trial, allowance |
 | The book and its replay | verdier.txt, book, history |
 | What's worked out from that | balance, bottling, account, tally, focus, trail, lanes, narration, figures |
-| The page's state | open_book, replay, selection, house_rules |
+| The page's state | open_book, replay, selection, house_rules, bench |
 | What's drawn | app, and views/ |
 | The longer proofs | proofs/ |
 | The plain model, and the tests that use it | model, fraction, drawn_books, agreement |
@@ -115,4 +121,5 @@ It uses Stet's look, icons, tooltips, dialog, data_table and code_view. It leave
 - zoomable, since the map and the cellar fit their frames, and a journey is made legible by choosing one wine.
 - panes, since the page scrolls as one and the details need no resizing.
 - tree_view, since a plot's wines are one level deep, which `<details>` covers.
+- combobox's MultiSelect, since the bench's twenty or so names are quicker to tick when they're all in sight.
 - shortcuts, since Escape is the only one.

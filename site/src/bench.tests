@@ -141,6 +141,8 @@ test "a pour that the book would refuse is refused with a reason, and changes no
   tab.type("Liters", "1")
   tab.press("enter")
   expect tab.texts(pours)[1] == "1 L from Tank 1"
+  for _ in 0..2 { tab.click("Take back the last pour") }
+  expect tab.value(css("#bench select")) == "tank_7"
 }
 
 test "the rest of the page goes on showing the real cellar, and nothing is saved" {

@@ -41,15 +41,15 @@ pub view Pours(trial: Trial) {
   <div class="pours" role="group" tabindex="-1" aria-label="The trial's pours">
     if not trial.pours.is_empty() {
       <h3>"Its pours"</h3>
+      <button class="small" on.click={bench.take_back()}>
+        <Icon name={icons.undo_2}/>
+        "Take back the last pour"
+      </button>
       <ol id="pours">
         for index, pour in trial.pours key index {
           <li>"{figures.exact_liters(pour.wine.volume)} from {pour.from.label}"</li>
         }
       </ol>
-      <button class="small" on.click={bench.take_back()}>
-        <Icon name={icons.undo_2}/>
-        "Take back the last pour"
-      </button>
     }
   </div>
 }
