@@ -9,6 +9,10 @@ It's a page with no server, written in Stet. Stet's pages are experimental, and 
     stet test           # runs the tests, which need Chromium
     stet release        # writes the site to site/dist
 
+## A question for the owner
+
+**What should a reading above the book's figure do?** For now it's refused at its line, with the book's figure. The extra wine was never pressed, so taking it would break the balance, or else count as a loss of less than nothing, and in an empty vessel it would have no mixture. This holds even for a milliliter, and also when changing an earlier line leaves less wine than a later reading found.
+
 ## Using it
 
 - **Click a bottle,** and the charts of plot, grape and harvest year reshape to its contents. Its journey is drawn back to the pressings that it came from.
@@ -18,14 +22,14 @@ It's a page with no server, written in Stet. Stet's pages are experimental, and 
 - **Click a vessel, and then Try a blend,** to see what may go into it before anything is poured. The next section has more.
 - **Edit the book** to ask "what if?", or to write the next year. Its entries are plain sentences. Your book and your thresholds are kept in your browser. In the text, Escape and then Tab moves on. Elsewhere in the editor Escape puts a draft away, and Cancel throws it away. You're asked before anything else loses it, and before it replaces a book that another tab has saved. If a book is refused, the editor scrolls to the line that's wrong.
 
-Where a plot, a grape or a year has a verdict of its own, the charts, the map and the bench give that verdict's figure, which has two decimals and is rounded down.
+Where a plot, a grape or a year has a verdict of its own, the charts, the map and the bench give that verdict's figure, which has two decimals and is rounded down. The grapes of the bench's sources have no verdicts.
 
 ## The blending bench
 
 The bench opens further down the page, and starts from the cellar at the timeline's entry. It's only a trial, so the rest of the page goes on showing the real cellar.
 
 1. **Tick what the label is to name.** The bench gives the verdicts that a bottle of this wine would get, and follows the sliders. An empty vessel has none.
-2. **Read what may go in.** Each other vessel that holds wine has the least and the most, to the milliliter, that would leave every verdict met. With them comes all that stops more going in: a verdict, a full vessel, or the source running out. With nothing ticked, only room and supply count.
+2. **Read what may go in.** Each other vessel that holds wine has the least and the most, to the milliliter, that would leave every verdict met. With them comes all that stops more going in: a verdict, a full vessel, or the source running out. With nothing ticked, only room and supply count. Each source also gives the grapes that it holds and their shares, in the grape chart's order, and rounded as that chart rounds a share with no verdict, whatever is ticked.
 3. **Try pours,** by a source's Least or Most, or by typing liters with up to three decimals. A pour may be outside the range, since a blend may take several, but one that the book would refuse is refused. The last pour can be taken back, again and again. Moving the timeline, changing the book or choosing something else drops the pours, and keeps the ticks.
 4. **Write it in the book.** The editor opens with a `move` line for each pour at the end, dated as the last entry that's written there. It's an ordinary draft, so nothing is saved until "Use this book". This needs a pour and the book's last entry, and doesn't work while a draft is put away or the saved book doesn't replay. The bench says which is in the way.
 
@@ -36,6 +40,8 @@ The bench opens further down the page, and starts from the cellar at the timelin
 - **A wine's name binds its label.** "Chapel Hill Syrah" is held to that plot and that grape, and "Red 2027" to that year. A year in a name is a number from 2000 to 2099 with no letter or digit touching it. No other number is one, so "Cuvée 1892", "Lot 20270" and "B2027" name no year. The bottle shows the first year in the name, and the wine's title is then its name alone.
 - **Two or more different grapes on a label are judged together,** whether they're in the wine's name or after `naming`. Their shares are added and held to the grape threshold, in one verdict. Each also has its own verdict against 5%, which no slider changes. Plots and years are judged one by one, and whatever is named twice counts once.
 - **A failed harvest is written off,** as in `2027-09-20 write off €15900 on River Flat`. From that entry on, the whole sum is a cost of that plot, its grape, the year of the date, and the estate. It's never spread over liters, even if the plot is also pressed that year. It's one entry, and moves no wine. A plot, a grape or a year that has only write-offs shows 0 L and its loss. A book may have nothing but write-offs.
+- **A vessel can be measured,** as in `2027-02-14 measure 591.5 L in Barrel 1, Barrel 2` or `2027-03-01 measure 4800 L in Tank 1 after lees`. From that entry on, it holds that volume, with the mixture that it had. The difference from the book's figure is a loss like any other, and is worked out afresh if an earlier line changes. It's put down to evaporation, unless `after` names lees or spillage.
+- **A reading is in liters, and may be 0 L.** In a list, it applies to each vessel. One that agrees with the book changes nothing and has no step on the timeline, but still counts as an entry. One above the book's figure is refused.
 - **A balance is rounded to add up,** even if a figure then dips by a liter, as "Bottled" does on June 12, 2022.
 - **`bottle 100%` leaves the dregs,** up to 0.749 L, which join the vessel's next wine. `bottle all` loses them.
 - **A book has at most 1,000 entries.**
@@ -50,6 +56,8 @@ The bench opens further down the page, and starts from the cellar at the timelin
 6. An amount is in a source's range exactly when it can be moved and then leaves every verdict met, judged before any rounding.
 7. Once a trial's lines are saved as written, the vessel has exactly the volume, mixture and verdicts that the bench showed.
 8. Trying a blend changes no book, draft, liter or euro.
+9. In a book that's accepted, a vessel holds exactly the measured volume just after its `measure` entry.
+10. A measurement changes no mixture, no other vessel, and no wine that's already bottled.
 
 Volumes are whole milliliters, and mixtures are exact fractions of any length, so no transfer rounds a mixture.
 
