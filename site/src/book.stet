@@ -14,6 +14,7 @@ const most_euros: Euros = 1_000_000.00
 const digit = ascii_set("0123456789")
 
 pub type Milliliters = Int where it > 0
+pub type Reading = Int where it >= 0
 pub type Hundredths = Int where 0 < it <= 10_000
 
 // How much an entry moves. All but the first depend on what the vessels hold at the time.
@@ -22,6 +23,8 @@ pub type Amount =
   | hundredths_of_percent(Hundredths)
   | all
   | enough_to_fill
+  // This is a measurement, which loses whatever it didn't find. The reading is in milliliters.
+  | down_to(Reading)
 
 pub data Transfer { amount: Amount, from: Source, to: Destination }
 
@@ -37,6 +40,7 @@ pub table Verb | word: Str   | example: Str {
   move         | "move"      | "move 250 L from Tank 6 into Keg"
   top_up       | "top up"    | "top up Barrel 1, Barrel 2 from Keg"
   lose         | "lose"      | "lose 1.5% from Barrel 1, Barrel 2 to evaporation"
+  measure      | "measure"   | "measure 591.5 L in Barrel 1, Barrel 2 after evaporation"
   bottle       | "bottle"    | `bottle all from Tank 3 as "White" at €14 naming Viognier, 2026`
   write_off    | "write off" | "write off €15900 on River Flat"
 }
@@ -74,7 +78,7 @@ fn read_sentence(sentence: Str) -> (Date, List<Deed>) {
   }
 
   fail Unreadable {
-    reason: "After the date, write press, move, top up, lose, bottle or write off.",
+    reason: "After the date, write press, move, top up, lose, measure, bottle or write off.",
   }
 }
 
@@ -94,9 +98,9 @@ fn read_details(verb: Verb, details: Str, year: Int) -> List<Deed> {
     :lose => {
       parts = split(details, [" from ", " to "], verb)
       (amount, loss) = (read_amount(parts[0]), read_loss(parts[2]))
-      read_vessels(parts[1])
-        .map(from => Deed.transfer(Transfer { amount, from: :vessel(from), to: :lost(loss) }))
+      read_vessels(parts[1]).map(from => lost_from(from, loss, amount))
     }
+    :measure => read_measurement(details)
     :bottle => read_bottling(details)
     :write_off => {
       parts = split(details, [" on "], verb)
@@ -111,6 +115,27 @@ fn between(from: Vessel, to: Vessel, amount: Amount) -> Deed {
   }
 
   Deed.transfer(Transfer { amount, from: :vessel(from), to: :vessel(to) })
+}
+
+fn lost_from(from: Vessel, loss: Loss, amount: Amount) -> Deed {
+  Deed.transfer(Transfer { amount, from: :vessel(from), to: :lost(loss) })
+}
+
+fn read_measurement(details: Str) -> List<Deed> {
+  parts = split(details, [" in "], :measure)
+  reading = parse_reading(parts[0]) else fail Unreadable {
+    reason: "“{parts[0]}” isn't a reading. Write 0 L or more, with up to three decimals, as in 591.5 L.",
+  }
+
+  (vessels, cause) = parts[1].cut_text(" after ")
+  loss = if cause is some(name) { read_loss(name) } else { Loss.evaporation }
+  read_vessels(vessels).map(from => lost_from(from, loss, :down_to(reading)))
+}
+
+fn parse_reading(text: Str) -> Reading? {
+  number = try text.strip_suffix("L")
+  liters = try Liters.read(number.trim())
+  Reading.of(liters.units)
 }
 
 fn read_pressing(details: Str, year: Int) -> List<Deed> {

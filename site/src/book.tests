@@ -43,6 +43,25 @@ test "losses and moves take liters, a percentage or everything" {
   expect only_transfer("move all from Keg into Old Cask").amount == :all
 }
 
+test "a measurement loses wine to evaporation, unless it names another cause" {
+  expect read("2027-02-14 measure 591.5 L in Barrel 1, barrel 2  # Dry air.").map(transfer_in) == [
+    Transfer { amount: :down_to(591_500), from: :vessel(:barrel_1), to: :lost(:evaporation) },
+    Transfer { amount: :down_to(591_500), from: :vessel(:barrel_2), to: :lost(:evaporation) },
+  ]
+  for loss in Loss.all {
+    expect only_transfer("measure 0L in Old Cask after {loss.label}")
+      == Transfer { amount: :down_to(0), from: :vessel(:old_cask), to: :lost(loss) }
+  }
+}
+
+test "a reading has to be in liters, and no finer than a milliliter" {
+  expect only_transfer("measure 0.001 L in Keg").amount == :down_to(1)
+  for reading in ["all", "95%", "250.0005 L", "-1 L", "250", "4,800 L", "99999999999999999999 L"] {
+    expect reason_for("2027-03-01 measure {reading} in Keg")
+      == "1: “{reading}” isn't a reading. Write 0 L or more, with up to three decimals, as in 591.5 L."
+  }
+}
+
 test "a label names plots, grapes and years, with or without their accents" {
   transfer =
     only_transfer(`bottle 75 L from Keg as "Up at Dawn" at 12.5 naming Windmill, mourvedre, 2023`)
@@ -82,7 +101,7 @@ test "each example in the help can be read" {
 }
 
 const mistakes: List<(Text, Text)> = [
-  ("", "After the date, write press, move, top up, lose, bottle or write off."),
+  ("", "After the date, write press, move, top up, lose, measure, bottle or write off."),
   ("move 5 L to Keg", "Write it like this: move 250 L from Tank 6 into Keg"),
   ("move 5 L from Vat into Keg", "There's no vessel called “Vat”."),
   ("move 5 L from Keg into Keg", "Keg can't be poured into itself."),
@@ -90,6 +109,11 @@ const mistakes: List<(Text, Text)> = [
   ("move 0.0001 L from Keg into Tank 1", "“0.0001 L” isn't an amount such as 12.5 L, 2% or all."),
   ("lose 101% from Keg to lees", "“101%” isn't an amount such as 12.5 L, 2% or all."),
   ("lose 1% from Keg to thieves", "Wine is lost to evaporation, lees or spillage."),
+  ("lose 0 L from Keg to lees", "“0 L” isn't an amount such as 12.5 L, 2% or all."),
+  ("measure 250 L in Keg after theft", "Wine is lost to evaporation, lees or spillage."),
+  ("measure 250 L in Tank 9", "There's no vessel called “Tank 9”."),
+  ("measure 250 L in Keg after", "There's no vessel called “Keg after”."),
+  ("measure Keg", "Write it like this: measure 591.5 L in Barrel 1, Barrel 2 after evaporation"),
   ("press all from Windmill into Keg costing 1", "Give a pressing in liters."),
   ("press 1 L from Moon into Keg costing 1", "There's no plot called “Moon”."),
   (`bottle all from Keg as "" at 1`, "Give the wine a name."),

@@ -39,8 +39,8 @@ spec fn follows(step: Step, before: Cellar) -> Bool {
   }
 }
 
-// Whether the steps have just these entries, in order, less any loss or topping up that came to
-// nothing.
+// Whether the steps have just these entries, in order, less any loss, measurement or topping up
+// that came to nothing.
 spec fn has_entries(steps: [Step], entries: [Entry]) -> Bool {
   entry = entries.last() else return steps.is_empty()
   earlier = entries[..entries.size - 1]
@@ -83,7 +83,14 @@ pub fn replay(text: Str) -> List<Step> {
       continue
     }
 
-    (from, to, volume) = (transfer.from, transfer.to, measure(transfer, cellar))
+    (from, to, volume) = (transfer.from, transfer.to, volume_of(transfer, cellar))
+
+    // Wine that's found beyond the book's figure was never pressed, and would upset the balance.
+    if from is :vessel(vessel) and volume < 0 {
+      reason = explain(:too_little(vessel, cellar.held(vessel)))
+      fail Problem { line: entry.line, reason: "{reason} A reading can't be more than that." }
+    }
+
     if volume > 0 {
       wine = cellar.transfer(from, to, volume) catch refusal {
         fail Problem { line: entry.line, reason: explain(refusal) }
@@ -117,14 +124,16 @@ spec fn is_volume_of(transfer: Transfer, before: Cellar, volume: Int) -> Bool {
     (:hundredths_of_percent(share), :vessel(from), _) => before.held(from) * share
     (:all, :vessel(from), _) => before.held(from) * 10_000
     (:enough_to_fill, _, :vessel(to)) => before.room(to) * 10_000
+    (:down_to(reading), :vessel(from), _) => (before.held(from) - reading) * 10_000
     else => 0
   }
 
   volume % unit == 0 and volume * 10_000 <= ten_thousandths < (volume + unit) * 10_000
 }
 
-// Returns how many milliliters an entry moves. Only whole bottles are filled.
-fn measure(transfer: Transfer, cellar: Cellar) -> Int {
+// Returns how many milliliters an entry moves, which is negative for a reading above the book's
+// figure. Only whole bottles are filled.
+fn volume_of(transfer: Transfer, cellar: Cellar) -> Int {
   claim is_volume_of(transfer, cellar, result)
 
   held = if transfer.from is :vessel(vessel) { cellar.held(vessel) } else { 0 }
@@ -133,6 +142,7 @@ fn measure(transfer: Transfer, cellar: Cellar) -> Int {
     :hundredths_of_percent(share) => held * share / 10_000
     :all => held
     :enough_to_fill => if transfer.to is :vessel(vessel) { cellar.room(vessel) } else { 0 }
+    :down_to(reading) => held - reading
   }
 
   if transfer.to is :bottles(_) { volume / bottle_size * bottle_size } else { volume }
@@ -145,7 +155,8 @@ fn bits_made_by(transfer: Transfer, after: Cellar) -> Int {
   mixture.parts.size * (mixture.whole.bit_length() + 1000)
 }
 
-// A full barrel needs no topping up and an empty one loses nothing, and neither is a mistake.
+// A full barrel needs no topping up, an empty one loses nothing and a reading may agree with the
+// book, and none of those is a mistake.
 fn may_be_idle(transfer: Transfer) -> Bool {
   transfer.amount is :enough_to_fill or transfer.to is :lost(_)
 }

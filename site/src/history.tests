@@ -47,10 +47,38 @@ test "an entry that couldn't have happened is refused" {
   expect problem_with("# Nothing yet") == "1: A book needs at least one pressing or write-off."
 }
 
+test "a measurement loses what it doesn't find, and has no step if it agrees with the book" {
+  steps = replay("""
+    {pressing}
+    2024-10-01 measure 200 L in Tank 1
+    2024-10-02 measure 199.999 L in Tank 1, Tank 1
+    2024-10-03 measure 0 L in Keg, Tank 1 after spillage
+    """)
+  expect steps.map(it => (it.moved().wine.volume, it.after.held(:tank_1)))
+    == [(200_000, 200_000), (1, 199_999), (199_999, 0)]
+  expect problem_with("2024-10-01 measure 0 L in Keg")
+    == "1: A book needs at least one pressing or write-off."
+}
+
+test "a reading above the book's figure is refused, however small or large the difference" {
+  for liters in ["200.001", "8001", "9223372036854775.807"] {
+    expect problem_with("{pressing}2024-09-02 measure {liters} L in Tank 1")
+      == "2: Tank 1 only holds 200 L by then. A reading can't be more than that."
+  }
+
+  expect problem_with("{pressing}2024-09-02 measure 100 L in Tank 1, Keg")
+    == "2: Keg only holds 0 L by then. A reading can't be more than that."
+}
+
 test "a book may be just as long as the limit" {
   drop = "2024-09-01 press 1 L from Windmill into Tank 1 costing €1\n"
   expect replay(drop.repeat(1000)).size == 1000
   expect problem_with(drop.repeat(1001)) == "1001: A book can have at most 1000 entries."
+
+  // Each vessel that's measured counts, even if it agrees with the book.
+  readings = "2024-09-01 measure 0 L in Tank 1, Keg"
+  expect replay(drop.repeat(998) + readings).size == 999
+  expect problem_with(drop.repeat(999) + readings) == "1000: A book can have at most 1000 entries."
 
   write_off = "2024-09-01 write off €1 on Windmill\n"
   expect replay(drop.repeat(999) + write_off).size == 1000

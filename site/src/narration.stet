@@ -20,6 +20,8 @@ fn describe_transfer(transfer: Transfer, volume: Int) -> Text {
     :vessel(to) if transfer.amount is :enough_to_fill =>
       "Filled up {to.label} with {amount} from {from}"
     :vessel(to) => "Moved {amount} from {from} into {to.label}"
+    :lost(loss) if transfer.amount is :down_to(reading) =>
+      "Measured {figures.exact_liters(reading)} in {from}, with {amount} lost to {loss.name}"
     :lost(loss) => "Lost {amount} from {from} to {loss.name}"
     :bottles(label) => "Filled {figures.bottles(volume / bottle_size)} of {label.name} from {from}"
   }

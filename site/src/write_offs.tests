@@ -8,13 +8,13 @@ with test_tabs
 const money = css("#earnings dd")
 const frost = "2027-09-20 write off €15900 on River Flat  # Frost."
 
-fn open_book_of(book: Text) -> BrowserTab {
+pub fn open_book_of(book: Text) -> BrowserTab {
   tab = open_tab("/")
   tab.store(:local, "book", "\{\"own_book\": {json.encode(book)}}")
   tab
 }
 
-fn click_plot(tab: BrowserTab, plot: Str) { tab.click(css(".field[aria-label='{plot}']")) }
+pub fn click_plot(tab: BrowserTab, plot: Str) { tab.click(css(".field[aria-label='{plot}']")) }
 
 test "a write-off is a cost of its plot, its grape and the estate, from its entry on" {
   set_time_limit(120s)

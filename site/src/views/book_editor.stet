@@ -158,6 +158,7 @@ view Help() {
       "Wine is lost to evaporation, lees or spillage. A price is for one 0.75 L bottle. A note begins with #. "
       "A label is held to what follows “naming”, and to any plot, grape or year from 2000 to 2099 in the wine's name. "
       "Two or more grapes are judged together, and each has to be at least {least_in_a_blend}% of the wine. "
+      "A measurement is in liters, and can't be more than the book's figure. What's missing is lost to evaporation, unless “after” names another cause. "
       "A write-off is the cost of a failed harvest, and counts in full at once."
     </p>
   </details>
