@@ -26,7 +26,7 @@ pub fn draw(seed: u32, lines: Int) -> List<Turn> {
   var dice = Dice { generator: random.new(seed) }, titles = Dice { generator: random.new(~seed) }
   var turns = List<Turn>(), refused = List<Text>(), winery = Winery {}
   while turns.size < lines {
-    sentence = if turns.is_empty() { dice.opening() } else { dice.sentence(titles.title()) }
+    sentence = if turns.is_empty() { dice.opening() } else { dice.sentence(titles.title(), winery) }
     line = "{2021 + turns.size / lines_in_a_year}-09-01 {sentence}"
     winery = winery.after(line) catch _ {
       refused.push(line)
@@ -39,17 +39,18 @@ pub fn draw(seed: u32, lines: Int) -> List<Turn> {
   turns
 }
 
-fn Dice.sentence(edit self, title: Str) -> Text {
+fn Dice.sentence(edit self, title: Str, winery: Winery) -> Text {
   var order = vessels.map(it => Text(it))
   @generator.shuffle(edit order)
   (one, other) = (order[0], order[1])
   several = order[2..3 + @generator.below(2)].join(", ")
-  match @generator.below(10) {
+  match @generator.below(11) {
     0 | 1 => @pressing()
     2 | 3 => "move {@amount()} from {several} into {one}"
     4 => "top up {several} from {other}"
     5 => "lose {@amount()} from {several} to {@one_of(losses)}"
     6 => @write_off()
+    7 => "measure {@reading(winery.held(order[2]))} in {several}{@cause()}"
     else => "bottle {@amount()} from {one} as \"{title}\" at {@euros(40)}{@naming()}"
   }
 }
@@ -82,6 +83,23 @@ fn Dice.liters(edit self, most: Int) -> Text {
   "{@generator.below(most)}.{(1 + @generator.below(999)).zero_pad(3)} L"
 }
 
+// A reading is often the book's own figure, or just a milliliter from it.
+fn Dice.reading(edit self, held: Int) -> Text {
+  found = match @generator.below(8) {
+    0 => 0
+    1 => held
+    2 => held + 1
+    3 => max(held - 1, 0)
+    else => @generator.below(held + 1)
+  }
+
+  "{found / 1000}.{(found % 1000).zero_pad(3)} L"
+}
+
+fn Dice.cause(edit self) -> Text {
+  if @generator.below(2) == 0 { "" } else { " after {@one_of(losses)}" }
+}
+
 fn Dice.euros(edit self, most: Int) -> Text {
   "€{@generator.below(most)}.{@generator.below(100).zero_pad(2)}"
 }
@@ -107,7 +125,7 @@ fn Dice.one_of(edit self, choices: [Str]) -> Text { choices[@generator.below(cho
 test "the drawn books have the cases that they're meant to try" {
   turns = [1, 2, 3, 4, 5, 6].flat_map(seed => draw(u32(seed), 40))
   batches = turns.flat_map(it => it.winery.batches)
-  for verb in ["press", "move", "top up", "lose", "bottle", "write off"] {
+  for verb in ["press", "move", "top up", "lose", "measure", "bottle", "write off"] {
     expect turns.any(it => it.line.contains(verb))
     expect turns.any(it => it.refused.any(line => line.contains(verb)))
   }
@@ -130,4 +148,17 @@ test "the drawn books have the cases that they're meant to try" {
     expect verdicts.any(it => it.names.size > 1 and it.is_met == is_met)
     expect verdicts.any(it => it.least == 5 and it.is_met == is_met)
   }
+}
+
+test "the drawn readings have the cases that they're meant to try" {
+  turns = List.filled_by(20, seed => u32(seed)).flat_map(seed => draw(seed, 40))
+  var missing = List<Int>()
+  for index, turn in turns {
+    if turn.line.contains("measure") and not turn.line.contains(" 0.000 L") {
+      missing.push(turn.winery.lost.volume - turns[index - 1].winery.lost.volume)
+    }
+  }
+
+  expect missing.has(0) and missing.has(1) and missing.any(it => it > 1)
+  for part in ["measure 0.000 L", " after lees"] { expect turns.any(it => it.line.contains(part)) }
 }

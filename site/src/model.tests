@@ -141,6 +141,7 @@ pub fn Winery.after(take self, line: Str) -> Winery {
     "lose" => for from in names(between(sentence, " from ", " to ")) {
       @lose(@measure(between(sentence, "lose ", " from "), from), from, rest(sentence, " to "))
     }
+    "measure" => @dip(sentence)
     "write" => @write_off(sentence, year: date.cut('-').0)
     else => @bottle(sentence, year: date.cut('-').0)
   }
@@ -155,6 +156,17 @@ fn Winery.press(edit self, sentence: Str, year: Str = "") {
   @pour(juice, between(sentence, " into ", " costing "))
   @pressed.add(juice)
   @costs.get_or_insert(harvest, 0) += number(rest(sentence, "€"), places: 2)
+}
+
+// Wine can go missing between two readings, but it can't appear.
+fn Winery.dip(edit self, sentence: Str) {
+  found = number(between(sentence, "measure ", " L"), places: 3)
+  place = rest(sentence, " in ")
+  (list, cause) = place.cut_text(" after ")
+  for vessel in names(list) {
+    if found > @held(vessel) { fail Impossible {} }
+    @lose(@held(vessel) - found, vessel, cause else "evaporation")
+  }
 }
 
 fn Winery.write_off(edit self, sentence: Str, year: Str = "") {
