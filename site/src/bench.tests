@@ -281,6 +281,45 @@ test "all that stops a source is given, and with nothing ticked only room and su
   expect tab.is_visible("No other vessel holds any wine.")
 }
 
+fn grapes_of(tab: BrowserTab, source: Str) -> List<Text> {
+  row = tab.texts(css("#sources .source")).find(source) else panic("{source} isn't a source")
+  tab.texts(css("#sources tbody tr:nth-child({row + 1}) .grapes li"))
+}
+
+test "each source gives its grapes, whatever is ticked or poured" {
+  cask: List<Text> = ["Syrah 42.5%", "Grenache 21.0%", "Mourvèdre 36.5%"]
+  tab = bench_on("Tank 1", each([], ["Grenache"]))
+  expect grapes_of(tab, "Barrel 4") == ["Grenache 100%"] and grapes_of(tab, "Old Cask") == cask
+  type_pour(tab, "600", "Barrel 3")
+  type_pour(tab, "100", "Old Cask")
+  expect grapes_of(tab, "Barrel 4") == ["Grenache 100%"] and grapes_of(tab, "Old Cask") == cask
+  go_to_december_2023(tab)
+  expect grapes_of(tab, "Tank 3") == ["Viognier 100%"]
+  tab.click("Next entry")
+  expect grapes_of(tab, "Tank 3") == ["Viognier 85.0%", "Roussanne 15.0%"]
+}
+
+// Tank 2 has a trace of Syrah, and the Keg's shares are halfway between two figures.
+const awkward_book = """
+  2027-09-01 press 4444.443 L from Almond Grove into Tank 2 costing €1
+  2027-09-01 press 0.001 L from Chapel Hill into Tank 2 costing €1
+  2027-09-01 press 175.5 L from Windmill into Keg costing €1
+  2027-09-01 press 24.5 L from Old Vines into Keg costing €1
+  """
+
+test "a source's grapes are in the grape chart's order, and are rounded as they are there" {
+  tab = open_tab("/")
+  store_book(tab, awkward_book)
+  choose(tab, "Keg")
+  charted = tab.texts(css("#by-grape b"))
+  open_bench(tab, "Tank 1", ["Syrah", "Grenache"])
+  expect grapes_of(tab, "Tank 2") == ["Syrah <0.1%", "Roussanne >99.9%"]
+  for liters in ["0.001", "33.3", "7.777", "100"] {
+    type_pour(tab, liters, "Keg")
+    expect grapes_of(tab, "Keg") == ["Grenache {charted[1]}", "Mourvèdre {charted[2]}"]
+  }
+}
+
 const write = "Write it in the book"
 const draft = "Cellar book"
 const why_not = css("#why-not")
@@ -447,6 +486,19 @@ test "the bench fits a phone and a desk, and a pour brings its verdicts into sig
   expect not tab.overflows_horizontally(css("#sources"))
   tab.click("Pour the most from Old Cask")
   expect is_above_timeline(tab, css("#checks"))
+}
+
+test "the sources' grapes fit a phone" {
+  set_time_limit(120s)
+  (book, name) = each((verdier_book, "Grenache"), (awkward_book, "2027"))
+  tab = open_tab("/")
+  store_book(tab, book)
+  open_bench(tab, "Tank 1", [name])
+  for width in [320, 360, 390] {
+    tab.resize(width, 740)
+    expect not tab.overflows_horizontally(css("html"))
+    expect not tab.overflows_horizontally(css("#sources"))
+  }
 }
 
 test "no run of clicks and keys from an open bench breaks the page" {

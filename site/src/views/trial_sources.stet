@@ -1,12 +1,13 @@
-// What each other vessel may give to a trial, and what stops more going in.
+// What each other vessel holds, what it may give to a trial, and what stops more going in.
 import fields { Fields }
 import locale
 import extra/data_table { column }
 import ../allowance { Allowance, Stop }
 import ../bench
-import ../estate { Vessel }
+import ../estate { Grape, Vessel }
 import ../figures
 import ../house_rules
+import ../tally { Tally }
 import ../trial { Trial }
 
 data Row { source: Vessel, held: Int, range: Text, reason: Text, least: Int?, most: Int? }
@@ -54,15 +55,17 @@ pub view Sources(trial: Trial) {
   live table = data_table.table(@rows, row => row.source.name, @columns)
 
   <data_table.Table id="sources" class="compact" table={@table} label="Sources" cards={false}>
-    view cell(row, field) { <Cell row={row} field={field}/> }
+    view cell(row, field) { <Cell row={row} field={field} trial={trial}/> }
   </data_table.Table>
 }
 
-view Cell(row: Row, field: Str) {
+view Cell(row: Row, field: Str, trial: Trial) {
   match field {
     "source" => <span>
       <span class="source">{row.source.label}</span>
       <small>{figures.exact_liters(row.held)}</small>
+      // A source's mixture never changes, and its real wine rounds just as it does in the chart.
+      if trial.start.wines.get(row.source) is some(wine) { <Grapes contents={Tally.of(wine)}/> }
     </span>
     "range" => <span>
       <b class="range" class.none={row.most is none}>{row.range}</b>
@@ -75,6 +78,15 @@ view Cell(row: Row, field: Str) {
       </span>
     }
   }
+}
+
+view Grapes(contents: Tally) {
+  <ul class="grapes">
+    for grape in Grape.all {
+      share = contents.share(:grape(grape))
+      if share > 0.0 { <li>"{grape.label} {figures.percent(share)}"</li> }
+    }
+  </ul>
 }
 
 // The button may go with its pour, and on a phone the blend is out of sight, so the focus goes
