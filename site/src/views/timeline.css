@@ -36,3 +36,5 @@ input { position: absolute; inset: 0 -8px; width: calc(100% + 16px); max-width: 
   .entry { grid-template-rows: 1rem 2rem; font-size: .75rem; line-height: 1rem; }
   .sentence { white-space: normal; }
 }
+/* A measurement's sentence needs a third line here. */
+@media (max-width: 24rem) { .entry { grid-template-rows: 1rem 3rem; } }
