@@ -208,6 +208,29 @@ test "a write-off adds just its sum to its own costs, and changes nothing else" 
   }
 }
 
+type Fifths = Int where 0 <= it <= 5
+
+test "a measurement is the loss of its difference, and changes no wine that's bottled" (
+  seed: u32,
+  fifths: Fifths,
+  loss: Loss,
+) {
+  text = drawn_books.draw(seed, 25).map(it => "{it.line}\n").join("")
+  before = history.replay(text)
+  for vessel, wine in before[before.size - 1].after.wines {
+    found = wine.volume * fifths / 5
+    measured = history.replay(
+      "{text}2030-01-01 measure {written(found)} L in {vessel.label} after {loss.name}"
+    )
+    expect bottling.find_all(measured) == bottling.find_all(before)
+    losing = "2030-01-01 lose {written(wine.volume - found)} L from {vessel.label} to {loss.name}"
+    lost = history.replay(if fifths == 5 { text } else { text + losing })
+    expect measured.map(it => (it.flow, it.after)) == lost.map(it => (it.flow, it.after))
+  }
+}
+
+fn written(volume: Int) -> Text { "{volume / 1000}.{(volume % 1000).zero_pad(3)}" }
+
 fn refused_line(book: Str) -> Int? {
   _ = history.replay(book) catch problem { return problem.line }
   none
@@ -280,8 +303,7 @@ fn try_drawn_blend(seed: u32) -> List<Advice?> {
     given += compare_bench(trial, winery, named, sliders)
     from = trial.sources().get(dice.below(3)) else continue
     volume = 1 + dice.below(winery.held(from.label) * 5 / 4)
-    liters = "{volume / 1000}.{(volume % 1000).zero_pad(3)}"
-    line = "2030-01-01 move {liters} L from {from.label} into {into.label}"
+    line = "2030-01-01 move {written(volume)} L from {from.label} into {into.label}"
     winery = winery.after(line) catch _ {
       expect trial.pour(from, volume) fails _
       continue

@@ -27,6 +27,7 @@ pub type Amount =
   | down_to(Reading)
 
 pub data Transfer { amount: Amount, from: Source, to: Destination }
+  where amount is not :down_to(_) or (from is :vessel(_) and to is :lost(_))
 
 // A write-off is the cost of a harvest that failed, and moves no wine.
 pub type Deed = transfer(Transfer) | write_off(lot: Lot, cost: Euros)

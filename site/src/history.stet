@@ -1,7 +1,7 @@
 // Replays a cellar book, and keeps the cellar as it was after each entry.
 import ./book { Amount, Entry, Problem, Transfer }
 import ./cellar { Cellar, Destination, Euros, Refusal, Source, Wine, is_transfer }
-import ./estate { Origin, bottle_size }
+import ./estate { Origin, Vessel, bottle_size }
 import ./figures
 import ./tally { is_within }
 
@@ -39,10 +39,36 @@ spec fn follows(step: Step, before: Cellar) -> Bool {
   }
 }
 
+// The vessel and the reading, if this entry is a measurement.
+spec fn measured_by(entry: Entry) -> (Vessel, Int)? {
+  :transfer(transfer) = entry.deed else return none
+  (:down_to(reading), :vessel(vessel)) = (transfer.amount, transfer.from) else return none
+  (vessel, reading)
+}
+
+// A measurement never makes wine or bottles any, and changes no mixture and no other vessel.
+spec fn is_harmless_if_measured(step: Step, before: Cellar) -> Bool {
+  (vessel, reading) = measured_by(step.entry) else return true
+  reading <= before.held(vessel)
+    and step.after.pressed == before.pressed
+    and step.after.bottled == before.bottled
+    and step.after.lost == before.lost + before.held(vessel) - reading
+    and (every other: Vessel {
+      other == vessel or identical(step.after.wines.get(other), before.wines.get(other))
+    })
+    and if step.after.wines.get(vessel) is some(left) {
+      before.wines.get(vessel) is some(held) and identical(left.mixture, held.mixture)
+    }
+}
+
 // Whether the steps have just these entries, in order, less any loss, measurement or topping up
-// that came to nothing.
+// that came to nothing. With a step or without, each measurement leaves just what it read.
 spec fn has_entries(steps: [Step], entries: [Entry]) -> Bool {
   entry = entries.last() else return steps.is_empty()
+  if measured_by(entry) is some((vessel, reading)) and cellar_after(steps).held(vessel) != reading {
+    return false
+  }
+
   earlier = entries[..entries.size - 1]
   if steps.last() is some(step)
       and step.entry == entry
@@ -63,6 +89,10 @@ pub fn replay(text: Str) -> List<Step> {
 
   claim if succeeds {
     not result.is_empty() and has_entries(result, book.read(text))
+  }
+
+  claim if succeeds {
+    every i, step in result { is_harmless_if_measured(step, cellar_after(result[..i])) }
   }
 
   entries = book.read(text)
