@@ -65,7 +65,8 @@ Volumes are whole milliliters, and mixtures are exact fractions of any length, s
 
 - **The balance.** In every cellar that the code can make, milliliters pressed equal those bottled, lost and held, and no vessel is over its capacity. Each total grows only by what a transfer presses, bottles or loses. A balance's four rounded figures add up, and each stays under its own name, within a liter and a half of the figure that it was rounded from. For a plot, a grape or a year, that bound can be 2 mL wider, and working out those figures is only tested.
 - **The mixture.** Wine that's drawn, and the wine that's left, have exactly the mixture that the vessel had. The vessel that receives it gains exactly that wine, for each plot and year, and no other vessel changes. A transfer is refused just when there's too little wine or room, and then changes nothing.
-- **The replay.** If a book is accepted, its steps are its entries in order, less any loss or topping up that came to nothing. Starting from an empty cellar, each step's wine and cellar are what its entry made of the cellar before it. A write-off moves no wine and leaves the cellar as it was. Any other entry moves the amount that it asks for, rounded down to a milliliter, or to a whole bottle. Reading the entries from the text, and that a sound book is accepted, are only tested.
+- **The replay.** If a book is accepted, its steps are its entries in order, less any loss, measurement or topping up that came to nothing. Starting from an empty cellar, each step's wine and cellar are what its entry made of the cellar before it. A write-off moves no wine and leaves the cellar as it was. Any other entry moves the amount that it asks for, rounded down to a milliliter, or to a whole bottle. Reading the entries from the text, and that a sound book is accepted, are only tested.
+- **A measurement.** If a book is accepted, a vessel holds exactly the measured volume just after its entry, whether or not that has a step. So no accepted book has a reading above its own figure. Just the difference is added to what's lost, nothing is pressed or bottled, and no mixture or other vessel changes. Reading the volume and the cause from the text is only tested. So is accepting every reading up to the book's figure, and that earlier bottlings keep their wine and earnings.
 - **The thresholds.** A harvest counts toward its own plot, grape and year, and nothing else. Everything that a label names is checked, and a check passes just when the exact share reaches the threshold for its kind. Two or more grapes are checked by the exact sum of their shares, with none counted twice, and each against 5%. A wine misses just when one of its checks does. Finding what a label names is only tested. The number beside a verdict is the share rounded down, and never contradicts it. A wine that's wholly of one plot, grape or year always earns that name, and a blend of just the grapes that it names, with 5% of each, always earns theirs. While a threshold is over 50%, no wine passes as two plots or two years, or could be named after either of two grapes alone.
 - **The bench's ranges.** For any cellar, label and thresholds, an amount is in a source's range just when that pour is accepted and every verdict on the blend that it makes is then met. Those are a bottle's verdicts, on exact shares, and an empty vessel has none. A range gives each verdict that one more milliliter would miss, a vessel that's then full and a source that's then empty. It gives nothing else, and always at least one of those. The sources are just the other vessels that hold wine.
 - **A trial.** Each pour keeps the same rules of volume and mixture as a move in the book, on a copy of the cellar. It's refused just when there's too little wine or room, and then changes nothing. Taking one back leaves the earlier pours as they were, and writing them down keeps all of the book's text in front of them. That the written lines replay to the very cellar that was tried is only tested. So are reading a typed amount, starting from the right cellar and ticks, dropping the pours, and leaving the book and the draft alone.
@@ -80,7 +81,7 @@ The proofs rely on the claims of Stet's own libraries for big numbers and decima
 ### What's checked as the page runs
 
 - That the liters of a plot, a grape or a year balance, to within 2 mL, before they're rounded. If they didn't, its account of where the juice went would panic, and not be drawn.
-- That an entry's amount is in range, that no price is negative, and that no vessel is poured into itself. The reader refuses these first, with a reason.
+- That an entry's amount is in range, that no price is negative, that a measurement is a loss from a vessel, and that no vessel is poured into itself. The reader refuses these first, with a reason.
 - That a trial's pour is of some wine, from another vessel, and that its lines never replace a draft that's put away. The bench refuses these first, or doesn't offer them.
 - That a step on a wine's journey moved some wine, and isn't a write-off.
 
@@ -93,7 +94,7 @@ The tests have a plain model of the winery, in model.tests, which reads a book f
 - The shares behind the charts, and that a wine's journey leads back to pressings that supplied just what's in it.
 - Each plot's grape, each vessel's capacity and the family's thresholds, and once more the mixtures, earnings and verdicts.
 
-agreement.tests also adds a write-off anywhere in a drawn book, and checks that only its own costs change. It tries pours at the end of drawn books too. There it compares the blend, its verdicts and each range with the model's, which finds a range by trying amounts, and then replays the lines that the trial writes. book.tests reads drawn sums, with any number of decimals, in each kind of entry.
+agreement.tests also adds a write-off anywhere in a drawn book, and checks that only its own costs change. It measures each vessel at the end of one, and compares that with the same `lose` line. It tries pours at the end of drawn books too. There it compares the blend, its verdicts and each range with the model's, which finds a range by trying amounts, and then replays the lines that the trial writes. book.tests reads drawn sums, with any number of decimals, in each kind of entry.
 
 Examples cover the rest: the reasons for refusing a book, its limits, saving, using the page by keyboard, and all that's drawn or written on the page. Page tests read that back, and compare it with answers worked out by hand or by the model. open_book.tests tries every pair of moves in the editor, and checks that nothing written is lost without a question. A phone may not ask before a reload, and a browser that's killed can lose a draft, or a book that was saved in its last minute.
 
@@ -106,12 +107,13 @@ Examples cover the rest: the reasons for refusing a book, its limits, saving, us
 - Every loss, including evaporation, takes the vessel's mixture. Only whole 0.75 L bottles are filled, so `bottle 100 L` fills 133 and leaves the rest. After `bottle all`, the dregs are lost as lees.
 - A balance is rounded so that it adds up, which can move a figure by up to a liter and a half. Other figures are rounded one by one, so a column may not quite add up to its total.
 - The bench reads liters as the book does, so it takes no commas. The limits on a book's size only apply to a trial once its lines are used. Using them goes back to the whole estate, as any save does, and the ticks are still there. Closing the bench keeps its pours, and a reload loses both the pours and the ticks.
+- A source lists only the grapes that it holds, and a trace is given as "<0.1%". They're in the table of sources, and the list to pour from has just the names.
 - The bench offers every harvest year in the book, and any other that's still ticked. While it's open, the vessel's own charts and the map give a verdict's figure for whatever is ticked, from the wine that's really there.
 - A book can have up to 1,000 entries, where each vessel in a list counts as one, and `bottle all` as two. It's refused sooner if its fractions grow so long that they'd freeze the page. The plots and the vessels are fixed.
 
 ## The code
 
-It's all in site/src, with each file's tests beside it. write_offs.tests follows a write-off through the whole page, and bench.tests a trial.
+It's all in site/src, with each file's tests beside it. write_offs.tests follows a write-off through the whole page, measurements.tests a measurement, and bench.tests a trial.
 
 | For | Files |
 |-|-|
