@@ -63,20 +63,28 @@ Volumes are whole milliliters, and mixtures are exact fractions of any length, s
 
 ### What's proved
 
-- **The balance.** In every cellar that the code can make, milliliters pressed equal those bottled, lost and held, and no vessel is over its capacity. Each total grows only by what a transfer presses, bottles or loses. A balance's four rounded figures add up, and each stays under its own name, within a liter and a half of the figure that it was rounded from. For a plot, a grape or a year, that bound can be 2 mL wider, and working out those figures is only tested.
-- **The mixture.** Wine that's drawn, and the wine that's left, have exactly the mixture that the vessel had. The vessel that receives it gains exactly that wine, for each plot and year, and no other vessel changes. A transfer is refused just when there's too little wine or room, and then changes nothing.
-- **The replay.** If a book is accepted, its steps are its entries in order, less any loss, measurement or topping up that came to nothing. Starting from an empty cellar, each step's wine and cellar are what its entry made of the cellar before it. A write-off moves no wine and leaves the cellar as it was. Any other entry moves the amount that it asks for, rounded down to a milliliter, or to a whole bottle. Reading the entries from the text, and that a sound book is accepted, are only tested.
-- **A measurement.** If a book is accepted, a vessel holds exactly the measured volume just after its entry, whether or not that has a step. So no accepted book has a reading above its own figure. Just the difference is added to what's lost, nothing is pressed or bottled, and no mixture or other vessel changes. Reading the volume and the cause from the text is only tested. So is accepting every reading up to the book's figure, and that earlier bottlings keep their wine and earnings.
-- **The thresholds.** A harvest counts toward its own plot, grape and year, and nothing else. Everything that a label names is checked, and a check passes just when the exact share reaches the threshold for its kind. Two or more grapes are checked by the exact sum of their shares, with none counted twice, and each against 5%. A wine misses just when one of its checks does. Finding what a label names is only tested. The number beside a verdict is the share rounded down, and never contradicts it. A wine that's wholly of one plot, grape or year always earns that name, and a blend of just the grapes that it names, with 5% of each, always earns theirs. While a threshold is over 50%, no wine passes as two plots or two years, or could be named after either of two grapes alone.
-- **The bench's ranges.** For any cellar, label and thresholds, an amount is in a source's range just when that pour is accepted and every verdict on the blend that it makes is then met. Those are a bottle's verdicts, on exact shares, and an empty vessel has none. A range gives each verdict that one more milliliter would miss, a vessel that's then full and a source that's then empty. It gives nothing else, and always at least one of those. The sources are just the other vessels that hold wine.
-- **A trial.** Each pour keeps the same rules of volume and mixture as a move in the book, on a copy of the cellar. It's refused just when there's too little wine or room, and then changes nothing. Taking one back leaves the earlier pours as they were, and writing them down keeps all of the book's text in front of them. That the written lines replay to the very cellar that was tried is only tested. So are reading a typed amount, starting from the right cellar and ticks, dropping the pours, and leaving the book and the draft alone.
-- **The shares.** The floats that the charts start from are the exact fractions, rounded up to one part in 2⁶² and then to a float. Adding them up by plot, grape or year is only tested.
-- **The earnings.** Every bottling is found once, and its sales are its bottles times its price. They're shared among its harvests with no cent lost, and each gets its exact share to within a cent, plus sales × harvests ÷ 2⁶². That's under a thousandth of a cent at the book's limits, which are only tested. A plot, a grape or a year earns just its own harvests' part of the wines bottled so far, and between them the plots earn all the sales.
-- **A harvest's cost** is the sum of all its pressings' costs. Spreading that over its liters is only tested, and so profits are too.
-- **A write-off** is added in full, to the cent, to what the juice of its plot, its grape, its year and the estate cost, and to no other account. It's no part of any harvest's cost. That the spreading, the liters by plot and the sales come out the same with it as without it is only tested.
-- **A save** is refused just when it would replace a different book from the one that the editor says it's replacing. That the editor names the right one, and asks its questions, is only tested. So is keeping a book that no longer replays.
+The proofs are about the working out, from entries that have already been read. These steps on either side of it are only tested:
 
-The proofs rely on the claims of Stet's own libraries for big numbers and decimals. They cover calls that return, and don't say that nothing panics. They take the tables of plots and vessels as given, and say nothing of what a view draws.
+- Reading what's written: each entry's amount, vessels, cause and year, what a label names, and an amount typed on the bench. So is accepting every sound book, which includes every reading up to the book's figure.
+- Using the entry, the wine, the ticks and the thresholds that you chose, and drawing or writing the answers on the page.
+
+Here a *harvest* is one plot's grapes of one year.
+
+- **The balance.** Milliliters pressed always equal those bottled, lost and held, and no vessel is over its capacity. Each total grows only by the wine that's pressed, bottled or lost. A balance's four rounded figures add up, and each is within a liter and a half of the figure that it was rounded from. For a plot, a grape or a year, that can be 2 mL more, and working out the liters before they're rounded is only tested.
+- **The mixture.** Wine that's drawn, and the wine that's left, have exactly the mixture that the vessel had. The vessel that receives it gains exactly that wine, harvest by harvest, and no other vessel changes. Moving wine is refused just when there's too little wine or room, and then nothing changes.
+- **The replay.** An accepted book is replayed in order, from an empty cellar. Every entry has a step, except a loss, a measurement or a topping up that came to nothing. A write-off leaves the cellar as it was. Any other entry moves the amount that it asks for, rounded down to a milliliter, or to a whole bottle.
+- **A measurement.** In an accepted book, a vessel holds exactly the measured volume just after its entry, and no reading is above the book's figure. Just the difference is lost, nothing is pressed or bottled, and no mixture or other vessel changes. That earlier bottlings keep their wine and earnings is only tested.
+- **The verdicts.** A harvest counts toward its own plot, grape and year, and nothing else. Each thing that a label names gets a verdict, which is met just when the exact share reaches its threshold. Two or more grapes are judged by the sum of their shares, with none counted twice, and each against 5%. A wine misses just when one of its verdicts does. A verdict's figure is the share rounded down, and never contradicts it.
+- **Honest labels.** A wine that's wholly of one plot, grape or year always earns that name. So does a blend of just the grapes that it names, with at least 5% of each. While a threshold is over 50%, no wine reaches it for two different plots, grapes or years.
+- **The bench's ranges.** The sources are just the other vessels that hold wine. An amount is in a source's range just when it can be poured, and a bottle of the blend would then meet every verdict. With a range comes all that stops one more milliliter, and nothing else: a verdict, a full vessel or an empty source.
+- **A trial.** Each pour works as a move in the book does, on a copy of the cellar. It's refused just when there's too little wine or room, and then changes nothing. Taking one back leaves the earlier pours as they were. Writing them down keeps all of the book's text in front of them. It's only tested that those lines give the blend that was tried, that pours are dropped when they should be, and that trying a blend leaves the book and the draft alone.
+- **The charts' shares.** Each harvest's share of a wine is its exact fraction, rounded far more finely than the page shows. Adding those up by plot, grape or year is only tested.
+- **The earnings.** Every bottling counts once, and its sales are its bottles times its price. They're shared among its harvests by volume, with no cent lost. Each gets its exact share to within a cent, plus a speck that the book's limits keep under a thousandth of a cent. Those limits are only tested. A plot, a grape or a year earns just its own harvests' part of the wines bottled so far, and between them the plots earn all the sales.
+- **A harvest's cost** is the sum of all its pressings' costs. Spreading that over its liters is only tested, and so "Cost to grow", the profits and which plots pay their way are too.
+- **A write-off** is added, to the cent, to the cost of its plot, its grape, its year and the estate, and to no other. It's no part of any harvest's cost. That it leaves each plot's liters, sales and other costs as they were is only tested.
+- **A save** replaces only the book that the editor says it's replacing. If a different one has been saved meanwhile, it's refused and changes nothing. The rest of saving is only tested: that the editor names the right book and asks its questions, that a book with a mistake isn't saved, that the browser keeps the book, and that one which stops replaying keeps its text.
+
+The proofs take the tables of plots and vessels as given, and rely on Stet's own libraries for big numbers and decimals. They say that an answer is right, and not that the page can never stop with an error.
 
 ### What's checked as the page runs
 
