@@ -30,3 +30,15 @@ test "two tabs share the thresholds, which outlast a reload" {
   expect first.texts(css("#checks .verdict"))
     == ["Viognier 85.00% misses 86%", "2024 100.00% meets 100%"]
 }
+
+test "a threshold that the browser had no room for doesn't stop later ones from being kept" {
+  (first, second) = (open_tab("/"), open_tab("/"))
+  first.set_storage_full(true)
+  first.type("Threshold for a grape", "86")
+  first.set_storage_full(false)
+  second.type("Threshold for a grape", "70")
+  first.type("Threshold for a plot", "90")
+  expect first.texts(css(".thresholds b")) == ["90%", "86%", "90%"]
+  first.reload()
+  expect first.texts(css(".thresholds b")) == ["90%", "86%", "90%"]
+}
