@@ -1,6 +1,7 @@
 // What happens after the browser has had no room for a book.
 import json { Json }
-import test_tabs { BrowserTab, css, open_tab }
+import random
+import test_tabs { BrowserTab, css, open_blank_tab, open_tab }
 import ./history { verdier_book }
 
 with test_tabs
@@ -20,8 +21,14 @@ fn stored_book(tab: BrowserTab) -> Text {
   json.decode<Stored>(tab.stored(:local, "book") else "\{}").own_book else verdier_book
 }
 
+fn open_editor(tab: BrowserTab) { tab.click(css(".masthead > button")) }
+
 fn use_book(tab: BrowserTab, book: Str) {
-  tab.click(css(".masthead > button"))
+  open_editor(tab)
+  submit(tab, book)
+}
+
+fn submit(tab: BrowserTab, book: Str) {
   tab.type(field, "")
   tab.paste(field, book)
   tab.click("Use this book")
@@ -58,4 +65,77 @@ test "after a failed save, going back keeps both the other tab's book and the dr
   expect stored_book(tab) == verdier_book + write_off and tab.value(field) == both_pressings
   tab.click("Use this book")
   expect tab.is_visible(question)
+}
+
+// With only a few books, a tab often uses one that the browser or another tab already has.
+const books: List<Text> =
+  [1, 2, 3, 4].map(liters => "2030-09-01 press {liters} L from Windmill into Keg costing 0")
+
+fn store_book(tab: BrowserTab, book: Text, is_heard: Bool = true) {
+  tab.store(:local, "book", json.encode(Stored { own_book: book }), is_heard: is_heard)
+}
+
+// `stored` is what the browser should hold. `unkept` is a book that it had no room for, with the
+// one that the person meant that to replace.
+data Expected { stored: Text, unkept: (Text, Text)? = none }
+
+fn Expected.use_book(
+  edit self,
+  tab: BrowserTab,
+  book: Text,
+  has_room: Bool = true,
+  agrees: Bool = true,
+) {
+  tab.set_storage_full(not has_room)
+  open_editor(tab)
+  known = [tab.value(field), book, @unkept?.1 else book]
+  submit(tab, book)
+  expect tab.is_visible(question) == not known.has(@stored)
+  if tab.is_visible(question) {
+    tab.click(if agrees { "Replace it" } else { "Go back" })
+  }
+
+  tab.set_storage_full(false)
+
+  if known.has(@stored) or agrees {
+    if has_room { @stored = book }
+    @unkept = if @stored == book { none } else { (book, @stored) }
+    expect tab.count(css("dialog")) == 0 and shows(tab, book)
+  } else {
+    expect tab.value(field) == book
+    tab.click("Cancel")
+  }
+}
+
+fn Expected.save_elsewhere(edit self, tab: BrowserTab, book: Text, is_heard: Bool = true) {
+  if book == @stored { return }
+  store_book(tab, book, is_heard: is_heard)
+  @stored = book
+  if is_heard and @unkept?.0 == book { @unkept = none }
+  if is_heard and @unkept is none { expect shows(tab, book) }
+}
+
+fn shows(tab: BrowserTab, book: Str) -> Bool { book.contains(" {tab.texts(pressed)[0]} ") }
+
+test "whatever came before, a save is kept if there's room, and asks just if it would lose a book" {
+  set_time_limit(5m)
+  var dice = random.new(each(1, 2, 3, 4)), expected = Expected { stored: books[0] }
+  tab = open_blank_tab()
+  store_book(tab, books[0])
+  tab.visit("/")
+  for _ in 0..40 {
+    book = books[dice.below(books.size)]
+    match dice.below(10) {
+      0..=5 =>
+        expected.use_book(tab, book, has_room: dice.below(2) == 0, agrees: dice.below(2) == 0)
+      6..=8 => expected.save_elsewhere(tab, book, is_heard: dice.below(2) == 0)
+      else => {
+        tab.reload()
+        expected.unkept = none
+      }
+    }
+
+    expect stored_book(tab) == expected.stored
+    if expected.unkept is some((unkept, _)) { expect shows(tab, unkept) }
+  }
 }
