@@ -67,6 +67,19 @@ test "after a failed save, going back keeps both the other tab's book and the dr
   expect tab.is_visible(question)
 }
 
+test "saved text that can't be read still gets its copy if the first save over it fails" {
+  set_time_limit(120s)
+  tab = open_tab("/")
+  tab.store(:local, "book", `{"own_book": 5}`)
+  for is_full in [true, false] {
+    tab.set_storage_full(is_full)
+    use_book(tab, books[0])
+    expect not tab.has_text(css(".masthead"), "can't be replayed") and shows(tab, books[0])
+  }
+
+  expect stored_book(tab) == books[0] and tab.stored(:local, "book.unread") == `{"own_book": 5}`
+}
+
 // With only a few books, a tab often uses one that the browser or another tab already has.
 const books: List<Text> =
   [1, 2, 3, 4].map(liters => "2030-09-01 press {liters} L from Windmill into Keg costing 0")

@@ -11,27 +11,42 @@ fn Saved.text(self) -> Text { @own_book else verdier_book }
 // Another tab has saved `book`, and the person hasn't agreed to lose it.
 pub data Outdated { book: Text }
 
-fn Saved.replace(edit self, known: Str, book: Str) {
-  // The only book that's ever lost is the one that the person knew they were replacing.
-  claim succeeds == (old @text() == known or old @text() == book)
+fn Saved.replace(edit self, known: [Text], book: Str) {
+  // The only book that's ever lost is one that the person knew they were replacing.
+  claim succeeds == (known.has(old @text()) or old @text() == book)
   claim if succeeds { @text() == book } else { identical(self, old self) }
 
-  if @text() != known and @text() != book { fail Outdated { book: @text() } }
+  if not known.has(@text()) and @text() != book { fail Outdated { book: @text() } }
   @own_book = if book == verdier_book { none } else { book }
 }
 
-live saved = storage.slot("book", Saved {})
+// A slot whose save has failed holds on to its own value, and no longer says what the browser has.
+// So `kept` is only ever read, and `writer` is only ever set.
+live kept = storage.slot("book", Saved {}, on.outside_change: forget_if_kept())
+live writer = storage.slot("book", Saved {})
 
-pub live text = @saved.value.text()
-pub live is_edited = @saved.value.own_book is not none
+// A book that the browser refused to keep, which only lasts until the page is left. `replacing` is
+// the one that the browser had then, and that the person meant to give up.
+data Unsaved { book: Saved, replacing: Text }
 
-// If the browser refused to keep the book, it only lasts until the page is left.
-pub live is_unsaved = @saved.has_failed
+var unsaved: Unsaved? = none
+
+fn forget_if_kept() {
+  if not @kept.is_unreadable and @unsaved?.book == @kept.value { @unsaved = none }
+}
+
+live shown = @unsaved?.book else @kept.value
+
+pub live text = @shown.text()
+pub live is_edited = @shown.own_book is not none
+pub live is_unsaved = @unsaved is not none
 
 // Saved text may have been changed by hand, so it's not sure to replay.
-live own_steps = @saved.value.own_book.map(book => steps_or_nothing(book)) else []
+live own_steps = @shown.own_book.map(book => steps_or_nothing(book)) else []
 
-pub live is_broken = @saved.is_unreadable or (@is_edited and @own_steps.is_empty())
+pub live is_broken =
+  (@kept.is_unreadable and not @is_unsaved) or (@is_edited and @own_steps.is_empty())
+
 pub live steps = if @own_steps.is_empty() { family_steps() } else { @own_steps }
 
 fn family_steps() -> List<Step> {
@@ -43,8 +58,17 @@ fn steps_or_nothing(book: Str) -> List<Step> {
 }
 
 // A book that can't be replayed fails with its first problem, and isn't saved. Nor is one if the
-// saved book is no longer the one that it's `replacing`.
+// browser's book is neither the one that it's `replacing`, nor one that a failed save was to
+// replace.
 pub fn save(book: Str, replacing: Str) {
   _ = history.replay(book)
-  @saved.change(it => it.replace(replacing, book))
+  @kept.read_again()
+  var next = @kept.value
+  next.replace([replacing, @unsaved?.replacing else replacing], book)
+
+  // It counts as unsaved until the browser is seen to have it.
+  @unsaved = Unsaved { book: next, replacing: @kept.value.text() }
+  @writer.set(next)
+  @kept.read_again()
+  forget_if_kept()
 }
