@@ -1,13 +1,14 @@
 // What happens after the browser has had no room for a book.
 import json { Json }
 import random
-import test_tabs { BrowserTab, css, open_blank_tab, open_tab }
+import test_tabs { BrowserTab, css, open_blank_tab, open_tab, role, wait }
 import ./history { verdier_book }
 
 with test_tabs
 
 const field = "Cellar book"
 const pressed = css("#estate-balance div:first-child dd")
+const warning = css(".masthead [role=alert]")
 const question = "Replace the book that another tab saved?"
 const first_pressing = "2027-09-01 press 100 L from Windmill into Tank 6 costing €5000\n"
 const second_pressing = "2027-09-01 press 200 L from Windmill into Tank 6 costing €5000\n"
@@ -65,6 +66,46 @@ test "after a failed save, going back keeps both the other tab's book and the dr
   expect stored_book(tab) == verdier_book + write_off and tab.value(field) == both_pressings
   tab.click("Use this book")
   expect tab.is_visible(question)
+}
+
+test "a warning stays for as long as the book isn't kept, and fits a phone" {
+  set_time_limit(120s)
+  tab = open_tab("/")
+  tab.resize(390, 800)
+  tab.set_storage_full(true)
+  for book in [verdier_book + first_pressing, both_pressings] {
+    use_book(tab, book)
+    if tab.is_visible("Dismiss") { tab.click("Dismiss") }
+    wait(1m)
+    expect tab.is_visible(warning) and tab.has_text(warning, "copy its text from the editor")
+    expect not tab.overflows_horizontally(css("html"))
+  }
+
+  expect tab.texts(pressed) == ["84,120 L"]
+  tab.set_storage_full(false)
+  open_editor(tab)
+  tab.click("Use this book")
+  expect tab.count(role(:alert)) == 0
+  tab.reload()
+  expect tab.browser_messages() == [] and tab.texts(pressed) == ["84,120 L"]
+}
+
+// The bench opens the editor from far down the page.
+test "each failed save brings the warning into sight" {
+  set_time_limit(120s)
+  tab = open_tab("/")
+  tab.set_storage_full(true)
+  for _ in 0..2 {
+    tab.click(css(".vessel[aria-label='Tank 4']"))
+    if tab.is_visible("Try a blend") { tab.click("Try a blend") }
+    tab.type("Liters", "10")
+    tab.click("Pour")
+    tab.click("Write it in the book")
+    expect tab.bounding_box(css(".masthead")).y < -500.0
+    tab.click("Use this book")
+    wait(1s)
+    expect tab.is_visible(warning) and -1.0 < tab.bounding_box(warning).y < 300.0
+  }
 }
 
 test "saved text that can't be read still gets its copy if the first save over it fails" {

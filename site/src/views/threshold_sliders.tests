@@ -42,3 +42,14 @@ test "a threshold that the browser had no room for doesn't stop later ones from 
   first.reload()
   expect first.texts(css(".thresholds b")) == ["90%", "86%", "90%"]
 }
+
+test "a warning stays for as long as the thresholds aren't kept" {
+  warning = css(".thresholds [role=alert]")
+  tab = open_tab("/")
+  for is_full in [true, true, false, true] {
+    tab.set_storage_full(is_full)
+    tab.press_in("Threshold for a grape", "left")
+    if tab.is_visible("Dismiss") { tab.click("Dismiss") }
+    expect tab.is_visible(warning) == is_full
+  }
+}
