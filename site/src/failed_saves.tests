@@ -53,7 +53,7 @@ test "after a failed save, another tab's book is replaced if the person agrees" 
   tab = retry_after_another_tab()
   expect tab.is_visible(question)
   tab.click("Replace it")
-  expect stored_book(tab) == both_pressings
+  expect stored_book(tab) == both_pressings and tab.count(role(:alert)) == 0
   tab.reload()
   expect tab.browser_messages() == [] and tab.texts(pressed) == ["84,120 L"]
 }
@@ -171,7 +171,7 @@ fn Expected.save_elsewhere(edit self, tab: BrowserTab, book: Text, is_heard: Boo
 
 fn shows(tab: BrowserTab, book: Str) -> Bool { book.contains(" {tab.texts(pressed)[0]} ") }
 
-test "whatever came before, a save is kept if there's room, and asks just if it would lose a book" {
+test "in any run of saves, each is kept or warned of, and asks just if it would lose a book" {
   set_time_limit(5m)
   var dice = random.new(each(1, 2, 3, 4)), expected = Expected { stored: books[0] }
   tab = open_blank_tab()
@@ -191,5 +191,7 @@ test "whatever came before, a save is kept if there's room, and asks just if it 
 
     expect stored_book(tab) == expected.stored
     if expected.unkept is some((unkept, _)) { expect shows(tab, unkept) }
+    if tab.is_visible("Dismiss") { tab.click("Dismiss") }
+    expect tab.is_visible(warning) == (expected.unkept is not none)
   }
 }
