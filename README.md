@@ -36,6 +36,7 @@ The bench opens further down the page, and starts from the cellar at the timelin
 ## The rules of the book
 
 - **A point is always a decimal point.** A sum of euros with more than two digits after its point is refused, even if they're zeros, so write `€10850` or `€10.85`, and not `€10.850`. A volume keeps its three decimals, so `1.400 L` is 1.4 L.
+- **While the page shows a book that the browser hasn't kept,** as when its storage is full or blocked, a warning near the top says so, and that the text can be copied from the editor. It can't be dismissed, each failed save scrolls to it, and the browser asks before you leave. It goes once the browser holds that book, or a later one is kept. Thresholds that weren't kept have a warning of their own, under the sliders.
 - **A failed save never spoils a later one.** The next is kept if there's room. If another tab has saved a book meanwhile, you're asked first, unless you've already agreed to replace that one. After a failed save of the thresholds, the next keeps all three as the page shows them.
 - **If your saved book stops replaying,** the page says so and shows the family's. The editor opens your whole text, at the line that's wrong.
 - **A wine's name binds its label.** "Chapel Hill Syrah" is held to that plot and that grape, and "Red 2027" to that year. A year in a name is a number from 2000 to 2099 with no letter or digit touching it. No other number is one, so "Cuvée 1892", "Lot 20270" and "B2027" name no year. The bottle shows the first year in the name, and the wine's title is then its name alone.
@@ -60,6 +61,7 @@ The bench opens further down the page, and starts from the cellar at the timelin
 9. In a book that's accepted, a vessel holds exactly the measured volume just after its `measure` entry.
 10. A measurement changes no mixture, no other vessel, and no wine that's already bottled.
 11. No book that another tab saved is replaced without asking, even after a failed save.
+12. After "Use this book" closes the editor, either the browser holds exactly that book, or the page warns that it doesn't.
 
 Volumes are whole milliliters, and mixtures are exact fractions of any length, so no transfer rounds a mixture.
 
@@ -84,7 +86,7 @@ Here a *harvest* is one plot's grapes of one year.
 - **The earnings.** Every bottling counts once, and its sales are its bottles times its price. They're shared among its harvests by volume, with no cent lost. Each gets its exact share to within a cent, plus a speck that the book's limits keep under a thousandth of a cent. Those limits are only tested. A plot, a grape or a year earns just its own harvests' part of the wines bottled so far, and between them the plots earn all the sales.
 - **A harvest's cost** is the sum of all its pressings' costs. Spreading that over its liters is only tested, and so "Cost to grow", the profits and which plots pay their way are too.
 - **A write-off** is added, to the cent, to the cost of its plot, its grape, its year and the estate, and to no other. It's no part of any harvest's cost. That it leaves each plot's liters, sales and other costs as they were is only tested.
-- **A save** replaces only a book that it's told you knew of. If it finds a different one, it's refused and changes nothing. The rest of saving is only tested: that it finds the book that's really in the browser, that it's told the right books, that the editor asks its questions, that a book with a mistake isn't saved, that the browser keeps the book, and that one which stops replaying keeps its text.
+- **A save** replaces only a book that it's told you knew of. If it finds a different one, it's refused and changes nothing. The rest of saving is only tested: that it finds the book that's really in the browser, that it's told the right books, that the editor asks its questions, that a book with a mistake isn't saved, that the browser keeps the book or the page warns, and that one which stops replaying keeps its text.
 
 The proofs take the tables of plots and vessels as given, and rely on Stet's own libraries for big numbers and decimals. They say that an answer is right, and not that the page can never stop with an error.
 
@@ -106,7 +108,7 @@ The tests have a plain model of the winery, in model.tests, which reads a book f
 
 agreement.tests also adds a write-off anywhere in a drawn book, and checks that only its own costs change. It measures each vessel at the end of one, and compares that with the same `lose` line. It tries pours at the end of drawn books too. There it compares the blend, its verdicts and each range with the model's, which finds a range by trying amounts, and then replays the lines that the trial writes. book.tests reads drawn sums, with any number of decimals, in each kind of entry.
 
-Examples cover the rest: the reasons for refusing a book, its limits, saving, using the page by keyboard, and all that's drawn or written on the page. Page tests read that back, and compare it with answers worked out by hand or by the model. open_book.tests tries every pair of moves in the editor, and checks that nothing written is lost without a question. failed_saves.tests draws long runs of saves, with and without room and among another tab's, and reads the browser's storage after each. A phone may not ask before a reload, and a browser that's killed can lose a draft, or a book that was saved in its last minute.
+Examples cover the rest: the reasons for refusing a book, its limits, saving, using the page by keyboard, and all that's drawn or written on the page. Page tests read that back, and compare it with answers worked out by hand or by the model. open_book.tests tries every pair of moves in the editor, and checks that nothing written is lost without a question. failed_saves.tests draws long runs of saves, with and without room and among another tab's, and reads the browser's storage and the warning after each. A phone may not ask before a reload, and a browser that's killed can lose a draft, or a book that was saved in its last minute.
 
 ## What was decided where the brief is silent
 

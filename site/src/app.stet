@@ -29,6 +29,12 @@ view Page() {
       </hgroup>
       <BalanceLine id="estate-balance" balance={Balance.of(replay.now.after)}/>
       <BookEditor/>
+      if open_book.is_unsaved {
+        <p id="unsaved" class="alert danger" role="alert">
+          "This book couldn't be saved in your browser, and will be lost when you leave. "
+          "You can copy its text from the editor, or click “Use this book” there to try again."
+        </p>
+      }
       if open_book.is_broken {
         <p class="alert warning" role="alert">
           "Your saved book can't be replayed, so this is the family's."

@@ -5,6 +5,7 @@ import ./label { Percent, Thresholds }
 live saved = storage.slot("thresholds", Thresholds {})
 
 pub live thresholds = @saved.value
+pub live is_unsaved = @saved.has_failed
 
 pub fn set_plot(percent: Percent) { change(it => it.plot = percent) }
 

@@ -23,7 +23,7 @@ fn Saved.replace(edit self, known: [Text], book: Str) {
 // A slot whose save has failed holds on to its own value, and no longer says what the browser has.
 // So `kept` is only ever read, and `writer` is only ever set.
 live kept = storage.slot("book", Saved {}, on.outside_change: forget_if_kept())
-live writer = storage.slot("book", Saved {})
+live writer = storage.slot("book", Saved {}, shows_notice: false)
 
 // A book that the browser refused to keep, which only lasts until the page is left. `replacing` is
 // the one that the browser had then, and that the person meant to give up.

@@ -75,6 +75,9 @@ fn submit(replacing: Text) {
   selection.clear()
   replay.go_to_end()
   close()
+
+  // The bench opens the editor from far down the page, where the warning would go unseen.
+  if open_book.is_unsaved { Window.scroll_into_view("unsaved") }
 }
 
 action offer_to_replace(newer: Text) {

@@ -4,3 +4,4 @@ label { display: flex; flex: 1 1 10rem; align-items: center; gap: .3rem; font-si
 label span { flex: 0 0 5.2rem; text-align: right; white-space: nowrap; }
 b { font-variant-numeric: tabular-nums; }
 input { flex: 1; width: 4rem; min-width: 0; }
+.alert { width: 100%; margin: 0; font-size: inherit; }

@@ -29,6 +29,11 @@ pub view ThresholdSliders() {
     >
       <Icon name={icons.rotate_ccw}/>
     </button>
+    if house_rules.is_unsaved {
+      <p class="alert warning" role="alert">
+        "These thresholds couldn't be saved in your browser, and will be lost when you leave."
+      </p>
+    }
   </div>
 }
 
