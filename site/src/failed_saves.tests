@@ -24,7 +24,7 @@ fn stored_book(tab: BrowserTab) -> Text {
 
 fn open_editor(tab: BrowserTab) { tab.click(css(".masthead > button")) }
 
-fn use_book(tab: BrowserTab, book: Str) {
+pub fn use_book(tab: BrowserTab, book: Str) {
   open_editor(tab)
   submit(tab, book)
 }

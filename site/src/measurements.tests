@@ -12,12 +12,12 @@ const sentence = css(".entry .sentence")
 const barrels = "2027-02-14 measure 591.5 L in Barrel 1, Barrel 2\n"
 
 // Chooses the vessel, and returns the volume that its details give.
-fn held_in(tab: BrowserTab, vessel: Str) -> Text {
+pub fn held_in(tab: BrowserTab, vessel: Str) -> Text {
   tab.click(css(".vessel[aria-label='{vessel}']"))
   tab.texts(css("#inspector hgroup p"))[0].cut_text(" of ").0
 }
 
-fn has_steps(tab: BrowserTab, count: Int) -> Bool {
+pub fn has_steps(tab: BrowserTab, count: Int) -> Bool {
   tab.attribute("Entry in the book", "max") == "{count - 1}"
 }
 
