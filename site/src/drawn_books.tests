@@ -162,3 +162,21 @@ test "the drawn readings have the cases that they're meant to try" {
   expect missing.has(0) and missing.has(1) and missing.any(it => it > 1)
   for part in ["measure 0.000 L", " after lees"] { expect turns.any(it => it.line.contains(part)) }
 }
+
+test "the drawn losses have the cases that they're meant to try" {
+  // For each loss of a share, this has whether each of its vessels held wine.
+  var found = List<List<Bool>>()
+  for seed in 0..100 {
+    turns = draw(u32(seed), 20)
+    for index in 1..turns.size {
+      for line in turns[index].refused + [turns[index].line] {
+        if not line.contains(" lose ") or line.contains(" L ") { continue }
+        listed = vessels.filter(it => line.contains(it)).sorted_by(it => line.cut_text(it).0.size)
+        found.push(listed.map(it => turns[index - 1].winery.held(it) > 0))
+      }
+    }
+  }
+
+  expect found.has([false]) and found.has([false, false])
+  expect found.has([false, true]) and found.has([true, false])
+}

@@ -61,9 +61,21 @@ spec fn is_harmless_if_measured(step: Step, before: Cellar) -> Bool {
     }
 }
 
+// Whether a line of the book has found any wine: it has moved some, or one of its vessels has some.
+spec fn finds_wine(line: Int, all_entries: [Entry], steps: [Step]) -> Bool {
+  steps.last()?.entry.line == line
+    or any entry in all_entries {
+      entry.line == line
+        and entry.deed is :transfer(transfer)
+        and transfer.from is :vessel(vessel)
+        and cellar_after(steps).held(vessel) > 0
+    }
+}
+
 // Whether the steps have just these entries, in order, less any loss, measurement or topping up
-// that came to nothing. With a step or without, each measurement leaves just what it read.
-spec fn has_entries(steps: [Step], entries: [Entry]) -> Bool {
+// that came to nothing. Such a loss is on a line that found wine, so a slip of the pen can't hide
+// one. With a step or without, each measurement leaves just what it read.
+spec fn has_entries(steps: [Step], entries: [Entry], all_entries: [Entry]) -> Bool {
   entry = entries.last() else return steps.is_empty()
   if measured_by(entry) is some((vessel, reading)) and cellar_after(steps).held(vessel) != reading {
     return false
@@ -72,14 +84,17 @@ spec fn has_entries(steps: [Step], entries: [Entry]) -> Bool {
   earlier = entries[..entries.size - 1]
   if steps.last() is some(step)
       and step.entry == entry
-      and has_entries(steps[..steps.size - 1], earlier) {
+      and has_entries(steps[..steps.size - 1], earlier, all_entries) {
     return true
   }
 
   entry.deed is :transfer(transfer)
-    and (transfer.to is :lost(_) or transfer.amount is :enough_to_fill)
+    and (
+      transfer.amount is :enough_to_fill | :down_to(_)
+        or (transfer.to is :lost(_) and finds_wine(entry.line, all_entries, steps))
+    )
     and is_volume_of(transfer, cellar_after(steps), 0)
-    and has_entries(steps, earlier)
+    and has_entries(steps, earlier, all_entries)
 }
 
 pub fn replay(text: Str) -> List<Step> {
@@ -88,7 +103,7 @@ pub fn replay(text: Str) -> List<Step> {
   }
 
   claim if succeeds {
-    not result.is_empty() and has_entries(result, book.read(text))
+    not result.is_empty() and has_entries(result, book.read(text), book.read(text))
   }
 
   claim if succeeds {
@@ -106,7 +121,7 @@ pub fn replay(text: Str) -> List<Step> {
 
     // Every step so far, whether it's a transfer or a write-off, follows from the one before it.
     invariant every i, step in steps { follows(step, cellar_after(steps[..i])) }
-    invariant has_entries(steps, entries[..at])
+    invariant has_entries(steps, entries[..at], entries)
 
     :transfer(transfer) = entry.deed else {
       steps.push(Step { entry, flow: none, after: cellar })

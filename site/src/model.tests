@@ -138,8 +138,12 @@ pub fn Winery.after(take self, line: Str) -> Winery {
     "top" => for to in names(between(sentence, "top up ", " from ")) {
       @pour(@draw(rest(sentence, " from "), capacity(to) - @held(to)), to)
     }
-    "lose" => for from in names(between(sentence, " from ", " to ")) {
-      @lose(@measure(between(sentence, "lose ", " from "), from), from, rest(sentence, " to "))
+    "lose" => {
+      vessels = names(between(sentence, " from ", " to "))
+      if vessels.all(it => @held(it) == 0) { fail Impossible {} }
+      for from in vessels {
+        @lose(@measure(between(sentence, "lose ", " from "), from), from, rest(sentence, " to "))
+      }
     }
     "measure" => @dip(sentence)
     "write" => @write_off(sentence, year: date.cut('-').0)
