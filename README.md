@@ -42,6 +42,7 @@ The bench opens further down the page, and starts from the cellar at the timelin
 - **A wine's name binds its label.** "Chapel Hill Syrah" is held to that plot and that grape, and "Red 2027" to that year. A year in a name is a number from 2000 to 2099 with no letter or digit touching it. No other number is one, so "Cuvée 1892", "Lot 20270" and "B2027" name no year. The bottle shows the first year in the name, and the wine's title is then its name alone.
 - **Two or more different grapes on a label are judged together,** whether they're in the wine's name or after `naming`. Their shares are added and held to the grape threshold, in one verdict. Each also has its own verdict against 5%, which no slider changes. Plots and years are judged one by one, and whatever is named twice counts once.
 - **A failed harvest is written off,** as in `2027-09-20 write off €15900 on River Flat`. From that entry on, the whole sum is a cost of that plot, its grape, the year of the date, and the estate. It's never spread over liters, even if the plot is also pressed that year. It's one entry, and moves no wine. A plot, a grape or a year that has only write-offs shows 0 L and its loss. A book may have nothing but write-offs.
+- **A loss needs wine.** A `lose` line is refused if all the vessels that it lists are empty as it begins. If any of them holds wine, a percentage or `all` passes over the empty ones without a word, so a mistyped vessel in such a list isn't caught. A loss in liters has to find them in every vessel. A measurement, a topping up and the dregs of `bottle all` may all come to nothing.
 - **A vessel can be measured,** as in `2027-02-14 measure 591.5 L in Barrel 1, Barrel 2` or `2027-03-01 measure 4800 L in Tank 1 after lees`. From that entry on, it holds that volume, with the mixture that it had. The difference from the book's figure is a loss like any other, and is worked out afresh if an earlier line changes. It's put down to evaporation, unless `after` names lees or spillage.
 - **A reading is in liters, and may be 0 L.** In a list, it applies to each vessel. One that agrees with the book changes nothing and has no step on the timeline, but still counts as an entry. One above the book's figure is refused.
 - **A balance is rounded to add up,** even if a figure then dips by a liter, as "Bottled" does on June 12, 2022.
@@ -76,7 +77,7 @@ Here a *harvest* is one plot's grapes of one year.
 
 - **The balance.** Milliliters pressed always equal those bottled, lost and held, and no vessel is over its capacity. Each total grows only by the wine that's pressed, bottled or lost. A balance's four rounded figures add up, and each is within a liter and a half of the figure that it was rounded from. For a plot, a grape or a year, that can be 2 mL more, and working out the liters before they're rounded is only tested.
 - **The mixture.** Wine that's drawn, and the wine that's left, have exactly the mixture that the vessel had. The vessel that receives it gains exactly that wine, harvest by harvest, and no other vessel changes. Moving wine is refused just when there's too little wine or room, and then nothing changes.
-- **The replay.** An accepted book is replayed in order, from an empty cellar. Every entry has a step, except a loss, a measurement or a topping up that came to nothing. A write-off leaves the cellar as it was. Any other entry moves the amount that it asks for, rounded down to a milliliter, or to a whole bottle.
+- **The replay.** An accepted book is replayed in order, from an empty cellar. Every entry has a step, except a loss, a measurement or a topping up that came to nothing. A loss only comes to nothing on a line that found wine in one of its vessels. A write-off leaves the cellar as it was. Any other entry moves the amount that it asks for, rounded down to a milliliter, or to a whole bottle.
 - **A measurement.** In an accepted book, a vessel holds exactly the measured volume just after its entry, and no reading is above the book's figure. Just the difference is lost, nothing is pressed or bottled, and no mixture or other vessel changes. That earlier bottlings keep their wine and earnings is only tested.
 - **The verdicts.** A harvest counts toward its own plot, grape and year, and nothing else. Each thing that a label names gets a verdict, which is met just when the exact share reaches its threshold. Two or more grapes are judged by the sum of their shares, with none counted twice, and each against 5%. A wine misses just when one of its verdicts does. A verdict's figure is the share rounded down, and never contradicts it.
 - **Honest labels.** A wine that's wholly of one plot, grape or year always earns that name. So does a blend of just the grapes that it names, with at least 5% of each. While a threshold is over 50%, no wine reaches it for two different plots, grapes or years.

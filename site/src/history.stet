@@ -63,13 +63,12 @@ spec fn is_harmless_if_measured(step: Step, before: Cellar) -> Bool {
 
 // Whether a line of the book has found any wine: it has moved some, or one of its vessels has some.
 spec fn finds_wine(line: Int, all_entries: [Entry], steps: [Step]) -> Bool {
-  steps.last()?.entry.line == line
-    or any entry in all_entries {
-      entry.line == line
-        and entry.deed is :transfer(transfer)
-        and transfer.from is :vessel(vessel)
-        and cellar_after(steps).held(vessel) > 0
-    }
+  steps.last()?.entry.line == line or any entry in all_entries {
+    entry.line == line
+      and entry.deed is :transfer(transfer)
+      and transfer.from is :vessel(vessel)
+      and cellar_after(steps).held(vessel) > 0
+  }
 }
 
 // Whether the steps have just these entries, in order, less any loss, measurement or topping up
@@ -89,10 +88,8 @@ spec fn has_entries(steps: [Step], entries: [Entry], all_entries: [Entry]) -> Bo
   }
 
   entry.deed is :transfer(transfer)
-    and (
-      transfer.amount is :enough_to_fill | :down_to(_)
-        or (transfer.to is :lost(_) and finds_wine(entry.line, all_entries, steps))
-    )
+    and (transfer.amount is :enough_to_fill | :down_to(_)
+      or (transfer.to is :lost(_) and finds_wine(entry.line, all_entries, steps)))
     and is_volume_of(transfer, cellar_after(steps), 0)
     and has_entries(steps, earlier, all_entries)
 }
@@ -151,6 +148,13 @@ pub fn replay(text: Str) -> List<Step> {
       }
     } else if not may_be_idle(transfer) {
       fail Problem { line: entry.line, reason: "There's too little wine there to do this." }
+    } else if steps.last()?.entry.line != entry.line and is_loss(transfer) {
+      // Its line has moved nothing so far, so the cellar is still as that began.
+      listed = sources_on(entry.line, entries)
+      if listed.all(it => cellar.held(it) == 0) {
+        names = listed.map(it => it.label).join(" or ")
+        fail Problem { line: entry.line, reason: "There's no wine to lose in {names} by then." }
+      }
     }
   }
 
@@ -200,10 +204,22 @@ fn bits_made_by(transfer: Transfer, after: Cellar) -> Int {
   mixture.parts.size * (mixture.whole.bit_length() + 1000)
 }
 
-// A full barrel needs no topping up, an empty one loses nothing and a reading may agree with the
-// book, and none of those is a mistake.
+// A full barrel needs no topping up, an empty one in a list loses nothing and a reading may agree
+// with the book, and none of those is a mistake.
 fn may_be_idle(transfer: Transfer) -> Bool {
   transfer.amount is :enough_to_fill or transfer.to is :lost(_)
+}
+
+fn is_loss(transfer: Transfer) -> Bool {
+  transfer.to is :lost(_) and transfer.amount is not :down_to(_)
+}
+
+// The vessels that a line draws from, each once.
+fn sources_on(line: Int, entries: [Entry]) -> List<Vessel> {
+  on_line = entries.filter(it => it.line == line)
+  Vessel.all.filter(
+    vessel => on_line.any(it => it.deed is :transfer(transfer) and transfer.from == :vessel(vessel))
+  )
 }
 
 pub fn explain(refusal: Refusal) -> Text {

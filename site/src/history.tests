@@ -47,6 +47,25 @@ test "an entry that couldn't have happened is refused" {
   expect problem_with("# Nothing yet") == "1: A book needs at least one pressing or write-off."
 }
 
+test "a loss needs wine in one of its vessels as its line begins, however little it takes" {
+  for losing in ["5% from Keg, Tank 1", "all from Tank 1, Tank 1, Keg"] {
+    expect replay("{pressing}2024-09-02 lose {losing} to lees").size == 2
+  }
+
+  drop = pressing.replace("200 L", "0.001 L")
+  expect replay("{drop}2024-09-02 lose 5% from Keg, Tank 1 to lees").size == 1
+
+  emptying = "2024-09-02 lose all from Tank 1 to lees\n"
+  expect problem_with(pressing + emptying + emptying)
+    == "3: There's no wine to lose in Tank 1 by then."
+  expect problem_with("2024-09-02 lose 1% from Keg, Tank 1, Keg to lees\n")
+    == "1: There's no wine to lose in Tank 1 or Keg by then."
+
+  // A loss in liters still has to find them in every vessel.
+  expect problem_with("{pressing}2024-09-02 lose 1 L from Tank 1, Keg to lees")
+    == "2: Keg only holds 0 L by then."
+}
+
 test "a measurement loses what it doesn't find, and has no step if it agrees with the book" {
   steps = replay("""
     {pressing}

@@ -47,7 +47,7 @@ test "pours have the date of the last entry that's written, even one that came t
   year = each("0987", "2028")
   text = """
     0987-01-01 press 5 L from Windmill into Keg costing 0
-    {year}-03-04 lose 1% from Tank 2 to lees
+    {year}-03-04 measure 0 L in Tank 2
     # 2029-01-01 is only a note.
     """
   var trial = Trial(cellar_of(text), :tank_1)
