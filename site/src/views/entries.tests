@@ -1,4 +1,4 @@
-import test_tabs { css, open_tab, wait }
+import test_tabs { BrowserTab, css, open_tab, wait }
 
 with test_tabs
 
@@ -34,4 +34,27 @@ test "a new focus starts at the first page of its entries" {
   expect tab.texts(sentences)[0] == "Lost 28.8 L from Tank 7 to lees"
   tab.click(css(".field[aria-label='Windmill']"))
   expect tab.texts(sentences)[0] == "Pressed 1,040 L from Windmill into Tank 6"
+}
+
+// Returns how many entries are found.
+fn search(tab: BrowserTab, typed: Str) -> Int {
+  tab.type("Search the book", typed)
+  wait(1s)
+  if tab.count(sentences) == 0 { return 0 }
+  footer = tab.texts(css("#entries > :last-child"))[0]
+  footer.cut_text(" of ").1?.words().list().first()?.to_int() else panic("no count in {footer}")
+}
+
+// These counts are the owner's.
+test "a vessel's name is searched for whole, and other words as they're typed" {
+  set_time_limit(120s)
+  tab = open_tab("/")
+  expect search(tab, "Tank 1") == 37
+  expect tab.texts(sentences)[0] == "Pressed 930 L from Stone Terrace into Tank 1"
+  for (typed, count) in [
+    ("tank 1", 37), ("Barrel 2", 31), ("Tank 1 lees", 11), ("lees Tank 1", 11), ("tank", 216),
+    ("Keg", 51), ("hoop", 1),
+  ] {
+    expect (typed, search(tab, typed)) == (typed, count)
+  }
 }
