@@ -1,4 +1,7 @@
+import random
 import test_tabs { BrowserTab, css, open_tab, wait }
+import ../estate { Vessel }
+import ../write_offs { open_book_of }
 
 with test_tabs
 
@@ -56,5 +59,50 @@ test "a vessel's name is searched for whole, and other words as they're typed" {
     ("Keg", 51), ("hoop", 1),
   ] {
     expect (typed, search(tab, typed)) == (typed, count)
+  }
+}
+
+// Returns notes that name a vessel, and notes that only seem to.
+fn notes_on(name: Str) -> (List<Text>, List<Text>) {
+  (first, last) = name.cut(' ')
+  apart: List<Text> = if last is some(word) {
+    ["{word} {first}", "{first}. {word}"]
+  } else {
+    ["K eg"]
+  }
+
+  (
+    ["{name}", "({name.upper_ascii()})", "{name}'s tap", "{name.replace(" ", "  ")}, 2 days"],
+    apart
+      + ["{name}0", "{name}é", "Big{name}"]
+      + if name.ends_with("1") { ["{name},250 L"] } else { [] },
+  )
+}
+
+test "a search finds just the entries that name each of its vessels and have its other words" {
+  set_time_limit(120s)
+  var dice = random.new(each(1, 2)), book = "", entries = List<(List<Vessel>, Text)>()
+  for noted in Vessel.all {
+    (naming, seeming) = notes_on(noted.label)
+    for note in naming + seeming {
+      (into, plot) = (Vessel.all[dice.below(13)], ["Windmill", "Old Vines"][dice.below(2)])
+      book += "2024-01-23 press 4.567 L from {plot} into {into.label} costing 0  # {note}\n"
+      entries.push((if naming.has(note) { [into, noted] } else { [into] }, plot))
+    }
+  }
+
+  tab = open_book_of(book)
+  for vessel in Vessel.all {
+    (name, other) = (vessel.label, Vessel.all[dice.below(13)])
+    naming = entries.filter(it => it.0.has(vessel))
+    for (typed, count) in [
+      (name.lower_ascii(), naming.size),
+      (" {name.upper_ascii().replace(" ", "  ")} windm", naming.count(it => it.1 == "Windmill")),
+      ("vines {name} 567", naming.count(it => it.1 == "Old Vines")),
+      ("{other.label} {name}", naming.count(it => it.0.has(other))),
+      ("{name} nowhere", 0),
+    ] {
+      expect (typed, search(tab, typed)) == (typed, count)
+    }
   }
 }
