@@ -20,6 +20,7 @@ It's a page with no server, written in Stet. Stet's pages are experimental, and 
 - **Press Replay,** or drag the timeline, to see the cellar and the accounts as they stood after any entry.
 - **A bottle with a "!" misses a labeling threshold.** Viognier 2023 is 84.96% Viognier and misses, while Viognier 2024 is exactly 85% and passes. The sliders under the bottles change the thresholds.
 - **Click a vessel, and then Try a blend,** to see what may go into it before anything is poured. The next section has more.
+- **Search the book** for entries that have all of your words. A vessel's name, in capitals or not, only matches that whole name, in an entry or its note. So "Tank 1" finds neither Tank 3 on the 1st, nor a note on "Tank 12".
 - **Edit the book** to ask "what if?", or to write the next year. Its entries are plain sentences. Your book and your thresholds are kept in your browser. In the text, Escape and then Tab moves on. Elsewhere in the editor Escape puts a draft away, and Cancel throws it away. You're asked before anything else loses it, and before it replaces a book that another tab has saved. If a book is refused, the editor scrolls to the line that's wrong.
 
 Where a plot, a grape or a year has a verdict of its own, the charts, the map and the bench give that verdict's figure, which has two decimals and is rounded down. The grapes of the bench's sources have no verdicts.
@@ -133,7 +134,7 @@ It's all in site/src, with each file's tests beside it. write_offs.tests follows
 | The rules | estate, mixture, cellar, label |
 | Trying a blend | trial, allowance |
 | The book and its replay | verdier.txt, book, history |
-| What's worked out from that | balance, bottling, account, tally, focus, trail, lanes, narration, figures |
+| What's worked out from that | balance, bottling, account, tally, focus, trail, lanes, narration, mentions, figures |
 | The page's state | open_book, replay, selection, house_rules, bench |
 | What's drawn | app, and views/ |
 | The longer proofs | proofs/ |

@@ -2,13 +2,19 @@
 import fields { Fields }
 import time { Date }
 import extra/data_table { Query, column }
+import ../estate { Vessel }
 import ../figures
+import ../mentions { vessels_in }
 import ../narration
 import ../replay
 import ../selection
 
 data Row { step: Int, date: Date, sentence: Text, note: Text, liters: F64 }
 Row is Fields
+
+fn Row.names(self, vessel: Vessel) -> Bool {
+  vessels_in(@sentence).has(vessel) or vessels_in(@note).has(vessel)
+}
 
 fn row_for(index: Int, liters: F64) -> Row {
   step = replay.steps[index]
@@ -27,13 +33,18 @@ pub view Entries() {
   live carrying = selection.legs.map(leg => row_for(leg.step, leg.liters()))
   live write_offs = selection.chosen.write_offs(replay.steps).map(step => row_for(step, 0.0))
   live rows = (@carrying + @write_offs).sorted_by(row => row.step)
+
+  // The table looks for each word by itself, and would find the 1 of "Tank 1" in any date.
+  live sought = vessels_in(@query.search)
+  live naming = @rows.filter(row => @sought.all(vessel => row.names(vessel)))
+
   live columns = [
     column("date", "Date"),
     column("sentence", "Entry", sortable: false, cell_class: "wrap", also_shows: ["note"]),
     column("liters", "Carried", searchable: false),
   ]
   live table =
-    data_table.table(@rows, row => "{row.step}", @columns, @query, on.query: @query = value)
+    data_table.table(@naming, row => "{row.step}", @columns, @query, on.query: @query = value)
 
   task back_to_first_page {
     restart on selection.chosen

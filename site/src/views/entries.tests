@@ -106,3 +106,11 @@ test "a search finds just the entries that name each of its vessels and have its
     }
   }
 }
+
+test "a search for a vessel that no entry names can be cleared" {
+  tab = open_tab("/")
+  tab.click("Viognier 2024")
+  expect search(tab, "Tank 1") == 0 and tab.is_visible("No results")
+  tab.click("Clear filters")
+  expect tab.count(sentences) == 4 and tab.value("Search the book") == ""
+}
