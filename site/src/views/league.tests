@@ -1,5 +1,7 @@
 // The family's figures here are the plain model's (see agreement.tests).
-import test_tabs { css, open_tab }
+import test_tabs { BrowserTab, css, open_tab }
+import ../estate { Plot }
+import ../write_offs { open_book_of }
 
 with test_tabs
 
@@ -30,4 +32,29 @@ test "before any bottling, no plot has a price for a liter" {
   tab.type("Entry in the book", "0")
   expect tab.texts(css("#league tbody tr:first-child > *"))[1..]
     == ["0 L", "–", "€0", "€0", "€0", "€0"]
+}
+
+// What a liter earns, in the order of `Plot.all`.
+fn liter_prices(tab: BrowserTab) -> List<Text> {
+  names = tab.texts(css("#league .row-link"))
+  prices = tab.texts(css("#league tbody tr > :nth-child(3)"))
+  Plot.all.map(plot => prices[names.find(plot.label) else panic("every plot has a row")])
+}
+
+test "a liter of the family's plots earns what the model says" {
+  expect liter_prices(open_tab("/"))
+    == ["€32.53", "€8.91", "€25.84", "€8.90", "€14.57", "€6.96", "€16.82", "€10.02"]
+}
+
+// These figures are the owner's. Windmill has 1.2 mL in the Red.
+test "a liter of a plot with only a trace in bottles earns what those wines do" {
+  tab = open_book_of("""
+    2027-09-01 press 1000 L from Chapel Hill into Tank 6 costing €5000
+    2027-09-01 press 0.002 L from Windmill into Tank 6 costing €1
+    2028-03-01 bottle 600 L from Tank 6 as "Red" at €34.92
+    2028-04-01 bottle all from Tank 6 as "House" at €7.50
+    """)
+  expect liter_prices(tab) == ["€31.94", "–", "–", "–", "€31.94", "–", "–", "–"]
+  tab.type("Entry in the book", "2")
+  expect liter_prices(tab) == ["€46.56", "–", "–", "–", "€46.56", "–", "–", "–"]
 }
