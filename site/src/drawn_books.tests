@@ -39,6 +39,30 @@ pub fn draw(seed: u32, lines: Int) -> List<Turn> {
   turns
 }
 
+// Draws a book in which a plot is watered down until there's the faintest trace of it, and is then
+// bottled in a few wines. Each round leaves about a millionth of what there was.
+pub fn draw_traces(seed: u32, rounds: Int) -> List<Turn> {
+  var dice = Dice { generator: random.new(seed) }, turns = List<Turn>(), winery = Winery {}
+  var sentences: List<Text> = ["press {dice.liters(2)} from Windmill into Tank 1 costing €1"]
+  for round in 0..rounds + 3 {
+    plot = dice.one_of(plots[..3])
+    sentences.push("press {900 + dice.generator.below(200)} L from {plot} into Tank 1 costing €1")
+    sentences.push(if round < rounds {
+      "measure 0.001 L in Tank 1"
+    } else {
+      "bottle {1 + dice.generator.below(900)} L from Tank 1 as \"Red\" at {dice.euros(90)}"
+    })
+  }
+
+  for sentence in sentences {
+    line = "2021-09-01 {sentence}"
+    winery = winery.after(line)
+    turns.push(Turn { refused: [], line, winery })
+  }
+
+  turns
+}
+
 fn Dice.sentence(edit self, title: Str, winery: Winery) -> Text {
   var order = vessels.map(it => Text(it))
   @generator.shuffle(edit order)

@@ -23,6 +23,10 @@ pub fn Fraction.scaled(self, times: Int, over: Int = 1) -> Fraction {
   Fraction.ratio(@top.mul(Nat.from_u64(u64(times))), @bottom.mul(Nat.from_u64(u64(over))))
 }
 
+pub fn Fraction.over(self, other: Fraction) -> Fraction {
+  Fraction.ratio(@top.mul(other.bottom), @bottom.mul(other.top))
+}
+
 pub fn Fraction.floor(self) -> Int {
   Int(quotient(@top, @bottom).to_u64() else panic("too large"))
 }
@@ -32,5 +36,6 @@ pub fn Fraction.to_float(self) -> F64 {
 }
 
 expect Fraction.of(1).scaled(1, over: 3).plus(Fraction.of(4).scaled(1, over: 6)) == Fraction.of(1)
+expect Fraction.of(6).over(Fraction.of(3).scaled(1, over: 4)) == Fraction.of(8)
 expect Fraction.of(7).scaled(3, over: 4).floor() == 5
 expect Fraction.of(7).scaled(3, over: 4).to_float() == 5.25

@@ -305,6 +305,15 @@ pub fn Winery.earned_by(self, name: Str) -> F64 {
   @batches.sum(it => it.earned_by(name).to_float())
 }
 
+// The average price of a liter of its wines, by its liters in each, to the nearest cent.
+pub fn Winery.liter_earns(self, name: Str) -> Int? {
+  milliliters = @bottled.milliliters_of(name)
+  if milliliters == Fraction.of(0) { return none }
+  var cents = Fraction.of(0)
+  for batch in @batches { cents = cents.plus(batch.earned_by(name)) }
+  cents.over(milliliters).scaled(1000).plus(Fraction.of(1).scaled(1, over: 2)).floor()
+}
+
 // A harvest's cost is spread over its liters, and counts as they're bottled or lost. A write-off
 // counts in full at once.
 pub fn Winery.cost_of(self, name: Str) -> F64 {

@@ -1,5 +1,6 @@
 // The family's figures here are the plain model's (see agreement.tests).
 import test_tabs { BrowserTab, css, open_tab }
+import ../drawn_books
 import ../estate { Plot }
 import ../write_offs { open_book_of }
 
@@ -57,4 +58,17 @@ test "a liter of a plot with only a trace in bottles earns what those wines do" 
   expect liter_prices(tab) == ["€31.94", "–", "–", "–", "€31.94", "–", "–", "–"]
   tab.type("Entry in the book", "2")
   expect liter_prices(tab) == ["€46.56", "–", "–", "–", "€46.56", "–", "–", "–"]
+}
+
+// After 60 rounds, the trace is too faint for a float.
+test "a liter earns the model's exact average, however faint the trace" {
+  set_time_limit(120s)
+  rounds = each(0, 1, 2, 4, 60)
+  turns = drawn_books.draw_traces(u32(rounds), rounds)
+  tab = open_book_of(turns.map(it => it.line).join("\n"))
+  for turn in reverse turns[turns.size - 6..] {
+    cents = Plot.all.map(plot => turn.winery.liter_earns(plot.label))
+    expect liter_prices(tab) == cents.map(it => it.map(sum => "€{Euros.units(sum)}") else "–")
+    tab.click("Previous entry")
+  }
 }
