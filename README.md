@@ -46,6 +46,7 @@ The bench opens further down the page, and starts from the cellar at the timelin
 - **A loss needs wine.** A `lose` line is refused if all the vessels that it lists are empty as it begins. If any of them holds wine, a percentage or `all` passes over the empty ones without a word, so a mistyped vessel in such a list isn't caught. A loss in liters has to find them in every vessel. A measurement, a topping up and the dregs of `bottle all` may all come to nothing.
 - **A vessel can be measured,** as in `2027-02-14 measure 591.5 L in Barrel 1, Barrel 2` or `2027-03-01 measure 4800 L in Tank 1 after lees`. From that entry on, it holds that volume, with the mixture that it had. The difference from the book's figure is a loss like any other, and is worked out afresh if an earlier line changes. It's put down to evaporation, unless `after` names lees or spillage.
 - **A reading is in liters, and may be 0 L.** In a list, it applies to each vessel. One that agrees with the book changes nothing and has no step on the timeline, but still counts as an entry. One above the book's figure is refused.
+- **"A liter earns"** is the average price of a liter of the plot's bottled wines, weighted by its exact liters in each, however faint a trace that is. It's rounded to the nearest cent, and half a cent goes up.
 - **A balance is rounded to add up,** even if a figure then dips by a liter, as "Bottled" does on June 12, 2022.
 - **`bottle 100%` leaves the dregs,** up to 0.749 L, which join the vessel's next wine. `bottle all` loses them.
 - **A book has at most 1,000 entries.**
@@ -105,6 +106,7 @@ The tests have a plain model of the winery, in model.tests, which reads a book f
 
 - Reading a well-written book, finding what each label names, each wine's title and year, accepting each line that could have happened, and refusing each that couldn't.
 - Each plot's, grape's and year's liters, losses and costs, which are worked out in floats. That each harvest balances exactly is also tested at the end of the family's book.
+- What a liter of each plot earns. league.tests also reads that from the page, for fainter and fainter traces.
 - The shares behind the charts, and that a wine's journey leads back to pressings that supplied just what's in it.
 - Each plot's grape, each vessel's capacity and the family's thresholds, and once more the mixtures, earnings and verdicts.
 
@@ -134,7 +136,7 @@ It's all in site/src, with each file's tests beside it. write_offs.tests follows
 | The rules | estate, mixture, cellar, label |
 | Trying a blend | trial, allowance |
 | The book and its replay | verdier.txt, book, history |
-| What's worked out from that | balance, bottling, account, tally, focus, trail, lanes, narration, mentions, figures |
+| What's worked out from that | balance, bottling, account, liter_prices, tally, focus, trail, lanes, narration, mentions, figures |
 | The page's state | open_book, replay, selection, house_rules, bench |
 | What's drawn | app, and views/ |
 | The longer proofs | proofs/ |

@@ -11,6 +11,7 @@ import ./focus { Focus }
 import ./fraction { Fraction }
 import ./history { Step }
 import ./label { Check, Thresholds }
+import ./liter_prices
 import ./model { Advice, Batch, Harvest, Liquid, Sliders, Verdict, Winery, everything }
 import ./samples { is_near }
 import ./tally { Tally }
@@ -132,11 +133,16 @@ fn compare_accounts(steps: [Step], bottlings: [Bottling], winery: Winery) {
 fn compare(book: Str, wineries: [Winery]) {
   steps = history.replay(book)
   bottlings = bottling.find_all(steps)
+  prices = liter_prices.after_each(bottlings)
   for index, winery in wineries {
     so_far = steps[..steps.count(it => it.entry.line <= index + 1)]
     if so_far.is_empty() { continue }
     compare_cellars(so_far, winery)
     compare_accounts(so_far, bottlings, winery)
+    latest = prices.last_where(it => it.step < so_far.size)
+    for plot in Plot.all {
+      expect latest?.by_plot.get(plot)?.units == winery.liter_earns(plot.label)
+    }
   }
 
   batches = wineries[wineries.size - 1].batches

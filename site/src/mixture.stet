@@ -84,7 +84,7 @@ pub fn blend(a: Mixture, a_volume: Int, b: Mixture, b_volume: Int) -> Mixture {
 
 // Returns what to multiply each number by to make the two equal. Using the least such factors
 // stops the fractions from doubling in length whenever two related wines meet.
-fn to_common_multiple(a: Nat, b: Nat) -> (Nat, Nat) {
+pub fn to_common_multiple(a: Nat, b: Nat) -> (Nat, Nat) {
   proved require a.value() > 0 and b.value() > 0
   claim result.0.value() * a.value() == result.1.value() * b.value()
   claim result.0.value() > 0 and result.1.value() > 0

@@ -3,6 +3,7 @@ import ./account { Account }
 import ./bottling
 import ./estate { Origin, Plot }
 import ./history
+import ./liter_prices
 import ./open_book
 
 const time_per_entry = 320ms
@@ -20,6 +21,10 @@ pub live position = min(@chosen else @last, @last)
 pub live now = @steps[@position]
 
 pub live plot_accounts = Map.of(Plot.all, plot => (plot, account_of(:plot(plot))))
+
+// These are worked out once for the whole book, since exact fractions are too slow for a replay.
+live all_liter_prices = liter_prices.after_each(@bottlings)
+pub live per_liter = @all_liter_prices.last_where(it => it.step <= @position)?.by_plot else Map()
 
 pub fn account_of(origin: Origin?) -> Account {
   Account.of(origin, @steps[..@position + 1], @bottlings)

@@ -3,7 +3,7 @@ import fields { Fields }
 import extra/data_table { column }
 import ../account { Account }
 import ../cellar { Euros }
-import ../estate { Plot, liter }
+import ../estate { Plot }
 import ../figures
 import ../focus { Focus }
 import ../replay
@@ -23,9 +23,8 @@ data Standing {
 
 Standing is Fields
 
-fn standing(plot: Plot, account: Account) -> Standing {
+fn standing(plot: Plot, account: Account, per_liter: Euros?) -> Standing {
   (bottled, earned, profit) = (account.bottled(), account.earned(), account.profit())
-  per_liter = earned.mul_div(liter, figures.whole(bottled * F64(liter)), :half_up)
   per_hectare = figures.whole(F64(profit) / plot.hectares)
   Standing {
     plot,
@@ -40,7 +39,8 @@ fn standing(plot: Plot, account: Account) -> Standing {
 }
 
 pub view League() {
-  live standings = Plot.all.map(plot => standing(plot, replay.plot_accounts[plot]))
+  live standings =
+    Plot.all.map(plot => standing(plot, replay.plot_accounts[plot], replay.per_liter.get(plot)))
   live widest = max(@standings.map(it => it.per_hectare.abs()).max() else 0, 1)
   live columns = [
     column("name", "Plot"),
