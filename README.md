@@ -9,10 +9,6 @@ It's a page with no server, written in Stet. Stet's pages are experimental, and 
     stet test           # runs the tests, which need Chromium
     stet release        # writes the site to site/dist
 
-## A question for the owner
-
-**What should a reading above the book's figure do?** For now it's refused at its line, with the book's figure. The extra wine was never pressed, so taking it would break the balance, or else count as a loss of less than nothing, and in an empty vessel it would have no mixture. This holds even for a milliliter, and also when changing an earlier line leaves less wine than a later reading found.
-
 ## Using it
 
 - **Click a bottle,** and the charts of plot, grape and harvest year reshape to its contents. Its journey is drawn back to the pressings that it came from.
@@ -40,12 +36,13 @@ The bench opens further down the page, and starts from the cellar at the timelin
 - **While the page shows a book that the browser hasn't kept,** as when its storage is full or blocked, a warning near the top says so, and that the text can be copied from the editor. It can't be dismissed, each failed save scrolls to it, and the browser asks before you leave. It goes once the browser holds that book, or a later one is kept. Thresholds that weren't kept have a warning of their own, under the sliders.
 - **A failed save never spoils a later one.** The next is kept if there's room. If another tab has saved a book meanwhile, you're asked first, unless you've already agreed to replace that one. After a failed save of the thresholds, the next keeps all three as the page shows them.
 - **If your saved book stops replaying,** the page says so and shows the family's. The editor opens your whole text, at the line that's wrong.
-- **A wine's name binds its label.** "Chapel Hill Syrah" is held to that plot and that grape, and "Red 2027" to that year. A year in a name is a number from 2000 to 2099 with no letter or digit touching it. No other number is one, so "Cuvée 1892", "Lot 20270" and "B2027" name no year. The bottle shows the first year in the name, and the wine's title is then its name alone.
+- **A wine's name binds its label.** "Chapel Hill Syrah" is held to that plot and that grape, and "Red 2027" to that year. A year in a name is a number from 2000 to 2099 with no letter or digit touching it. No other number is one, so "Cuvée 1892", "Lot 20270", "B2027" and "Red '24" name no year. The bottle shows the first year in the name, and the wine's title is then its name alone.
 - **Two or more different grapes on a label are judged together,** whether they're in the wine's name or after `naming`. Their shares are added and held to the grape threshold, in one verdict. Each also has its own verdict against 5%, which no slider changes. Plots and years are judged one by one, and whatever is named twice counts once.
 - **A failed harvest is written off,** as in `2027-09-20 write off €15900 on River Flat`. From that entry on, the whole sum is a cost of that plot, its grape, the year of the date, and the estate. It's never spread over liters, even if the plot is also pressed that year. It's one entry, and moves no wine. A plot, a grape or a year that has only write-offs shows 0 L and its loss. A book may have nothing but write-offs.
 - **A loss needs wine.** A `lose` line is refused if all the vessels that it lists are empty as it begins. If any of them holds wine, a percentage or `all` passes over the empty ones without a word, so a mistyped vessel in such a list isn't caught. A loss in liters has to find them in every vessel. A measurement, a topping up and the dregs of `bottle all` may all come to nothing.
 - **A vessel can be measured,** as in `2027-02-14 measure 591.5 L in Barrel 1, Barrel 2` or `2027-03-01 measure 4800 L in Tank 1 after lees`. From that entry on, it holds that volume, with the mixture that it had. The difference from the book's figure is a loss like any other, and is worked out afresh if an earlier line changes. It's put down to evaporation, unless `after` names lees or spillage.
-- **A reading is in liters, and may be 0 L.** In a list, it applies to each vessel. One that agrees with the book changes nothing and has no step on the timeline, but still counts as an entry. One above the book's figure is refused.
+- **A reading is in liters, and may be 0 L.** In a list, it applies to each vessel. One that agrees with the book changes nothing and has no step on the timeline, but still counts as an entry.
+- **A reading above the book's figure is refused,** even by a milliliter, at its line and with that figure. The extra wine was never pressed, so taking it would break the balance, or else count as a loss of less than nothing, and in an empty vessel it would have no mixture. This also holds when changing an earlier line leaves less wine than a later reading found.
 - **"A liter earns"** is the average price of a liter of the plot's bottled wines, weighted by its exact liters in each, however faint a trace that is. It's rounded to the nearest cent, and half a cent goes up.
 - **A balance is rounded to add up,** even if a figure then dips by a liter, as "Bottled" does on June 12, 2022.
 - **`bottle 100%` leaves the dregs,** up to 0.749 L, which join the vessel's next wine. `bottle all` loses them.
@@ -112,7 +109,7 @@ The tests have a plain model of the winery, in model.tests, which reads a book f
 
 agreement.tests also adds a write-off anywhere in a drawn book, and checks that only its own costs change. It measures each vessel at the end of one, and compares that with the same `lose` line. It tries pours at the end of drawn books too. There it compares the blend, its verdicts and each range with the model's, which finds a range by trying amounts, and then replays the lines that the trial writes. book.tests reads drawn sums, with any number of decimals, in each kind of entry.
 
-Examples cover the rest: the reasons for refusing a book, its limits, saving, using the page by keyboard, and all that's drawn or written on the page. Page tests read that back, and compare it with answers worked out by hand or by the model. open_book.tests tries every pair of moves in the editor, and checks that nothing written is lost without a question. failed_saves.tests draws long runs of saves, with and without room and among another tab's, and reads the browser's storage and the warning after each. A phone may not ask before a reload, and a browser that's killed can lose a draft, or a book that was saved in its last minute.
+Examples cover the rest: the reasons for refusing a book, its limits, saving, searching, using the page by keyboard, and all that's drawn or written on the page. Page tests read that back, and compare it with answers worked out by hand or by the model. open_book.tests tries every pair of moves in the editor, and checks that nothing written is lost without a question. failed_saves.tests draws long runs of saves, with and without room and among another tab's, and reads the browser's storage and the warning after each. A phone may not ask before a reload, and a browser that's killed can lose a draft, or a book that was saved in its last minute.
 
 ## What was decided where the brief is silent
 
@@ -129,7 +126,7 @@ Examples cover the rest: the reasons for refusing a book, its limits, saving, us
 
 ## The code
 
-It's all in site/src, with each file's tests beside it. write_offs.tests follows a write-off through the whole page, measurements.tests a measurement, and bench.tests a trial.
+It's all in site/src, with each file's tests beside it. write_offs.tests follows a write-off through the whole page, measurements.tests a measurement, empty_losses.tests a loss from an empty vessel, failed_saves.tests a book that wasn't kept, and bench.tests a trial.
 
 | For | Files |
 |-|-|
