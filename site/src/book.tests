@@ -85,7 +85,9 @@ test "a year in a name is from 2000 to 2099, with no letter or digit touching it
   expect named_by("2099/2000 (2099)") == [:year(2099), :year(2000)]
   expect named_by("Chapel 2027 Hill") == [:plot(:chapel_hill), :year(2027)]
   expect named_by("Syrah’2027") == [:grape(:syrah), :year(2027)]
-  for name in ["Cuvée 1892", "Lot 20270", "B2027", "1999 2100", "02027", "Rosé2027", "2027Ω"] {
+  for name in [
+    "Cuvée 1892", "Lot 20270", "B2027", "Red '24", "1999 2100", "02027", "Rosé2027", "2027Ω",
+  ] {
     expect named_by(name) == []
   }
 }
