@@ -47,11 +47,13 @@ pub fn draw_traces(seed: u32, rounds: Int) -> List<Turn> {
   for round in 0..rounds + 3 {
     plot = dice.one_of(plots[..3])
     sentences.push("press {900 + dice.generator.below(200)} L from {plot} into Tank 1 costing €1")
-    sentences.push(if round < rounds {
-      "measure 0.001 L in Tank 1"
-    } else {
-      "bottle {1 + dice.generator.below(900)} L from Tank 1 as \"Red\" at {dice.euros(90)}"
-    })
+    sentences.push(
+      if round < rounds {
+        "measure 0.001 L in Tank 1"
+      } else {
+        "bottle {1 + dice.generator.below(900)} L from Tank 1 as \"Red\" at {dice.euros(90)}"
+      }
+    )
   }
 
   for sentence in sentences {
