@@ -1,20 +1,19 @@
 // The family's figures here are the plain model's (see agreement.tests).
-import json
 import test_tabs { BrowserTab, css, open_tab, wait }
 import ./drawn_books
 import ./model
+import ./page_helpers {
+  attribute_of, click_plot, draft_field, open_book_of, timeline_sentence, totals, wine_verdicts,
+}
 import ./samples { small_book }
 
 with test_tabs
-
-const totals = css("#estate-balance dd")
-const sentence = css(".entry .sentence")
 
 test "the page opens at the end of the book, with liters that add up" {
   tab = open_tab("/")
   expect tab.texts(css("#estate-balance dt")) == ["Pressed", "Bottled", "Lost", "In the cellar"]
   expect tab.texts(totals) == ["83,820 L", "64,589 L", "4,959 L", "14,272 L"]
-  expect tab.texts(sentence) == ["Moved 200 L from Tank 6 into Old Cask"]
+  expect tab.texts(timeline_sentence) == ["Moved 200 L from Tank 6 into Old Cask"]
   expect tab.is_disabled("Next entry")
 }
 
@@ -30,7 +29,7 @@ test "a replay starts from the first pressing, and can be paused and stepped" {
   wait(700ms)
   tab.click("Pause")
   wait(5s)
-  expect tab.texts(sentence) == ["Pressed 3,150 L from River Flat into Tank 2"]
+  expect tab.texts(timeline_sentence) == ["Pressed 3,150 L from River Flat into Tank 2"]
   tab.click("Previous entry")
   expect tab.texts(totals) == ["2,200 L", "0 L", "0 L", "2,200 L"]
 }
@@ -40,7 +39,7 @@ test "the slider interrupts a replay" {
   tab.click("Replay")
   tab.type("Entry in the book", "8")
   wait(5s)
-  expect tab.texts(sentence) == ["Lost 70 L from Tank 3 to lees"]
+  expect tab.texts(timeline_sentence) == ["Lost 70 L from Tank 3 to lees"]
   expect tab.texts(totals) == ["14,580 L", "0 L", "70 L", "14,510 L"]
 }
 
@@ -57,7 +56,7 @@ test "the page fits a phone, where a tap brings the details into sight" {
   tab = open_tab("/")
   tab.resize(360, 740)
   expect not tab.overflows_horizontally(css("html"))
-  tab.click(css(".field[aria-label='Windmill']"))
+  click_plot(tab, "Windmill")
   wait(1s)
   expect 0.0 <= tab.bounding_box(css("#inspector h2")).y < 100.0
   expect not tab.overflows_horizontally(css("html"))
@@ -66,16 +65,6 @@ test "the page fits a phone, where a tap brings the details into sight" {
 test "no run of clicks, keys and reloads breaks the page" {
   set_time_limit(5m)
   open_tab("/").run_random_steps(60)
-}
-
-fn open_book_of(book: Text) -> BrowserTab {
-  tab = open_tab("/")
-  tab.store(:local, "book", "\{\"own_book\": {json.encode(book)}}")
-  tab
-}
-
-fn attribute_of(tab: BrowserTab, selector: Str, name: Str) -> Text {
-  tab.attribute(css(selector), name) else "It has no {name}."
 }
 
 test "the timeline, the hose and the journey are drawn from the entry that's shown" {
@@ -123,7 +112,7 @@ test "everything that a label names is judged, and only a true near miss is call
     """)
   tab.type("Threshold for a plot", "85")
   tab.click("Red 2023")
-  expect tab.texts(css("#checks .verdict")) == [
+  expect tab.texts(wine_verdicts) == [
     "Syrah and Mourvèdre 100.00% meets 85%",
     "Syrah 89.50% meets 5%",
     "2023 89.50% misses 90%",
@@ -163,7 +152,7 @@ test "Tab reaches every control, on the page and in the editor" {
 
   tab.click("Edit your book")
   in_editor = controls_shown(tab, "dialog")
-  expect controls_reached(tab, "dialog", "Cellar book") == in_editor
+  expect controls_reached(tab, "dialog", draft_field) == in_editor
 }
 
 test "a wine that's called after a plot or a grape is held to it, though only its year is listed" {
@@ -174,7 +163,7 @@ test "a wine that's called after a plot or a grape is held to it, though only it
     """)
   expect tab.texts(css("#rack-summary")) == ["1 of 1 misses a labeling threshold"]
   tab.click("Chapel Hill Syrah 2027")
-  expect tab.texts(css("#checks .verdict"))
+  expect tab.texts(wine_verdicts)
     == ["2027 100.00% meets 90%", "Chapel Hill 50.00% misses 95%", "Syrah 50.00% misses 85%"]
 }
 
@@ -202,7 +191,7 @@ test "the bars of where a drawn book's juice went are the model's shares" {
   for (plot, _) in model.grapes {
     pressed = winery.pressed.milliliters_of(plot).to_float()
     if pressed == 0.0 { continue }
-    tab.click(css(".field[aria-label='{plot}']"))
+    click_plot(tab, plot)
     wines = tab.count(css("#destinations > details:not(.lost)"))
     var bottled = 0.0
     for wine in 1..=wines {

@@ -1,9 +1,11 @@
 // The figures here are the owner's, from the ticket that asked for the bench.
-import json
 import test_tabs { BrowserTab, css, open_blank_tab, open_tab, role, wait }
 import ./history { verdier_book }
+import ./page_helpers {
+  click_vessel, draft_field, is_in_sight, open_book_of, store_book, totals, wine_verdicts,
+  write_draft,
+}
 import ./samples { frosty_book, small_book }
-import ./views/book_editor { is_in_sight }
 
 with test_tabs
 
@@ -12,14 +14,12 @@ const verdicts = css("#bench .verdict")
 const shares = css("#blend .share")
 const pours = css("#pours li")
 
-fn choose(tab: BrowserTab, vessel: Str) { tab.click(css(".vessel[aria-label='{vessel}']")) }
-
 fn click_ticks(tab: BrowserTab, names: [Str]) {
   for name in names { tab.click(css(".ticks label", text: name)) }
 }
 
 fn open_bench(tab: BrowserTab, vessel: Str, names: [Str]) {
-  choose(tab, vessel)
+  click_vessel(tab, vessel)
   tab.click("Try a blend")
   click_ticks(tab, names)
 }
@@ -50,10 +50,6 @@ fn advice(tab: BrowserTab) -> Map<Text, Text> {
 fn with_a_range(tab: BrowserTab) -> List<Text> {
   said = advice(tab)
   said.keys().filter(it => not said[it].starts_with("No amount would do"))
-}
-
-fn store_book(tab: BrowserTab, book: Text) {
-  tab.store(:local, "book", "\{\"own_book\": {json.encode(book)}}")
 }
 
 test "the bench gives the verdicts that a bottle would get, and follows the sliders" {
@@ -170,14 +166,14 @@ test "a move, a new book or another choice drops the pours for good, and keeps t
   match each(Change.all) {
     :step => for button in ["Previous entry", "Next entry"] { tab.click(button) }
     :replay => for button in ["Replay", "Last entry"] { tab.click(button) }
-    :other_vessel => for vessel in ["Keg", "Tank 3"] { choose(tab, vessel) }
+    :other_vessel => for vessel in ["Keg", "Tank 3"] { click_vessel(tab, vessel) }
     :bottle => {
       tab.click("Viognier 2023")
-      choose(tab, "Tank 3")
+      click_vessel(tab, "Tank 3")
     }
     :escape => {
       tab.press_in("Pour", "escape")
-      choose(tab, "Tank 3")
+      click_vessel(tab, "Tank 3")
     }
     :other_book => for note in ["# A note.", ""] { store_book(tab, verdier_book + note) }
   }
@@ -270,8 +266,7 @@ test "the bench starts from the cellar at the timeline's entry" {
 }
 
 test "all that stops a source is given, and with nothing ticked only room and supply count" {
-  tab = open_tab("/")
-  store_book(tab, frosty_book)
+  tab = open_book_of(frosty_book)
   open_bench(tab, "Tank 6", [])
   expect advice(tab).values() == ["Up to 225 L. Stopped by Tank 6 being full and Keg running out"]
   click_ticks(tab, ["Viognier"])
@@ -308,9 +303,8 @@ const awkward_book = """
   """
 
 test "a source's grapes are in the grape chart's order, and are rounded as they are there" {
-  tab = open_tab("/")
-  store_book(tab, awkward_book)
-  choose(tab, "Keg")
+  tab = open_book_of(awkward_book)
+  click_vessel(tab, "Keg")
   charted = tab.texts(css("#by-grape b"))
   open_bench(tab, "Tank 1", ["Syrah", "Grenache"])
   expect grapes_of(tab, "Tank 2") == ["Syrah <0.1%", "Roussanne >99.9%"]
@@ -321,7 +315,6 @@ test "a source's grapes are in the grape chart's order, and are rounded as they 
 }
 
 const write = "Write it in the book"
-const draft = "Cellar book"
 const why_not = css("#why-not")
 
 test "a trial is written as an ordinary draft, and once it's used the vessel is as it was shown" {
@@ -332,7 +325,7 @@ test "a trial is written as an ordinary draft, and once it's used the vessel is 
 
     """
   tab = bench_on("Tank 1", ["Grenache", "2026"])
-  balance = tab.texts(css("#estate-balance dd"))
+  balance = tab.texts(totals)
   expect tab.is_disabled(write) and tab.texts(why_not) == ["There's no pour to write yet."]
   type_pour(tab, "600", "Barrel 3")
   tab.click("Pour the least from Barrel 4")
@@ -340,27 +333,25 @@ test "a trial is written as an ordinary draft, and once it's used the vessel is 
   expect tab.texts(why_not) == [""]
 
   tab.click(write)
-  expect tab.value(draft) == verdier_book + lines
+  expect tab.value(draft_field) == verdier_book + lines
   expect is_in_sight(tab, 194) and is_in_sight(tab, 195)
   tab.click("Cancel")
   expect tab.stored(:local, "book") is none and tab.count(pours) == 2
 
   tab.click(write)
   tab.click("Use this book")
-  choose(tab, "Tank 1")
+  click_vessel(tab, "Tank 1")
   expect tab.texts(css("#inspector hgroup p")) == ["5,573.334 L of 8,000 L on Nov 22, 2026"]
   expect tab.count(pours) == 0 and (tab.texts(verdicts), tab.texts(shares)) == shown
-  expect tab.texts(css("#estate-balance dd")) == balance
+  expect tab.texts(totals) == balance
 
   tab.click("Edit your book")
-  expect tab.value(draft) == verdier_book + lines
+  expect tab.value(draft_field) == verdier_book + lines
   bottling = `2027-06-12 bottle all from Tank 1 as "Grenache 2026" at €9`
-  tab.type(draft, "")
-  tab.paste(draft, verdier_book + lines + bottling)
+  write_draft(tab, verdier_book + lines + bottling)
   tab.click("Use this book")
   tab.click("Grenache 2026")
-  expect tab.texts(css("#checks .verdict"))
-    == ["Grenache 85.00% meets 85%", "2026 100.00% meets 90%"]
+  expect tab.texts(wine_verdicts) == ["Grenache 85.00% meets 85%", "2026 100.00% meets 90%"]
 }
 
 test "a pour is written on a line of its own, in liters that the book can read" {
@@ -369,12 +360,11 @@ test "a pour is written on a line of its own, in liters that the book can read" 
     (verdier_book, "Tank 3", "Tank 2", "2026-11-22 move 1060 L from Tank 2 into Tank 3\n"),
     (frosty_book, "Tank 6", "Keg", "\n2027-09-20 move 225 L from Keg into Tank 6\n"),
   )
-  tab = open_tab("/")
-  store_book(tab, book)
+  tab = open_book_of(book)
   open_bench(tab, vessel, [])
   tab.click("Pour the most from {source}")
   tab.click(write)
-  expect tab.value(draft) == "{book}{added}"
+  expect tab.value(draft_field) == "{book}{added}"
 }
 
 // Pours once, and returns why that can't be written.
@@ -395,11 +385,11 @@ test "a trial can't be written over a draft that's put away" {
   set_time_limit(120s)
   tab = bench_on("Tank 3", [])
   tab.click("Edit the book")
-  tab.type(draft, "# Mine.")
+  tab.type(draft_field, "# Mine.")
   tab.press_in("Cancel", "escape")
   expect try_to_write(tab) == ["A draft is put away, so use it or cancel it in the editor first."]
   tab.click("Edit the book")
-  expect tab.value(draft) == "# Mine."
+  expect tab.value(draft_field) == "# Mine."
   tab.click("Cancel")
 
   // The trial's own draft can be put away too, and isn't written twice.
@@ -407,12 +397,11 @@ test "a trial can't be written over a draft that's put away" {
   tab.press_in("Cancel", "escape")
   expect tab.is_disabled(write) and tab.is_focused(write)
   tab.click("Edit the book")
-  expect tab.value(draft) == "{verdier_book}2026-11-22 move 662.4 L from Tank 7 into Tank 3\n"
+  expect tab.value(draft_field) == "{verdier_book}2026-11-22 move 662.4 L from Tank 7 into Tank 3\n"
 }
 
 test "a trial can't be written over a saved book that doesn't replay" {
-  tab = open_tab("/")
-  store_book(tab, "2027-09-10 press 750 L from Windmill into Tank 6 costing €10.850")
+  tab = open_book_of("2027-09-10 press 750 L from Windmill into Tank 6 costing €10.850")
   stored = tab.stored(:local, "book")
   open_bench(tab, "Tank 3", [])
   expect try_to_write(tab) == ["Your saved book can't be replayed, so mend it in the editor first."]
@@ -442,8 +431,7 @@ fn tab_to(tab: BrowserTab, control: Str) {
 
 test "a blend can be tried and written with only a keyboard" {
   set_time_limit(120s)
-  tab = open_tab("/")
-  store_book(tab, frosty_book)
+  tab = open_book_of(frosty_book)
   tab.press_in(css(".vessel[aria-label='Tank 1']"), "enter")
   tab_to(tab, "Try a blend")
   tab.press("enter")
@@ -462,7 +450,7 @@ test "a blend can be tried and written with only a keyboard" {
   for key in ["7", "enter", "shift+tab", "shift+tab"] { tab.press(key) }
   expect tab.is_focused(write)
   tab.press("enter")
-  expect tab.value(draft) == "{frosty_book}\n2027-09-20 move 7 L from Tank 6 into Tank 1\n"
+  expect tab.value(draft_field) == "{frosty_book}\n2027-09-20 move 7 L from Tank 6 into Tank 1\n"
 }
 
 fn is_above_timeline(tab: BrowserTab, target: Str) -> Bool {
@@ -491,8 +479,7 @@ test "the bench fits a phone and a desk, and a pour brings its verdicts into sig
 test "the sources' grapes fit a phone" {
   set_time_limit(120s)
   (book, name) = each((verdier_book, "Grenache"), (awkward_book, "2027"))
-  tab = open_tab("/")
-  store_book(tab, book)
+  tab = open_book_of(book)
   open_bench(tab, "Tank 1", [name])
   for width in [320, 360, 390] {
     tab.resize(width, 740)
@@ -503,8 +490,7 @@ test "the sources' grapes fit a phone" {
 
 test "no run of clicks and keys from an open bench breaks the page" {
   set_time_limit(5m)
-  tab = open_tab("/")
-  store_book(tab, small_book)
+  tab = open_book_of(small_book)
   open_bench(tab, "Keg", ["Syrah"])
   tab.run_random_steps(40)
 }

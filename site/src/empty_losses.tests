@@ -1,13 +1,9 @@
 // Entries that find a vessel empty, on the page. The figures are the owner's.
 import test_tabs { css, open_tab, role }
-import ./failed_saves { use_book }
 import ./history { verdier_book }
-import ./measurements { has_steps, held_in }
-import ./write_offs { open_book_of }
+import ./page_helpers { draft_field, has_steps, held_in, open_book_of, totals, use_book }
 
 with test_tabs
-
-const totals = css("#estate-balance dd")
 
 test "a loss from nothing but empty vessels is refused at its line" {
   set_time_limit(120s)
@@ -47,6 +43,6 @@ test "a book that was saved with such a loss keeps its text, and opens at that l
   tab = open_book_of(book)
   expect tab.is_visible("Your saved book can't be replayed, so this is the family's.")
   tab.click("Edit your book")
-  expect tab.value("Cellar book") == book
+  expect tab.value(draft_field) == book
   expect tab.texts(css("dialog .alert")) == ["Line 194: There's no wine to lose in Tank 4 by then."]
 }

@@ -1,12 +1,13 @@
 // What happens after the browser has had no room for a book.
-import json { Json }
 import random
 import test_tabs { BrowserTab, css, open_blank_tab, open_tab, role, wait }
 import ./history { verdier_book }
+import ./page_helpers {
+  click_vessel, draft_field, open_editor, store_book, stored_book, use_book, write_draft,
+}
 
 with test_tabs
 
-const field = "Cellar book"
 const pressed = css("#estate-balance div:first-child dd")
 const warning = css(".masthead [role=alert]")
 const question = "Replace the book that another tab saved?"
@@ -14,26 +15,6 @@ const first_pressing = "2027-09-01 press 100 L from Windmill into Tank 6 costing
 const second_pressing = "2027-09-01 press 200 L from Windmill into Tank 6 costing €5000\n"
 const write_off = "2027-09-20 write off €15900 on River Flat\n"
 const both_pressings = verdier_book + first_pressing + second_pressing
-
-data Stored { own_book: Text? = none }
-Stored is Json
-
-fn stored_book(tab: BrowserTab) -> Text {
-  json.decode<Stored>(tab.stored(:local, "book") else "\{}").own_book else verdier_book
-}
-
-fn open_editor(tab: BrowserTab) { tab.click(css(".masthead > button")) }
-
-pub fn use_book(tab: BrowserTab, book: Str) {
-  open_editor(tab)
-  submit(tab, book)
-}
-
-fn submit(tab: BrowserTab, book: Str) {
-  tab.type(field, "")
-  tab.paste(field, book)
-  tab.click("Use this book")
-}
 
 // One tab's save fails, another's is kept, and then the first tries again with room.
 fn retry_after_another_tab() -> BrowserTab {
@@ -63,7 +44,7 @@ test "after a failed save, going back keeps both the other tab's book and the dr
   tab = retry_after_another_tab()
   expect tab.is_visible(question)
   tab.click("Go back")
-  expect stored_book(tab) == verdier_book + write_off and tab.value(field) == both_pressings
+  expect stored_book(tab) == verdier_book + write_off and tab.value(draft_field) == both_pressings
   tab.click("Use this book")
   expect tab.is_visible(question)
 }
@@ -96,7 +77,7 @@ test "each failed save brings the warning into sight" {
   tab = open_tab("/")
   tab.set_storage_full(true)
   for _ in 0..2 {
-    tab.click(css(".vessel[aria-label='Tank 4']"))
+    click_vessel(tab, "Tank 4")
     if tab.is_visible("Try a blend") { tab.click("Try a blend") }
     tab.type("Liters", "10")
     tab.click("Pour")
@@ -125,10 +106,6 @@ test "saved text that can't be read still gets its copy if the first save over i
 const books: List<Text> =
   [1, 2, 3, 4].map(liters => "2030-09-01 press {liters} L from Windmill into Keg costing 0")
 
-fn store_book(tab: BrowserTab, book: Text, is_heard: Bool = true) {
-  tab.store(:local, "book", json.encode(Stored { own_book: book }), is_heard: is_heard)
-}
-
 // `stored` is what the browser should hold. `unkept` is a book that it had no room for, with the
 // one that the person meant that to replace.
 data Expected { stored: Text, unkept: (Text, Text)? = none }
@@ -142,8 +119,9 @@ fn Expected.use_book(
 ) {
   tab.set_storage_full(not has_room)
   open_editor(tab)
-  known = [tab.value(field), book, @unkept?.1 else book]
-  submit(tab, book)
+  known = [tab.value(draft_field), book, @unkept?.1 else book]
+  write_draft(tab, book)
+  tab.click("Use this book")
   expect tab.is_visible(question) == not known.has(@stored)
   if tab.is_visible(question) {
     tab.click(if agrees { "Replace it" } else { "Go back" })
@@ -156,7 +134,7 @@ fn Expected.use_book(
     @unkept = if @stored == book { none } else { (book, @stored) }
     expect tab.count(css("dialog")) == 0 and shows(tab, book)
   } else {
-    expect tab.value(field) == book
+    expect tab.value(draft_field) == book
     tab.click("Cancel")
   }
 }

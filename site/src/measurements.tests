@@ -2,30 +2,20 @@
 // owner's, from the ticket that asked for it.
 import test_tabs { BrowserTab, css, open_tab, role }
 import ./history { verdier_book }
-import ./write_offs { click_plot, open_book_of }
+import ./page_helpers {
+  click_plot, has_steps, held_in, money, open_book_of, timeline_sentence, totals, write_draft,
+}
 
 with test_tabs
 
-const totals = css("#estate-balance dd")
-const money = css("#earnings dd")
-const sentence = css(".entry .sentence")
 const barrels = "2027-02-14 measure 591.5 L in Barrel 1, Barrel 2\n"
-
-// Chooses the vessel, and returns the volume that its details give.
-pub fn held_in(tab: BrowserTab, vessel: Str) -> Text {
-  tab.click(css(".vessel[aria-label='{vessel}']"))
-  tab.texts(css("#inspector hgroup p"))[0].cut_text(" of ").0
-}
-
-pub fn has_steps(tab: BrowserTab, count: Int) -> Bool {
-  tab.attribute("Entry in the book", "max") == "{count - 1}"
-}
 
 test "each barrel in a list holds what was measured, and the rest has evaporated" {
   set_time_limit(120s)
   tab = open_book_of(verdier_book + barrels)
   expect has_steps(tab, 314)
-  expect tab.texts(sentence) == ["Measured 591.5 L in Barrel 2, with 8.5 L lost to evaporation"]
+  expect tab.texts(timeline_sentence)
+    == ["Measured 591.5 L in Barrel 2, with 8.5 L lost to evaporation"]
   expect tab.texts(totals) == ["83,820 L", "64,589 L", "4,976 L", "14,255 L"]
   expect held_in(tab, "Barrel 1") == "591.5 L" and held_in(tab, "Barrel 2") == "591.5 L"
   click_plot(tab, "Chapel Hill")
@@ -54,7 +44,7 @@ fn plot_figures(tab: BrowserTab) -> List<Text> {
 test "a measurement after lees keeps the mixture, and counts as that loss would" {
   set_time_limit(120s)
   tab = open_book_of("{verdier_book}2027-03-01 measure 4800 L in Tank 1 after lees")
-  expect tab.texts(sentence) == ["Measured 4,800 L in Tank 1, with 73.5 L lost to lees"]
+  expect tab.texts(timeline_sentence) == ["Measured 4,800 L in Tank 1, with 73.5 L lost to lees"]
   expect tab.texts(totals)[2..] == ["5,033 L", "14,198 L"]
   expect held_in(tab, "Tank 1") == "4,800 L"
   expect tab.texts(css("#by-grape b")) == ["17.2%", "82.8%", "–", "–", "–", "–"]
@@ -70,7 +60,7 @@ const spilled = "2027-03-01 measure 0 L in Keg after spillage\n"
 test "a reading of 0 L empties its vessel" {
   set_time_limit(120s)
   tab = open_book_of(verdier_book + spilled)
-  expect tab.texts(sentence) == ["Measured 0 L in Keg, with 300 L lost to spillage"]
+  expect tab.texts(timeline_sentence) == ["Measured 0 L in Keg, with 300 L lost to spillage"]
   expect held_in(tab, "Keg") == "0 L"
 }
 
@@ -123,8 +113,7 @@ test "the editor's help shows a measurement, and a reading above the book's figu
   tab.click("How to write an entry")
   expect tab.texts(css("dialog li"))
     .has("2027-09-14 measure 591.5 L in Barrel 1, Barrel 2 after evaporation")
-  tab.type("Cellar book", "")
-  tab.paste("Cellar book", red_book(899))
+  write_draft(tab, red_book(899))
   tab.click("Use this book")
   expect tab.texts(role(:alert))
     == ["Line 2: Tank 6 only holds 899 L by then. A reading can't be more than that."]

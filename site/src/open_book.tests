@@ -1,17 +1,15 @@
 // Someone writes in the editor while another tab saves too. Nobody presses Cancel or agrees to
 // replace anything, so what's written may only be lost in a reload that the browser has asked
 // about.
-import json
 import test_tabs { BrowserTab, css, open_blank_tab }
+import ./page_helpers { begin_draft, draft_field, open_editor, store_book, stored_book }
 
 with test_tabs
 
-const field = "Cellar book"
 const first_book = "2030-09-01 press 5 L from Windmill into Keg costing 0"
 const own_note = "\n# This tab's note."
 const other_note = "\n# The other tab's note."
 
-// A tab that's asleep doesn't hear of another's save.
 type Move =
   | use_book
   | use_book_without_room
@@ -21,20 +19,12 @@ type Move =
   | save_elsewhere
   | save_elsewhere_unheard
 
-fn store_book(tab: BrowserTab, book: Text, is_heard: Bool = true) {
-  tab.store(:local, "book", json.encode(Saved { own_book: book }), is_heard: is_heard)
-}
-
-fn stored_book(tab: BrowserTab) -> Text {
-  json.decode<Saved>(tab.stored(:local, "book") else "\{}").own_book else verdier_book
-}
-
-fn open_editor(tab: BrowserTab) {
-  if tab.count(css("dialog")) == 0 { tab.click(css(".masthead > button")) }
+fn return_to_editor(tab: BrowserTab) {
+  if tab.count(css("dialog")) == 0 { open_editor(tab) }
 }
 
 fn click_and_decline(tab: BrowserTab, button: Str) {
-  open_editor(tab)
+  return_to_editor(tab)
   tab.click(button)
   if tab.is_visible("Go back") { tab.click("Go back") }
 }
@@ -61,13 +51,11 @@ test "after any two moves, whatever was written is in the saved book or in the d
   tab = open_blank_tab()
   store_book(tab, first_book)
   tab.visit("/")
-  open_editor(tab)
-  tab.type(field, "")
-  tab.paste(field, first_book + own_note)
+  begin_draft(tab, first_book + own_note)
   for move in moves { make(tab, move) }
 
-  open_editor(tab)
-  (stored, draft) = (stored_book(tab), tab.value(field))
+  return_to_editor(tab)
+  (stored, draft) = (stored_book(tab), tab.value(draft_field))
   was_asked = tab.browser_messages().has("Leave site?")
   expect stored.contains(own_note) or draft.contains(own_note) or was_asked
   expect stored.contains(other_note)

@@ -1,26 +1,17 @@
 // A failed harvest, from its entry in the book to the figures on the page.
-import json
-import test_tabs { BrowserTab, css, open_tab }
+import test_tabs { css, open_tab }
 import ./history { verdier_book }
+import ./page_helpers { click_plot, click_vessel, draft_field, money, open_book_of, totals }
 
 with test_tabs
 
-const money = css("#earnings dd")
 const frost = "2027-09-20 write off €15900 on River Flat  # Frost."
-
-pub fn open_book_of(book: Text) -> BrowserTab {
-  tab = open_tab("/")
-  tab.store(:local, "book", "\{\"own_book\": {json.encode(book)}}")
-  tab
-}
-
-pub fn click_plot(tab: BrowserTab, plot: Str) { tab.click(css(".field[aria-label='{plot}']")) }
 
 test "a write-off is a cost of its plot, its grape and the estate, from its entry on" {
   set_time_limit(120s)
   tab = open_book_of(verdier_book + frost)
   expect tab.texts(money) == ["€890,927", "€556,154", "+€334,773"]
-  expect tab.texts(css("#estate-balance dd")) == ["83,820 L", "64,589 L", "4,959 L", "14,272 L"]
+  expect tab.texts(totals) == ["83,820 L", "64,589 L", "4,959 L", "14,272 L"]
   tab.click(css("#by-grape .name", text: "Cinsault"))
   expect tab.texts(money) == ["€96,541", "€87,136", "+€9,405"]
   click_plot(tab, "River Flat")
@@ -86,7 +77,7 @@ test "the book's table has each write-off in its place, for whatever bears its c
     == ["Every entry that carried some of Windmill, and its write-offs"]
   tab.click("Red, bottled 2028")
   expect tab.texts(sentences) == all[1..3]
-  tab.click(css(".vessel[aria-label='Tank 6']"))
+  click_vessel(tab, "Tank 6")
   expect tab.texts(sentences) == all[1..2]
 }
 
@@ -97,9 +88,9 @@ test "the editor's help shows a write-off, and a book of nothing else works" {
   tab.click("How to write an entry")
   example = "2027-09-14 write off €15900 on River Flat"
   expect tab.texts(css("dialog li")).has(example)
-  tab.type("Cellar book", example)
+  tab.type(draft_field, example)
   tab.click("Use this book")
-  expect tab.texts(css("#estate-balance dd")) == ["0 L", "0 L", "0 L", "0 L"]
+  expect tab.texts(totals) == ["0 L", "0 L", "0 L", "0 L"]
   expect tab.texts(money) == ["€0", "€15,900", "−€15,900"]
   expect tab.texts(css("#map .loss")) == ["−€15,900"]
   expect tab.attribute(css(".track .in-cellar"), "d") == "M0 100H0.00V100.0H100V100Z"

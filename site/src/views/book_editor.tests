@@ -1,30 +1,12 @@
-import json
-import test_tabs { BrowserTab, css, open_tab, role, wait }
+import test_tabs { css, open_tab, role }
+import ../page_helpers {
+  begin_draft, draft_field, is_in_sight, money, open_book_of, totals, use_book, wine_verdicts,
+}
 import ../samples { small_book }
 
 with test_tabs
 
-const totals = css("#estate-balance dd")
 const small_totals: List<Text> = ["1,600 L", "450 L", "130 L", "1,020 L"]
-
-fn write_book(tab: BrowserTab, text: Str) {
-  tab.click(css(".masthead > button"))
-  tab.type("Cellar book", "")
-  tab.paste("Cellar book", text)
-}
-
-fn use_book(tab: BrowserTab, text: Str) {
-  write_book(tab, text)
-  tab.click("Use this book")
-}
-
-pub fn is_in_sight(tab: BrowserTab, line: Int) -> Bool {
-  wait(1s)
-  (text, frame) = (tab.bounding_box(css("#draft")), tab.bounding_box(css("dialog > :has(#draft)")))
-  rows = tab.value("Cellar book").split('\n').list().size
-  middle = text.y + text.height * (F64(line) - 0.5) / F64(rows)
-  frame.y < middle < frame.y + frame.height
-}
 
 test "a book of one's own drives the whole page, and outlasts a reload" {
   set_time_limit(120s)
@@ -38,7 +20,7 @@ test "a book of one's own drives the whole page, and outlasts a reload" {
   tab.click("Reserve, bottled 2025")
   expect tab.texts(css("#by-plot b"))[..5] == ["40.0%", "50.0%", "–", "–", "10.0%"]
   expect tab.texts(css("#by-year b")) == ["50.0%", "50.0%"]
-  expect tab.texts(css("#checks .verdict")) == ["Syrah 90.00% meets 85%"]
+  expect tab.texts(wine_verdicts) == ["Syrah 90.00% meets 85%"]
 
   tab.click("Edit your book")
   tab.click("Start from the family's book")
@@ -52,7 +34,7 @@ test "the dialog's own suggestion saves Viognier 2023" {
   tab = open_tab("/")
   use_book(tab, verdier_book.replace("move 231 L", "move 230 L"))
   tab.click("Viognier 2023")
-  expect tab.texts(css("#checks .verdict"))[0] == "Viognier 85.01% meets 85%"
+  expect tab.texts(wine_verdicts)[0] == "Viognier 85.01% meets 85%"
 }
 
 test "a mistake is pointed out and changes nothing, and Escape keeps the draft but Cancel doesn't" {
@@ -64,10 +46,10 @@ test "a mistake is pointed out and changes nothing, and Escape keeps the draft b
   tab.press_in("Use this book", "escape")
   expect tab.texts(totals)[0] == "83,820 L"
   tab.click("Edit the book")
-  expect tab.value("Cellar book") == wrong
+  expect tab.value(draft_field) == wrong
   tab.click("Cancel")
   tab.click("Edit the book")
-  expect tab.value("Cellar book") == verdier_book and tab.count(css("dialog .alert")) == 0
+  expect tab.value(draft_field) == verdier_book and tab.count(css("dialog .alert")) == 0
 }
 
 test "an empty book is refused, and a book of one entry works" {
@@ -75,7 +57,7 @@ test "an empty book is refused, and a book of one entry works" {
   tab = open_tab("/")
   use_book(tab, "")
   expect tab.texts(role(:alert)) == ["Line 1: A book needs at least one pressing or write-off."]
-  tab.type("Cellar book", "2030-09-01 press 5 L from Windmill into Keg costing 0")
+  tab.type(draft_field, "2030-09-01 press 5 L from Windmill into Keg costing 0")
   tab.click("Use this book")
   expect tab.texts(totals) == ["5 L", "0 L", "0 L", "5 L"] and tab.is_disabled("Replay")
 }
@@ -98,14 +80,7 @@ test "a saved book that has been damaged gives way to the family's, and can be m
   expect tab.is_visible("Your saved book can't be replayed, so this is the family's.")
   expect tab.texts(totals)[0] == "83,820 L"
   tab.click("Edit your book")
-  expect tab.value("Cellar book") == "nonsense"
-}
-
-fn store_book(tab: BrowserTab, book: Text) -> Text {
-  stored = "\{\"own_book\": {json.encode(book)}}"
-  tab.store(:local, "book", stored)
-  tab.reload()
-  stored
+  expect tab.value(draft_field) == "nonsense"
 }
 
 test "a book that was saved with €10.850 is kept, pointed to, and replays once it's corrected" {
@@ -114,11 +89,15 @@ test "a book that was saved with €10.850 is kept, pointed to, and replays once
     2027-09-10 press 750 L from Windmill into Tank 6 costing €10.850
     2028-03-01 bottle all from Tank 6 as "Red" at €8  # Sold at the gate.
     """
-  tab = open_tab("/")
-  stored = store_book(tab, book)
+  tab = open_book_of(book)
+
+  // The page would never write this space, so even saving the same book again would show.
+  stored = "{tab.stored(:local, "book") else panic("it was just stored")} "
+  tab.store(:local, "book", stored)
+  tab.reload()
   expect tab.is_visible("Your saved book can't be replayed, so this is the family's.")
   tab.click("Edit your book")
-  expect tab.value("Cellar book") == book
+  expect tab.value(draft_field) == book
   expect tab.texts(css("dialog .alert"))
     == ["Line 1: “€10.850” has more than two digits after its point. Write €10850 or €10.85."]
 
@@ -131,32 +110,32 @@ test "a book that was saved with €10.850 is kept, pointed to, and replays once
   use_book(tab, book.replace("€10.850", "€10850"))
   expect tab.count(css(".alert")) == 0
   tab.click("Windmill: 100%")
-  expect tab.texts(css("#earnings dd")) == ["€8,000", "€10,850", "−€2,850"]
+  expect tab.texts(money) == ["€8,000", "€10,850", "−€2,850"]
 }
 
 test "the editor opens a saved book at whichever line stops it from replaying" {
   set_time_limit(120s)
   (right, wrong, line) = each(("€12450", "€12.450", 185), ("press 720 L", "press 7200 L", 4))
   book = verdier_book.replace(right, wrong)
-  tab = open_tab("/")
-  _ = store_book(tab, book)
+  tab = open_book_of(book)
+  tab.reload()
   tab.click("Edit your book")
-  expect tab.value("Cellar book") == book
+  expect tab.value(draft_field) == book
   expect tab.texts(css("dialog .alert"))[0].starts_with("Line {line}: ")
 
   // That line is in sight, and what's typed next goes at its end.
   expect is_in_sight(tab, line)
   tab.press("x")
-  expect tab.value("Cellar book").lines()[line - 1] == "{book.lines()[line - 1]}x"
+  expect tab.value(draft_field).lines()[line - 1] == "{book.lines()[line - 1]}x"
 }
 
 test "a refused save scrolls to the marked line, each time" {
   set_time_limit(120s)
   (right, wrong, line) = each(("€12450", "€12.450", 185), ("press 720 L", "press 7200 L", 4))
   tab = open_tab("/")
-  write_book(tab, verdier_book.replace(right, wrong))
+  begin_draft(tab, verdier_book.replace(right, wrong))
   for _ in 0..2 {
-    tab.scroll_by("Cellar book", 0, if line == 4 { 9000 } else { -9000 })
+    tab.scroll_by(draft_field, 0, if line == 4 { 9000 } else { -9000 })
     expect not is_in_sight(tab, line)
     tab.click("Use this book")
     expect is_in_sight(tab, line)
@@ -168,12 +147,12 @@ const short_book = "2030-09-01 press 5 L from Windmill into Keg costing 0"
 test "a book that another tab has saved meanwhile is only replaced if the person agrees" {
   set_time_limit(120s)
   (first, second) = (open_tab("/"), open_tab("/"))
-  write_book(first, short_book)
+  begin_draft(first, short_book)
   use_book(second, small_book)
   first.click("Use this book")
   expect second.texts(totals) == small_totals
   first.click("Go back")
-  expect first.value("Cellar book") == short_book and second.texts(totals) == small_totals
+  expect first.value(draft_field) == short_book and second.texts(totals) == small_totals
   first.click("Use this book")
   first.click("Replace it")
   expect second.texts(totals)[0] == "5 L" and first.count(css("dialog")) == 0
@@ -182,14 +161,14 @@ test "a book that another tab has saved meanwhile is only replaced if the person
 test "the family's book only replaces a draft if the person agrees" {
   set_time_limit(120s)
   tab = open_tab("/")
-  write_book(tab, small_book)
+  begin_draft(tab, small_book)
   tab.click("Start from the family's book")
-  expect tab.value("Cellar book") == small_book
+  expect tab.value(draft_field) == small_book
   tab.click("Go back")
-  expect tab.value("Cellar book") == small_book
+  expect tab.value(draft_field) == small_book
   tab.click("Start from the family's book")
   tab.click("Replace it")
-  expect tab.value("Cellar book") == verdier_book
+  expect tab.value(draft_field) == verdier_book
 }
 
 test "the browser asks before a reload loses a draft, even one that Escape has put away" {
@@ -199,7 +178,7 @@ test "the browser asks before a reload loses a draft, even one that Escape has p
   tab.click("Edit your book")
   tab.reload()
   expect tab.browser_messages() == []
-  write_book(tab, short_book)
+  begin_draft(tab, short_book)
   tab.press_in("Use this book", "escape")
   tab.reload()
   expect tab.browser_messages() == ["Leave site?"]
@@ -219,7 +198,7 @@ test "a book can be written and used with only a keyboard" {
   set_time_limit(120s)
   tab = open_tab("/")
   tab.press_in("Edit the book", "enter")
-  tab.type("Cellar book", short_book)
+  tab.type(draft_field, short_book)
   for key in ["escape", "tab", "tab", "tab", "tab"] { tab.press(key) }
   expect tab.count(css("dialog")) == 1 and tab.is_focused("Use this book")
   tab.press("enter")
@@ -229,7 +208,7 @@ test "a book can be written and used with only a keyboard" {
 test "agreeing to replace one book doesn't replace another that's saved during the question" {
   set_time_limit(120s)
   (first, second) = (open_tab("/"), open_tab("/"))
-  write_book(first, short_book)
+  begin_draft(first, short_book)
   use_book(second, small_book)
   first.click("Use this book")
   use_book(second, "{small_book}\n# More.")

@@ -1,4 +1,5 @@
 import test_tabs { css, open_tab }
+import ../page_helpers { wine_verdicts }
 
 with test_tabs
 
@@ -38,7 +39,7 @@ test "clicking a grape narrows the charts to it, until Escape or a second click"
 test "whatever has a verdict of its own is given that verdict's figure" {
   tab = open_tab("/")
   tab.click("Viognier 2023")
-  expect tab.texts(css("#checks .verdict"))[0] == "Viognier 84.96% misses 85%"
+  expect tab.texts(wine_verdicts)[0] == "Viognier 84.96% misses 85%"
   expect tab.texts(css("#by-grape b")) == ["–", "–", "–", "–", "84.96%", "15.0%"]
   expect tab.is_visible("Viognier: 84.96%") and tab.is_visible("2023: 100.00%")
 
@@ -46,7 +47,7 @@ test "whatever has a verdict of its own is given that verdict's figure" {
   expect tab.is_visible("North Slope: 85.0%")
 
   tab.click("Chapel Hill 2022")
-  expect tab.texts(css("#checks .verdict"))[0] == "Chapel Hill 94.75% misses 95%"
+  expect tab.texts(wine_verdicts)[0] == "Chapel Hill 94.75% misses 95%"
   expect tab.texts(css("#by-plot b"))[0] == "94.75%"
   expect tab.texts(css("#map .figure"))[0] == "94.75%"
 }

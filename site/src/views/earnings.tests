@@ -1,9 +1,8 @@
 // The family's figures here are the plain model's (see agreement.tests).
 import test_tabs { css, open_tab }
+import ../page_helpers { money }
 
 with test_tabs
-
-const money = css("#earnings dd")
 
 test "the first screen says which plots don't pay their way" {
   tab = open_tab("/")

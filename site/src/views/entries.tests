@@ -1,7 +1,7 @@
 import random
 import test_tabs { BrowserTab, css, open_tab, wait }
 import ../estate { Vessel }
-import ../write_offs { open_book_of }
+import ../page_helpers { click_plot, open_book_of, timeline_sentence }
 
 with test_tabs
 
@@ -28,14 +28,14 @@ test "a search finds the family's notes, and an entry leads to its day" {
   tab.click("Apr 9, 2024")
   expect tab.texts(css(".vessel[aria-label='Barrel 3'] .amount")) == ["470 L"]
   tab.click("Next entry")
-  expect tab.texts(css(".entry .sentence")) == ["Filled up Barrel 3 with 130 L from Old Cask"]
+  expect tab.texts(timeline_sentence) == ["Filled up Barrel 3 with 130 L from Old Cask"]
 }
 
 test "a new focus starts at the first page of its entries" {
   tab = open_tab("/")
   tab.click(css("#entries nav button", text: "2"))
   expect tab.texts(sentences)[0] == "Lost 28.8 L from Tank 7 to lees"
-  tab.click(css(".field[aria-label='Windmill']"))
+  click_plot(tab, "Windmill")
   expect tab.texts(sentences)[0] == "Pressed 1,040 L from Windmill into Tank 6"
 }
 

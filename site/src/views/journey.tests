@@ -1,4 +1,5 @@
 import test_tabs { css, open_tab }
+import ../page_helpers { click_vessel, timeline_sentence }
 
 with test_tabs
 
@@ -24,11 +25,11 @@ test "clicking an entry of the journey goes to that day" {
   tab = open_tab("/")
   tab.click("Viognier 2024")
   tab.click(css(".event:has(.transfer)"))
-  expect tab.texts(css(".entry .sentence")) == ["Moved 240 L from Tank 7 into Tank 3"]
+  expect tab.texts(timeline_sentence) == ["Moved 240 L from Tank 7 into Tank 3"]
 }
 
 test "an empty vessel has no journey" {
   tab = open_tab("/")
-  tab.click(css(".vessel[aria-label='Tank 4']"))
+  click_vessel(tab, "Tank 4")
   expect tab.is_visible("There's no wine to follow here.")
 }

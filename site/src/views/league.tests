@@ -2,7 +2,7 @@
 import test_tabs { BrowserTab, css, open_tab }
 import ../drawn_books
 import ../estate { Plot }
-import ../write_offs { open_book_of }
+import ../page_helpers { open_book_of }
 
 with test_tabs
 

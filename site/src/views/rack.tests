@@ -1,8 +1,7 @@
 import test_tabs { css, open_tab }
+import ../page_helpers { wine_verdicts }
 
 with test_tabs
-
-const verdicts = css("#checks .verdict")
 
 // This wine is 1,305 L of Viognier and 231 L of Roussanne.
 test "clicking a wine reshapes the charts to it, and a near miss is still a miss" {
@@ -13,17 +12,17 @@ test "clicking a wine reshapes the charts to it, and a near miss is still a miss
   expect tab.texts(css("#by-plot .bar:not(.absent) small")) == ["1,305 L", "231 L"]
   expect tab.texts(css("#by-grape b")) == ["–", "–", "–", "–", "84.96%", "15.0%"]
   expect tab.texts(css("#by-year b")) == ["–", "–", "100.00%", "–", "–", "–"]
-  expect tab.texts(verdicts) == ["Viognier 84.96% misses 85%", "2023 100.00% meets 90%"]
+  expect tab.texts(wine_verdicts) == ["Viognier 84.96% misses 85%", "2023 100.00% meets 90%"]
   expect tab.count(css("#checks small")) == 1
   tab.click("Viognier 2024")
-  expect tab.texts(verdicts) == ["Viognier 85.00% meets 85%", "2024 100.00% meets 90%"]
+  expect tab.texts(wine_verdicts) == ["Viognier 85.00% meets 85%", "2024 100.00% meets 90%"]
   expect tab.count(css("#checks small")) == 0
 }
 
 test "topping up can cost a wine its plot's name" {
   tab = open_tab("/")
   tab.click("Chapel Hill 2022")
-  expect tab.texts(verdicts)
+  expect tab.texts(wine_verdicts)
     == ["Chapel Hill 94.75% misses 95%", "Syrah 94.75% meets 85%", "2022 96.21% meets 90%"]
   tab.click("Perpetual, bottled 2025")
   expect tab.is_visible("Its label names no plot, grape or year, so no threshold applies.")

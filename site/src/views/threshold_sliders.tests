@@ -1,4 +1,5 @@
 import test_tabs { css, open_tab }
+import ../page_helpers { wine_verdicts }
 
 with test_tabs
 
@@ -27,8 +28,7 @@ test "two tabs share the thresholds, which outlast a reload" {
   second.type("Threshold for a year", "100")
   first.reload()
   first.click("Viognier 2024")
-  expect first.texts(css("#checks .verdict"))
-    == ["Viognier 85.00% misses 86%", "2024 100.00% meets 100%"]
+  expect first.texts(wine_verdicts) == ["Viognier 85.00% misses 86%", "2024 100.00% meets 100%"]
 }
 
 test "a threshold that the browser had no room for doesn't stop later ones from being kept" {

@@ -1,6 +1,7 @@
 import test_tabs { css, open_tab }
 import ../cellar { Label, Loss }
 import ../estate { Lot }
+import ../page_helpers { click_plot, click_vessel }
 
 with test_tabs
 
@@ -16,7 +17,7 @@ test "each vessel says how much it holds" {
 // By the seventh entry, Tank 1 has 930 L of Stone Terrace and 4,350 L of Long Field.
 test "a vessel's charts and its drawing follow the replay" {
   tab = open_tab("/")
-  tab.click(css(".vessel[aria-label='Tank 1']"))
+  click_vessel(tab, "Tank 1")
   tab.type("Entry in the book", "6")
   expect tab.texts(css("#inspector hgroup p")) == ["5,280 L of 8,000 L on Oct 9, 2021"]
   expect tab.texts(css("#by-grape b")) == ["17.6%", "82.4%", "–", "–", "–", "–"]
@@ -30,7 +31,7 @@ test "a vessel's charts and its drawing follow the replay" {
 test "with a plot chosen, each vessel counts just that plot's juice" {
   tab = open_tab("/")
   tab.type("Entry in the book", "6")
-  tab.click(css(".field[aria-label='Stone Terrace']"))
+  click_plot(tab, "Stone Terrace")
   expect tab.texts(amounts)[..3] == ["930 L", "–", "–"]
   long_field = css("[aria-label='Tank 1'] .layer:not(.dim)[fill='#e0693f']")
   expect tab.attribute(long_field, "height") == "0.00"

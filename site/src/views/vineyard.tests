@@ -1,4 +1,5 @@
 import test_tabs { css, open_tab }
+import ../page_helpers { click_plot, money }
 
 with test_tabs
 
@@ -22,8 +23,8 @@ test "a wine lights up the plots that it came from" {
 
 test "a plot, chosen by a click or a key, dims the wines that have none of it" {
   tab = open_tab("/")
-  tab.click(css(".field[aria-label='Stone Terrace']"))
-  expect tab.texts(css("#earnings dd")) == ["€36,933", "€67,305", "−€30,372"]
+  click_plot(tab, "Stone Terrace")
+  expect tab.texts(money) == ["€36,933", "€67,305", "−€30,372"]
 
   // It's in five Family Reds and one Rosé.
   expect tab.count(css(".bottle:not(.unrelated)")) == 6
