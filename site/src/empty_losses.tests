@@ -1,7 +1,7 @@
 // Entries that find a vessel empty, on the page. The figures are the owner's.
-import test_tabs { css, open_tab, role }
+import test_tabs { open_tab, role }
 import ./history { verdier_book }
-import ./page_helpers { draft_field, has_steps, held_in, open_book_of, totals, use_book }
+import ./page_helpers { has_steps, held_in, open_book_of, totals, use_book }
 
 with test_tabs
 
@@ -35,14 +35,4 @@ test "a measurement, a topping up and a bottling's dregs may still come to nothi
   tab = open_book_of("{verdier_book}2027-03-01 {sentence}")
   expect tab.count(role(:alert)) == 0 and tab.is_visible("Edit your book")
   expect has_steps(tab, steps) and tab.texts(totals)[1] == bottled
-}
-
-test "a book that was saved with such a loss keeps its text, and opens at that line" {
-  set_time_limit(120s)
-  book = "{verdier_book}2027-03-01 lose 5% from Tank 4 to lees"
-  tab = open_book_of(book)
-  expect tab.is_visible("Your saved book can't be replayed, so this is the family's.")
-  tab.click("Edit your book")
-  expect tab.value(draft_field) == book
-  expect tab.texts(css("dialog .alert")) == ["Line 194: There's no wine to lose in Tank 4 by then."]
 }

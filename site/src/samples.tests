@@ -15,6 +15,11 @@ pub const small_book = """
   2025-03-01 bottle 150 L from Keg as "Reserve" at €20 naming Syrah
   """
 
+// Its liters pressed, bottled, lost and in the cellar.
+pub const small_totals: List<Text> = ["1,600 L", "450 L", "130 L", "1,020 L"]
+
+pub const short_book = "2030-09-01 press 5 L from Windmill into Keg costing 0"
+
 // The Keg's wine just fills Tank 6, and leaves it exactly 85% Viognier.
 pub const frosty_book = """
   2027-09-01 press 1275 L from North Slope into Tank 6 costing €9000
