@@ -1,5 +1,4 @@
 import ./estate { Plot }
-import ./label { Thresholds }
 import ./samples { is_near, small_book }
 
 fn account_of(origin: Origin?, book: Str, entries: Int? = none) -> Account {
@@ -55,13 +54,6 @@ test "after every entry of the family's book, each plot balances, and together t
       bottlings.sum(it => if it.step < count { it.label.price.units * it.bottles() } else { 0 })
     expect accounts.sum(it => it.earned().units) == sales
   }
-}
-
-// Viognier 2023 is 84.96% Viognier, and Viognier 2024 is exactly 85%.
-test "five of the family's wines miss a threshold" {
-  bottlings = bottling.find_all(history.replay(history.verdier_book))
-  expect bottlings.filter(it => it.misses(Thresholds {})).map(it => it.title())
-    == ["Chapel Hill 2022", "Viognier 2023", "Old Vines 2023", "Rosé 2024", "Family Red 2024"]
 }
 
 test "a plot balances in the smallest book and in the largest" {

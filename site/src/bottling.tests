@@ -41,3 +41,10 @@ test "wines share a shelf only if they have the very same name" {
   expect shelves.map(it => it.name) == ["Family Red", "Family Reserve"]
   expect shelves[0].bottlings.map(it => it.step) == [1, 3]
 }
+
+// Viognier 2023 is 84.96% Viognier, and Viognier 2024 is exactly 85%.
+test "five of the family's wines miss a threshold" {
+  bottlings = find_all(history.replay(history.verdier_book))
+  expect bottlings.filter(it => it.misses(Thresholds {})).map(it => it.title())
+    == ["Chapel Hill 2022", "Viognier 2023", "Old Vines 2023", "Rosé 2024", "Family Red 2024"]
+}

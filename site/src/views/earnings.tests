@@ -1,6 +1,8 @@
 // The family's figures here are the plain model's (see agreement.tests).
-import test_tabs { css, open_tab }
-import ../page_helpers { money }
+import test_tabs { BrowserTab, css, open_tab }
+import ../drawn_books
+import ../model
+import ../page_helpers { attribute_of, click_plot, money, open_book_of }
 
 with test_tabs
 
@@ -43,4 +45,47 @@ test "a plot that hasn't been harvested yet says so" {
   tab.type("Entry in the book", "0")
   tab.click("Windmill: –")
   expect tab.is_visible("None of it has been pressed yet.")
+}
+
+// A third of the 0.6 L is lost, and the balance shows 1 L as pressed and in the cellar.
+test "a small harvest's bars are its true shares, and not its rounded liters" {
+  tab = open_book_of("""
+    2024-09-01 press 0.6 L from Windmill into Keg costing 0
+    2024-09-02 lose 0.2 L from Keg to lees
+    """)
+  tab.click("Windmill: 100%")
+  expect attribute_of(tab, "#destinations .in-cellar i", "style") == "width: 66.7%;"
+  expect attribute_of(tab, "#destinations .lost summary i", "style") == "width: 33.3%;"
+}
+
+fn bar_length(tab: BrowserTab, line: Str) -> F64 {
+  style = attribute_of(tab, "#destinations > {line} .rail i", "style")
+  style.replace("width: ", "").replace("%;", "").to_float() else panic("{style} isn't a width")
+}
+
+test "the bars of where a drawn book's juice went are the model's shares" {
+  set_time_limit(120s)
+  turns = drawn_books.draw(each(1, 2, 3), 20)
+  winery = turns[turns.size - 1].winery
+  tab = open_book_of(turns.map(it => it.line).join("\n"))
+  for (plot, _) in model.grapes {
+    pressed = winery.pressed.milliliters_of(plot).to_float()
+    if pressed == 0.0 { continue }
+    click_plot(tab, plot)
+    wines = tab.count(css("#destinations > details:not(.lost)"))
+    var bottled = 0.0
+    for wine in 1..=wines {
+      bottled += bar_length(tab, "details:nth-of-type({wine}) > summary")
+    }
+
+    // Each bar is drawn to the nearest tenth of a percent.
+    for (length, bars, liquid) in [
+      (bottled, wines, winery.bottled),
+      (bar_length(tab, ".lost > summary"), 1, winery.lost),
+      (bar_length(tab, ".in-cellar"), 1, winery.in_cellar()),
+    ] {
+      share = 100.0 * liquid.milliliters_of(plot).to_float() / pressed
+      expect (length - share).abs() <= 0.05 * F64(bars) + 1e-9
+    }
+  }
 }
