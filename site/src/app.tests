@@ -1,10 +1,11 @@
 // The page as a whole. The family's figures here are the plain model's (see agreement.tests).
 import test_tabs { BrowserTab, css, open_tab, wait }
 import ./drawn_books
+import ./history { verdier_book }
 import ./page_helpers {
   attribute_of, click_plot, draft_field, open_book_of, timeline_sentence, totals,
 }
-import ./samples { small_book }
+import ./samples { frost, small_book }
 
 with test_tabs
 
@@ -108,4 +109,9 @@ test "a drawn book fits the window, on a phone and on a desk" {
     tab.resize(width, 740)
     expect not tab.overflows_horizontally(css("html"))
   }
+}
+
+test "a write-off that begins a new year doesn't make the page scroll sideways" {
+  set_time_limit(120s)
+  expect not open_book_of(verdier_book + frost).overflows_horizontally(css("html"))
 }

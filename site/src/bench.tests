@@ -1,8 +1,8 @@
-// The figures here are the owner's, from the ticket that asked for the bench.
+// The bench, on the page. The expected figures came from the owner, and not from this code.
 import test_tabs { BrowserTab, css, open_blank_tab, open_tab, role, wait }
 import ./history { verdier_book }
 import ./page_helpers {
-  click_vessel, draft_field, is_in_sight, open_book_of, store_book, totals, wine_verdicts,
+  click_vessel, draft_field, held_in, is_in_sight, open_book_of, store_book, totals, wine_verdicts,
   write_draft,
 }
 import ./samples { frosty_book, small_book }
@@ -263,6 +263,18 @@ test "the bench starts from the cellar at the timeline's entry" {
   tab.click("Next entry")
   expect tab.count(pours) == 0
   expect tab.texts(verdicts) == ["Viognier 84.96% misses 85%", "2023 100.00% meets 90%"]
+}
+
+test "the bench starts from what was measured" {
+  set_time_limit(120s)
+  readings = "2027-03-01 measure 0 L in Keg after spillage\n2027-03-01 measure 1360 L in Tank 3"
+  tab = open_book_of(verdier_book + readings)
+  expect held_in(tab, "Tank 3") == "1,360 L"
+  tab.click("Try a blend")
+  tab.click(css(".ticks label", text: "Viognier"))
+  sources = tab.texts(css("#sources .source"))
+  expect sources.size == 9 and not sources.has("Keg")
+  expect (sources[3], tab.texts(css("#sources .range"))[3]) == ("Tank 7", "Up to 240 L")
 }
 
 test "all that stops a source is given, and with nothing ticked only room and supply count" {

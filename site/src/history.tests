@@ -1,5 +1,10 @@
 import big { Nat }
+import test_tabs { BrowserTab, css, open_tab, role }
 import ./estate { Lot, Plot, Vessel }
+import ./page_helpers {
+  click_plot, has_steps, held_in, money, open_book_of, timeline_sentence, totals, use_book,
+}
+import ./samples { measured_book }
 
 fn problem_with(text: Str) -> Text {
   _ = replay(text) catch problem { return "{problem.line}: {problem.reason}" }
@@ -153,4 +158,116 @@ test "each year that has a pressing or a write-off is a harvest year, once and i
     9999-09-01 press 1 L from Windmill into Tank 4 costing 1
     """)
   expect harvest_years(steps) == [2021, 2022, 2023, 2024, 2025, 2026, 2028, 9999]
+}
+
+// The rest of these tests read a replay back from the page. The figures that they expect came from
+// the owner, and not from this code.
+
+test "a loss from nothing but empty vessels is refused at its line" with test_tabs {
+  set_time_limit(120s)
+  (loss, reason) = each(
+    ("5% from Tank 4", "There's no wine to lose in Tank 4 by then."),
+    ("all from Tank 4, Tank 5", "There's no wine to lose in Tank 4 or Tank 5 by then."),
+    ("10 L from Tank 4", "Tank 4 only holds 0 L by then."),
+  )
+  tab = open_tab("/")
+  use_book(tab, "{verdier_book}2027-03-01 lose {loss} to lees")
+  expect tab.texts(role(:alert)) == ["Line 194: {reason}"]
+  expect tab.stored(:local, "book") is none
+}
+
+test "a loss passes over an empty vessel if another in its list holds wine" with test_tabs {
+  set_time_limit(120s)
+  tab = open_book_of("{verdier_book}2027-03-01 lose 5% from Tank 3, Tank 4 to lees")
+  expect has_steps(tab, 313) and tab.texts(totals)[2] == "5,031 L"
+  expect held_in(tab, "Tank 3") == "1,368 L"
+}
+
+test "a measurement, a topping up and a bottling's dregs may still come to nothing" with test_tabs {
+  set_time_limit(120s)
+  (sentence, steps, bottled) = each(
+    ("measure 0 L in Tank 4", 312, "64,589 L"),
+    ("top up Barrel 1 from Keg", 312, "64,589 L"),
+    (`bottle all from Barrel 1 as "Red" at €10`, 313, "65,189 L"),
+  )
+  tab = open_book_of("{verdier_book}2027-03-01 {sentence}")
+  expect tab.count(role(:alert)) == 0 and tab.is_visible("Edit your book")
+  expect has_steps(tab, steps) and tab.texts(totals)[1] == bottled
+}
+
+const barrels = "2027-02-14 measure 591.5 L in Barrel 1, Barrel 2\n"
+
+test "each barrel in a list holds what was measured, and the rest has evaporated" with test_tabs {
+  set_time_limit(120s)
+  tab = open_book_of(verdier_book + barrels)
+  expect has_steps(tab, 314)
+  expect tab.texts(timeline_sentence)
+    == ["Measured 591.5 L in Barrel 2, with 8.5 L lost to evaporation"]
+  expect tab.texts(totals) == ["83,820 L", "64,589 L", "4,976 L", "14,255 L"]
+  expect held_in(tab, "Barrel 1") == "591.5 L" and held_in(tab, "Barrel 2") == "591.5 L"
+  click_plot(tab, "Chapel Hill")
+  expect tab.texts(money)[..2] == ["€215,694", "€72,053"]
+  for _ in 0..2 { tab.click("Previous entry") }
+  expect tab.texts(money)[..2] == ["€215,694", "€71,867"] and held_in(tab, "Barrel 1") == "600 L"
+}
+
+test "a topping up makes good what a measurement found missing" with test_tabs {
+  set_time_limit(120s)
+  tab = open_book_of("{verdier_book}{barrels}2027-02-14 top up Barrel 1, Barrel 2 from Keg")
+  expect held_in(tab, "Keg") == "283 L"
+}
+
+// What the page says of every plot, and of the two that are in Tank 1.
+fn plot_figures(tab: BrowserTab) -> List<Text> {
+  var figures = tab.texts(css("#league tbody tr > *"))
+  for plot in ["Stone Terrace", "Long Field"] {
+    click_plot(tab, plot)
+    figures += tab.texts(css("#inspector")) + ["{tab.count(css("#journey .event .loss"))} losses"]
+  }
+
+  figures
+}
+
+test "a measurement after lees keeps the mixture, and counts as that loss would" with test_tabs {
+  set_time_limit(120s)
+  tab = open_book_of("{verdier_book}2027-03-01 measure 4800 L in Tank 1 after lees")
+  expect tab.texts(timeline_sentence) == ["Measured 4,800 L in Tank 1, with 73.5 L lost to lees"]
+  expect tab.texts(totals)[2..] == ["5,033 L", "14,198 L"]
+  expect held_in(tab, "Tank 1") == "4,800 L"
+  expect tab.texts(css("#by-grape b")) == ["17.2%", "82.8%", "–", "–", "–", "–"]
+
+  measured = plot_figures(tab)
+  tab.close()
+  expect measured
+    == plot_figures(open_book_of("{verdier_book}2027-03-01 lose 73.5 L from Tank 1 to lees"))
+}
+
+test "a reading of 0 L empties its vessel" with test_tabs {
+  set_time_limit(120s)
+  tab = open_book_of("{verdier_book}2027-03-01 measure 0 L in Keg after spillage")
+  expect tab.texts(timeline_sentence) == ["Measured 0 L in Keg, with 300 L lost to spillage"]
+  expect held_in(tab, "Keg") == "0 L"
+}
+
+test "a reading that agrees with the book changes nothing" with test_tabs {
+  set_time_limit(120s)
+  figures = css("#estate-balance, .dashboard, .timeline")
+  before = open_tab("/").texts(figures)
+  readings = "2027-03-01 measure 1440 L in Tank 3\n2027-03-01 measure 0 L in Tank 4"
+  tab = open_book_of(verdier_book + readings)
+  expect tab.is_visible("Edit your book") and tab.count(role(:alert)) == 0
+  expect has_steps(tab, 312) and tab.texts(figures) == before
+}
+
+test "the difference is worked out afresh when an earlier line changes" with test_tabs {
+  set_time_limit(120s)
+  (pressed, lost) = each((1000, "100 L"), (1100, "200 L"))
+  tab = open_book_of(measured_book(pressed))
+  expect tab.texts(totals)[1..] == ["900 L", lost, "0 L"]
+  click_plot(tab, "Windmill")
+  expect tab.texts(css("#entries .sentence"))[1..] == [
+    "Measured 900 L in Tank 6, with {lost} lost to lees",
+    "Filled 1,200 bottles of Red from Tank 6",
+  ]
+  expect tab.texts(money) == ["€12,000", "€5,000", "+€7,000"]
 }

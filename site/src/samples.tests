@@ -27,4 +27,22 @@ pub const frosty_book = """
   2027-09-20 write off €15900 on River Flat # Frost.
   """
 
+// This line can end the family's book, in a year that has nothing else.
+pub const frost = "2027-09-20 write off €15900 on River Flat  # Frost."
+
+// Windmill is written off and pressed in the same year.
+pub const hail_book = """
+  2027-09-01 write off €1000 on Windmill
+  2027-10-10 press 1500 L from Windmill into Tank 6 costing €3000
+  2028-03-01 bottle 750 L from Tank 6 as "Red" at €8
+  """
+
+pub fn measured_book(pressed: Int) -> Text {
+  """
+    2027-09-01 press {pressed} L from Windmill into Tank 6 costing €5000
+    2027-11-01 measure 900 L in Tank 6 after lees
+    2028-03-01 bottle all from Tank 6 as "Red" at €10
+    """
+}
+
 pub fn is_near(a: F64, b: F64) -> Bool { (a - b).abs() < 1e-6 }

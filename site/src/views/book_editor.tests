@@ -1,8 +1,9 @@
 import test_tabs { css, open_tab, role }
 import ../page_helpers {
-  begin_draft, draft_field, is_in_sight, open_book_of, totals, use_book, wine_verdicts,
+  begin_draft, draft_field, is_in_sight, money, open_book_of, totals, use_book, wine_verdicts,
+  write_draft,
 }
-import ../samples { short_book, small_book }
+import ../samples { measured_book, short_book, small_book }
 
 with test_tabs
 
@@ -103,4 +104,33 @@ test "a book can be written and used with only a keyboard" {
   expect tab.count(css("dialog")) == 1 and tab.is_focused("Use this book")
   tab.press("enter")
   expect tab.texts(totals)[0] == "5 L"
+}
+
+test "the editor's help shows a write-off, and a book of nothing else works" {
+  set_time_limit(120s)
+  tab = open_tab("/")
+  tab.click("Edit the book")
+  tab.click("How to write an entry")
+  example = "2027-09-14 write off €15900 on River Flat"
+  expect tab.texts(css("dialog li")).has(example)
+  tab.type(draft_field, example)
+  tab.click("Use this book")
+  expect tab.texts(totals) == ["0 L", "0 L", "0 L", "0 L"]
+  expect tab.texts(money) == ["€0", "€15,900", "−€15,900"]
+  expect tab.texts(css("#map .loss")) == ["−€15,900"]
+  expect tab.attribute(css(".track .in-cellar"), "d") == "M0 100H0.00V100.0H100V100Z"
+}
+
+test "the editor's help shows a measurement, and a reading above the book's figure isn't saved" {
+  set_time_limit(120s)
+  tab = open_tab("/")
+  tab.click("Edit the book")
+  tab.click("How to write an entry")
+  expect tab.texts(css("dialog li"))
+    .has("2027-09-14 measure 591.5 L in Barrel 1, Barrel 2 after evaporation")
+  write_draft(tab, measured_book(899))
+  tab.click("Use this book")
+  expect tab.texts(role(:alert))
+    == ["Line 2: Tank 6 only holds 899 L by then. A reading can't be more than that."]
+  expect tab.stored(:local, "book") is none
 }

@@ -1,8 +1,10 @@
 // The family's figures here are the plain model's (see agreement.tests).
 import test_tabs { BrowserTab, css, open_tab }
 import ../drawn_books
+import ../history { verdier_book }
 import ../model
-import ../page_helpers { attribute_of, click_plot, money, open_book_of }
+import ../page_helpers { attribute_of, click_plot, money, open_book_of, totals }
+import ../samples { frost, hail_book }
 
 with test_tabs
 
@@ -88,4 +90,50 @@ test "the bars of where a drawn book's juice went are the model's shares" {
       expect (length - share).abs() <= 0.05 * F64(bars) + 1e-9
     }
   }
+}
+
+test "a write-off is a cost of its plot, its grape and the estate, from its entry on" {
+  set_time_limit(120s)
+  tab = open_book_of(verdier_book + frost)
+  expect tab.texts(money) == ["€890,927", "€556,154", "+€334,773"]
+  expect tab.texts(totals) == ["83,820 L", "64,589 L", "4,959 L", "14,272 L"]
+  tab.click(css("#by-grape .name", text: "Cinsault"))
+  expect tab.texts(money) == ["€96,541", "€87,136", "+€9,405"]
+  click_plot(tab, "River Flat")
+  expect tab.texts(money) == ["€96,541", "€87,136", "+€9,405"]
+  tab.click("Previous entry")
+  expect tab.texts(money) == ["€96,541", "€71,236", "+€25,305"]
+}
+
+test "a year that has only a write-off can be chosen, and shows 0 L and its loss" {
+  set_time_limit(120s)
+  tab = open_book_of(verdier_book + frost)
+  tab.click("2027: –")
+  expect tab.texts(css("#origin-balance dd")) == ["0 L", "0 L", "0 L", "0 L"]
+  expect tab.texts(money) == ["€0", "€15,900", "−€15,900"]
+  expect tab.texts(css("#earnings dt"))[2] == "Loss"
+  expect tab.texts(css(".entry > *"))
+    == ["Sep 20, 2027", "Wrote off €15,900 on River Flat", "Frost."]
+  expect tab.texts(css("#entries .sentence")) == ["Wrote off €15,900 on River Flat"]
+  expect tab.count(css(".hose")) == 0
+  tab.click("Previous entry")
+  expect tab.is_visible("None of it has been pressed yet.") and tab.count(css(".hose")) == 1
+}
+
+test "a write-off isn't spread over what its plot presses that year" {
+  set_time_limit(120s)
+  tab = open_book_of(hail_book)
+  tab.type("Entry in the book", "0")
+  expect tab.texts(css("#league tbody tr:last-child > *"))
+    == ["Windmill", "0 L", "–", "€0", "€1,000", "−€1,000", "−€2,500"]
+  for name in ["Mourvèdre: –", "Windmill: –"] {
+    tab.click(name)
+    expect tab.texts(money) == ["€0", "€1,000", "−€1,000"]
+    expect tab.texts(css("#origin-balance dd"))[0] == "0 L"
+  }
+
+  tab.click("Next entry")
+  expect tab.texts(money) == ["€0", "€1,000", "−€1,000"]
+  tab.click("Next entry")
+  expect tab.texts(money) == ["€8,000", "€2,500", "+€5,500"]
 }

@@ -1,7 +1,8 @@
 import random
 import test_tabs { BrowserTab, css, open_tab, wait }
 import ../estate { Vessel }
-import ../page_helpers { click_plot, open_book_of, timeline_sentence }
+import ../page_helpers { click_plot, click_vessel, open_book_of, timeline_sentence }
+import ../samples { hail_book }
 
 with test_tabs
 
@@ -37,6 +38,27 @@ test "a new focus starts at the first page of its entries" {
   expect tab.texts(sentences)[0] == "Lost 28.8 L from Tank 7 to lees"
   click_plot(tab, "Windmill")
   expect tab.texts(sentences)[0] == "Pressed 1,040 L from Windmill into Tank 6"
+}
+
+test "the book's table has each write-off in its place, for whatever bears its cost" {
+  set_time_limit(120s)
+  tab = open_book_of("{hail_book}\n2028-09-01 write off €12.50 on Old Vines")
+  all: List<Text> = [
+    "Wrote off €1,000 on Windmill",
+    "Pressed 1,500 L from Windmill into Tank 6",
+    "Filled 1,000 bottles of Red from Tank 6",
+    "Wrote off €12.50 on Old Vines",
+  ]
+  expect tab.texts(sentences) == all
+  expect tab.texts(css("#entries tbody td:last-child")) == ["0 L", "1,500 L", "750 L", "0 L"]
+  click_plot(tab, "Windmill")
+  expect tab.texts(sentences) == all[..3] and tab.count(css("#journey .event")) == 2
+  expect tab.texts(css("#entries hgroup p"))
+    == ["Every entry that carried some of Windmill, and its write-offs"]
+  tab.click("Red, bottled 2028")
+  expect tab.texts(sentences) == all[1..3]
+  click_vessel(tab, "Tank 6")
+  expect tab.texts(sentences) == all[1..2]
 }
 
 // Returns how many entries are found.
