@@ -195,6 +195,37 @@ test "a measurement, a topping up and a bottling's dregs may still come to nothi
   expect has_steps(tab, steps) and tab.texts(totals)[1] == bottled
 }
 
+test "a full barrel needs nothing from an empty tank, but no other entry can draw on one"
+    with test_tabs {
+  set_time_limit(120s)
+  tab = open_tab("/")
+  use_book(tab, "{verdier_book}2027-03-01 top up Barrel 1 from Tank 4")
+  expect tab.count(css("dialog")) == 0 and tab.is_visible("Edit your book") and has_steps(tab, 312)
+
+  too_little = "There's too little wine there to do this."
+  for (sentence, reason) in [
+    ("top up Tank 5 from Tank 4", "Tank 4 only holds 0 L by then."),
+    ("move 5% from Tank 3, Tank 4 into Tank 5", too_little),
+    (`bottle all from Tank 4 as "Red" at €10`, too_little),
+  ] {
+    use_book(tab, "{verdier_book}2027-03-01 {sentence}")
+    expect tab.texts(role(:alert)) == ["Line 194: {reason}"]
+    tab.click("Cancel")
+  }
+}
+
+test "vessels that one line has emptied can be measured on the next, but lose no more"
+    with test_tabs {
+  set_time_limit(120s)
+  emptied = "{verdier_book}2027-03-01 lose all from Tank 4, Keg to spillage\n"
+  tab = open_tab("/")
+  use_book(tab, "{emptied}2027-03-01 measure 0 L in Keg, Tank 4 after lees")
+  expect has_steps(tab, 313) and tab.texts(totals)[2] == "5,259 L"
+  expect tab.texts(timeline_sentence) == ["Lost 300 L from Keg to spillage"]
+  use_book(tab, "{emptied}2027-03-01 lose 1% from Keg, Tank 4 to lees")
+  expect tab.texts(role(:alert)) == ["Line 195: There's no wine to lose in Tank 4 or Keg by then."]
+}
+
 const barrels = "2027-02-14 measure 591.5 L in Barrel 1, Barrel 2\n"
 
 test "each barrel in a list holds what was measured, and the rest has evaporated" with test_tabs {

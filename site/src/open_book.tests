@@ -2,8 +2,8 @@
 import random
 import test_tabs { BrowserTab, css, open_blank_tab, open_tab, role, wait }
 import ./page_helpers {
-  begin_draft, click_vessel, draft_field, money, open_book_of, open_editor, store_book, stored_book,
-  totals, use_book, wine_verdicts, write_draft,
+  begin_draft, click_vessel, draft_field, has_steps, held_in, money, open_book_of, open_editor,
+  store_book, stored_book, totals, use_book, wine_verdicts, write_draft,
 }
 import ./samples { short_book, small_book, small_totals }
 
@@ -230,6 +230,42 @@ test "each failed save brings the warning into sight" {
     wait(1s)
     expect tab.is_visible(warning) and -1.0 < tab.bounding_box(warning).y < 300.0
   }
+}
+
+test "going back to the family's book is a save like any other, and can fail" {
+  set_time_limit(120s)
+  tab = open_book_of(verdier_book + first_pressing)
+  tab.set_storage_full(true)
+  open_editor(tab)
+  for button in ["Start from the family's book", "Replace it", "Use this book"] {
+    tab.click(button)
+  }
+
+  expect tab.texts(pressed) == ["83,820 L"] and tab.is_visible("Edit the book")
+  expect tab.has_text(warning, "couldn't be saved")
+  tab.reload()
+  expect tab.browser_messages() == ["Leave site?"] and tab.count(warning) == 0
+  expect tab.texts(pressed) == ["83,920 L"] and tab.is_visible("Edit your book")
+}
+
+test "a trial is written at the end of a book that wasn't kept, and both are then saved" {
+  set_time_limit(120s)
+  tab = open_tab("/")
+  tab.set_storage_full(true)
+  use_book(tab, verdier_book + first_pressing)
+  click_vessel(tab, "Tank 4")
+  for button in ["Try a blend", "Pour the most from Tank 6"] { tab.click(button) }
+  expect tab.count(warning) == 1
+
+  tab.set_storage_full(false)
+  tab.click("Write it in the book")
+  expect tab.value(draft_field)
+    == "{verdier_book}{first_pressing}2027-09-01 move 769.02 L from Tank 6 into Tank 4\n"
+  tab.click("Use this book")
+  expect tab.count(css("dialog")) == 0 and tab.count(warning) == 0
+  tab.reload()
+  expect has_steps(tab, 314) and tab.texts(pressed) == ["83,920 L"]
+  expect held_in(tab, "Tank 6") == "0 L"
 }
 
 // With only a few books, a tab often uses one that the browser or another tab already has.

@@ -1,7 +1,7 @@
 import random
 import test_tabs { BrowserTab, css, open_tab, wait }
 import ../estate { Vessel }
-import ../page_helpers { click_plot, click_vessel, open_book_of, timeline_sentence }
+import ../page_helpers { click_plot, click_vessel, open_book_of, timeline_sentence, wine_verdicts }
 import ../samples { hail_book }
 
 with test_tabs
@@ -135,4 +135,26 @@ test "a search for a vessel that no entry names can be cleared" {
   expect search(tab, "Tank 1") == 0 and tab.is_visible("No results")
   tab.click("Clear filters")
   expect tab.count(sentences) == 4 and tab.value("Search the book") == ""
+}
+
+test "a label reads a name past its numbers and marks, and a search doesn't" {
+  set_time_limit(120s)
+  tab = open_book_of("""
+    2027-09-01 press 300 L from Old Vines into Tank 6 costing €900  # Not the old, cask wine.
+    2027-09-02 move 150 L from Tank 6 into Old Cask
+    2028-03-01 bottle all from Tank 6 as "Keg Old 7 Vines-2027" at €9
+    """)
+  all = tab.texts(sentences)
+  expect all.map(it => Text(it.cut(' ').0)) == ["Pressed", "Moved", "Filled"]
+  for (typed, found) in [
+    ("Keg", all[2..]),
+    ("Old Cask", all[1..2]),
+    ("cask", all[..2]),
+    ("Tank 7", all[..0]),
+  ] {
+    expect search(tab, typed) == found.size and tab.texts(sentences) == found
+  }
+
+  tab.click(css(".bottle"))
+  expect tab.texts(wine_verdicts) == ["Old Vines 100.00% meets 95%", "2027 100.00% meets 90%"]
 }

@@ -102,6 +102,28 @@ test "a blend misses if its grapes together are a milliliter short of 85%" {
   ]
 }
 
+test "a blend that's named after a plot is marked just while that plot's verdict misses" {
+  tab = open_book_of("""
+    2027-09-01 press 450 L from Chapel Hill into Tank 4 costing €4500
+    2027-09-01 press 300 L from Old Vines into Tank 4 costing €1500
+    2028-03-01 bottle all from Tank 4 as "Chapel Hill Syrah-Grenache 2027" at €12
+    """)
+  expect verdicts_on(tab) == [
+    "!",
+    "Syrah and Grenache 100.00% meets 85%",
+    "Chapel Hill 60.00% misses 95%",
+    "Syrah 60.00% meets 5%",
+    "Grenache 40.00% meets 5%",
+    "2027 100.00% meets 90%",
+  ]
+  for (name, percent, is_marked) in [
+    ("a plot", 61, true), ("a plot", 60, false), ("a grape", 100, false), ("a year", 100, false),
+  ] {
+    tab.type("Threshold for {name}", "{percent}")
+    expect verdicts_on(tab).has("!") == is_marked
+  }
+}
+
 fn wine_of_2026(label: Str) -> BrowserTab {
   open_book_of("""
     2026-09-01 press 750 L from Chapel Hill into Tank 4 costing 0

@@ -2,7 +2,7 @@
 import test_tabs { BrowserTab, css, open_tab }
 import ../drawn_books
 import ../estate { Plot }
-import ../page_helpers { open_book_of }
+import ../page_helpers { money, open_book_of }
 
 with test_tabs
 
@@ -70,5 +70,18 @@ test "a liter earns the model's exact average, however faint the trace" {
     cents = Plot.all.map(plot => turn.winery.liter_earns(plot.label))
     expect liter_prices(tab) == cents.map(it => it.map(sum => "€{Euros.units(sum)}") else "–")
     tab.click("Previous entry")
+  }
+}
+
+test "a gift counts toward what a liter earns, and a write-off only toward the cost" {
+  tab = open_book_of("""
+    2027-09-01 press 300 L from Windmill into Keg costing €900
+    2028-03-01 bottle 75 L from Keg as "Gift" at €0
+    2028-03-02 write off €500 on Windmill
+    2028-04-01 bottle 225 L from Keg as "Red" at €10
+    """)
+  for step, expected in [("–", "€0"), ("€0.00", "€225"), ("€0.00", "€725"), ("€10.00", "€1,400")] {
+    tab.type("Entry in the book", "{step}")
+    expect liter_prices(tab)[Int(Plot.windmill)] == expected.0 and tab.texts(money)[1] == expected.1
   }
 }

@@ -4,6 +4,8 @@ import ../page_helpers { wine_verdicts }
 with test_tabs
 
 const summary = css("#rack-summary")
+const percents = css(".thresholds b")
+const warning = css(".thresholds [role=alert]")
 
 test "each slider judges the wines again, and a reset brings back the family's thresholds" {
   tab = open_tab("/")
@@ -18,7 +20,7 @@ test "each slider judges the wines again, and a reset brings back the family's t
   tab.type("Threshold for a year", "79")
   expect tab.texts(summary) == ["Every wine meets the labeling thresholds"]
   tab.click("Reset the thresholds")
-  expect tab.texts(css(".thresholds b")) == ["95%", "85%", "90%"]
+  expect tab.texts(percents) == ["95%", "85%", "90%"]
   expect tab.count(css(".bottle.misses")) == 5
 }
 
@@ -38,13 +40,12 @@ test "a threshold that the browser had no room for doesn't stop later ones from 
   first.set_storage_full(false)
   second.type("Threshold for a grape", "70")
   first.type("Threshold for a plot", "90")
-  expect first.texts(css(".thresholds b")) == ["90%", "86%", "90%"]
+  expect first.texts(percents) == ["90%", "86%", "90%"]
   first.reload()
-  expect first.texts(css(".thresholds b")) == ["90%", "86%", "90%"]
+  expect first.texts(percents) == ["90%", "86%", "90%"]
 }
 
 test "a warning stays for as long as the thresholds aren't kept" {
-  warning = css(".thresholds [role=alert]")
   tab = open_tab("/")
   for is_full in [true, true, false, true] {
     tab.set_storage_full(is_full)
@@ -52,4 +53,16 @@ test "a warning stays for as long as the thresholds aren't kept" {
     if tab.is_visible("Dismiss") { tab.click("Dismiss") }
     expect tab.is_visible(warning) == is_full
   }
+}
+
+test "a reset that isn't kept has only its own warning, and a reload undoes it without asking" {
+  tab = open_tab("/")
+  tab.type("Threshold for a grape", "80")
+  tab.set_storage_full(true)
+  tab.click("Reset the thresholds")
+  expect tab.texts(percents) == ["95%", "85%", "90%"] and tab.is_visible(warning)
+  expect tab.count(css(".masthead [role=alert]")) == 0
+  tab.reload()
+  expect tab.browser_messages() == [] and tab.count(warning) == 0
+  expect tab.texts(percents) == ["95%", "80%", "90%"]
 }
