@@ -1,9 +1,9 @@
 // The blending bench: the label that's planned, and the trial on the vessel that's chosen.
 import ./book
 import ./estate { Grape, Origin, Plot, Vessel }
-import ./history
 import ./house_rules
 import ./open_book
+import ./refuse
 import ./replay
 import ./selection
 import ./trial { Trial }
@@ -67,7 +67,7 @@ task drop_pours {
 pub fn pour(from: Vessel, volume: Int) -> Bool {
   var next = @trial else return false
   next.pour(from, volume) catch why {
-    @refusal = history.explain(why)
+    @refusal = refuse.explain(why)
     return false
   }
 

@@ -34,6 +34,18 @@ pub type Deed = transfer(Transfer) | write_off(lot: Lot, cost: Euros)
 
 pub data Entry { line: Int, date: Date, deed: Deed, note: Text }
 
+// A line has an entry for each vessel in its list, and `bottle all` has a second for its dregs.
+pub data Line { date: Date, entries: List<Entry> }
+
+// The vessels that a line draws on, each once.
+pub fn Line.sources(self) -> List<Vessel> {
+  Vessel.all.filter(
+    vessel => @entries.any(
+      it => it.deed is :transfer(transfer) and transfer.from == :vessel(vessel)
+    )
+  )
+}
+
 pub data Problem { line: Int, reason: Text }
 
 pub table Verb | word: Str   | example: Str {
@@ -48,24 +60,23 @@ pub table Verb | word: Str   | example: Str {
 
 type Unreadable { reason: Text }
 
-pub fn read(book: Str) -> List<Entry> {
-  var entries = List<Entry>()
+pub fn read(book: Str) -> List<Line> {
+  var lines = List<Line>()
   for index, text in book.lines() {
     (sentence, note) = text.cut('#')
     if sentence.is_blank() { continue }
     line = index + 1
     (date, deeds) = read_sentence(sentence) catch e { fail Problem { line, reason: e.reason } }
 
-    if entries.last() is some(last) and date < last.date {
+    if lines.last() is some(last) and date < last.date {
       fail Problem { line, reason: "This is dated before the entry above it." }
     }
 
-    for deed in deeds {
-      entries.push(Entry { line, date, deed, note: (note else "").trim() })
-    }
+    entries = deeds.map(deed => Entry { line, date, deed, note: (note else "").trim() })
+    lines.push(Line { date, entries })
   }
 
-  entries
+  lines
 }
 
 fn read_sentence(sentence: Str) -> (Date, List<Deed>) {

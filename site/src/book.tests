@@ -1,5 +1,7 @@
+fn entries_in(book: Str) -> List<Entry> { read(book).flat_map(it => it.entries) }
+
 fn only_entry(sentence: Str) -> Entry {
-  [entry] = read("2024-09-30 {sentence}") else panic("expected one entry")
+  [entry] = entries_in("2024-09-30 {sentence}") else panic("expected one entry")
   entry
 }
 
@@ -30,7 +32,9 @@ test "a write-off is one entry, for a lot of its date's year" {
 }
 
 test "a list of vessels gives an entry for each, on the same line" {
-  entries = read("# Spring\n\n2024-03-01  top up Barrel 1, barrel 2 from  Keg\r\n")
+  lines = read("# Spring\n\n2024-03-01  top up Barrel 1, barrel 2 from  Keg\r\n")
+  expect lines.size == 1 and lines[0].sources() == [:keg]
+  entries = lines[0].entries
   transfers = entries.map(transfer_in)
   expect entries.all(it => it.line == 3)
   expect transfers.map(it => it.to) == [:vessel(:barrel_1), :vessel(:barrel_2)]
@@ -44,10 +48,11 @@ test "losses and moves take liters, a percentage or everything" {
 }
 
 test "a measurement loses wine to evaporation, unless it names another cause" {
-  expect read("2027-02-14 measure 591.5 L in Barrel 1, barrel 2  # Dry air.").map(transfer_in) == [
-    Transfer { amount: :down_to(591_500), from: :vessel(:barrel_1), to: :lost(:evaporation) },
-    Transfer { amount: :down_to(591_500), from: :vessel(:barrel_2), to: :lost(:evaporation) },
-  ]
+  expect entries_in("2027-02-14 measure 591.5 L in Barrel 1, barrel 2  # Dry air.").map(transfer_in)
+    == [
+      Transfer { amount: :down_to(591_500), from: :vessel(:barrel_1), to: :lost(:evaporation) },
+      Transfer { amount: :down_to(591_500), from: :vessel(:barrel_2), to: :lost(:evaporation) },
+    ]
   for loss in Loss.all {
     expect only_transfer("measure 0L in Old Cask after {loss.label}")
       == Transfer { amount: :down_to(0), from: :vessel(:old_cask), to: :lost(loss) }
@@ -93,13 +98,15 @@ test "a year in a name is from 2000 to 2099, with no letter or digit touching it
 }
 
 test "bottling a whole vessel also loses its dregs" {
-  entries = read(`2024-03-01 bottle all from Keg as "Red" at €9`)
+  entries = entries_in(`2024-03-01 bottle all from Keg as "Red" at €9`)
   expect entries.map(it => transfer_in(it).to)
     == [:bottles(Label { name: "Red", price: 9.00, named: [] }), :lost(:lees)]
 }
 
 test "each example in the help can be read" {
-  for verb in Verb.all { expect not read("2027-01-01 {verb.example}").is_empty() }
+  for verb in Verb.all {
+    expect not entries_in("2027-01-01 {verb.example}").is_empty()
+  }
 }
 
 const mistakes: List<(Text, Text)> = [
@@ -196,7 +203,7 @@ test "a sum is read to the cent, unless it has more digits than cents do" (
     (before, some(rest)) = verb.example.cut_text("€") else continue
     line = "2027-01-01 {before}{written} {rest.cut(' ').1 else ""}"
     if decimals.size <= 2 {
-      expect cents_in(read(line)[0]) == "{whole}{decimals.pad_end(2, '0')}".to_int()
+      expect cents_in(entries_in(line)[0]) == "{whole}{decimals.pad_end(2, '0')}".to_int()
     } else {
       expect read(line) fails Problem { line: 1, .. }
       expect reason_for(line).ends_with("€{whole}{decimals} or €{whole}.{decimals.first_bytes(2)}.")

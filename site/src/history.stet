@@ -1,16 +1,11 @@
 // Replays a cellar book, and keeps the cellar as it was after each entry.
-import ./book { Amount, Entry, Problem, Transfer }
-import ./cellar { Cellar, Destination, Euros, Refusal, Source, Wine, is_transfer }
+import ./book { Entry, Line, Problem, Transfer }
+import ./cellar { Cellar, Destination, Euros, Source, Wine, is_transfer }
 import ./estate { Origin, Vessel, bottle_size }
-import ./figures
+import ./refuse
 import ./tally { is_within }
 
 pub const verdier_book: Str = embed "verdier.txt"
-
-// Without these limits, a book could freeze the page. Exact fractions grow with every blend, so the
-// second limit is on the bits in all the mixtures that a book makes.
-const most_entries = 1000
-const most_bits = 50_000_000
 
 pub data Flow { from: Source, to: Destination, wine: Wine }
 
@@ -61,21 +56,30 @@ spec fn is_harmless_if_measured(step: Step, before: Cellar) -> Bool {
     }
 }
 
-// Whether a line of the book has found any wine: it has moved some, or one of its vessels has some.
-spec fn finds_wine(line: Int, all_entries: [Entry], steps: [Step]) -> Bool {
-  steps.last()?.entry.line == line or any entry in all_entries {
-    entry.line == line
-      and entry.deed is :transfer(transfer)
+// Whether any vessel that a line draws on holds wine.
+spec fn finds_wine(line: Line, cellar: Cellar) -> Bool {
+  any entry in line.entries {
+    entry.deed is :transfer(transfer)
       and transfer.from is :vessel(vessel)
-      and cellar_after(steps).held(vessel) > 0
+      and cellar.held(vessel) > 0
   }
 }
 
-// Whether the steps have just these entries, in order, less any loss, measurement or topping up
-// that came to nothing. Such a loss is on a line that found wine, so a slip of the pen can't hide
-// one. With a step or without, each measurement leaves just what it read.
-spec fn has_entries(steps: [Step], entries: [Entry], all_entries: [Entry]) -> Bool {
-  entry = entries.last() else return steps.is_empty()
+// Whether the steps are those of just these lines, in order.
+spec fn has_lines(steps: [Step], lines: [Line]) -> Bool {
+  line = lines.last() else return steps.is_empty()
+  any start in 0..=steps.size {
+    has_lines(steps[..start], lines[..lines.size - 1])
+      and has_entries(steps, start, line.entries, finds_wine(line, cellar_after(steps[..start])))
+  }
+}
+
+// Whether the steps from `start` on have just these entries of a line, in order, less any loss,
+// measurement or topping up that came to nothing. Such a loss is on a line that found wine, so a
+// slip of the pen can't hide one. With a step or without, each measurement leaves just what it
+// read.
+spec fn has_entries(steps: [Step], start: Int, entries: [Entry], line_found_wine: Bool) -> Bool {
+  entry = entries.last() else return steps.size == start
   if measured_by(entry) is some((vessel, reading)) and cellar_after(steps).held(vessel) != reading {
     return false
   }
@@ -83,15 +87,15 @@ spec fn has_entries(steps: [Step], entries: [Entry], all_entries: [Entry]) -> Bo
   earlier = entries[..entries.size - 1]
   if steps.last() is some(step)
       and step.entry == entry
-      and has_entries(steps[..steps.size - 1], earlier, all_entries) {
+      and has_entries(steps[..steps.size - 1], start, earlier, line_found_wine) {
     return true
   }
 
   entry.deed is :transfer(transfer)
     and (transfer.amount is :enough_to_fill | :down_to(_)
-      or (transfer.to is :lost(_) and finds_wine(entry.line, all_entries, steps)))
+      or (transfer.to is :lost(_) and line_found_wine))
     and is_volume_of(transfer, cellar_after(steps), 0)
-    and has_entries(steps, earlier, all_entries)
+    and has_entries(steps, start, earlier, line_found_wine)
 }
 
 pub fn replay(text: Str) -> List<Step> {
@@ -99,70 +103,69 @@ pub fn replay(text: Str) -> List<Step> {
     every i, step in result { follows(step, cellar_after(result[..i])) }
   }
 
-  claim if succeeds {
-    not result.is_empty() and has_entries(result, book.read(text), book.read(text))
-  }
-
+  claim if succeeds { not result.is_empty() and has_lines(result, book.read(text)) }
   claim if succeeds {
     every i, step in result { is_harmless_if_measured(step, cellar_after(result[..i])) }
   }
 
-  entries = book.read(text)
-  if entries.get(most_entries) is some(extra) {
-    fail Problem { line: extra.line, reason: "A book can have at most {most_entries} entries." }
+  lines = book.read(text)
+  refuse.if_too_long(lines)
+
+  var history = History {}
+  for at, line in lines {
+    invariant has_lines(history.steps, lines[..at])
+
+    history.add_line(line)
   }
 
-  var cellar = Cellar(), steps = List<Step>(), bits = 0
-  for at, entry in entries {
-    invariant identical(cellar, cellar_after(steps))
+  refuse.if_nothing_happened(history.steps)
+  take history.steps
+}
 
-    // Every step so far, whether it's a transfer or a write-off, follows from the one before it.
-    invariant every i, step in steps { follows(step, cellar_after(steps[..i])) }
-    invariant has_entries(steps, entries[..at], entries)
+// The steps so far. `bits` is the size of all the mixtures that they've made.
+type History { steps: List<Step> = [], cellar: Cellar = Cellar(), bits: Int = 0 }
+  claim identical(@cellar, cellar_after(@steps))
+  claim every i, step in @steps { follows(step, cellar_after(@steps[..i])) }
 
-    :transfer(transfer) = entry.deed else {
-      steps.push(Step { entry, flow: none, after: cellar })
-      continue
-    }
+fn History.add_line(edit self, line: Line) {
+  spec start = old @steps.size
+  claim if succeeds {
+    start <= @steps.size
+      and identical(@steps[..start], old @steps)
+      and has_entries(@steps, start, line.entries, finds_wine(line, old @cellar))
+  }
 
-    (from, to, volume) = (transfer.from, transfer.to, volume_of(transfer, cellar))
+  found_wine = line.sources().any(it => @cellar.held(it) > 0)
+  for at, entry in line.entries {
+    invariant start <= @steps.size and identical(@steps[..start], old @steps)
+    invariant has_entries(@steps, start, line.entries[..at], found_wine)
 
-    // Wine that's found beyond the book's figure was never pressed, and would upset the balance.
-    if from is :vessel(vessel) and volume < 0 {
-      reason = explain(:too_little(vessel, cellar.held(vessel)))
-      fail Problem { line: entry.line, reason: "{reason} A reading can't be more than that." }
-    }
-
-    if volume > 0 {
-      wine = cellar.transfer(from, to, volume) catch refusal {
-        fail Problem { line: entry.line, reason: explain(refusal) }
-      }
-
-      steps.push(Step { entry, flow: Flow { from, to, wine }, after: cellar })
-      bits += bits_made_by(transfer, cellar)
-      if bits > most_bits {
-        fail Problem {
-          line: entry.line,
-          reason: "By here, the blends are too tangled to follow exactly.",
+    match entry.deed {
+      :write_off(_, _) => @steps.push(Step { entry, flow: none, after: @cellar })
+      :transfer(transfer) => {
+        refuse.if_reading_is_too_high(entry, transfer, @cellar)
+        volume = volume_of(transfer, @cellar)
+        if volume == 0 {
+          refuse.if_idle_by_mistake(entry, transfer, line, found_wine)
+        } else {
+          @move_wine(entry, transfer, volume)
+          refuse.if_too_tangled(entry, @bits)
         }
       }
-    } else if not may_be_idle(transfer) {
-      fail Problem { line: entry.line, reason: "There's too little wine there to do this." }
-    } else if steps.last()?.entry.line != entry.line and is_loss(transfer) {
-      // Its line has moved nothing so far, so the cellar is still as that began.
-      listed = sources_on(entry.line, entries)
-      if listed.all(it => cellar.held(it) == 0) {
-        names = listed.map(it => it.label).join(" or ")
-        fail Problem { line: entry.line, reason: "There's no wine to lose in {names} by then." }
-      }
     }
   }
+}
 
-  if steps.is_empty() {
-    fail Problem { line: 1, reason: "A book needs at least one pressing or write-off." }
+fn History.move_wine(edit self, entry: Entry, transfer: Transfer, volume: Int) {
+  proved require entry.deed == :transfer(transfer) and is_volume_of(transfer, @cellar, volume)
+
+  (from, to) = (transfer.from, transfer.to)
+  wine = @cellar.transfer(from, to, volume) catch refusal {
+    fail Problem { line: entry.line, reason: refuse.explain(refusal) }
   }
 
-  steps
+  @steps.push(Step { entry, flow: Flow { from, to, wine }, after: @cellar })
+  @bits += bits_made_by(transfer, @cellar)
 }
 
 // Whether `volume` is the most whole milliliters, or whole bottles, that an entry's amount allows.
@@ -180,8 +183,7 @@ spec fn is_volume_of(transfer: Transfer, before: Cellar, volume: Int) -> Bool {
   volume % unit == 0 and volume * 10_000 <= ten_thousandths < (volume + unit) * 10_000
 }
 
-// Returns how many milliliters an entry moves, which is negative for a reading above the book's
-// figure. Only whole bottles are filled.
+// Returns how many milliliters an entry moves. Only whole bottles are filled.
 fn volume_of(transfer: Transfer, cellar: Cellar) -> Int {
   claim is_volume_of(transfer, cellar, result)
 
@@ -202,43 +204,6 @@ fn bits_made_by(transfer: Transfer, after: Cellar) -> Int {
   :vessel(vessel) = transfer.to else return 0
   mixture = after.wines[vessel].mixture
   mixture.parts.size * (mixture.whole.bit_length() + 1000)
-}
-
-// A full barrel needs no topping up, an empty one in a list loses nothing and a reading may agree
-// with the book, and none of those is a mistake.
-fn may_be_idle(transfer: Transfer) -> Bool {
-  transfer.amount is :enough_to_fill or transfer.to is :lost(_)
-}
-
-fn is_loss(transfer: Transfer) -> Bool {
-  transfer.to is :lost(_) and transfer.amount is not :down_to(_)
-}
-
-// The vessels that a line draws from, each once.
-fn sources_on(line: Int, entries: [Entry]) -> List<Vessel> {
-  on_line = entries.filter(it => it.line == line)
-  Vessel.all.filter(
-    vessel => on_line.any(it => it.deed is :transfer(transfer) and transfer.from == :vessel(vessel))
-  )
-}
-
-pub fn explain(refusal: Refusal) -> Text {
-  match refusal {
-    :too_little(vessel, held) => "{vessel.label} only holds {figures.exact_liters(held)} by then."
-    :too_full(vessel, room) => "{vessel.label} only has room for {figures.exact_liters(room)}."
-  }
-}
-
-pub data YearStart { key year: Int, step: Int }
-
-pub fn year_starts(steps: [Step]) -> List<YearStart> {
-  var starts = List<YearStart>()
-  for index, step in steps {
-    year = step.entry.date.year
-    if starts.last()?.year != year { starts.push(YearStart { year, step: index }) }
-  }
-
-  starts
 }
 
 // The years that have a pressing or a write-off.

@@ -76,12 +76,24 @@ view History(steps: [Step]) {
     <path class="bottled" d={area(steps, it => it.bottled)}/>
   </svg>
   <div class="year-marks">
-    for start in history.year_starts(steps) {
+    for start in year_starts(steps) {
       <span class="year" style.left="{percent_at(start.step, steps.size - 1)}%">
         "{start.year}"
       </span>
     }
   </div>
+}
+
+data YearStart { key year: Int, step: Int }
+
+fn year_starts(steps: [Step]) -> List<YearStart> {
+  var starts = List<YearStart>()
+  for index, step in steps {
+    year = step.entry.date.year
+    if starts.last()?.year != year { starts.push(YearStart { year, step: index }) }
+  }
+
+  starts
 }
 
 fn area(steps: [Step], volume: fn(Cellar) -> Int) -> Text {
