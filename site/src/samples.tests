@@ -20,6 +20,9 @@ pub const small_totals: List<Text> = ["1,600 L", "450 L", "130 L", "1,020 L"]
 
 pub const short_book = "2030-09-01 press 5 L from Windmill into Keg costing 0"
 
+// This leaves 200 L in Tank 1, for the lines that a test adds.
+pub const pressing = "2024-09-01 press 200 L from Windmill into Tank 1 costing €1\n"
+
 // The Keg's wine just fills Tank 6, and leaves it exactly 85% Viognier.
 pub const frosty_book = """
   2027-09-01 press 1275 L from North Slope into Tank 6 costing €9000
