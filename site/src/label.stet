@@ -20,27 +20,47 @@ pub fn Thresholds.to_name(self, origin: Origin) -> Percent {
 // Each of several grapes on a label has to be this much of the wine, whatever the thresholds are.
 pub const least_in_a_blend: Percent = 5
 
-// The verdict on one thing that a label names, or on its grapes together. `hundredths` is their
-// share, in hundredths of a percent, and is only for showing.
-pub data Check { origins: List<Origin>, threshold: Percent, hundredths: Int, is_met: Bool }
+// What one verdict asks of any wine: that its origins make up so much of it between them.
+pub data Demand { origins: List<Origin>, threshold: Percent }
 
-// Whether a check holds the exact `part` of a wine to `threshold`.
-spec fn judges(check: Check, part: Int, mixture: Mixture, threshold: Int) -> Bool {
-  check.threshold == threshold
-    and check.is_met == (part * 100 >= threshold * mixture.whole.value())
-    // Nobody is shown a share that's higher than the truth, or one that contradicts the verdict.
-    and check.hundredths == part * 10_000 / mixture.whole.value()
-    and check.is_met == (check.hundredths >= threshold * 100)
+// All that a label has to meet. The verdicts, the rack's "!" and the bench's ranges come from this.
+pub fn demands(named: [Origin], thresholds: Thresholds) -> List<Demand> {
+  claim every mixture: Mixture {
+    falls_short(mixture, named, thresholds) == any it in result { surplus_of(it, mixture) < 0 }
+  }
+
+  grapes = grapes_in(named)
+  own = named.map(origin => {
+    is_in_blend = origin is :grape(_) and grapes.size >= 2
+    threshold = if is_in_blend { least_in_a_blend } else { thresholds.to_name(origin) }
+    Demand { origins: [origin], threshold }
+  })
+
+  if grapes.size < 2 { return own }
+  [Demand { origins: grapes, threshold: thresholds.grape }] + own
 }
 
-fn judge(mixture: Mixture, origins: [Origin], threshold: Percent) -> Check {
-  claim result.origins == origins
-  claim judges(result, origins.sum(it => part_from(mixture, it)), mixture, threshold)
+fn grapes_in(named: [Origin]) -> List<Origin> {
+  claim (result.size >= 2) == names_a_blend(named)
+  claim every origin: Origin {
+    result.has(origin) == (origin is :grape(_) and named.has(origin))
+  }
 
-  part = part_from_all(mixture, origins)
-  needed = mixture.whole.mul(Nat.from_u64(u64(threshold)))
-  is_met = part.mul(Nat.from_u64(100)).compare(needed) >= 0
-  Check { origins, threshold, hundredths: hundredths_of(part, mixture.whole), is_met }
+  claim every mixture: Mixture {
+    result.sum(it => part_from(mixture, it)) == part_of_grapes(mixture, named)
+  }
+
+  Grape.all.filter(it => named.has(:grape(it))).map(it => Origin.grape(it))
+}
+
+pub fn Demand.surplus(self, mixture: Mixture) -> Integer {
+  claim result.value() == surplus_of(self, mixture)
+
+  surplus_over(@threshold, part_from_all(mixture, @origins), mixture.whole)
+}
+
+fn surplus_over(threshold: Percent, part: Nat, whole: Nat) -> Integer {
+  part.to_integer().mul_int(100).sub(whole.to_integer().mul_int(threshold))
 }
 
 fn part_from_all(mixture: Mixture, origins: [Origin]) -> Nat {
@@ -52,19 +72,27 @@ fn part_from_all(mixture: Mixture, origins: [Origin]) -> Nat {
   part
 }
 
-// Judges a plot, a year, or the only grape on a label.
-pub fn check(mixture: Mixture, origin: Origin, thresholds: Thresholds) -> Check {
-  claim result.origins == [origin]
-  claim judges(result, part_from(mixture, origin), mixture, own_threshold(origin, thresholds))
+// The verdict on one thing that a label names, or on its grapes together. `hundredths` is their
+// share, in hundredths of a percent, and is only for showing.
+pub data Check { origins: List<Origin>, threshold: Percent, hundredths: Int, is_met: Bool }
 
-  // An honest wine is never marked, and no wine passes as something that it has none of.
-  claim if every lot, _ in mixture.parts { origins_of(lot).has(origin) } { result.is_met }
-  claim if every lot, _ in mixture.parts { not origins_of(lot).has(origin) } {
-    result.threshold == 0 or not result.is_met
+pub fn check_all(mixture: Mixture, named: [Origin], thresholds: Thresholds) -> List<Check> {
+  claim judges_label(result, mixture, named, thresholds)
+
+  demands(named, thresholds).map(it => it.judge(mixture))
+}
+
+fn Demand.judge(self, mixture: Mixture) -> Check {
+  claim result.origins == @origins
+  claim judges(result, @origins.sum(it => part_from(mixture, it)), mixture, @threshold)
+
+  part = part_from_all(mixture, @origins)
+  Check {
+    origins: @origins,
+    threshold: @threshold,
+    hundredths: hundredths_of(part, mixture.whole),
+    is_met: surplus_over(@threshold, part, mixture.whole).sign() >= 0,
   }
-
-  proof all_or_nothing(mixture, origin)
-  judge(mixture, [origin], thresholds.to_name(origin))
 }
 
 // This rounds down, so that a near miss never reads as the threshold itself.
@@ -72,6 +100,23 @@ fn hundredths_of(part: Nat, whole: Nat) -> Int {
   division = part.mul(Nat.from_u64(10_000)).div_rem(whole) else panic("a whole is never zero")
   Int(division.quotient.to_u64() else panic("a part is at most the whole"))
 }
+
+// Whether a wine with this label has to stand out.
+pub fn misses_any(mixture: Mixture, named: [Origin], thresholds: Thresholds) -> Bool {
+  claim result == falls_short(mixture, named, thresholds)
+
+  // The rack asks this of every bottle at every step, so it works out no figures, and stops at the
+  // first miss.
+  demands(named, thresholds).any(it => it.is_missed_by(mixture))
+}
+
+fn Demand.is_missed_by(self, mixture: Mixture) -> Bool {
+  claim result == (surplus_of(self, mixture) < 0)
+
+  @surplus(mixture).sign() < 0
+}
+
+// The rest of this file is only for the proofs. It gives the rules again, apart from the code.
 
 spec fn names_a_blend(named: [Origin]) -> Bool { Grape.all.count(it => named.has(:grape(it))) >= 2 }
 
@@ -90,6 +135,20 @@ spec fn own_threshold(origin: Origin, thresholds: Thresholds) -> Int {
 
 spec fn least_percent(origin: Origin, named: [Origin], thresholds: Thresholds) -> Int {
   if origin is :grape(_) and names_a_blend(named) { 5 } else { own_threshold(origin, thresholds) }
+}
+
+// How far a wine is over the threshold, in hundredths of a part. It's negative if the wine misses.
+pub spec fn surplus_of(demand: Demand, mixture: Mixture) -> Int {
+  demand.origins.sum(it => part_from(mixture, it)) * 100 - demand.threshold * mixture.whole.value()
+}
+
+// Whether a check holds the exact `part` of a wine to `threshold`.
+spec fn judges(check: Check, part: Int, mixture: Mixture, threshold: Int) -> Bool {
+  check.threshold == threshold
+    and check.is_met == (part * 100 >= threshold * mixture.whole.value())
+    // Nobody is shown a share that's higher than the truth, or one that contradicts the verdict.
+    and check.hundredths == part * 10_000 / mixture.whole.value()
+    and check.is_met == (check.hundredths >= threshold * 100)
 }
 
 // Whether each name has a check of its own, in order, after one of a blend's grapes together.
@@ -121,64 +180,6 @@ spec fn judges_blend(
     }
 }
 
-pub fn check_all(mixture: Mixture, named: [Origin], thresholds: Thresholds) -> List<Check> {
-  claim judges_label(result, mixture, named, thresholds)
-
-  demands(named, thresholds).map(it => judge(mixture, it.origins, it.threshold))
-}
-
-// What one verdict asks of any wine: that its origins make up so much of it between them.
-pub data Demand { origins: List<Origin>, threshold: Percent }
-
-pub fn demands(named: [Origin], thresholds: Thresholds) -> List<Demand> {
-  claim every mixture: Mixture {
-    falls_short(mixture, named, thresholds) == any it in result { surplus_of(it, mixture) < 0 }
-  }
-
-  grapes = grapes_in(named)
-  own = named.map(origin => {
-    is_in_blend = origin is :grape(_) and grapes.size >= 2
-    threshold = if is_in_blend { least_in_a_blend } else { thresholds.to_name(origin) }
-    Demand { origins: [origin], threshold }
-  })
-
-  if grapes.size < 2 { return own }
-  [Demand { origins: grapes, threshold: thresholds.grape }] + own
-}
-
-// How far a wine is over the threshold, in hundredths of a part. It's negative if the wine misses.
-pub spec fn surplus_of(demand: Demand, mixture: Mixture) -> Int {
-  demand.origins.sum(it => part_from(mixture, it)) * 100 - demand.threshold * mixture.whole.value()
-}
-
-pub fn Demand.surplus(self, mixture: Mixture) -> Integer {
-  claim result.value() == surplus_of(self, mixture)
-
-  part = part_from_all(mixture, @origins).to_integer()
-  part.mul_int(100).sub(mixture.whole.to_integer().mul_int(@threshold))
-}
-
-fn grapes_in(named: [Origin]) -> List<Origin> {
-  claim (result.size >= 2) == names_a_blend(named)
-  claim every origin: Origin {
-    result.has(origin) == (origin is :grape(_) and named.has(origin))
-  }
-
-  claim every mixture: Mixture {
-    result.sum(it => part_from(mixture, it)) == part_of_grapes(mixture, named)
-  }
-
-  Grape.all.filter(it => named.has(:grape(it))).map(it => Origin.grape(it))
-}
-
-fn check_in_blend(mixture: Mixture, origin: Origin, thresholds: Thresholds) -> Check {
-  spec least = if origin is :grape(_) { 5 } else { own_threshold(origin, thresholds) }
-  claim result.origins == [origin] and judges(result, part_from(mixture, origin), mixture, least)
-
-  if origin is :grape(_) { return judge(mixture, [origin], least_in_a_blend) }
-  check(mixture, origin, thresholds)
-}
-
 // Whether any exact share is under its threshold: one name's, or that of a blend's grapes together.
 pub spec fn falls_short(mixture: Mixture, named: [Origin], thresholds: Thresholds) -> Bool {
   whole = mixture.whole.value()
@@ -188,18 +189,33 @@ pub spec fn falls_short(mixture: Mixture, named: [Origin], thresholds: Threshold
     }
 }
 
-// Whether a wine with this label has to stand out.
-pub fn misses_any(mixture: Mixture, named: [Origin], thresholds: Thresholds) -> Bool {
-  claim result == falls_short(mixture, named, thresholds)
+// A bottle has its "!" just when one of the verdicts that are shown for it misses.
+pub proof fn marks_follow_verdicts(mixture: Mixture, named: [Origin], thresholds: Thresholds) {
+  claim if misses_any(mixture, named, thresholds) returns misses
+      and check_all(mixture, named, thresholds) returns checks {
+    misses == any it in checks { not it.is_met }
+  }
+}
 
-  // The rack asks this of every bottle at every step, so it stops at the first miss.
-  grapes = grapes_in(named)
-  if grapes.size < 2 {
-    return named.any(origin => not check(mixture, origin, thresholds).is_met)
+// On any label, a wine earns a name that it's wholly of, and never passes as something that it has
+// none of.
+pub proof fn honest_names_pass(
+  mixture: Mixture,
+  named: [Origin],
+  origin: Origin,
+  thresholds: Thresholds,
+) {
+  spec is_all = every lot, _ in mixture.parts { origins_of(lot).has(origin) }
+  spec is_none = every lot, _ in mixture.parts { not origins_of(lot).has(origin) }
+  claim if check_all(mixture, named, thresholds) returns checks {
+    every it in checks {
+      if it.origins == [origin] {
+        (if is_all { it.is_met }) and if is_none { it.threshold == 0 or not it.is_met }
+      }
+    }
   }
 
-  named.any(origin => not check_in_blend(mixture, origin, thresholds).is_met)
-    or not judge(mixture, grapes, thresholds.grape).is_met
+  all_or_nothing(mixture, origin)
 }
 
 // A blend that's made of just the grapes that it names, with 5% of each, passes at any thresholds.
@@ -220,20 +236,24 @@ pub proof fn honest_blends_pass(mixture: Mixture, named: [Origin], thresholds: T
   prove part_of_grapes(mixture, named) == mixture.whole.value()
 }
 
-// While a name needs more than half, no wine earns those of two plots or two years, or could be
-// sold as either of two grapes alone.
+// Whatever two labels it's given, no wine reaches more than half for two plots, grapes or years.
 pub proof fn no_wine_has_rival_names(
   mixture: Mixture,
   a: Origin,
   b: Origin,
+  named: [Origin],
+  other_named: [Origin],
   thresholds: Thresholds,
 ) {
   require a != b and (a, b) is (:plot(_), :plot(_)) | (:grape(_), :grape(_)) | (:year(_), :year(_))
-  require thresholds.to_name(a) > 50
-  claim if check(mixture, a, thresholds) returns first
-      and check(mixture, b, thresholds) returns second {
-    not (first.is_met and second.is_met)
+  claim if check_all(mixture, named, thresholds) returns checks
+      and check_all(mixture, other_named, thresholds) returns others {
+    not (wins_majority(checks, a) and wins_majority(others, b))
   }
 
   nothing_counts_twice(mixture, a, b)
+}
+
+spec fn wins_majority(checks: [Check], origin: Origin) -> Bool {
+  any it in checks { it.origins == [origin] and it.threshold > 50 and it.is_met }
 }

@@ -7,14 +7,19 @@ fn syrah_with_mourvedre(syrah: Int, mourvedre: Int) -> Mixture {
   blend(chapel, syrah, windmill, mourvedre)
 }
 
+fn verdict_on(wine: Mixture, origin: Origin) -> Check {
+  [only] = check_all(wine, [origin], Thresholds {}) else panic("one name has one verdict")
+  only
+}
+
 test "a share that's exactly at the threshold meets it" {
-  verdict = check(syrah_with_mourvedre(850, 150), :grape(:syrah), Thresholds {})
+  verdict = verdict_on(syrah_with_mourvedre(850, 150), :grape(:syrah))
   expect verdict
     == Check { origins: [:grape(:syrah)], threshold: 85, hundredths: 8500, is_met: true }
 }
 
 test "a share that would round up to the threshold misses it, and doesn't read as 85%" {
-  verdict = check(syrah_with_mourvedre(6_799_999, 1_200_001), :grape(:syrah), Thresholds {})
+  verdict = verdict_on(syrah_with_mourvedre(6_799_999, 1_200_001), :grape(:syrah))
   expect not verdict.is_met and verdict.hundredths == 8499
 }
 
@@ -48,7 +53,7 @@ test "a grape counts all of its plots and years, and a plot or a year counts onl
   named: List<Origin> = [
     :plot(:chapel_hill), :plot(:long_field), :grape(:syrah), :grape(:grenache), :year(2022),
   ]
-  expect named.map(it => check(wine, it, Thresholds {}).hundredths) == [300, 0, 700, 800, 600]
+  expect named.map(it => verdict_on(wine, it).hundredths) == [300, 0, 700, 800, 600]
 }
 
 test "three grapes are judged together, and plots and years beside them one by one" {
