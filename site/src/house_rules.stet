@@ -1,4 +1,8 @@
 // The thresholds that the wines are held to, which this browser remembers.
+//
+// Saving them is simpler than saving a book (see open_book.stet). A book is someone's work, so its
+// save has to know what the browser really holds, and ask before it replaces another tab's. Three
+// sliders are quickly set again, so nobody is asked about them, and one slot is enough.
 import storage
 import ./label { Percent, Thresholds }
 

@@ -272,9 +272,9 @@ test "a trial is written at the end of a book that wasn't kept, and both are the
 const books: List<Text> =
   [1, 2, 3, 4].map(liters => "2030-09-01 press {liters} L from Windmill into Keg costing 0")
 
-// `stored` is what the browser should hold. `unkept` is a book that it had no room for, with the
+// `stored` is what the browser should hold. `unsaved` is a book that it had no room for, with the
 // one that the person meant that to replace.
-data Expected { stored: Text, unkept: (Text, Text)? = none }
+data Expected { stored: Text, unsaved: (Text, Text)? = none }
 
 fn Expected.use_book(
   edit self,
@@ -285,7 +285,7 @@ fn Expected.use_book(
 ) {
   tab.set_storage_full(not has_room)
   open_editor(tab)
-  known = [tab.value(draft_field), book, @unkept?.1 else book]
+  known = [tab.value(draft_field), book, @unsaved?.1 else book]
   write_draft(tab, book)
   tab.click("Use this book")
   expect tab.is_visible(question) == not known.has(@stored)
@@ -297,7 +297,7 @@ fn Expected.use_book(
 
   if known.has(@stored) or agrees {
     if has_room { @stored = book }
-    @unkept = if @stored == book { none } else { (book, @stored) }
+    @unsaved = if @stored == book { none } else { (book, @stored) }
     expect tab.count(css("dialog")) == 0 and shows(tab, book)
   } else {
     expect tab.value(draft_field) == book
@@ -309,8 +309,8 @@ fn Expected.save_elsewhere(edit self, tab: BrowserTab, book: Text, is_heard: Boo
   if book == @stored { return }
   store_book(tab, book, is_heard: is_heard)
   @stored = book
-  if is_heard and @unkept?.0 == book { @unkept = none }
-  if is_heard and @unkept is none { expect shows(tab, book) }
+  if is_heard and @unsaved?.0 == book { @unsaved = none }
+  if is_heard and @unsaved is none { expect shows(tab, book) }
 }
 
 fn shows(tab: BrowserTab, book: Str) -> Bool { book.contains(" {tab.texts(pressed)[0]} ") }
@@ -329,14 +329,14 @@ test "in any run of saves, each is kept or warned of, and asks just if it would 
       6..=8 => expected.save_elsewhere(tab, book, is_heard: dice.below(2) == 0)
       else => {
         tab.reload()
-        expected.unkept = none
+        expected.unsaved = none
       }
     }
 
     expect stored_book(tab) == expected.stored
-    if expected.unkept is some((unkept, _)) { expect shows(tab, unkept) }
+    if expected.unsaved is some((unsaved, _)) { expect shows(tab, unsaved) }
     if tab.is_visible("Dismiss") { tab.click("Dismiss") }
-    expect tab.is_visible(warning) == (expected.unkept is not none)
+    expect tab.is_visible(warning) == (expected.unsaved is not none)
   }
 }
 

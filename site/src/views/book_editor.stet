@@ -62,11 +62,11 @@ action reveal_caret() {
   Window.focus("draft")
 }
 
-fn submit(replacing: Text) {
-  open_book.save(@draft, replacing) catch refusal {
+fn submit(known_text: Text) {
+  open_book.save(@draft, known_text) catch refusal {
     match refusal {
       Problem(found) => point_to(found)
-      Outdated(newer) => offer_to_replace(newer.book)
+      Outdated(outdated) => offer_to_replace(outdated.kept_text)
     }
 
     return
@@ -80,11 +80,11 @@ fn submit(replacing: Text) {
   if open_book.is_unsaved { Window.scroll_into_view("unsaved") }
 }
 
-action offer_to_replace(newer: Text) {
+action offer_to_replace(kept_text: Text) {
   overlap if running
 
   detail = "It was saved after you began this draft, so its changes aren't in yours."
-  if await agrees_to("Replace the book that another tab saved?", detail) { submit(newer) }
+  if await agrees_to("Replace the book that another tab saved?", detail) { submit(kept_text) }
 }
 
 action start_over() {
