@@ -2,7 +2,7 @@
 import ./balance { Balance, shows }
 import ./bottling { Bottling, cents_of }
 import ./cellar { Euros, Loss }
-import ./estate { Lot, Origin, liter }
+import ./estate { Harvest, Origin, liter }
 import ./figures
 import ./history { Step }
 import ./tally { Tally, is_within }
@@ -24,7 +24,7 @@ pub data Account {
 
 // `steps` is the history up to the moment that's asked about.
 pub fn Account.of(origin: Origin?, steps: [Step], bottlings: [Bottling]) -> Account {
-  // It has earned its own lots' part of each wine that's been bottled by then, and nothing else.
+  // It has earned just its own harvests' part of each wine that's been bottled by then.
   claim result.sales.sum(it => it.earned.units)
     == bottlings.sum(it => if it.step < steps.size { cents_of(it.earnings, origin) } else { 0 })
 
@@ -35,7 +35,7 @@ pub fn Account.of(origin: Origin?, steps: [Step], bottlings: [Bottling]) -> Acco
   var pressed = Tally(), in_cellar = Tally(), losses = Map<Loss, Tally>()
   for step in steps {
     flow = step.flow else continue
-    if flow.from is :press(lot, _) and is_within(lot, origin) { pressed.add(flow.wine) }
+    if flow.from is :press(harvest, _) and is_within(harvest, origin) { pressed.add(flow.wine) }
     if flow.to is :lost(loss) {
       losses.get_or_insert(loss, Tally()).add(flow.wine, only: origin)
     }
@@ -53,7 +53,11 @@ pub fn Account.of(origin: Origin?, steps: [Step], bottlings: [Bottling]) -> Acco
 }
 
 spec fn cents_written_off(step: Step, origin: Origin?) -> Int {
-  if step.entry.deed is :write_off(lot, cost) and is_within(lot, origin) { cost.units } else { 0 }
+  if step.entry.deed is :write_off(harvest, cost) and is_within(harvest, origin) {
+    cost.units
+  } else {
+    0
+  }
 }
 
 fn write_offs_of(origin: Origin?, steps: [Step]) -> List<Euros> {
@@ -62,21 +66,21 @@ fn write_offs_of(origin: Origin?, steps: [Step]) -> List<Euros> {
   steps.filter_map(step => step.written_off(origin))
 }
 
-spec fn cents_spent(step: Step, lot: Lot) -> Int {
-  if step.flow?.from is some(:press(pressed, cost)) and pressed == lot { cost.units } else { 0 }
+spec fn cents_spent(step: Step, harvest: Harvest) -> Int {
+  if step.flow?.from is some(:press(pressed, cost)) and pressed == harvest { cost.units } else { 0 }
 }
 
-// A plot may be pressed on several days of a year, and its lot costs what they all did.
-fn harvest_costs(origin: Origin?, steps: [Step]) -> Map<Lot, Euros> {
-  claim every lot: Lot {
-    (result.get(lot)?.units else 0)
-      == if is_within(lot, origin) { steps.sum(step => cents_spent(step, lot)) } else { 0 }
+// A plot may be pressed on several days of a year, and that harvest costs what they all did.
+fn harvest_costs(origin: Origin?, steps: [Step]) -> Map<Harvest, Euros> {
+  claim every harvest: Harvest {
+    (result.get(harvest)?.units else 0)
+      == if is_within(harvest, origin) { steps.sum(step => cents_spent(step, harvest)) } else { 0 }
   }
 
-  var costs = Map<Lot, Euros>()
+  var costs = Map<Harvest, Euros>()
   for step in steps {
-    if step.flow?.from is some(:press(lot, cost)) and is_within(lot, origin) {
-      costs.get_or_insert(lot, 0.00) += cost
+    if step.flow?.from is some(:press(harvest, cost)) and is_within(harvest, origin) {
+      costs.get_or_insert(harvest, 0.00) += cost
     }
   }
 
@@ -86,7 +90,7 @@ fn harvest_costs(origin: Origin?, steps: [Step]) -> Map<Lot, Euros> {
 fn sale_of(bottling: Bottling, origin: Origin?) -> Sale? {
   claim (result?.earned.units else 0) == cents_of(bottling.earnings, origin)
 
-  if not bottling.earnings.any(it => is_within(it.lot, origin)) { return none }
+  if not bottling.earnings.any(it => is_within(it.harvest, origin)) { return none }
   Sale {
     step: bottling.step,
     name: bottling.label.name,
@@ -97,10 +101,10 @@ fn sale_of(bottling: Bottling, origin: Origin?) -> Sale? {
 }
 
 // A harvest's cost is spread evenly over its liters.
-fn cost_so_far(costs: Map<Lot, Euros>, pressed: Tally, in_cellar: Tally) -> Euros {
+fn cost_so_far(costs: Map<Harvest, Euros>, pressed: Tally, in_cellar: Tally) -> Euros {
   var cents = 0.0
-  for lot, cost in costs {
-    left = (in_cellar.by_lot.get(lot) else 0.0) / pressed.by_lot[lot]
+  for harvest, cost in costs {
+    left = (in_cellar.by_harvest.get(harvest) else 0.0) / pressed.by_harvest[harvest]
     cents += F64(cost.units) * (1.0 - left)
   }
 

@@ -6,24 +6,26 @@ import ./balance { Balance }
 import ./bottling { Bottling }
 import ./cellar { Loss, Wine }
 import ./drawn_books
-import ./estate { Grape, Lot, Origin, Plot, Vessel }
+import ./estate { Grape, Harvest, Origin, Plot, Vessel }
 import ./focus { Focus }
 import ./fraction { Fraction }
 import ./history { Step }
 import ./label { Check, Thresholds }
 import ./liter_prices
-import ./model { Advice, Batch, Harvest, Liquid, Sliders, Verdict, Winery, everything }
+import ./model { Advice, Batch, Liquid, Sliders, Verdict, Winery, everything }
 import ./samples { is_near }
 import ./tally { Tally }
 import ./trail
 import ./trial { Trial }
 
-fn harvest_of(lot: Lot) -> Harvest { Harvest { plot: lot.plot.label, year: "{lot.year}" } }
+fn in_model(harvest: Harvest) -> model.Harvest {
+  model.Harvest { plot: harvest.plot.label, year: "{harvest.year}" }
+}
 
 fn liquid_of(wine: Wine) -> Liquid {
   var liquid = Liquid { volume: wine.volume }
-  for lot, part in wine.mixture.parts {
-    liquid.by_harvest[harvest_of(lot)] =
+  for harvest, part in wine.mixture.parts {
+    liquid.by_harvest[in_model(harvest)] =
       Fraction.ratio(part, wine.mixture.whole).scaled(wine.volume)
   }
 
@@ -75,7 +77,7 @@ fn compare_wine(wine: Bottling, batch: Batch) {
   expect wine.earned_by(none).units == batch.bottles * batch.price
   expect wine.earnings.size == batch.liquid.by_harvest.size
   for earning in wine.earnings {
-    exact = batch.liquid.by_harvest[harvest_of(earning.lot)].scaled(batch.price, over: 750)
+    exact = batch.liquid.by_harvest[in_model(earning.harvest)].scaled(batch.price, over: 750)
     expect (F64(earning.euros.units) - exact.to_float()).abs() < 1.0
   }
 

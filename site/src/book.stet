@@ -3,7 +3,7 @@ import text_search { fold }
 import time { Date }
 import unicode
 import ./cellar { Destination, Euros, Label, Loss, Source }
-import ./estate { Grape, Lot, Origin, Plot, Vessel }
+import ./estate { Grape, Harvest, Origin, Plot, Vessel }
 
 type Liters = Decimal(3)
 type Percentage = Decimal(2)
@@ -30,7 +30,7 @@ pub data Transfer { amount: Amount, from: Source, to: Destination }
   where amount is not :down_to(_) or (from is :vessel(_) and to is :lost(_))
 
 // A write-off is the cost of a harvest that failed, and moves no wine.
-pub type Deed = transfer(Transfer) | write_off(lot: Lot, cost: Euros)
+pub type Deed = transfer(Transfer) | write_off(harvest: Harvest, cost: Euros)
 
 pub data Entry { line: Int, date: Date, deed: Deed, note: Text }
 
@@ -116,7 +116,7 @@ fn read_details(verb: Verb, details: Str, year: Int) -> List<Deed> {
     :bottle => read_bottling(details)
     :write_off => {
       parts = split(details, [" on "], verb)
-      [Deed.write_off(Lot { plot: read_plot(parts[1]), year }, read_euros(parts[0]))]
+      [Deed.write_off(Harvest { plot: read_plot(parts[1]), year }, read_euros(parts[0]))]
     }
   }
 }
@@ -154,8 +154,8 @@ fn read_pressing(details: Str, year: Int) -> List<Deed> {
   parts = split(details, [" from ", " into ", " costing "], :press)
   amount = read_amount(parts[0])
   if amount is not :milliliters(_) { fail Unreadable { reason: "Give a pressing in liters." } }
-  (lot, to) = (Lot { plot: read_plot(parts[1]), year }, read_vessel(parts[2]))
-  [Deed.transfer(Transfer { amount, from: :press(lot, read_euros(parts[3])), to: :vessel(to) })]
+  (harvest, to) = (Harvest { plot: read_plot(parts[1]), year }, read_vessel(parts[2]))
+  [Deed.transfer(Transfer { amount, from: :press(harvest, read_euros(parts[3])), to: :vessel(to) })]
 }
 
 // When a whole vessel is bottled, whatever doesn't fill a last bottle is lost with the lees.

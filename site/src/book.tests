@@ -17,17 +17,17 @@ fn reason_for(book: Str) -> Text {
   "It was read."
 }
 
-test "a pressing is a lot of its date's year" {
+test "a pressing is a harvest of its date's year" {
   entry = only_entry("press 1400.5 L from Windmill into Tank 6 costing €9000.50  # A dry year.")
   transfer = transfer_in(entry)
   expect transfer.amount == :milliliters(1_400_500) and transfer.to == :vessel(:tank_6)
-  expect transfer.from == :press(Lot { plot: :windmill, year: 2024 }, 9000.50)
+  expect transfer.from == :press(Harvest { plot: :windmill, year: 2024 }, 9000.50)
   expect entry.note == "A dry year."
 }
 
-test "a write-off is one entry, for a lot of its date's year" {
+test "a write-off is one entry, for a harvest of its date's year" {
   entry = only_entry("write off €1000000 on river flat  # Frost.")
-  expect entry.deed == :write_off(Lot { plot: :river_flat, year: 2024 }, 1_000_000.00)
+  expect entry.deed == :write_off(Harvest { plot: :river_flat, year: 2024 }, 1_000_000.00)
   expect entry.note == "Frost."
 }
 
@@ -173,7 +173,7 @@ test "a sum with a point between its thousands is refused, with both ways to wri
 test "a sum may have up to two decimals, and a volume three" {
   for (written, cents) in [("€10.85", 1085), ("€10.5", 1050), ("€10850", 1_085_000)] {
     transfer = only_transfer("press 1.400 L from Windmill into Tank 6 costing {written}")
-    expect transfer.from == :press(Lot { plot: :windmill, year: 2024 }, Euros.units(cents))
+    expect transfer.from == :press(Harvest { plot: :windmill, year: 2024 }, Euros.units(cents))
     expect transfer.amount == :milliliters(1400)
   }
 }

@@ -1,7 +1,7 @@
-// The wines that a book has bottled, and which lots their sales belong to.
+// The wines that a book has bottled, and which harvests their sales belong to.
 import time { Date }
 import ./cellar { Euros, Label, Wine }
-import ./estate { Lot, Origin, Plot, bottle_size }
+import ./estate { Harvest, Origin, Plot, bottle_size }
 import ./history { Step }
 import ./label { Check, Thresholds, falls_short, judges_label }
 import ./mixture { Mixture, full_weight, is_weight, part_of, weights_add_up }
@@ -9,7 +9,7 @@ import ./tally
 
 part proofs/bottling
 
-// `step` is its place in the history, and `earnings` is its sales, shared among its lots.
+// `step` is its place in the history, and `earnings` is its sales, shared among its harvests.
 pub type Bottling {
   pub readonly key step: Int,
   pub readonly date: Date,
@@ -19,7 +19,7 @@ pub type Bottling {
 }
   claim is_shared_out(@earnings, @label.price.units * (@wine.volume / 750), @wine.mixture.value)
 
-pub data Earning { lot: Lot, euros: Euros }
+pub data Earning { harvest: Harvest, euros: Euros }
 
 pub fn find_all(steps: [Step]) -> List<Bottling> {
   // Each step that fills bottles is found once, in order, with its own wine and label.
@@ -44,16 +44,16 @@ pub fn find_all(steps: [Step]) -> List<Bottling> {
   found
 }
 
-// Whether each of a wine's lots has one earning, no cent is lost or counted twice, and each earning
-// follows its lot's exact share.
+// Whether each of a wine's harvests has one earning, no cent is lost or counted twice, and each
+// earning follows its harvest's exact share.
 spec fn is_shared_out(earnings: [Earning], sales: Int, mixture: Mixture) -> Bool {
-  earnings.map(it => it.lot) == mixture.parts.keys()
+  earnings.map(it => it.harvest) == mixture.parts.keys()
     and earnings.sum(it => it.euros.units) == sales
     and every it in earnings {
       is_fair(
         it.euros.units,
         sales,
-        part_of(mixture.parts, it.lot),
+        part_of(mixture.parts, it.harvest),
         mixture.whole.value(),
         earnings.size,
       )
@@ -61,34 +61,39 @@ spec fn is_shared_out(earnings: [Earning], sales: Int, mixture: Mixture) -> Bool
 }
 
 // Whether `cents` is within a cent of sales × part / whole. Rounding the weights can add
-// sales × lots / full_weight to that, which in the largest book is under a thousandth of a cent.
-spec fn is_fair(cents: Int, sales: Int, part: Int, whole: Int, lots: Int) -> Bool {
-  (cents * whole - sales * part).abs() * full_weight < whole * (full_weight + sales * lots)
+// sales × harvests / full_weight to that, which in the largest book is under a thousandth of a
+// cent.
+spec fn is_fair(cents: Int, sales: Int, part: Int, whole: Int, harvests: Int) -> Bool {
+  (cents * whole - sales * part).abs() * full_weight < whole * (full_weight + sales * harvests)
 }
 
-// Shares money among a wine's lots by their volumes.
+// Shares money among a wine's harvests by their volumes.
 fn share_out(sales: Euros, mixture: Mixture) -> List<Earning> {
   require sales >= 0.00
   claim is_shared_out(result, sales.units, mixture)
 
-  lots = mixture.parts.keys()
+  harvests = mixture.parts.keys()
   weights = mixture.weights.values()
-  shares = sales.split_by_weights(weights) else panic("a wine has at least one lot")
+  shares = sales.split_by_weights(weights) else panic("a wine has at least one harvest")
   proof split_is_fair(mixture, sales.units, shares)
-  List.filled_by(lots.size, i => Earning { lot: lots[i], euros: shares[i] })
+  List.filled_by(harvests.size, i => Earning { harvest: harvests[i], euros: shares[i] })
 }
 
 pub fn Bottling.bottles(self) -> Int { @wine.volume / bottle_size }
 
 pub spec fn cents_of(earnings: [Earning], origin: Origin?) -> Int {
-  earnings.filter(it => tally.is_within(it.lot, origin)).sum(it => it.euros.units)
+  earnings.filter(it => tally.is_within(it.harvest, origin)).sum(it => it.euros.units)
 }
 
 pub fn Bottling.earned_by(self, origin: Origin?) -> Euros {
   claim result.units == cents_of(@earnings, origin)
   claim if origin is none { result.units == @label.price.units * (@wine.volume / 750) }
 
-  Euros.units(@earnings.sum(it => if tally.is_within(it.lot, origin) { it.euros.units } else { 0 }))
+  Euros.units(@earnings.sum(it => if tally.is_within(it.harvest, origin) {
+    it.euros.units
+  } else {
+    0
+  }))
 }
 
 // Between them, the plots earn just what the estate does.
@@ -101,7 +106,7 @@ pub proof fn plots_earn_it_all(earnings: [Earning]) {
 
   sum_differs_at(
     Plot.all,
-    Int(last.lot.plot),
+    Int(last.harvest.plot),
     plot => cents_of(earnings, :plot(plot)),
     plot => cents_of(earlier, :plot(plot)),
   )

@@ -3,7 +3,7 @@ fn earnings_from(book: Str) -> List<Euros> {
 }
 
 // The exact shares are 14 2/7, 28 4/7 and 57 1/7 cents.
-test "a cent that can't be shared goes to the lot that rounding cost the most" {
+test "a cent that can't be shared goes to the harvest that rounding cost the most" {
   expect earnings_from("""
     2024-09-01 press 1 L from Windmill into Keg costing 0
     2024-09-01 press 2 L from Old Vines into Keg costing 0

@@ -1,5 +1,5 @@
 // The cellar at one moment, and the one operation that changes it.
-import ./estate { Lot, Origin, Vessel }
+import ./estate { Harvest, Origin, Vessel }
 import ./mixture { Mixture, blend, is_blend }
 
 pub type Euros = Decimal(2)
@@ -17,7 +17,7 @@ pub table Loss | label: Str {
   spillage     | "Spillage"
 }
 
-pub type Source = press(lot: Lot, cost: Euros) | vessel(Vessel)
+pub type Source = press(harvest: Harvest, cost: Euros) | vessel(Vessel)
 pub type Destination = vessel(Vessel) | bottles(Label) | lost(Loss)
 
 pub type Refusal = too_little(vessel: Vessel, held: Int) | too_full(vessel: Vessel, room: Int)
@@ -81,7 +81,7 @@ pub spec fn is_transfer(
 // Wine drawn from a vessel has that vessel's mixture at that moment, and so does what's left.
 spec fn is_taken(before: Cellar, from: Source, wine: Wine, after: Cellar) -> Bool {
   match from {
-    :press(lot, _) => mixture.part_of(wine.mixture.parts, lot) == wine.mixture.whole.value()
+    :press(harvest, _) => mixture.part_of(wine.mixture.parts, harvest) == wine.mixture.whole.value()
     :vessel(vessel) => before.wines.get(vessel) is some(held)
       and identical(wine.mixture, held.mixture)
       and after.held(vessel) == held.volume - wine.volume
@@ -89,7 +89,7 @@ spec fn is_taken(before: Cellar, from: Source, wine: Wine, after: Cellar) -> Boo
   }
 }
 
-// The vessel that receives it gains just that wine, lot by lot.
+// The vessel that receives it gains just that wine, harvest by harvest.
 spec fn is_delivered(before: Cellar, to: Destination, wine: Wine, after: Cellar) -> Bool {
   :vessel(vessel) = to else return true
   mixed = after.wines.get(vessel) else return false
@@ -125,9 +125,9 @@ pub fn Cellar.transfer(edit self, from: Source, to: Destination, volume: Int) ->
 
   wine = match from {
     :vessel(vessel) => draw(edit @wines, vessel, volume)
-    :press(lot, _) => {
+    :press(harvest, _) => {
       @pressed += volume
-      Wine { volume, mixture: Frozen.of(Mixture.of(lot)) }
+      Wine { volume, mixture: Frozen.of(Mixture.of(harvest)) }
     }
   }
 

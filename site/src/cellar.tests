@@ -1,7 +1,7 @@
 import ./estate { Plot }
 
-const chapel = Lot { plot: :chapel_hill, year: 2021 }
-const windmill = Lot { plot: :windmill, year: 2021 }
+const chapel = Harvest { plot: :chapel_hill, year: 2021 }
+const windmill = Harvest { plot: :windmill, year: 2021 }
 const plain_label = Label { name: "Red", price: 10.00, named: [] }
 
 fn chapel_share(wine: Wine) -> F64 { wine.mixture.value.shares.get(chapel) else 0.0 }
@@ -51,8 +51,11 @@ test "any run of moves gives the mixtures that a plain model does" (moves: List<
   for move in moves {
     match move {
       :press(plot, to, volume) => {
-        lot = Lot { plot: Plot.all[plot], year: 2021 }
-        _ = cellar.transfer(:press(lot, 0.00), :vessel(vessels[to]), volume) catch _ { continue }
+        harvest = Harvest { plot: Plot.all[plot], year: 2021 }
+        _ = cellar.transfer(:press(harvest, 0.00), :vessel(vessels[to]), volume) catch _ {
+          continue
+        }
+
         model[to][plot] += F64(volume)
       }
       :pour(from, to, volume) => {
@@ -72,7 +75,9 @@ test "any run of moves gives the mixtures that a plain model does" (moves: List<
 
   for row, vessel in vessels {
     for plot, expected in model[row] {
-      share = cellar.wines.get(vessel)?.mixture.shares.get(Lot { plot: Plot.all[plot], year: 2021 })
+      share = cellar.wines
+          .get(vessel)?.mixture.shares
+          .get(Harvest { plot: Plot.all[plot], year: 2021 })
         else 0.0
       expect (share * F64(cellar.held(vessel)) - expected).abs() < 0.001
     }

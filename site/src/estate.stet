@@ -43,24 +43,24 @@ pub const bottle_size = 750
 
 pub fn Vessel.capacity(self) -> Int { @liters * liter }
 
-// One plot's harvest of one year. All wine is a mixture of lots.
-pub data Lot { plot: Plot, year: Int }
+// One plot's grapes of one year. All wine is a mixture of harvests.
+pub data Harvest { plot: Plot, year: Int }
 
 // Something that a label can name, or that someone can ask about.
 pub type Origin = plot(Plot) | grape(Grape) | year(Int)
 
-// A lot counts toward its own plot, that plot's grape and its own year, and toward nothing else.
-pub spec fn origins_of(lot: Lot) -> [Origin] {
-  [:plot(lot.plot), :grape(lot.plot.grape), :year(lot.year)]
+// A harvest counts toward its own plot, that plot's grape and its own year, and nothing else.
+pub spec fn origins_of(harvest: Harvest) -> [Origin] {
+  [:plot(harvest.plot), :grape(harvest.plot.grape), :year(harvest.year)]
 }
 
-pub fn Origin.covers(self, lot: Lot) -> Bool {
-  claim result == origins_of(lot).has(self)
+pub fn Origin.covers(self, harvest: Harvest) -> Bool {
+  claim result == origins_of(harvest).has(self)
 
   match self {
-    :plot(plot) => lot.plot == plot
-    :grape(grape) => lot.plot.grape == grape
-    :year(year) => lot.year == year
+    :plot(plot) => harvest.plot == plot
+    :grape(grape) => harvest.plot.grape == grape
+    :year(year) => harvest.year == year
   }
 }
 

@@ -17,7 +17,7 @@ pub fn Step.moved(self) -> read Flow { @flow else panic("a write-off moves no wi
 
 // The sum that this step writes off, if it's a write-off that counts toward `origin`.
 pub fn Step.written_off(self, origin: Origin?) -> Euros? {
-  if @entry.deed is :write_off(lot, cost) and is_within(lot, origin) { cost } else { none }
+  if @entry.deed is :write_off(harvest, cost) and is_within(harvest, origin) { cost } else { none }
 }
 
 spec fn cellar_after(steps: [Step]) -> Cellar { steps.last()?.after else Cellar() }
@@ -199,7 +199,7 @@ fn volume_of(transfer: Transfer, cellar: Cellar) -> Int {
   if transfer.to is :bottles(_) { volume / bottle_size * bottle_size } else { volume }
 }
 
-// Even a lot with a short fraction takes about as long as another thousand bits would.
+// Even a harvest with a short fraction takes about as long as another thousand bits would.
 fn bits_made_by(transfer: Transfer, after: Cellar) -> Int {
   :vessel(vessel) = transfer.to else return 0
   mixture = after.wines[vessel].mixture
@@ -219,8 +219,13 @@ pub fn harvest_years(steps: [Step]) -> List<Int> {
 
   var years = List<Int>()
   for step in steps {
-    if step.flow?.from is some(:press(lot, _)) and not years.has(lot.year) { years.push(lot.year) }
-    if step.entry.deed is :write_off(lot, _) and not years.has(lot.year) { years.push(lot.year) }
+    if step.flow?.from is some(:press(harvest, _)) and not years.has(harvest.year) {
+      years.push(harvest.year)
+    }
+
+    if step.entry.deed is :write_off(harvest, _) and not years.has(harvest.year) {
+      years.push(harvest.year)
+    }
   }
 
   years

@@ -1,6 +1,6 @@
 import big { Nat }
 import test_tabs { BrowserTab, css, open_tab, role }
-import ./estate { Lot, Plot, Vessel }
+import ./estate { Harvest, Plot, Vessel }
 import ./page_helpers {
   click_plot, has_steps, held_in, money, open_book_of, timeline_sentence, totals,
 }
@@ -52,22 +52,22 @@ test "the family's book ends with the right totals" {
 }
 
 // Adds volume × part / whole to a fraction.
-fn plus(sum: (Nat, Nat), wine: Wine, lot: Lot) -> (Nat, Nat) {
-  part = wine.mixture.parts.get(lot) else return sum
+fn plus(sum: (Nat, Nat), wine: Wine, harvest: Harvest) -> (Nat, Nat) {
+  part = wine.mixture.parts.get(harvest) else return sum
   added = part.mul(Nat.from_u64(u64(wine.volume)))
   (sum.0.mul(wine.mixture.whole).add(added.mul(sum.1)), sum.1.mul(wine.mixture.whole))
 }
 
-test "every lot that the family pressed is exactly accounted for" {
+test "every harvest that the family pressed is exactly accounted for" {
   steps = replay(verdier_book)
   for pressed in steps {
-    :press(lot, _) = pressed.moved().from else continue
+    :press(harvest, _) = pressed.moved().from else continue
     var sum = (Nat.zero(), Nat.from_u64(1))
     for step in steps {
-      if step.moved().to is not :vessel(_) { sum = plus(sum, step.moved().wine, lot) }
+      if step.moved().to is not :vessel(_) { sum = plus(sum, step.moved().wine, harvest) }
     }
 
-    for _, wine in steps[steps.size - 1].after.wines { sum = plus(sum, wine, lot) }
+    for _, wine in steps[steps.size - 1].after.wines { sum = plus(sum, wine, harvest) }
     expect sum.0 == sum.1.mul(Nat.from_u64(u64(pressed.moved().wine.volume)))
   }
 }

@@ -205,8 +205,8 @@ pub proof fn honest_names_pass(
   origin: Origin,
   thresholds: Thresholds,
 ) {
-  spec is_all = every lot, _ in mixture.parts { origins_of(lot).has(origin) }
-  spec is_none = every lot, _ in mixture.parts { not origins_of(lot).has(origin) }
+  spec is_all = every harvest, _ in mixture.parts { origins_of(harvest).has(origin) }
+  spec is_none = every harvest, _ in mixture.parts { not origins_of(harvest).has(origin) }
   claim if check_all(mixture, named, thresholds) returns checks {
     every it in checks {
       if it.origins == [origin] {
@@ -221,7 +221,7 @@ pub proof fn honest_names_pass(
 // A blend that's made of just the grapes that it names, with 5% of each, passes at any thresholds.
 pub proof fn honest_blends_pass(mixture: Mixture, named: [Origin], thresholds: Thresholds) {
   require names_a_blend(named)
-  require every lot, _ in mixture.parts { named.has(:grape(lot.plot.grape)) }
+  require every harvest, _ in mixture.parts { named.has(:grape(harvest.plot.grape)) }
   require every origin in named {
     origin is :grape(_) and part_from(mixture, origin) * 20 >= mixture.whole.value()
   }

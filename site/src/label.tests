@@ -1,9 +1,9 @@
-import ./estate { Lot, Plot }
+import ./estate { Harvest, Plot }
 import ./mixture { blend }
 
 fn syrah_with_mourvedre(syrah: Int, mourvedre: Int) -> Mixture {
-  chapel = Mixture.of(Lot { plot: :chapel_hill, year: 2022 })
-  windmill = Mixture.of(Lot { plot: :windmill, year: 2021 })
+  chapel = Mixture.of(Harvest { plot: :chapel_hill, year: 2022 })
+  windmill = Mixture.of(Harvest { plot: :windmill, year: 2021 })
   blend(chapel, syrah, windmill, mourvedre)
 }
 
@@ -38,15 +38,15 @@ test "a label that names nothing can't miss, and one that names what isn't there
 }
 
 test "a grape counts all of its plots and years, and a plot or a year counts only its own" {
-  lots = [
+  harvests = [
     (Plot.chapel_hill, 2021, 1),
     (:chapel_hill, 2022, 2),
     (:stone_terrace, 2022, 4),
     (:old_vines, 2023, 8),
   ]
-  var wine = Mixture.of(Lot { plot: :windmill, year: 2020 }), volume = 85
-  for (plot, year, added) in lots {
-    wine = blend(wine, volume, Mixture.of(Lot { plot, year }), added)
+  var wine = Mixture.of(Harvest { plot: :windmill, year: 2020 }), volume = 85
+  for (plot, year, added) in harvests {
+    wine = blend(wine, volume, Mixture.of(Harvest { plot, year }), added)
     volume += added
   }
 
@@ -57,7 +57,7 @@ test "a grape counts all of its plots and years, and a plot or a year counts onl
 }
 
 test "three grapes are judged together, and plots and years beside them one by one" {
-  grenache = Mixture.of(Lot { plot: :old_vines, year: 2022 })
+  grenache = Mixture.of(Harvest { plot: :old_vines, year: 2022 })
   wine = blend(syrah_with_mourvedre(60, 4), 64, grenache, 36)
   named: List<Origin> = [
     :grape(:mourvedre), :plot(:chapel_hill), :plot(:old_vines), :grape(:syrah), :year(2021),

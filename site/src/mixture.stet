@@ -3,27 +3,29 @@
 // With floats or whole milliliters, every transfer would nudge the mixture, and a wine that's
 // blended to exactly 85% could reach the bottle at 84.9999%. So nothing here is ever rounded.
 import big { Nat }
-import ./estate { Grape, Lot, Origin, origins_of }
+import ./estate { Grape, Harvest, Origin, origins_of }
 
 part proofs/mixture
 
 // The weight of a whole wine. It's finer than a float, so that a weight loses nothing that shows.
 pub const full_weight = 1 << 62
 
-// A lot's share of the mixture is its part divided by the whole. `weights` has those quotients as
-// whole numbers, for sharing money, and `shares` has them as floats, for the charts. No blend or
+// A harvest's share of the mixture is its part divided by the whole. `weights` has those quotients
+// as whole numbers, for sharing money, and `shares` has them as floats, for the charts. No blend or
 // label is ever worked out from either.
 pub type Mixture {
-  pub readonly parts: Map<Lot, Nat>,
+  pub readonly parts: Map<Harvest, Nat>,
   pub readonly whole: Nat,
-  pub readonly weights: Map<Lot, Int>,
-  pub readonly shares: Map<Lot, F64>,
+  pub readonly weights: Map<Harvest, Int>,
+  pub readonly shares: Map<Harvest, F64>,
 }
   claim @whole.value() > 0
   claim @whole.value() == total(@parts)
   claim @weights.keys() == @parts.keys() and @shares.keys() == @parts.keys()
-  claim every lot, weight in @weights { is_weight(weight, part_of(@parts, lot), @whole.value()) }
-  claim every lot, share in @shares { share == F64(@weights[lot]) / F64(full_weight) }
+  claim every harvest, weight in @weights {
+    is_weight(weight, part_of(@parts, harvest), @whole.value())
+  }
+  claim every harvest, share in @shares { share == F64(@weights[harvest]) / F64(full_weight) }
 
 // Whether `weight` is part / whole of the full weight. It's rounded up, so no trace of wine
 // vanishes.
@@ -31,28 +33,28 @@ pub spec fn is_weight(weight: Int, part: Int, whole: Int) -> Bool {
   (weight - 1) * whole < part * full_weight <= weight * whole
 }
 
-pub spec fn total(parts: Map<Lot, Nat>) -> Int { parts.values().sum(part => part.value()) }
+pub spec fn total(parts: Map<Harvest, Nat>) -> Int { parts.values().sum(part => part.value()) }
 
-pub spec fn part_of(parts: Map<Lot, Nat>, lot: Lot) -> Int {
-  if parts.get(lot) is some(part) { part.value() } else { 0 }
+pub spec fn part_of(parts: Map<Harvest, Nat>, harvest: Harvest) -> Int {
+  if parts.get(harvest) is some(part) { part.value() } else { 0 }
 }
 
-pub fn Mixture.of(lot: Lot) -> Mixture {
-  claim part_of(result.parts, lot) == result.whole.value()
+pub fn Mixture.of(harvest: Harvest) -> Mixture {
+  claim part_of(result.parts, harvest) == result.whole.value()
 
-  var parts = Map<Lot, Nat>()
-  parts[lot] = Nat.from_u64(1)
+  var parts = Map<Harvest, Nat>()
+  parts[harvest] = Nat.from_u64(1)
   from_parts(parts, Nat.from_u64(1))
 }
 
-// Whether each lot's volume in `mixed` is its volume in `a` plus its volume in `b`. That's
+// Whether each harvest's volume in `mixed` is its volume in `a` plus its volume in `b`. That's
 // volume × part / whole for each of the three, multiplied through so that nothing is divided.
 pub spec fn is_blend(mixed: Mixture, a: Mixture, a_volume: Int, b: Mixture, b_volume: Int) -> Bool {
-  every lot: Lot {
-    (a_volume + b_volume) * part_of(mixed.parts, lot) * a.whole.value() * b.whole.value()
+  every harvest: Harvest {
+    (a_volume + b_volume) * part_of(mixed.parts, harvest) * a.whole.value() * b.whole.value()
       == (
-        a_volume * part_of(a.parts, lot) * b.whole.value()
-          + b_volume * part_of(b.parts, lot) * a.whole.value()
+        a_volume * part_of(a.parts, harvest) * b.whole.value()
+          + b_volume * part_of(b.parts, harvest) * a.whole.value()
       ) * mixed.whole.value()
   }
     // The same then goes for each plot, grape and year.
@@ -72,7 +74,7 @@ pub fn blend(a: Mixture, a_volume: Int, b: Mixture, b_volume: Int) -> Mixture {
   (a_scale, b_scale) = to_common_multiple(a.whole, b.whole)
   a_factor = a_scale.mul(Nat.from_u64(u64(a_volume)))
   b_factor = b_scale.mul(Nat.from_u64(u64(b_volume)))
-  var parts = Map<Lot, Nat>()
+  var parts = Map<Harvest, Nat>()
   add_parts(edit parts, a.parts, a_factor)
   add_parts(edit parts, b.parts, b_factor)
   mixed = from_parts(parts, a.whole.mul(a_factor).add(b.whole.mul(b_factor)))
@@ -96,9 +98,10 @@ pub fn to_common_multiple(a: Nat, b: Nat) -> (Nat, Nat) {
   (b_split.quotient, a_split.quotient)
 }
 
-fn add_parts(edit parts: Map<Lot, Nat>, added: Map<Lot, Nat>, factor: Nat) {
-  claim every lot: Lot {
-    part_of(parts, lot) == part_of(old parts, lot) + part_of(added, lot) * factor.value()
+fn add_parts(edit parts: Map<Harvest, Nat>, added: Map<Harvest, Nat>, factor: Nat) {
+  claim every harvest: Harvest {
+    part_of(parts, harvest)
+      == part_of(old parts, harvest) + part_of(added, harvest) * factor.value()
   }
 
   claim every origin: Origin {
@@ -110,7 +113,7 @@ fn add_parts(edit parts: Map<Lot, Nat>, added: Map<Lot, Nat>, factor: Nat) {
   claim total(parts) == total(old parts) + total(added) * factor.value()
 
   spec var done = 0
-  for lot, part in added {
+  for harvest, part in added {
     invariant every origin: Origin {
       covered(parts.entry_list(), origin)
         == covered((old parts).entry_list(), origin)
@@ -118,8 +121,8 @@ fn add_parts(edit parts: Map<Lot, Nat>, added: Map<Lot, Nat>, factor: Nat) {
     }
 
     spec done += 1
-    before = parts.get(lot) else Nat.zero()
-    parts[lot] = before.add(part.mul(factor))
+    before = parts.get(harvest) else Nat.zero()
+    parts[harvest] = before.add(part.mul(factor))
   }
 }
 
@@ -127,7 +130,7 @@ pub spec fn part_from(mixture: Mixture, origin: Origin) -> Int {
   covered(mixture.parts.entry_list(), origin)
 }
 
-spec fn covered(parts: [MapEntry<Lot, Nat>], origin: Origin) -> Int {
+spec fn covered(parts: [MapEntry<Harvest, Nat>], origin: Origin) -> Int {
   parts.sum(it => if origin.covers(it.key) { it.value.value() } else { 0 })
 }
 
@@ -136,26 +139,26 @@ pub fn Mixture.part(self, origin: Origin) -> Nat {
   claim result.value() == part_from(self, origin)
 
   var sum = Nat.zero()
-  for lot, part in @parts {
-    if origin.covers(lot) { sum = sum.add(part) }
+  for harvest, part in @parts {
+    if origin.covers(harvest) { sum = sum.add(part) }
   }
 
   sum
 }
 
-fn from_parts(take parts: Map<Lot, Nat>, take whole: Nat) -> Mixture {
+fn from_parts(take parts: Map<Harvest, Nat>, take whole: Nat) -> Mixture {
   proved require whole.value() > 0 and whole.value() == total(parts)
   claim identical(result.parts, parts) and result.whole.value() == whole.value()
 
-  var weights = Map<Lot, Int>(), shares = Map<Lot, F64>()
-  for lot, part in parts {
+  var weights = Map<Harvest, Int>(), shares = Map<Harvest, F64>()
+  for harvest, part in parts {
     invariant every done, share in shares {
       weights.get(done) is some(it) and share == F64(it) / F64(full_weight)
     }
 
     weight = weight_of(part, whole)
-    weights[lot] = weight
-    shares[lot] = F64(weight) / F64(full_weight)
+    weights[harvest] = weight
+    shares[harvest] = F64(weight) / F64(full_weight)
   }
 
   Mixture { parts, whole, weights, shares }

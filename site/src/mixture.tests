@@ -1,6 +1,6 @@
-const chapel = Lot { plot: :chapel_hill, year: 2021 }
-const terrace = Lot { plot: :stone_terrace, year: 2022 }
-const windmill = Lot { plot: :windmill, year: 2022 }
+const chapel = Harvest { plot: :chapel_hill, year: 2021 }
+const terrace = Harvest { plot: :stone_terrace, year: 2022 }
+const windmill = Harvest { plot: :windmill, year: 2022 }
 
 fn is_exactly(mixture: Mixture, origin: Origin, numerator: u64, denominator: u64) -> Bool {
   mixture.part(origin).mul(Nat.from_u64(denominator)) == mixture.whole.mul(Nat.from_u64(numerator))

@@ -8,7 +8,7 @@ import ./history { Step }
 pub fn describe(step: Step) -> Text {
   match step.entry.deed {
     :transfer(transfer) => describe_transfer(transfer, step.moved().wine.volume)
-    :write_off(lot, cost) => "Wrote off {figures.exact_euros(cost)} on {lot.plot.label}"
+    :write_off(harvest, cost) => "Wrote off {figures.exact_euros(cost)} on {harvest.plot.label}"
   }
 }
 
@@ -29,7 +29,7 @@ fn describe_transfer(transfer: Transfer, volume: Int) -> Text {
 
 fn source_name(source: Source) -> Str {
   match source {
-    :press(lot, _) => lot.plot.label
+    :press(harvest, _) => harvest.plot.label
     :vessel(vessel) => vessel.label
   }
 }

@@ -1,8 +1,8 @@
-// Liters of wine by lot, as floats, for the charts and the figures beside them.
+// Liters of wine by harvest, as floats, for the charts and the figures beside them.
 import ./cellar { Wine }
-import ./estate { Lot, Origin, Plot, liter, origins_of }
+import ./estate { Harvest, Origin, Plot, liter, origins_of }
 
-pub type Tally { pub readonly by_lot: Map<Lot, F64> = Map() }
+pub type Tally { pub readonly by_harvest: Map<Harvest, F64> = Map() }
 
 pub fn Tally.new() -> Tally { Tally {} }
 
@@ -14,8 +14,10 @@ pub fn Tally.of(wine: Wine) -> Tally {
 
 // With `only`, this counts just the part of the wine that comes from there.
 pub fn Tally.add(edit self, wine: Wine, only: Origin? = none) {
-  for lot, share in wine.mixture.shares {
-    if is_within(lot, only) { @by_lot.get_or_insert(lot, 0.0) += share * liters_in(wine) }
+  for harvest, share in wine.mixture.shares {
+    if is_within(harvest, only) {
+      @by_harvest.get_or_insert(harvest, 0.0) += share * liters_in(wine)
+    }
   }
 }
 
@@ -23,8 +25,8 @@ pub fn Tally.total(self) -> F64 { @liters_from(none) }
 
 pub fn Tally.liters_from(self, origin: Origin?) -> F64 {
   var sum = 0.0
-  for lot, liters in @by_lot {
-    if is_within(lot, origin) { sum += liters }
+  for harvest, liters in @by_harvest {
+    if is_within(harvest, origin) { sum += liters }
   }
 
   sum
@@ -35,15 +37,15 @@ pub fn Tally.liters_from(self, origin: Origin?) -> F64 {
 pub fn Tally.share(self, origin: Origin) -> F64 {
   total = @total()
   if total == 0.0 { return 0.0 }
-  if @by_lot.all((lot, _) => origin.covers(lot)) { return 1.0 }
+  if @by_harvest.all((harvest, _) => origin.covers(harvest)) { return 1.0 }
   min(@liters_from(origin) / total, 1.0 - 1e-15)
 }
 
 // No origin stands for the whole estate.
-pub fn is_within(lot: Lot, origin: Origin?) -> Bool {
-  claim result == if origin is some(named) { origins_of(lot).has(named) } else { true }
+pub fn is_within(harvest: Harvest, origin: Origin?) -> Bool {
+  claim result == if origin is some(named) { origins_of(harvest).has(named) } else { true }
 
-  origin?.covers(lot) else true
+  origin?.covers(harvest) else true
 }
 
 pub fn liters_in(wine: Wine) -> F64 { F64(wine.volume) / F64(liter) }
@@ -56,8 +58,8 @@ pub data Layer { plot: Plot, is_lit: Bool, start: F64, size: F64 }
 pub fn Tally.layers(self, lit: Origin?) -> List<Layer> {
   total = @total()
   var sizes = Map<(Plot, Bool), F64>()
-  for lot, liters in @by_lot {
-    sizes.get_or_insert((lot.plot, is_within(lot, lit)), 0.0) += liters / total
+  for harvest, liters in @by_harvest {
+    sizes.get_or_insert((harvest.plot, is_within(harvest, lit)), 0.0) += liters / total
   }
 
   var layers = List<Layer>(), start = 0.0

@@ -36,9 +36,9 @@ test "following each of the family's wines back finds the mixture that was carri
   for index, step in steps {
     if step.moved().to is not :bottles(_) { continue }
     legs = follow(:wine(index), steps, index)
-    for lot, liters in Tally.of(step.moved().wine).by_lot {
+    for harvest, liters in Tally.of(step.moved().wine).by_harvest {
       pressings =
-        legs.filter(it => steps[it.step].moved().from is :press(pressed, _) and pressed == lot)
+        legs.filter(it => steps[it.step].moved().from is :press(pressed, _) and pressed == harvest)
       expect is_near(pressings.sum(it => it.liters()), liters)
     }
   }

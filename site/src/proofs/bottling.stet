@@ -2,7 +2,7 @@
 part of bottling
 
 proof fn split_is_fair(mixture: Mixture, sales: Int, shares: [Euros]) {
-  spec lots = mixture.parts.keys()
+  spec harvests = mixture.parts.keys()
   spec weights = mixture.weights.values()
   spec whole = mixture.whole.value()
 
@@ -12,12 +12,12 @@ proof fn split_is_fair(mixture: Mixture, sales: Int, shares: [Euros]) {
   }
 
   claim every i, share in shares {
-    is_fair(share.units, sales, part_of(mixture.parts, lots[i]), whole, lots.size)
+    is_fair(share.units, sales, part_of(mixture.parts, harvests[i]), whole, harvests.size)
   } by {
-    spec part = part_of(mixture.parts, lots[i])
+    spec part = part_of(mixture.parts, harvests[i])
     weights_add_up(mixture)
     prove is_weight(weights[i], part, whole)
-    fair_by_weight(share.units, sales, part, whole, lots.size, weights[i], weights.sum())
+    fair_by_weight(share.units, sales, part, whole, harvests.size, weights[i], weights.sum())
   }
 }
 
@@ -26,24 +26,24 @@ proof fn fair_by_weight(
   sales: Int,
   part: Int,
   whole: Int,
-  lots: Int,
+  harvests: Int,
   weight: Int,
   total: Int,
 ) {
-  require sales >= 0 and 0 <= part <= whole and whole > 0 and lots > 0
-  require is_weight(weight, part, whole) and full_weight <= total <= full_weight + lots
+  require sales >= 0 and 0 <= part <= whole and whole > 0 and harvests > 0
+  require is_weight(weight, part, whole) and full_weight <= total <= full_weight + harvests
   require (cents * total - sales * weight).abs() < total
-  claim is_fair(cents, sales, part, whole, lots)
+  claim is_fair(cents, sales, part, whole, harvests)
 
   spec gap = weight * whole * full_weight - part * full_weight * total
   prove gap <= whole * total
-  prove part * (total - full_weight) <= whole * lots
-  prove gap >= -whole * total * lots
-  prove (sales * gap).abs() <= sales * whole * total * lots
+  prove part * (total - full_weight) <= whole * harvests
+  prove gap >= -whole * total * harvests
+  prove (sales * gap).abs() <= sales * whole * total * harvests
 
   // The error is what the split by weights made, plus what rounding those weights did.
   prove (cents * whole - sales * part) * full_weight * total
     == (cents * total - sales * weight) * whole * full_weight + sales * gap
   prove (cents * whole - sales * part).abs() * full_weight * total
-    < whole * (full_weight + sales * lots) * total
+    < whole * (full_weight + sales * harvests) * total
 }

@@ -1,20 +1,21 @@
 // Lemmas about mixtures, for the proofs about labels and sales.
 part of mixture
 
-// A wine whose lots all count toward a name is wholly of it, and one with no such lot has none.
+// A wine whose harvests all count toward a name is wholly of it, and one with no such harvest has
+// none.
 pub proof fn all_or_nothing(mixture: Mixture, origin: Origin) {
-  claim if every lot, _ in mixture.parts { origins_of(lot).has(origin) } {
+  claim if every harvest, _ in mixture.parts { origins_of(harvest).has(origin) } {
     part_from(mixture, origin) == mixture.whole.value()
   }
 
-  claim if every lot, _ in mixture.parts { not origins_of(lot).has(origin) } {
+  claim if every harvest, _ in mixture.parts { not origins_of(harvest).has(origin) } {
     part_from(mixture, origin) == 0
   }
 }
 
-// Two names that share no lot can't make up more than the whole between them.
+// Two names that share no harvest can't make up more than the whole between them.
 pub proof fn nothing_counts_twice(mixture: Mixture, a: Origin, b: Origin) {
-  require every lot: Lot { not (a.covers(lot) and b.covers(lot)) }
+  require every harvest: Harvest { not (a.covers(harvest) and b.covers(harvest)) }
   claim part_from(mixture, a) + part_from(mixture, b) <= mixture.whole.value()
 }
 
@@ -24,10 +25,12 @@ pub proof fn grapes_make_the_whole(mixture: Mixture) {
 
 // Each weight was rounded up by less than one.
 pub proof fn weights_add_up(mixture: Mixture) {
-  spec lots = mixture.parts.keys()
+  spec harvests = mixture.parts.keys()
   spec weights = mixture.weights.values()
-  claim full_weight <= weights.sum() <= full_weight + lots.size
-  claim every lot in lots { 0 <= part_of(mixture.parts, lot) <= mixture.whole.value() }
+  claim full_weight <= weights.sum() <= full_weight + harvests.size
+  claim every harvest in harvests {
+    0 <= part_of(mixture.parts, harvest) <= mixture.whole.value()
+  }
 
   spec parts = mixture.parts.values().map(it => it.value())
   weights_of_sums(weights, parts, mixture.whole.value())
@@ -57,8 +60,9 @@ proof fn scaled_parts_blend(
 
   require a_whole * a_factor * b_volume == b_whole * b_factor * a_volume
   require mixed.whole.value() == a_whole * a_factor + b_whole * b_factor
-  require every lot: Lot {
-    part_of(mixed.parts, lot) == part_of(a.parts, lot) * a_factor + part_of(b.parts, lot) * b_factor
+  require every harvest: Harvest {
+    part_of(mixed.parts, harvest)
+      == part_of(a.parts, harvest) * a_factor + part_of(b.parts, harvest) * b_factor
   }
 
   require every origin: Origin {

@@ -1,6 +1,6 @@
 import test_tabs { css, open_tab }
 import ../cellar { Label, Loss }
-import ../estate { Lot }
+import ../estate { Harvest }
 import ../page_helpers { click_plot, click_vessel }
 
 with test_tabs
@@ -60,7 +60,7 @@ fn is_on_writing(point: Point) -> Bool {
 
 test "no hose runs through any vessel's name or volume" {
   sources = Vessel.all.map(it => Source.vessel(it))
-    + [Source.press(Lot { plot: :windmill, year: 2026 }, 0.00)]
+    + [Source.press(Harvest { plot: :windmill, year: 2026 }, 0.00)]
   destinations = Vessel.all.map(it => Destination.vessel(it))
     + Loss.all.map(it => Destination.lost(it))
     + [Destination.bottles(Label { name: "Red", price: 0.00, named: [] })]

@@ -52,7 +52,7 @@ view Field(plot: Plot, shows_share: Bool) {
     figures.profit(@profit)
   }
 
-  live is_harvested = replay.now.flow?.from is some(:press(lot, _)) and lot.plot == plot
+  live is_harvested = replay.now.flow?.from is some(:press(harvest, _)) and harvest.plot == plot
 
   <Hotspot
     target={:origin(:plot(plot))}
