@@ -10,22 +10,22 @@ import ./estate { Grape, Harvest, Origin, Plot, Vessel }
 import ./focus { Focus }
 import ./fraction { Fraction }
 import ./history { Step }
-import ./label { Check, Thresholds }
+import ./label { Thresholds, Verdict }
 import ./liter_prices
-import ./model { Advice, Batch, Liquid, Sliders, Verdict, Winery, everything }
+import ./model { Advice, Batch, Liquid, Sliders, Winery, everything }
 import ./samples { is_near }
 import ./tally { Tally }
 import ./trail
 import ./trial { Trial }
 
-fn in_model(harvest: Harvest) -> model.Harvest {
+fn harvest_in_model(harvest: Harvest) -> model.Harvest {
   model.Harvest { plot: harvest.plot.label, year: "{harvest.year}" }
 }
 
 fn liquid_of(wine: Wine) -> Liquid {
   var liquid = Liquid { volume: wine.volume }
   for harvest, part in wine.mixture.parts {
-    liquid.by_harvest[in_model(harvest)] =
+    liquid.by_harvest[harvest_in_model(harvest)] =
       Fraction.ratio(part, wine.mixture.whole).scaled(wine.volume)
   }
 
@@ -66,9 +66,14 @@ fn compare_chart(focus: Focus, steps: [Step], liquid: Liquid) {
   }
 }
 
-fn verdict_of(check: Check) -> Verdict {
-  names = check.origins.map(it => it.label())
-  Verdict { names, hundredths: check.hundredths, least: check.threshold, is_met: check.is_met }
+fn verdict_in_model(verdict: Verdict) -> model.Verdict {
+  names = verdict.origins.map(it => it.label())
+  model.Verdict {
+    names,
+    hundredths: verdict.hundredths,
+    least: verdict.threshold,
+    is_met: verdict.is_met,
+  }
 }
 
 fn compare_wine(wine: Bottling, batch: Batch) {
@@ -77,11 +82,12 @@ fn compare_wine(wine: Bottling, batch: Batch) {
   expect wine.earned_by(none).units == batch.bottles * batch.price
   expect wine.earnings.size == batch.liquid.by_harvest.size
   for earning in wine.earnings {
-    exact = batch.liquid.by_harvest[in_model(earning.harvest)].scaled(batch.price, over: 750)
+    exact =
+      batch.liquid.by_harvest[harvest_in_model(earning.harvest)].scaled(batch.price, over: 750)
     expect (F64(earning.euros.units) - exact.to_float()).abs() < 1.0
   }
 
-  expect wine.checks(Thresholds {}).map(verdict_of) == batch.verdicts()
+  expect wine.verdicts(Thresholds {}).map(verdict_in_model) == batch.verdicts()
   expect wine.misses(Thresholds {}) == batch.misses()
 }
 
@@ -204,8 +210,8 @@ test "a write-off adds just its sum to its own costs, and changes nothing else" 
     == before.map(it => it.after)
 
   (old_wines, new_wines) = (bottling.find_all(before), bottling.find_all(after))
-  expect new_wines.map(it => (it.wine, it.earnings, it.checks(Thresholds {})))
-    == old_wines.map(it => (it.wine, it.earnings, it.checks(Thresholds {})))
+  expect new_wines.map(it => (it.wine, it.earnings, it.verdicts(Thresholds {})))
+    == old_wines.map(it => (it.wine, it.earnings, it.verdicts(Thresholds {})))
 
   own_names: List<Text> = [everything, plot.label, plot.grape.label, date.cut('-').0]
   for origin in origins_in(after).map(it => some(it)) + [none] {
@@ -287,7 +293,7 @@ fn compare_bench(trial: Trial, winery: Winery, named: [Origin], sliders: Sliders
   (into, names) = (trial.into.label, named.map(it => it.label()))
   liquid = winery.vessels.get(into) else Liquid {}
   expect (trial.blend().map(it => liquid_of(it)) else Liquid {}) == liquid
-  expect trial.checks(named, thresholds).map(verdict_of) == liquid.verdicts(names, sliders)
+  expect trial.verdicts(named, thresholds).map(verdict_in_model) == liquid.verdicts(names, sliders)
   expect trial.sources() == Vessel.all.filter(it => it.label != into and winery.held(it.label) > 0)
 
   advice = trial.sources().map(it => winery.advice(it.label, into, names, sliders))

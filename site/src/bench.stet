@@ -52,7 +52,7 @@ var tried: Trial? = none
 pub live trial = @untouched.map(it => @tried else it)
 
 // The verdicts on the wine that's really in the vessel, for the charts outside the bench.
-pub live real_checks = @untouched?.checks(@named, house_rules.thresholds) else []
+pub live real_verdicts = @untouched?.verdicts(@named, house_rules.thresholds) else []
 
 // Why the latest pour was refused.
 pub var refusal: Text? = none

@@ -3,7 +3,7 @@ import time { Date }
 import ./cellar { Euros, Label, Wine }
 import ./estate { Harvest, Origin, Plot, bottle_size }
 import ./history { Step }
-import ./label { Check, Thresholds, falls_short, judges_label }
+import ./label { Thresholds, Verdict, falls_short, judges_label }
 import ./mixture { Mixture, full_weight, is_weight, part_of, weights_add_up }
 import ./tally
 
@@ -131,10 +131,10 @@ pub fn Bottling.title(self) -> Text {
   }
 }
 
-pub fn Bottling.checks(self, thresholds: Thresholds) -> List<Check> {
+pub fn Bottling.verdicts(self, thresholds: Thresholds) -> List<Verdict> {
   claim judges_label(result, @wine.mixture.value, @label.named, thresholds)
 
-  label.check_all(@wine.mixture.value, @label.named, thresholds)
+  label.verdicts_on(@wine.mixture.value, @label.named, thresholds)
 }
 
 pub fn Bottling.misses(self, thresholds: Thresholds) -> Bool {

@@ -2,7 +2,7 @@
 import time { Date }
 import ./cellar { Euros }
 import ./estate { Origin }
-import ./label { Check }
+import ./label { Verdict }
 
 const months = ["Jan", "Feb", "Mar", "Apr", "May", "Jun", "Jul", "Aug", "Sep", "Oct", "Nov", "Dec"]
 
@@ -42,14 +42,14 @@ expect [0.0, 0.2, 1234.5].map(liters) == ["0 L", "<1 L", "1,235 L"]
 
 pub fn whole(number: F64) -> Int { number.round().to_int() else panic("every figure is finite") }
 
-// Writes hundredths of a percent, as a label's check gives them.
+// Writes hundredths of a percent, as a label's verdict gives them.
 pub fn exact_percent(hundredths: Int) -> Text {
   "{hundredths / 100}.{(hundredths % 100).zero_pad(2)}%"
 }
 
 // Whatever has a verdict of its own is given that verdict's figure, so that the two never disagree.
-pub fn share_of(origin: Origin, share: F64, checks: [Check]) -> Text {
-  own = checks.first_where(it => it.origins == [origin]) else return percent(share)
+pub fn share_of(origin: Origin, share: F64, verdicts: [Verdict]) -> Text {
+  own = verdicts.first_where(it => it.origins == [origin]) else return percent(share)
   exact_percent(own.hundredths)
 }
 

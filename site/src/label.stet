@@ -74,20 +74,20 @@ fn part_from_all(mixture: Mixture, origins: [Origin]) -> Nat {
 
 // The verdict on one thing that a label names, or on its grapes together. `hundredths` is their
 // share, in hundredths of a percent, and is only for showing.
-pub data Check { origins: List<Origin>, threshold: Percent, hundredths: Int, is_met: Bool }
+pub data Verdict { origins: List<Origin>, threshold: Percent, hundredths: Int, is_met: Bool }
 
-pub fn check_all(mixture: Mixture, named: [Origin], thresholds: Thresholds) -> List<Check> {
+pub fn verdicts_on(mixture: Mixture, named: [Origin], thresholds: Thresholds) -> List<Verdict> {
   claim judges_label(result, mixture, named, thresholds)
 
   demands(named, thresholds).map(it => it.judge(mixture))
 }
 
-fn Demand.judge(self, mixture: Mixture) -> Check {
+fn Demand.judge(self, mixture: Mixture) -> Verdict {
   claim result.origins == @origins
   claim judges(result, @origins.sum(it => part_from(mixture, it)), mixture, @threshold)
 
   part = part_from_all(mixture, @origins)
-  Check {
+  Verdict {
     origins: @origins,
     threshold: @threshold,
     hundredths: hundredths_of(part, mixture.whole),
@@ -142,41 +142,41 @@ pub spec fn surplus_of(demand: Demand, mixture: Mixture) -> Int {
   demand.origins.sum(it => part_from(mixture, it)) * 100 - demand.threshold * mixture.whole.value()
 }
 
-// Whether a check holds the exact `part` of a wine to `threshold`.
-spec fn judges(check: Check, part: Int, mixture: Mixture, threshold: Int) -> Bool {
-  check.threshold == threshold
-    and check.is_met == (part * 100 >= threshold * mixture.whole.value())
+// Whether a verdict holds the exact `part` of a wine to `threshold`.
+spec fn judges(verdict: Verdict, part: Int, mixture: Mixture, threshold: Int) -> Bool {
+  verdict.threshold == threshold
+    and verdict.is_met == (part * 100 >= threshold * mixture.whole.value())
     // Nobody is shown a share that's higher than the truth, or one that contradicts the verdict.
-    and check.hundredths == part * 10_000 / mixture.whole.value()
-    and check.is_met == (check.hundredths >= threshold * 100)
+    and verdict.hundredths == part * 10_000 / mixture.whole.value()
+    and verdict.is_met == (verdict.hundredths >= threshold * 100)
 }
 
-// Whether each name has a check of its own, in order, after one of a blend's grapes together.
+// Whether each name has a verdict of its own, in order, after one of a blend's grapes together.
 pub spec fn judges_label(
-  checks: [Check],
+  verdicts: [Verdict],
   mixture: Mixture,
   named: [Origin],
   thresholds: Thresholds,
 ) -> Bool {
   first = if names_a_blend(named) { 1 } else { 0 }
-  checks.size == first + named.size
-    and (if names_a_blend(named) { judges_blend(checks[0], mixture, named, thresholds) })
+  verdicts.size == first + named.size
+    and (if names_a_blend(named) { judges_blend(verdicts[0], mixture, named, thresholds) })
     and every i, origin in named {
       least = least_percent(origin, named, thresholds)
-      checks[first + i].origins == [origin]
-        and judges(checks[first + i], part_from(mixture, origin), mixture, least)
+      verdicts[first + i].origins == [origin]
+        and judges(verdicts[first + i], part_from(mixture, origin), mixture, least)
     }
 }
 
 spec fn judges_blend(
-  check: Check,
+  verdict: Verdict,
   mixture: Mixture,
   named: [Origin],
   thresholds: Thresholds,
 ) -> Bool {
-  judges(check, part_of_grapes(mixture, named), mixture, thresholds.grape)
+  judges(verdict, part_of_grapes(mixture, named), mixture, thresholds.grape)
     and every origin: Origin {
-      check.origins.has(origin) == (origin is :grape(_) and named.has(origin))
+      verdict.origins.has(origin) == (origin is :grape(_) and named.has(origin))
     }
 }
 
@@ -192,8 +192,8 @@ pub spec fn falls_short(mixture: Mixture, named: [Origin], thresholds: Threshold
 // A bottle has its "!" just when one of the verdicts that are shown for it misses.
 pub proof fn marks_follow_verdicts(mixture: Mixture, named: [Origin], thresholds: Thresholds) {
   claim if misses_any(mixture, named, thresholds) returns misses
-      and check_all(mixture, named, thresholds) returns checks {
-    misses == any it in checks { not it.is_met }
+      and verdicts_on(mixture, named, thresholds) returns verdicts {
+    misses == any it in verdicts { not it.is_met }
   }
 }
 
@@ -207,8 +207,8 @@ pub proof fn honest_names_pass(
 ) {
   spec is_all = every harvest, _ in mixture.parts { origins_of(harvest).has(origin) }
   spec is_none = every harvest, _ in mixture.parts { not origins_of(harvest).has(origin) }
-  claim if check_all(mixture, named, thresholds) returns checks {
-    every it in checks {
+  claim if verdicts_on(mixture, named, thresholds) returns verdicts {
+    every it in verdicts {
       if it.origins == [origin] {
         (if is_all { it.is_met }) and if is_none { it.threshold == 0 or not it.is_met }
       }
@@ -246,14 +246,14 @@ pub proof fn no_wine_has_rival_names(
   thresholds: Thresholds,
 ) {
   require a != b and (a, b) is (:plot(_), :plot(_)) | (:grape(_), :grape(_)) | (:year(_), :year(_))
-  claim if check_all(mixture, named, thresholds) returns checks
-      and check_all(mixture, other_named, thresholds) returns others {
-    not (wins_majority(checks, a) and wins_majority(others, b))
+  claim if verdicts_on(mixture, named, thresholds) returns verdicts
+      and verdicts_on(mixture, other_named, thresholds) returns others {
+    not (wins_majority(verdicts, a) and wins_majority(others, b))
   }
 
   nothing_counts_twice(mixture, a, b)
 }
 
-spec fn wins_majority(checks: [Check], origin: Origin) -> Bool {
-  any it in checks { it.origins == [origin] and it.threshold > 50 and it.is_met }
+spec fn wins_majority(verdicts: [Verdict], origin: Origin) -> Bool {
+  any it in verdicts { it.origins == [origin] and it.threshold > 50 and it.is_met }
 }

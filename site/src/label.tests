@@ -7,15 +7,15 @@ fn syrah_with_mourvedre(syrah: Int, mourvedre: Int) -> Mixture {
   blend(chapel, syrah, windmill, mourvedre)
 }
 
-fn verdict_on(wine: Mixture, origin: Origin) -> Check {
-  [only] = check_all(wine, [origin], Thresholds {}) else panic("one name has one verdict")
+fn verdict_on(wine: Mixture, origin: Origin) -> Verdict {
+  [only] = verdicts_on(wine, [origin], Thresholds {}) else panic("one name has one verdict")
   only
 }
 
 test "a share that's exactly at the threshold meets it" {
   verdict = verdict_on(syrah_with_mourvedre(850, 150), :grape(:syrah))
   expect verdict
-    == Check { origins: [:grape(:syrah)], threshold: 85, hundredths: 8500, is_met: true }
+    == Verdict { origins: [:grape(:syrah)], threshold: 85, hundredths: 8500, is_met: true }
 }
 
 test "a share that would round up to the threshold misses it, and doesn't read as 85%" {
@@ -26,7 +26,7 @@ test "a share that would round up to the threshold misses it, and doesn't read a
 test "each thing that a label names has a threshold of its own" {
   wine = syrah_with_mourvedre(92, 8)
   named: List<Origin> = [:plot(:chapel_hill), :grape(:syrah), :year(2022)]
-  expect check_all(wine, named, Thresholds {}).map(it => it.is_met) == [false, true, true]
+  expect verdicts_on(wine, named, Thresholds {}).map(it => it.is_met) == [false, true, true]
   expect misses_any(wine, named, Thresholds {})
   expect not misses_any(wine, named, Thresholds { plot: 92 })
 }
@@ -63,7 +63,7 @@ test "three grapes are judged together, and plots and years beside them one by o
     :grape(:mourvedre), :plot(:chapel_hill), :plot(:old_vines), :grape(:syrah), :year(2021),
     :year(2022), :grape(:grenache),
   ]
-  expect check_all(wine, named, Thresholds {}).map(it => (it.hundredths, it.threshold, it.is_met))
+  expect verdicts_on(wine, named, Thresholds {}).map(it => (it.hundredths, it.threshold, it.is_met))
     == [
       (10_000, 85, true), (400, 5, false), (6000, 95, false), (3600, 95, false), (6000, 5, true),
       (400, 90, false), (9600, 90, true), (3600, 5, true),

@@ -15,7 +15,7 @@ pub live chosen: Focus = if @clicked is :wine(_) and @wine is none { :estate } e
 pub live contents = @chosen.contents(replay.steps, replay.position)
 
 // The verdicts on those contents, if they have a label or the bench is planning one.
-pub live checks = @wine?.checks(house_rules.thresholds) else bench.real_checks
+pub live verdicts = @wine?.verdicts(house_rules.thresholds) else bench.real_verdicts
 
 // The pictures dim all wine that doesn't come from here.
 pub live lit = @chosen.as_origin()

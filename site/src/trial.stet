@@ -3,7 +3,7 @@ import ./allowance { Allowance, margins_foretell, would_meet }
 import ./book
 import ./cellar { Cellar, Wine, is_transfer }
 import ./estate { Origin, Vessel }
-import ./label { Check, Demand, Thresholds, falls_short, judges_label, surplus_of }
+import ./label { Demand, Thresholds, Verdict, falls_short, judges_label, surplus_of }
 
 part proofs/trial
 
@@ -46,7 +46,7 @@ pub fn Trial.sources(self) -> List<Vessel> {
 }
 
 // The verdicts that a bottle of the blend would get.
-pub fn Trial.checks(self, named: [Origin], thresholds: Thresholds) -> List<Check> {
+pub fn Trial.verdicts(self, named: [Origin], thresholds: Thresholds) -> List<Verdict> {
   claim if @blend() is some(wine) {
     judges_label(result, wine.mixture.value, named, thresholds)
   } else {
@@ -54,7 +54,7 @@ pub fn Trial.checks(self, named: [Origin], thresholds: Thresholds) -> List<Check
   }
 
   wine = @blend() else return []
-  label.check_all(wine.mixture.value, named, thresholds)
+  label.verdicts_on(wine.mixture.value, named, thresholds)
 }
 
 pub fn Trial.allowance(self, from: Vessel, named: [Origin], thresholds: Thresholds) -> Allowance? {

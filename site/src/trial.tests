@@ -8,13 +8,13 @@ fn cellar_of(text: Str) -> Cellar {
 test "each pour starts from the one before, and can be taken back" {
   start = Trial(cellar_of(frosty_book), :tank_1)
   var trial = copy start
-  expect trial.checks([:grape(:viognier)], Thresholds {}) == []
+  expect trial.verdicts([:grape(:viognier)], Thresholds {}) == []
   trial.pour(:keg, 225_000)
   after_one = trial
   expect trial.sources() == [:tank_6]
   trial.pour(:tank_6, 675_000)
   expect trial.blend()?.volume == 900_000
-  expect trial.checks([:grape(:viognier)], Thresholds {}).map(it => it.hundredths) == [7500]
+  expect trial.verdicts([:grape(:viognier)], Thresholds {}).map(it => it.hundredths) == [7500]
 
   trial.take_back()
   expect trial == after_one

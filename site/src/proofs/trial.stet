@@ -25,5 +25,5 @@ pub fn Trial.range_is_exact(
     margins_foretell(before, from, @into, last.wine, last.after, demand)
   }
 
-  is_in_range == @checks(named, thresholds).all(it => it.is_met)
+  is_in_range == @verdicts(named, thresholds).all(it => it.is_met)
 }

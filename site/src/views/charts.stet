@@ -82,7 +82,7 @@ view YearColumns(contents: Tally, years: [Int]) {
 }
 
 view Mark(origin: Origin, share: F64, children: view(), ...button) {
-  live figure = figures.share_of(origin, share, selection.checks)
+  live figure = figures.share_of(origin, share, selection.verdicts)
 
   <button
     class="plain mark"

@@ -9,7 +9,7 @@ import ../selection
 import ./bench_sheet { BenchButton }
 import ./charts { Charts }
 import ./earnings { Destinations, Earnings }
-import ./label_checks { LabelChecks }
+import ./verdicts { Verdicts }
 
 pub view Inspector() {
   <aside id="inspector" class="sheet inspector" aria-label="Details">
@@ -72,7 +72,7 @@ view WineDetails(wine: Bottling) {
   } else {
     <Heading title={wine.title()} detail="To be bottled on {@date} · {@batch}"/>
   }
-  <LabelChecks checks={selection.checks}/>
+  <Verdicts verdicts={selection.verdicts}/>
 }
 
 view VesselDetails(vessel: Vessel) {

@@ -2,15 +2,15 @@
 import ../bench { Kind }
 import ../figures
 import ../house_rules
-import ../label { Check }
+import ../label { Verdict }
 import ../replay
 import ../tally { Tally }
 import ../trial { Trial }
-import ./label_checks { LabelChecks }
+import ./verdicts { Verdicts }
 
 pub view TrialBlend(trial: Trial) {
   live held = trial.cellar().held(trial.into)
-  live checks = trial.checks(bench.named, house_rules.thresholds)
+  live verdicts = trial.verdicts(bench.named, house_rules.thresholds)
 
   <div id="blend" role="group" tabindex="-1" aria-labelledby="blend-title">
     <h3 id="blend-title" aria-live={if replay.is_playing { "off" } else { "polite" }}>
@@ -19,10 +19,10 @@ pub view TrialBlend(trial: Trial) {
       <small>"of {figures.exact_liters(trial.into.capacity())}"</small>
     </h3>
     if trial.blend() is some(wine) {
-      <LabelChecks checks={@checks}/>
+      <Verdicts verdicts={@verdicts}/>
       <dl>
         for kind in Kind.all {
-          <Shares kind={kind} contents={Tally.of(wine)} checks={@checks}/>
+          <Shares kind={kind} contents={Tally.of(wine)} verdicts={@verdicts}/>
         }
       </dl>
     } else {
@@ -32,7 +32,7 @@ pub view TrialBlend(trial: Trial) {
 }
 
 // Unlike the charts' marks, these aren't buttons, since choosing something else drops the pours.
-view Shares(kind: Kind, contents: Tally, checks: [Check]) {
+view Shares(kind: Kind, contents: Tally, verdicts: [Verdict]) {
   <dt>{kind.label}</dt>
   <dd>
     for origin in bench.choices(kind) key origin.label() {
@@ -45,7 +45,7 @@ view Shares(kind: Kind, contents: Tally, checks: [Check]) {
           :year(_) => ""
         }
         "{origin.label()} "
-        <b>{figures.share_of(origin, share, checks)}</b>
+        <b>{figures.share_of(origin, share, verdicts)}</b>
       </span>
     }
   </dd>

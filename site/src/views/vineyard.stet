@@ -47,7 +47,7 @@ view Field(plot: Plot, shows_share: Bool) {
   live share = selection.contents.share(:plot(plot))
   live profit = replay.plot_accounts[plot].profit()
   live figure = if shows_share {
-    figures.share_of(:plot(plot), @share, selection.checks)
+    figures.share_of(:plot(plot), @share, selection.verdicts)
   } else {
     figures.profit(@profit)
   }

@@ -50,14 +50,14 @@ fn blend_of(syrah: Str, grenache: Str, mourvedre: Str?, label: Str) -> Text {
 }
 
 // Returns the verdicts on a book's only wine, after a "!" if its bottle has one.
-fn verdicts_on(tab: BrowserTab) -> List<Text> {
+fn mark_and_verdicts(tab: BrowserTab) -> List<Text> {
   if tab.count(css("#checks")) == 0 { tab.click(css(".bottle")) }
   tab.texts(css(".bottle text, #checks .verdict"))
 }
 
 test "an honest blend passes, whether its grapes are in its name or listed" {
   label = each(`"Syrah-Grenache" at €12`, `"Red" at €12 naming Syrah, Grenache`)
-  expect verdicts_on(open_book_of(blend_of("450", "300", none, label)))
+  expect mark_and_verdicts(open_book_of(blend_of("450", "300", none, label)))
     == ["Syrah and Grenache 100.00% meets 85%", "Syrah 60.00% meets 5%", "Grenache 40.00% meets 5%"]
 }
 
@@ -69,7 +69,7 @@ test "a blend's chart has each grape's own figure, and not that of the grapes to
 
 test "a grape that's named twice is no blend" {
   tab = open_book_of(blend_of("450", "300", none, `"Syrah" at €12 naming Syrah, Syrah`))
-  expect verdicts_on(tab) == ["!", "Syrah 60.00% misses 85%"]
+  expect mark_and_verdicts(tab) == ["!", "Syrah 60.00% misses 85%"]
 }
 
 fn syrah_grenache(syrah: Str, grenache: Str, mourvedre: Str) -> BrowserTab {
@@ -79,13 +79,13 @@ fn syrah_grenache(syrah: Str, grenache: Str, mourvedre: Str) -> BrowserTab {
 test "a blend that's exactly at both thresholds passes, and no slider moves the 5%" {
   tab = syrah_grenache("600", "37.5", "112.5")
   each_grape: List<Text> = ["Syrah 80.00% meets 5%", "Grenache 5.00% meets 5%"]
-  expect verdicts_on(tab) == ["Syrah and Grenache 85.00% meets 85%"] + each_grape
+  expect mark_and_verdicts(tab) == ["Syrah and Grenache 85.00% meets 85%"] + each_grape
   for name in ["a plot", "a grape", "a year"] { tab.type("Threshold for {name}", "86") }
-  expect verdicts_on(tab) == ["!", "Syrah and Grenache 85.00% misses 86%"] + each_grape
+  expect mark_and_verdicts(tab) == ["!", "Syrah and Grenache 85.00% misses 86%"] + each_grape
 }
 
 test "a blend misses if one grape is a milliliter short of 5%" {
-  expect verdicts_on(syrah_grenache("600.001", "37.499", "112.5")) == [
+  expect mark_and_verdicts(syrah_grenache("600.001", "37.499", "112.5")) == [
     "!",
     "Syrah and Grenache 85.00% meets 85%",
     "Syrah 80.00% meets 5%",
@@ -94,7 +94,7 @@ test "a blend misses if one grape is a milliliter short of 5%" {
 }
 
 test "a blend misses if its grapes together are a milliliter short of 85%" {
-  expect verdicts_on(syrah_grenache("599.999", "37.5", "112.501")) == [
+  expect mark_and_verdicts(syrah_grenache("599.999", "37.5", "112.501")) == [
     "!",
     "Syrah and Grenache 84.99% misses 85%",
     "Syrah 79.99% meets 5%",
@@ -108,7 +108,7 @@ test "a blend that's named after a plot is marked just while that plot's verdict
     2027-09-01 press 300 L from Old Vines into Tank 4 costing €1500
     2028-03-01 bottle all from Tank 4 as "Chapel Hill Syrah-Grenache 2027" at €12
     """)
-  expect verdicts_on(tab) == [
+  expect mark_and_verdicts(tab) == [
     "!",
     "Syrah and Grenache 100.00% meets 85%",
     "Chapel Hill 60.00% misses 95%",
@@ -120,7 +120,7 @@ test "a blend that's named after a plot is marked just while that plot's verdict
     ("a plot", 61, true), ("a plot", 60, false), ("a grape", 100, false), ("a year", 100, false),
   ] {
     tab.type("Threshold for {name}", "{percent}")
-    expect verdicts_on(tab).has("!") == is_marked
+    expect mark_and_verdicts(tab).has("!") == is_marked
   }
 }
 
@@ -137,18 +137,18 @@ fn title_and_year(tab: BrowserTab) -> List<Text> {
 
 test "a year in a wine's name is checked, and is the one that its bottle shows" {
   tab = wine_of_2026(`"Red 2027" at €12`)
-  expect verdicts_on(tab) == ["!", "2027 0.00% misses 90%"]
+  expect mark_and_verdicts(tab) == ["!", "2027 0.00% misses 90%"]
   expect title_and_year(tab) == ["Red 2027", "’27"]
 }
 
 test "listing the true year doesn't excuse a false one in the name" {
   tab = wine_of_2026(`"Red 2027" at €12 naming 2026`)
-  expect verdicts_on(tab) == ["!", "2026 100.00% meets 90%", "2027 0.00% misses 90%"]
+  expect mark_and_verdicts(tab) == ["!", "2026 100.00% meets 90%", "2027 0.00% misses 90%"]
   expect title_and_year(tab) == ["Red 2027", "’27"]
 }
 
 test "a year that's both in the name and listed is checked once" {
   tab = wine_of_2026(`"Red 2026" at €12 naming 2026`)
-  expect verdicts_on(tab) == ["2026 100.00% meets 90%"]
+  expect mark_and_verdicts(tab) == ["2026 100.00% meets 90%"]
   expect title_and_year(tab) == ["Red 2026", "’26"]
 }
