@@ -1,4 +1,7 @@
 // Compares all that the page works out from a book with what the plain model does.
+//
+// The model has types of its own. Its Liquid is the page's Wine, its Batch a Bottling, its Sliders
+// the Thresholds and its Advice an Allowance.
 import random
 import ./account { Account }
 import ./allowance { Allowance }

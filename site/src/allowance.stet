@@ -13,6 +13,7 @@ part proofs/allowance
 // Why one more milliliter can't go in.
 pub type Stop = verdict(Demand) | full | runs_out
 
+// A source's range: the least and the most milliliters that it may give.
 pub data Allowance { least: Int, most: Int, stops: List<Stop> } where 0 < least <= most
 
 pub fn Allowance.has(self, volume: Int) -> Bool { @least <= volume <= @most }

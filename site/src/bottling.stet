@@ -144,10 +144,10 @@ pub fn Bottling.misses(self, thresholds: Thresholds) -> Bool {
 }
 
 // The bottlings that share a name, oldest first.
-pub data Range { key name: Text, bottlings: List<Bottling> }
+pub data Shelf { key name: Text, bottlings: List<Bottling> }
 
-pub fn by_name(bottlings: [Bottling]) -> List<Range> {
+pub fn shelves(bottlings: [Bottling]) -> List<Shelf> {
   var groups = Map<Text, List<Bottling>>()
   for it in bottlings { groups.get_or_insert(it.label.name, []).push(it) }
-  groups.keys().map(name => Range { name, bottlings: groups[name] })
+  groups.keys().map(name => Shelf { name, bottlings: groups[name] })
 }

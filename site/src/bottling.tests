@@ -37,9 +37,9 @@ test "wines share a shelf only if they have the very same name" {
     2024-09-03 bottle 0.75 L from Keg as "Family Reserve" at €1
     2024-09-04 bottle 0.75 L from Keg as "Family Red" at €2
     """)
-  shelves = by_name(find_all(steps))
-  expect shelves.map(it => it.name) == ["Family Red", "Family Reserve"]
-  expect shelves[0].bottlings.map(it => it.step) == [1, 3]
+  found = shelves(find_all(steps))
+  expect found.map(it => it.name) == ["Family Red", "Family Reserve"]
+  expect found[0].bottlings.map(it => it.step) == [1, 3]
 }
 
 // Viognier 2023 is 84.96% Viognier, and Viognier 2024 is exactly 85%.

@@ -131,7 +131,7 @@ pub fn Winery.after(take self, line: Str) -> Winery {
   match sentence.cut(' ').0 {
     "press" => @press(sentence, year: date.cut('-').0)
     "move" => for from in names(between(sentence, " from ", " into ")) {
-      volume = @measure(between(sentence, "move ", " from "), from)
+      volume = @volume_of(between(sentence, "move ", " from "), from)
       if volume == 0 { fail Impossible {} }
       @pour(@draw(from, volume), rest(sentence, " into "))
     }
@@ -142,10 +142,10 @@ pub fn Winery.after(take self, line: Str) -> Winery {
       vessels = names(between(sentence, " from ", " to "))
       if vessels.all(it => @held(it) == 0) { fail Impossible {} }
       for from in vessels {
-        @lose(@measure(between(sentence, "lose ", " from "), from), from, rest(sentence, " to "))
+        @lose(@volume_of(between(sentence, "lose ", " from "), from), from, rest(sentence, " to "))
       }
     }
-    "measure" => @dip(sentence)
+    "measure" => @measure(sentence)
     "write" => @write_off(sentence, year: date.cut('-').0)
     else => @bottle(sentence, year: date.cut('-').0)
   }
@@ -163,7 +163,7 @@ fn Winery.press(edit self, sentence: Str, year: Str = "") {
 }
 
 // Wine can go missing between two readings, but it can't appear.
-fn Winery.dip(edit self, sentence: Str) {
+fn Winery.measure(edit self, sentence: Str) {
   found = number(between(sentence, "measure ", " L"), places: 3)
   place = rest(sentence, " in ")
   (list, cause) = place.cut_text(" after ")
@@ -181,7 +181,7 @@ fn Winery.write_off(edit self, sentence: Str, year: Str = "") {
 
 fn Winery.bottle(edit self, sentence: Str, year: Str = "") {
   (amount, from) = (between(sentence, "bottle ", " from "), between(sentence, " from ", " as "))
-  bottles = @measure(amount, from) / 750
+  bottles = @volume_of(amount, from) / 750
   if bottles == 0 { fail Impossible {} }
   liquid = @draw(from, bottles * 750)
   (price, list) = rest(sentence, "€").cut_text(" naming ")
@@ -238,7 +238,7 @@ fn Winery.lose(edit self, volume: Int, from: Str, cause: Str) {
 
 pub fn Winery.held(self, vessel: Str) -> Int { @vessels.get(vessel)?.volume else 0 }
 
-fn Winery.measure(self, amount: Str, vessel: Str) -> Int {
+fn Winery.volume_of(self, amount: Str, vessel: Str) -> Int {
   if amount.strip_suffix(" L") is some(liters) { return number(liters, places: 3) }
   if amount.strip_suffix("%") is some(percent) {
     return @held(vessel) * number(percent, places: 2) / 10_000

@@ -2,11 +2,11 @@
 .alarm { display: flex; align-items: center; gap: .35rem; font-weight: 600; color: var(--alarm); }
 .shelves { container-type: inline-size; display: flex; flex-wrap: wrap; gap: .5rem .7rem; }
 
-/* The family's six wines fit on one shelf, or else on two or three even ones. */
-.range { --bottle-width: calc((100cqw - 4rem) / 29); flex: 1 1 auto; min-width: 0; }
-@container (width < 46rem) { .range { --bottle-width: 1.9rem; flex-basis: 30%; } }
-@container (width < 31rem) { .range { --bottle-width: min(1.9rem, 9.4cqw); flex-basis: 45%; } }
-.shelf { display: flex; flex-wrap: wrap; justify-content: center; border-bottom: 4px solid #b98d5c; }
+/* The family's six wines fit in one row of shelves, or else in two or three even ones. */
+.shelf { --bottle-width: calc((100cqw - 4rem) / 29); flex: 1 1 auto; min-width: 0; }
+@container (width < 46rem) { .shelf { --bottle-width: 1.9rem; flex-basis: 30%; } }
+@container (width < 31rem) { .shelf { --bottle-width: min(1.9rem, 9.4cqw); flex-basis: 45%; } }
+.bottles { display: flex; flex-wrap: wrap; justify-content: center; border-bottom: 4px solid #b98d5c; }
 h3 { margin: .2rem 0 0; font: 600 .82rem var(--font-sans); text-align: center; overflow-wrap: anywhere; }
 
 .bottle { display: flex; flex-direction: column-reverse; align-items: center; gap: 0; width: var(--bottle-width); padding: .1rem 0 0; border-radius: 6px 6px 0 0; }

@@ -12,7 +12,7 @@ import ./threshold_sliders { ThresholdSliders }
 const outline = "M-4-88h8v24q9 2 9 11v50q0 3-3 3h-20q-3 0-3-3v-50q0-9 9-11z"
 
 pub view Rack() {
-  live ranges = bottling.by_name(replay.bottlings)
+  live shelves = bottling.shelves(replay.bottlings)
   live bottled = replay.bottlings.filter(it => it.step <= replay.position)
   live missing = @bottled.count(it => it.misses(house_rules.thresholds))
 
@@ -28,12 +28,12 @@ pub view Rack() {
       <clipPath id="bottle"><path d={outline}/></clipPath>
     </svg>
     <div class="shelves">
-      for range in @ranges {
-        <div class="range">
-          <div class="shelf">
-            for wine in range.bottlings { <Bottle wine={wine}/> }
+      for shelf in @shelves {
+        <div class="shelf">
+          <div class="bottles">
+            for wine in shelf.bottlings { <Bottle wine={wine}/> }
           </div>
-          <h3>{range.name}</h3>
+          <h3>{shelf.name}</h3>
         </div>
       }
     </div>
