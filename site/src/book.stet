@@ -1,9 +1,9 @@
 // Reads a cellar book, which has a dated sentence on each line.
 import text_search { fold }
 import time { Date }
-import unicode
 import ./cellar { Destination, Euros, Label, Loss, Source }
 import ./estate { Grape, Harvest, Origin, Plot, Vessel }
+import ./words
 
 type Liters = Decimal(3)
 type Percentage = Decimal(2)
@@ -188,26 +188,17 @@ fn read_bottling(details: Str) -> List<Deed> {
 // A wine's name is on its label too.
 fn called_after(name: Str) -> List<Origin> {
   origins = Plot.all.map(it => Origin.plot(it)) + Grape.all.map(it => Origin.grape(it))
-  words = words_of(name)
-  origins.filter(it => words.contains(words_of(it.label())))
+  written = words.of_letters(name)
+  origins.filter(it => written.contains(words.of_letters(it.label())))
 }
 
-// Other numbers, as in "Cuvée 1892" or "B2027", aren't taken for a vintage.
+// Other numbers, as in "Cuvée 1892", aren't taken for a vintage.
 fn years_in(name: Str) -> List<Int> {
-  unicode
-    .split_where(fold(name), it => not unicode.is_letter(it) and not unicode.is_digit(it))
+  written = words.of_letters_and_digits(name)
+  written.words()
+    .list()
     .filter_map(word => if word.size == 4 { word.parse_digits(10) } else { none })
     .filter(number => 2000 <= number <= 2099)
-}
-
-// Has a space on each side of each word, and no capitals, accents or punctuation.
-fn words_of(text: Str) -> Text {
-  var letters = ""
-  for letter in fold(text).chars {
-    letters.push_char(if letter is 'a'..='z' { letter } else { ' ' })
-  }
-
-  " {letters.words().list().join(" ")} "
 }
 
 // Returns what's before, between and after the keywords, which have to come in order.
