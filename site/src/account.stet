@@ -152,9 +152,8 @@ pub data Outlet { key name: Text, sales: List<Sale> }
 
 // The wine that took the most liters comes first.
 pub fn Account.outlets(self) -> List<Outlet> {
-  var groups = Map<Text, List<Sale>>()
-  for sale in @sales { groups.get_or_insert(sale.name, []).push(sale) }
-  groups.keys()
-    .map(name => Outlet { name, sales: groups[name] })
+  @sales
+    .group_by(it => it.name)
+    .map((name, sales) => Outlet { name, sales })
     .sorted_by(it => -milliliters(liters_of(it.sales)))
 }

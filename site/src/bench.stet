@@ -1,6 +1,6 @@
 // The blending bench: the label that's planned, and the trial on the vessel that's chosen.
 import ./book
-import ./estate { Grape, Origin, Plot, Vessel }
+import ./estate { Origin, Vessel, grape_origins, plot_origins }
 import ./house_rules
 import ./open_book
 import ./refuse
@@ -28,8 +28,8 @@ pub table Kind | label: Str {
 
 pub fn choices(kind: Kind) -> List<Origin> {
   match kind {
-    :plot => Plot.all.map(it => Origin.plot(it))
-    :grape => Grape.all.map(it => Origin.grape(it))
+    :plot => plot_origins
+    :grape => grape_origins
     :year => @years
   }
 }

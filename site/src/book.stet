@@ -2,7 +2,7 @@
 import text_search { fold }
 import time { Date }
 import ./cellar { Destination, Euros, Label, Loss, Source }
-import ./estate { Grape, Harvest, Origin, Plot, Vessel }
+import ./estate { Grape, Harvest, Origin, Plot, Vessel, grape_origins, plot_origins }
 import ./words
 
 type Liters = Decimal(3)
@@ -144,12 +144,6 @@ fn read_measurement(details: Str) -> List<Deed> {
   read_vessels(vessels).map(from => lost_from(from, loss, :down_to(reading)))
 }
 
-fn parse_reading(text: Str) -> Reading? {
-  number = try text.strip_suffix("L")
-  liters = try Liters.read(number.trim())
-  Reading.of(liters.units)
-}
-
 fn read_pressing(details: Str, year: Int) -> List<Deed> {
   parts = split(details, [" from ", " into ", " costing "], :press)
   amount = read_amount(parts[0])
@@ -187,7 +181,7 @@ fn read_bottling(details: Str) -> List<Deed> {
 
 // A wine's name is on its label too.
 fn called_after(name: Str) -> List<Origin> {
-  origins = Plot.all.map(it => Origin.plot(it)) + Grape.all.map(it => Origin.grape(it))
+  origins = plot_origins + grape_origins
   written = words.of_letters(name)
   origins.filter(it => written.contains(words.of_letters(it.label())))
 }
@@ -228,10 +222,14 @@ fn read_amount(text: Str) -> Amount {
   fail Unreadable { reason: "“{text}” isn't an amount such as 12.5 L, 2% or all." }
 }
 
-pub fn read_liters(number: Str) -> Milliliters? {
-  liters = try Liters.read(number.trim())
-  Milliliters.of(liters.units)
+pub fn read_liters(number: Str) -> Milliliters? { Milliliters.of(try in_milliliters(number)) }
+
+// Unlike any other amount, a reading may be 0 L.
+fn parse_reading(text: Str) -> Reading? {
+  Reading.of(try in_milliliters(try text.strip_suffix("L")))
 }
+
+fn in_milliliters(liters: Str) -> Int? { Liters.read(liters.trim())?.units }
 
 pub fn write_move(date: Date, volume: Int, from: Vessel, to: Vessel) -> Text {
   liters = Liters.units(volume).text().without_trailing_zeros()

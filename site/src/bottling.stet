@@ -147,7 +147,5 @@ pub fn Bottling.misses(self, thresholds: Thresholds) -> Bool {
 pub data Shelf { key name: Text, bottlings: List<Bottling> }
 
 pub fn shelves(bottlings: [Bottling]) -> List<Shelf> {
-  var groups = Map<Text, List<Bottling>>()
-  for it in bottlings { groups.get_or_insert(it.label.name, []).push(it) }
-  groups.keys().map(name => Shelf { name, bottlings: groups[name] })
+  bottlings.group_by(it => it.label.name).map((name, group) => Shelf { name, bottlings: group })
 }

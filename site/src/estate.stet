@@ -49,6 +49,9 @@ pub data Harvest { plot: Plot, year: Int }
 // Something that a label can name, or that someone can ask about.
 pub type Origin = plot(Plot) | grape(Grape) | year(Int)
 
+pub const plot_origins: List<Origin> = Plot.all.map(it => Origin.plot(it))
+pub const grape_origins: List<Origin> = Grape.all.map(it => Origin.grape(it))
+
 // A harvest counts toward its own plot, that plot's grape and its own year, and nothing else.
 pub spec fn origins_of(harvest: Harvest) -> [Origin] {
   [:plot(harvest.plot), :grape(harvest.plot.grape), :year(harvest.year)]

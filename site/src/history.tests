@@ -1,6 +1,7 @@
 import big { Nat }
 import test_tabs { BrowserTab, css, open_tab, role }
 import ./estate { Harvest, Plot, Vessel }
+import ./mixture { nat }
 import ./page_helpers {
   click_plot, has_steps, held_in, money, open_book_of, timeline_sentence, totals,
 }
@@ -54,7 +55,7 @@ test "the family's book ends with the right totals" {
 // Adds volume × part / whole to a fraction.
 fn plus(sum: (Nat, Nat), wine: Wine, harvest: Harvest) -> (Nat, Nat) {
   part = wine.mixture.parts.get(harvest) else return sum
-  added = part.mul(Nat.from_u64(u64(wine.volume)))
+  added = part.mul(nat(wine.volume))
   (sum.0.mul(wine.mixture.whole).add(added.mul(sum.1)), sum.1.mul(wine.mixture.whole))
 }
 
@@ -62,13 +63,13 @@ test "every harvest that the family pressed is exactly accounted for" {
   steps = replay(verdier_book)
   for pressed in steps {
     :press(harvest, _) = pressed.moved().from else continue
-    var sum = (Nat.zero(), Nat.from_u64(1))
+    var sum = (Nat.zero(), nat(1))
     for step in steps {
       if step.moved().to is not :vessel(_) { sum = plus(sum, step.moved().wine, harvest) }
     }
 
     for _, wine in steps[steps.size - 1].after.wines { sum = plus(sum, wine, harvest) }
-    expect sum.0 == sum.1.mul(Nat.from_u64(u64(pressed.moved().wine.volume)))
+    expect sum.0 == sum.1.mul(nat(pressed.moved().wine.volume))
   }
 }
 

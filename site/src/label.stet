@@ -2,7 +2,9 @@
 import big { Integer, Nat }
 import json { Json }
 import ./estate { Grape, Origin, origins_of }
-import ./mixture { Mixture, all_or_nothing, grapes_make_the_whole, nothing_counts_twice, part_from }
+import ./mixture {
+  Mixture, all_or_nothing, grapes_make_the_whole, nat, nothing_counts_twice, part_from,
+}
 
 pub type Percent = Int where 0 <= it <= 100
 
@@ -97,7 +99,7 @@ fn Demand.judge(self, mixture: Mixture) -> Verdict {
 
 // This rounds down, so that a near miss never reads as the threshold itself.
 fn hundredths_of(part: Nat, whole: Nat) -> Int {
-  division = part.mul(Nat.from_u64(10_000)).div_rem(whole) else panic("a whole is never zero")
+  division = part.mul(nat(10_000)).div_rem(whole) else panic("a whole is never zero")
   Int(division.quotient.to_u64() else panic("a part is at most the whole"))
 }
 

@@ -6,7 +6,7 @@ import big { Nat }
 import ./bottling { Bottling }
 import ./cellar { Euros }
 import ./estate { Plot, bottle_size, liter }
-import ./mixture { to_common_multiple }
+import ./mixture { nat, to_common_multiple }
 
 // The bottles that a plot's wine would fill, and the cents that they sold for. Both are the tops of
 // fractions with the same bottom, which cancels out of their quotient.
@@ -42,5 +42,3 @@ fn Sold.per_liter(self) -> Euros? {
   cents = try @cents.mul(nat(liter)).to_integer().div_rounded(milliliters, :half_up)
   Euros.units(cents.to_int() else panic("a price is limited"))
 }
-
-fn nat(number: Int) -> Nat { Nat.from_u64(u64(number)) }

@@ -43,8 +43,8 @@ pub fn Mixture.of(harvest: Harvest) -> Mixture {
   claim part_of(result.parts, harvest) == result.whole.value()
 
   var parts = Map<Harvest, Nat>()
-  parts[harvest] = Nat.from_u64(1)
-  from_parts(parts, Nat.from_u64(1))
+  parts[harvest] = nat(1)
+  from_parts(parts, nat(1))
 }
 
 // Whether each harvest's volume in `mixed` is its volume in `a` plus its volume in `b`. That's
@@ -72,8 +72,8 @@ pub fn blend(a: Mixture, a_volume: Int, b: Mixture, b_volume: Int) -> Mixture {
   claim is_blend(result, a, a_volume, b, b_volume)
 
   (a_scale, b_scale) = to_common_multiple(a.whole, b.whole)
-  a_factor = a_scale.mul(Nat.from_u64(u64(a_volume)))
-  b_factor = b_scale.mul(Nat.from_u64(u64(b_volume)))
+  a_factor = a_scale.mul(nat(a_volume))
+  b_factor = b_scale.mul(nat(b_volume))
   var parts = Map<Harvest, Nat>()
   add_parts(edit parts, a.parts, a_factor)
   add_parts(edit parts, b.parts, b_factor)
@@ -167,7 +167,9 @@ fn from_parts(take parts: Map<Harvest, Nat>, take whole: Nat) -> Mixture {
 fn weight_of(part: Nat, whole: Nat) -> Int {
   claim is_weight(result, part.value(), whole.value()) and result >= 0
 
-  division = part.mul(Nat.from_u64(full_weight)).div_rem(whole) else panic("a whole is never zero")
+  division = part.mul(nat(full_weight)).div_rem(whole) else panic("a whole is never zero")
   rounded_down = Int(division.quotient.to_u64() else panic("a part is at most the whole"))
   if division.remainder.is_zero() { rounded_down } else { rounded_down + 1 }
 }
+
+pub fn nat(number: Int) -> Nat { Nat.from_u64(u64(number)) }

@@ -2,8 +2,8 @@ const chapel = Harvest { plot: :chapel_hill, year: 2021 }
 const terrace = Harvest { plot: :stone_terrace, year: 2022 }
 const windmill = Harvest { plot: :windmill, year: 2022 }
 
-fn is_exactly(mixture: Mixture, origin: Origin, numerator: u64, denominator: u64) -> Bool {
-  mixture.part(origin).mul(Nat.from_u64(denominator)) == mixture.whole.mul(Nat.from_u64(numerator))
+fn is_exactly(mixture: Mixture, origin: Origin, numerator: Int, denominator: Int) -> Bool {
+  mixture.part(origin).mul(nat(denominator)) == mixture.whole.mul(nat(numerator))
 }
 
 test "a blend is weighted by volume, and can be read by plot, grape or year" {

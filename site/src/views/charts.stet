@@ -1,6 +1,6 @@
 // The three charts of what's in focus. Every plot, grape and year always has its mark, so that a
 // new focus reshapes the charts and doesn't replace them.
-import ../estate { Grape, Origin, Plot }
+import ../estate { Grape, Origin, Plot, plot_origins }
 import ../figures
 import ../selection
 import ../tally { Tally }
@@ -22,7 +22,7 @@ pub view Charts(contents: Tally, years: [Int]) {
 }
 
 view PlotBars(contents: Tally) {
-  live largest = largest_share(contents, Plot.all.map(plot => Origin.plot(plot)))
+  live largest = largest_share(contents, plot_origins)
 
   for plot in Plot.all {
     share = contents.share(:plot(plot))
