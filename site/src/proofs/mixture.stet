@@ -71,6 +71,7 @@ proof fn scaled_parts_blend(
 
   claim is_blend(mixed, a, a_volume, b, b_volume)
 
+  // Each wine's scaled whole is the same share of the new whole as its volume is of the blend.
   prove (a_volume + b_volume) * a_factor * a_whole == a_volume * mixed.whole.value()
   prove (a_volume + b_volume) * b_factor * b_whole == b_volume * mixed.whole.value()
 }
