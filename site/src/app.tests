@@ -3,7 +3,8 @@ import test_tabs { BrowserTab, css, open_tab, wait }
 import ./drawn_books
 import ./history { verdier_book }
 import ./page_helpers {
-  attribute_of, click_plot, draft_field, open_book_of, timeline_sentence, totals,
+  attribute_of, click_plot, draft_field, money, open_book_of, timeline_sentence, totals, use_book,
+  wine_verdicts,
 }
 import ./samples { frost, small_book }
 
@@ -114,4 +115,22 @@ test "a drawn book fits the window, on a phone and on a desk" {
 test "a write-off that begins a new year doesn't make the page scroll sideways" {
   set_time_limit(120s)
   expect not open_book_of(verdier_book + frost).overflows_horizontally(css("html"))
+}
+
+const readme: Str = embed "../../README.md"
+
+test "README.md's book runs as it's shown there" {
+  set_time_limit(120s)
+  tab = open_tab("/")
+  use_book(tab, readme.split_text("```\n").list()[1])
+  expect tab.texts(totals) == ["1,500 L", "600 L", "60 L", "840 L"]
+  expect tab.texts(css("#finding")) == ["So far, Windmill and River Flat don't pay their way."]
+
+  tab.click(css(".bottle"))
+  expect tab.texts(css(".bottle text")) == ["!"] and tab.count(css(".chart .pressing")) == 2
+  expect tab.texts(wine_verdicts)
+    == ["2027 100.00% meets 90%", "Chapel Hill 90.00% misses 95%", "Syrah 90.00% meets 85%"]
+
+  click_plot(tab, "Windmill")
+  expect tab.texts(money) == ["€960", "€1,200", "−€240"]
 }
